@@ -1,0 +1,55 @@
+// These tests run the real main on a simulated network, disk and clock.
+import server/scenarios { checkpoint, run_command, send_sigterm, udp_connect_to, write_bytes }
+import ./packets
+
+with scenarios
+
+fn with_server(scene: fn()) {
+  settings: List<Str> = ["--track", "ann", "8090", "48000", "--track", "bo", "8092", "8000"]
+  scenarios.run(main, settings: settings, () => {
+    udp_connect_to("ann", 8090)
+    udp_connect_to("ann's control", 8091)
+    udp_connect_to("bo", 8092)
+    scene()
+  })
+}
+
+// Sends a datagram, and lets 20 ms pass. The server never replies.
+fn send(sender: Str, datagram: [u8]) {
+  expect write_bytes(sender, datagram, 20ms).bytes().is_empty()
+}
+
+test "a guest is known by the port that their packets come to" {
+  with_server(() => {
+    since = checkpoint()
+    send("ann", packets.media(7, 1, 0))
+    send("bo", packets.media(8, 1, 0))
+    send("ann's control", packets.media(9, 1, 0))
+    expect since.was_logged("track ann: hearing source 7")
+    expect since.was_logged("track bo: hearing source 8")
+    expect since.was_logged("track ann: hearing source 9")
+
+    send_sigterm()
+    expect since.exit_codes() == [0]
+  })
+}
+
+test "a bad command line is refused" {
+  scenarios.run(main, autostart: false, () => {
+    (arguments, complaint) = each(
+      ("", "at least one --track"),
+      ("--track ann 5004 0", "must be 1 to 1000000"),
+      ("--track ann 65535 8000", "must be 1 to 65534"),
+      ("--track ann 5004 8000 --track ann 5006 8000", "a name of its own"),
+    )
+    result = run_command(arguments)
+    expect result.exit_code == 2 and result.stderr.contains(complaint)
+  })
+}
+
+test "tracks can't share a port" {
+  scenarios.run(main, autostart: false, () => {
+    result = run_command("--track ann 5004 8000 --track bo 5005 8000")
+    expect result.exit_code == 1 and result.stderr.contains("5005")
+  })
+}
