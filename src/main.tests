@@ -1,12 +1,18 @@
 // These tests run the real main on a simulated network, disk and clock.
-import server/scenarios { checkpoint, run_command, send_sigterm, udp_connect_to, write_bytes }
+import json
+import server/scenarios {
+  checkpoint, power_loss, read_file, run_command, send_sigterm, start, udp_connect_to, wait,
+  write_bytes,
+}
+import ./marker { Marker }
 import ./packets
 
 with scenarios
 
+const command_line = "--track ann 8090 48000 --track bo 8092 8000 --out markers.jsonl"
+
 fn with_server(scene: fn()) {
-  settings: List<Str> = ["--track", "ann", "8090", "48000", "--track", "bo", "8092", "8000"]
-  scenarios.run(main, settings: settings, () => {
+  scenarios.run(main, settings: command_line.words().list(), () => {
     udp_connect_to("ann", 8090)
     udp_connect_to("ann's control", 8091)
     udp_connect_to("bo", 8092)
@@ -17,6 +23,28 @@ fn with_server(scene: fn()) {
 // Sends a datagram, and lets 20 ms pass. The server never replies.
 fn send(sender: Str, datagram: [u8]) {
   expect write_bytes(sender, datagram, 20ms).bytes().is_empty()
+}
+
+fn saved_markers() -> List<Marker> {
+  text = read_file("markers.jsonl") else panic("the server creates the file")
+  text.lines().map(line => json.decode<Marker>(line))
+}
+
+test "each run adds to the file, beginning with a session marker" {
+  with_server(() => {
+    power_loss()
+    wait(1m)
+    start(command_line.words().map(word => Text(word)))
+    [:session(first), :session(second)] = saved_markers() else panic("expected two sessions")
+    expect second.started - first.started >= 1m and second.window == 0.2
+  })
+}
+
+test "the server doesn't start if it can't write the file" {
+  scenarios.run(main, autostart: false, () => {
+    result = run_command("--track ann 5004 8000 --out nowhere/markers.jsonl")
+    expect result.exit_code == 1 and result.stderr.contains("nowhere") and result.stdout == ""
+  })
 }
 
 test "a guest is known by the port that their packets come to" {
@@ -39,17 +67,18 @@ test "a bad command line is refused" {
     (arguments, complaint) = each(
       ("", "at least one --track"),
       ("--track ann 5004 0", "must be 1 to 1000000"),
+      ("--track ann 5004 8000 --window 11s", "must be 0s to 10s"),
       ("--track ann 65535 8000", "must be 1 to 65534"),
       ("--track ann 5004 8000 --track ann 5006 8000", "a name of its own"),
     )
-    result = run_command(arguments)
+    result = run_command("--out markers.jsonl {arguments}")
     expect result.exit_code == 2 and result.stderr.contains(complaint)
   })
 }
 
 test "tracks can't share a port" {
   scenarios.run(main, autostart: false, () => {
-    result = run_command("--track ann 5004 8000 --track bo 5005 8000")
+    result = run_command("--track ann 5004 8000 --track bo 5005 8000 --out markers.jsonl")
     expect result.exit_code == 1 and result.stderr.contains("5005")
   })
 }

@@ -1,0 +1,65 @@
+// Takes markers from the tracks to the file. A track never waits for the disk, since packets that
+// overflowed its socket meanwhile would look like a dropout.
+import io
+import tasks
+import ./marker { Marker, Overflow }
+
+const save_interval = 100ms
+const retry_interval = 1s
+const save_limit = 10s
+
+// This is about 400,000 markers.
+const max_backlog_bytes = 64 << 20
+
+pub shared port Unsaved = Backlog { add, take_lines }
+
+// The markers that wait to be saved, and how many came after those and didn't fit.
+pub type Backlog { max_bytes: Int, lines: Text = "", dropped: Int = 0 }
+
+pub fn Backlog.new(max_bytes: Int = max_backlog_bytes) -> Backlog { Backlog { max_bytes } }
+
+pub fn Backlog.add(edit self, marker: Marker) {
+  if @lines.size < @max_bytes { @lines.add(marker.line()) } else { @dropped += 1 }
+}
+
+pub fn Backlog.take_lines(edit self) -> Text {
+  if @dropped > 0 {
+    @lines.add(Marker.overflow(Overflow { markers: @dropped }).line())
+  }
+
+  @dropped = 0
+  replace(edit @lines, "")
+}
+
+// `batch` is kept after a failed save, to be tried again.
+pub type Writer { path: Path, batch: Text = "" }
+
+pub fn Writer.new(path: Path) -> Writer { Writer { path } }
+
+// Adds every unsaved marker to the file, even during a shutdown.
+pub fn Writer.save(edit self) {
+  @save_batch()
+  @batch = Unsaved.take_lines()
+  @save_batch()
+}
+
+fn Writer.save_batch(edit self) {
+  if @batch.is_empty() { return }
+  tasks.uncanceled(save_limit, () => io.append_lines(@path, @batch))
+  @batch.clear()
+}
+
+// Saves markers as they come, until the task is canceled.
+pub fn Writer.keep_saving(edit self) {
+  var is_failing = false
+  while tasks.sleep(if is_failing { retry_interval } else { save_interval }) is :woke {
+    @save() catch e {
+      if not is_failing { Log.line("can't save markers, and will keep trying: {e}") }
+      is_failing = true
+      continue
+    }
+
+    if is_failing { Log.line("saving markers again") }
+    is_failing = false
+  }
+}
