@@ -1,0 +1,138 @@
+// A run of packets whose counters belong together, and the test of whether another is one of them.
+//
+// A sequence number alone can't tell a long dropout from a restart. But in a dropout the timestamp
+// keeps pace with both the sequence number and the server's clock, and after a restart it doesn't.
+import ./counters { extend_sequence, extend_sequence_up_to, extend_timestamp }
+import ./options { ClockRate }
+import ./reorder { Gap, Point, Reorder }
+import ./rtp { Header }
+
+// How far a timestamp may be from where the server's clock says that it should be.
+pub const max_skew = 5s
+
+// How far a sequence number may move with no time to account for it. It's RFC 3550's MAX_MISORDER.
+const max_misorder = 100
+
+// No audio packet is taken to be shorter than this.
+const min_packet_time = 1ms
+
+pub data Settings { clock_rate: ClockRate, window: Duration }
+
+data Arrival { ticks: Int, at: Duration }
+
+pub type Stream {
+  pub readonly settings: Settings,
+  pub readonly reorder: Reorder,
+  pub readonly received: Int = 1,
+  pub readonly advanced: Duration,  // when the highest packet came
+  quickest: Arrival,                // the packet that the network delayed least
+  packet_ticks: Int? = none,        // the shortest step from one packet to the next
+}
+
+pub fn Stream.new(settings: Settings, header: Header, now: Duration) -> Stream {
+  point = Point { position: header.sequence, ticks: header.timestamp }
+  Stream {
+    settings,
+    reorder: Reorder.new(point, now),
+    advanced: now,
+    quickest: Arrival { ticks: point.ticks, at: now },
+  }
+}
+
+// Whole seconds are split off first, so that no count of ticks can overflow.
+fn Stream.time_of(self, ticks: Int) -> Duration {
+  rate = @settings.clock_rate
+  1s * (ticks / rate) + 1us * (ticks % rate * 1_000_000 / rate)
+}
+
+// Returns how far into the stream's audio a timestamp is.
+pub fn Stream.media_time(self, ticks: Int) -> Duration { @time_of(ticks - @reorder.first.ticks) }
+
+// Returns where the stream's audio begins on the timeline, going only by when its packets came.
+pub fn Stream.arrival_offset(self) -> Duration { @quickest.at - @media_time(@quickest.ticks) }
+
+fn Stream.is_on_schedule(self, ticks: Int, now: Duration) -> Bool {
+  (@time_of(ticks - @reorder.last.ticks) - (now - @advanced)).abs() <= max_skew
+}
+
+// `distance` is 0 for an awaited packet, and grows with how far outside the stream any other is.
+pub data Fit { point: Point, distance: Int }
+
+// Returns where a packet lies in this stream, or none if its counters are unrelated.
+pub fn Stream.fit(self, header: Header, now: Duration) -> Fit? {
+  (first, last) = (@reorder.first, @reorder.last)
+  ticks = extend_timestamp(header.timestamp, last.ticks)
+
+  // An awaited packet needn't be on schedule, since its gap may be minutes wide.
+  behind = Point { position: extend_sequence_up_to(header.sequence, last.position), ticks }
+  if @awaits(behind) { return Fit { point: behind, distance: 0 } }
+
+  point = Point { position: extend_sequence(header.sequence, last.position), ticks }
+  if not @is_on_schedule(ticks, now) or not @is_in_step(point) { return none }
+  if point.position < first.position and not @may_begin_at(point, now) { return none }
+  Fit {
+    point,
+    distance: 1 + max(max(point.position - last.position, first.position - point.position), 0),
+  }
+}
+
+fn Stream.awaits(self, point: Point) -> Bool {
+  gap = @reorder.gap_at(point.position) else return false
+  @time_of(gap.before.ticks - point.ticks) <= max_skew
+    and @time_of(point.ticks - gap.after.ticks) <= max_skew
+}
+
+// Whether the timestamp has moved far enough to account for the sequence number's move. A later
+// packet may have an earlier timestamp, as a key press has (RFC 4733).
+fn Stream.is_in_step(self, point: Point) -> Bool {
+  packets = point.position - @reorder.last.position
+  time = @time_of(point.ticks - @reorder.last.ticks)
+  if packets > 0 {
+    packets <= max_misorder + max(time / min_packet_time, 0)
+  } else {
+    time <= 0s and -packets <= max_misorder - time / min_packet_time
+  }
+}
+
+// The packet that came first may have overtaken a few others.
+fn Stream.may_begin_at(self, point: Point, now: Duration) -> Bool {
+  now - @reorder.began <= @settings.window
+    and @reorder.first.position - point.position <= max_misorder
+}
+
+// Records a packet at the point that `fit` found for it.
+pub fn Stream.add(edit self, point: Point, now: Duration) {
+  last = @reorder.last
+  if not @reorder.add(point, now) { return }
+
+  @received += 1
+  if point.position > last.position { @advanced = now }
+  if now - @media_time(point.ticks) < @arrival_offset() {
+    @quickest = Arrival { ticks: point.ticks, at: now }
+  }
+
+  step = point.ticks - last.ticks
+  if point.position == last.position + 1 and step > 0 {
+    @packet_ticks = min(step, @packet_ticks else step)
+  }
+}
+
+pub fn Stream.take_lost(edit self, now: Duration) -> List<Gap> {
+  @reorder.take_lost(now, @settings.window)
+}
+
+// Returns the media times at which a gap's missing audio begins and ends. No header says how long
+// the packet before it was, so that's taken to be as short as any, which errs toward a wider mark.
+pub fn Stream.missing_audio(self, gap: Gap) -> (Duration, Duration) {
+  require gap.size() > 0
+
+  span = max(gap.after.ticks - gap.before.ticks, 0)
+  even_share = span / (gap.size() + 1)
+  heard = min(even_share, @packet_ticks else even_share)
+  (@media_time(gap.before.ticks + heard), @media_time(gap.before.ticks + span))
+}
+
+// Returns the media time up to which every packet has either come or been given up on.
+pub fn Stream.settled_time(self) -> Duration {
+  @media_time(@reorder.settled().ticks + (@packet_ticks else 0))
+}

@@ -1,0 +1,92 @@
+const settings = Settings { clock_rate: 48_000, window: 200ms }
+
+fn header(sequence: Int, ticks: Int) -> Header {
+  Header { ssrc: 1, sequence: u16.wrap(sequence), timestamp: u32.wrap(ticks) }
+}
+
+fn Stream.hear(edit self, sequence: Int, ticks: Int, now: Duration) {
+  fit = @fit(header(sequence, ticks), now) else panic("the packet should fit")
+  @add(fit.point, now)
+}
+
+// Packets of 20 ms, from these counters, each arriving on time.
+fn steady(count: Int, sequence: Int = 0, ticks: Int = 0) -> Stream {
+  var stream = Stream.new(settings, header(sequence, ticks), 0s)
+  for index in 1..count {
+    stream.hear(sequence + index, ticks + 960 * index, 20ms * index)
+  }
+
+  stream
+}
+
+test "counters that wrap leave no gap" {
+  var stream = steady(10, each(65_526..65_536), (1 << 32) - 960 * each(1..10))
+  expect stream.take_lost(1m).is_empty()
+  expect stream.settled_time() == 200ms
+}
+
+test "the counters can wrap many times" {
+  var stream = steady(200_000, 65_000, 0xffff_0000)
+  expect stream.take_lost(2h).is_empty() and stream.settled_time() == 4000s
+}
+
+test "a packet can be overtaken across the wrap" {
+  var stream = steady(2, 65_533)
+  stream.hear(0, 960 * 3, 60ms)
+  stream.hear(65_535, 960 * 2, 70ms)
+  expect stream.take_lost(1m).is_empty()
+}
+
+test "minutes of loss are a gap, whose first packet can still come" {
+  var stream = steady(10)
+  stream.hear(12_000, 960 * 12_000, 4m)
+  stream.hear(10, 960 * 10, 4m + 100ms)
+  [gap] = stream.take_lost(5m) else panic("expected one gap")
+  expect gap.size() == 11_989 and stream.missing_audio(gap) == (220ms, 4m)
+}
+
+test "silence that wasn't sent is no gap, and a loss beside it begins where the audio stopped" {
+  var stream = steady(10)
+  stream.hear(10, 48_000 * 30, 30s)
+  expect stream.take_lost(31s).is_empty()
+
+  stream.hear(12, 48_000 * 40, 40s)
+  [gap] = stream.take_lost(41s) else panic("expected one gap")
+  expect stream.missing_audio(gap) == (30.02s, 40s)
+}
+
+test "a key press holds its timestamp while the audio goes on" {
+  var stream = steady(10)
+  stream.hear(10, 960 * 5, 200ms)
+  stream.hear(12, 960 * 5, 220ms)
+  stream.hear(11, 960 * 10, 230ms)
+  expect stream.take_lost(1m).is_empty()
+}
+
+test "unrelated counters don't fit" {
+  stream = steady(500, 1000, 480_000)
+  (sequence, ticks, now) = each(
+    (40_000, 77_777_777, 10s),  // Both are new.
+    (9000, 960_000, 10s),       // The sequence number alone jumps ahead,
+    (1450, 960_000, 10s),       // or back.
+    (1500, 9_000_000, 10s),     // The timestamp alone jumps ahead,
+    (1500, 0, 10s),             // or back.
+    (1000, 480_000, 10s),       // They begin again where they first did.
+    (1500, 960_000, 70s),       // They stood still for a minute.
+  )
+  expect stream.fit(header(sequence, ticks), now) is none
+}
+
+test "a duplicate fits, and changes nothing" {
+  var stream = steady(10)
+  stream.hear(each(0, 5, 9), 0, 1s)
+  expect stream == steady(10)
+}
+
+test "the quickest packet places the stream" {
+  var stream = Stream.new(settings, header(1, 960), 1.09s)
+  stream.hear(0, 0, 1.1s)
+  stream.hear(2, 1920, 1.1s)
+  stream.hear(3, 2880, 1.15s)
+  expect stream.arrival_offset() == 1.06s
+}
