@@ -1,0 +1,69 @@
+// A stream that has been accepted as part of a track, and the markers that describe it. All of a
+// segment's timing is kept here, so none of it can outlive the segment.
+import ./marker { Dropout, EndReason, Marker, SegmentEnd, SegmentStart, seconds }
+import ./reorder { Point }
+import ./stream { Stream }
+
+// Collects one track's markers, and numbers its segments.
+pub type Journal { pub readonly track: Text, segment_count: Int = 0, markers: List<Marker> = [] }
+
+pub fn Journal.new(track: Str) -> Journal { Journal { track } }
+
+pub fn Journal.take_markers(edit self) -> List<Marker> { replace(edit @markers, []) }
+
+pub type Segment {
+  pub readonly stream: Stream,
+  number: Int,
+  offset: Duration,  // Adding this to a media time gives its place on the timeline.
+  lost: Int = 0,
+}
+
+pub fn Segment.begin(take stream: Stream, ssrc: u32, edit journal: Journal) -> Segment {
+  journal.segment_count += 1
+  offset = stream.arrival_offset()
+  journal.markers.push(:segment_start(SegmentStart {
+    track: journal.track,
+    segment: journal.segment_count,
+    at: seconds(offset),
+    ssrc,
+    clock_rate: stream.settings.clock_rate,
+    sequence: u16.wrap(stream.reorder.first.position),
+    timestamp: u32.wrap(stream.reorder.first.ticks),
+  }))
+
+  Segment { stream, number: journal.segment_count, offset }
+}
+
+pub fn Segment.add(edit self, point: Point, now: Duration) { @stream.add(point, now) }
+
+// Writes a dropout marker for each gap whose window has passed.
+pub fn Segment.mark_dropouts(edit self, now: Duration, edit journal: Journal) {
+  for gap in @stream.take_lost(now) {
+    (from, to) = @stream.missing_audio(gap)
+    @lost += gap.size()
+    journal.markers.push(:dropout(Dropout {
+      track: journal.track,
+      segment: @number,
+      at: seconds(@offset + from),
+      media: seconds(from),
+      duration: seconds(to - from),
+      packets: gap.size(),
+      sequence: u16.wrap(gap.before.position + 1),
+    }))
+  }
+}
+
+// If packets are still awaited, as at a shutdown, the segment ends before them, since nobody can
+// say whether they were lost.
+pub fn Segment.end(take self, reason: EndReason, edit journal: Journal) {
+  media = @stream.settled_time()
+  journal.markers.push(:segment_end(SegmentEnd {
+    track: journal.track,
+    segment: @number,
+    at: seconds(@offset + media),
+    media: seconds(media),
+    reason,
+    received: @stream.received,
+    lost: @lost,
+  }))
+}
