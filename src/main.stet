@@ -10,25 +10,42 @@ import ./inlet { Inlet }
 import ./marker { Session, seconds }
 import ./marker_file { Unsaved }
 import ./options { Options }
-import ./rtp
+import ./stream { Settings }
+import ./track { Track }
 
 // The longest that a track goes without looking at the time.
 const tick = 20ms
 
 const shutdown_limit = 30s
 
-fn watch(name: Str, inlet: Inlet) {
-  var latest: u32? = none
-  while not tasks.is_canceled() {
-    inlet.wait(tick, datagram => log_new_source(name, edit latest, datagram))
-    inlet.drain(datagram => log_new_source(name, edit latest, datagram))
-  }
+// The shared timeline. It follows the steady clock, so setting the server's date doesn't move it.
+type Timeline { began: MonotonicTime }
+
+fn Timeline.now(self) -> Duration { Clock.monotonic() - @began }
+
+fn watch(name: Str, settings: Settings, inlet: Inlet, timeline: Timeline) {
+  var track = Track.new(name, settings)
+  while not tasks.is_canceled() { _ = take_turn(edit track, inlet, timeline) }
+
+  // Packets that were awaited at the shutdown still get their whole window.
+  stopped = timeline.now()
+  tasks.uncanceled(forever, () => {
+    while take_turn(edit track, inlet, timeline) - stopped <= settings.window {}
+  })
+
+  for marker in track.stop() { Unsaved.add(marker) }
 }
 
-fn log_new_source(name: Str, edit latest: u32?, datagram: [u8]) {
-  header = rtp.parse(datagram) else return
-  if latest != header.ssrc { Log.line("track {name}: hearing source {header.ssrc}") }
-  latest = header.ssrc
+// Receives what has come, and passes on the markers that are due. Returns the time that it reached.
+fn take_turn(edit track: Track, inlet: Inlet, timeline: Timeline) -> Duration {
+  inlet.wait(tick, datagram => track.receive(datagram, timeline.now()))
+
+  // The time is read before the sockets are emptied, so that however long the server was held up,
+  // it never gives up on a packet that's waiting in one.
+  now = timeline.now()
+  inlet.drain(datagram => track.receive(datagram, timeline.now()))
+  for marker in track.advance(now) { Unsaved.add(marker) }
+  now
 }
 
 // The exit code is 2 for a bad command line, and 1 if a port or the marker file can't be used.
@@ -42,13 +59,17 @@ fn main() -> u8 {
   inlets = tracks.map(((_, port, _)) => inlet.open(host, port))
   with Unsaved = marker_file.Backlog.new() {
     var writer = marker_file.Writer.new(out.path())
+    timeline = Timeline { began: Clock.monotonic() }
     Unsaved.add(:session(Session { started: Clock.now(), window: seconds(window) }))
     writer.save()
     _ = sockets.until_signal([:term, :int], shutdown_limit, () => {
       Console.line("ready")
       _ = tasks.all(
         () => writer.keep_saving(),
-        () => tasks.each_index(tracks.size, index => watch(tracks[index].0, inlets[index])),
+        () => tasks.each_index(tracks.size, index => {
+          (name, _, clock_rate) = tracks[index]
+          watch(name, Settings { clock_rate, window }, inlets[index], timeline)
+        }),
       )
       writer.save()
     })

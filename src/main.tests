@@ -1,11 +1,13 @@
 // These tests run the real main on a simulated network, disk and clock.
 import json
+import tasks
 import server/scenarios {
   checkpoint, power_loss, read_file, run_command, send_sigterm, start, udp_connect_to, wait,
   write_bytes,
 }
-import ./marker { Marker }
+import ./marker { Marker, Seconds }
 import ./packets
+import ./show { Sender }
 
 with scenarios
 
@@ -47,18 +49,27 @@ test "the server doesn't start if it can't write the file" {
   })
 }
 
-test "a guest is known by the port that their packets come to" {
-  with_server(() => {
-    since = checkpoint()
-    send("ann", packets.media(7, 1, 0))
-    send("bo", packets.media(8, 1, 0))
-    send("ann's control", packets.media(9, 1, 0))
-    expect since.was_logged("track ann: hearing source 7")
-    expect since.was_logged("track bo: hearing source 8")
-    expect since.was_logged("track ann: hearing source 9")
+fn saved_dropouts() -> List<(Text, u16, Int)> {
+  saved_markers().filter_map(marker => {
+    :dropout(gap) = marker else return none
+    (gap.track, gap.sequence, gap.packets)
+  })
+}
 
-    send_sigterm()
-    expect since.exit_codes() == [0]
+test "guests who send at once get their own dropouts, at their own clock rates" {
+  with_server(() => {
+    simulate(only: [], () => {
+      _ = tasks.all(
+        () => for index in [0, 1, 3, 2, 5] { send("ann", Sender {}.packet(index)) },
+        () => for index in [0, 1, 4] { send("bo", packets.media(7, u16(index), 160 * u32(index))) },
+      )
+    })
+
+    wait(1s)
+    expect saved_dropouts().sorted() == [("ann", 1004, 1), ("bo", 2, 2)]
+    for marker in saved_markers() {
+      if marker is :dropout(gap) { expect gap.duration == Seconds(0.02) * gap.packets }
+    }
   })
 }
 

@@ -1,0 +1,63 @@
+// Plays a made-up show to a track, for the tests.
+import ./marker { Dropout, Marker, SegmentStart }
+import ./packets
+import ./stream { Settings }
+import ./track { Track }
+
+pub const window = 200ms
+
+// A sender of 20 ms packets at 48 kHz. Its packet 0 has these counters, and is sent at `start`.
+pub data Sender {
+  ssrc: u32 = 7,
+  sequence: u16 = 1000,
+  timestamp: u32 = 50_000,
+  start: Duration = 0s,
+}
+
+pub fn Sender.packet(self, index: Int) -> List<u8> {
+  packets.media(@ssrc, u16.wrap(@sequence + index), u32.wrap(@timestamp + 960 * index))
+}
+
+pub data Show { arrivals: List<(Duration, List<u8>)> = [] }
+
+pub fn Show.add(edit self, at: Duration, take datagram: List<u8>) { @arrivals.push((at, datagram)) }
+
+// Delivers the packets from `from` up to `to`, each `delay` after it was sent.
+pub fn Show.send(edit self, sender: Sender, from: Int, to: Int, delay: Duration = 0s) {
+  for index in from..to {
+    @add(sender.start + 20ms * index + delay, sender.packet(index))
+  }
+}
+
+// Returns the markers, once the track has been stopped `linger` after the last arrival. The track
+// looks at the time just before each arrival, which is the worst moment for a late packet.
+pub fn Show.play(self, linger: Duration = 1s) -> List<Marker> {
+  var track = Track.new("ann", Settings { clock_rate: 48_000, window })
+  var markers = List<Marker>(), now = 0s
+  for (at, datagram) in @arrivals.sorted_by(arrival => arrival.0) {
+    pass_time(edit track, now, at, edit markers)
+    now = at
+    track.receive(datagram, now)
+  }
+
+  pass_time(edit track, now, now + linger, edit markers)
+  markers + track.stop()
+}
+
+fn pass_time(edit track: Track, from: Duration, to: Duration, edit markers: List<Marker>) {
+  for step in 1..=(to - from) / 50ms { markers.append(track.advance(from + 50ms * step)) }
+  markers.append(track.advance(to))
+}
+
+// Returns a few words for each marker.
+pub fn outline(markers: [Marker]) -> List<Text> {
+  markers.map(marker => match marker {
+    :session(_) => "session"
+    :segment_start(start) => "{start.segment} starts at {brief(start.at)}"
+    :dropout(gap) => "{gap.segment} lost {gap.packets} at {brief(gap.at)}"
+    :segment_end(end) => "{end.segment} ends at {brief(end.at)}: {end.reason.name}"
+    :overflow(_) => "overflow"
+  })
+}
+
+fn brief(time: marker.Seconds) -> Text { time.text().without_trailing_zeros() }

@@ -1,0 +1,83 @@
+// One source identifier (SSRC): its current segment, and the streams that might become its next.
+//
+// A packet that's unrelated to the segment may be a restart, or may be a stray. So it begins a
+// candidate, which only takes over if another packet follows it and the old segment has gone quiet.
+import ./marker { EndReason }
+import ./rtp { Header }
+import ./segment { Journal, Segment }
+import ./stream { Fit, Settings, Stream, max_skew }
+
+const max_candidates = 4
+
+// The candidates are in the order that they began.
+pub type Source { ssrc: u32, segment: Segment? = none, candidates: List<Stream> = [] }
+
+pub fn Source.new(ssrc: u32) -> Source { Source { ssrc } }
+
+pub fn Source.is_idle(self) -> Bool { @segment is none and @candidates.is_empty() }
+
+// A packet goes to the stream that it's closest to. After a long stall, the backlog begins a
+// candidate and then catches up with the old schedule, so the later packets fit both.
+pub fn Source.receive(edit self, settings: Settings, header: Header, now: Duration) {
+  closest = @closest_candidate(header, now)
+  if edit @segment is some(segment) and segment.stream.fit(header, now) is some(fit) {
+    is_outdone = closest is some((_, other)) and other.distance < fit.distance
+    if not is_outdone { return segment.add(fit.point, now) }
+  }
+
+  if closest is some((index, fit)) { return @candidates[index].add(fit.point, now) }
+  if @candidates.size >= max_candidates
+      and @candidates.find_min_by(it => it.received) is some(weakest) {
+    _ = @candidates.remove(weakest)
+  }
+
+  @candidates.push(Stream.new(settings, header, now))
+}
+
+fn Source.closest_candidate(self, header: Header, now: Duration) -> (Int, Fit)? {
+  var closest: (Int, Fit)? = none
+  for index, candidate in @candidates {
+    fit = candidate.fit(header, now) else continue
+    if closest is some((_, other)) and other.distance <= fit.distance { continue }
+    closest = (index, fit)
+  }
+
+  closest
+}
+
+// Writes the markers that are due. The segment ends once it has been silent for `silence_limit`.
+pub fn Source.advance(edit self, now: Duration, silence_limit: Duration, edit journal: Journal) {
+  @mark_dropouts(now, edit journal)
+  while @candidates.find_where(candidate => @may_take_over(candidate, now)) is some(index) {
+    @end_segment(:restart, edit journal)
+    @segment = Segment.begin(@candidates.remove(index), @ssrc, edit journal)
+    @mark_dropouts(now, edit journal)
+  }
+
+  @candidates.retain(candidate => not is_stray(candidate, now))
+  if @segment is some(segment) and now - segment.stream.advanced > silence_limit {
+    @end_segment(:silence, edit journal)
+  }
+}
+
+fn Source.mark_dropouts(edit self, now: Duration, edit journal: Journal) {
+  if edit @segment is some(segment) { segment.mark_dropouts(now, edit journal) }
+}
+
+pub fn Source.end_segment(edit self, reason: EndReason, edit journal: Journal) {
+  if @segment.take() is some(segment) { segment.end(reason, edit journal) }
+}
+
+// A candidate waits one window, so that its first packet is known. The old segment has to be quiet
+// for one too, so that it's awaiting nothing.
+fn Source.may_take_over(self, candidate: Stream, now: Duration) -> Bool {
+  window = candidate.settings.window
+  if candidate.received < 2 or now - candidate.reorder.began <= window { return false }
+  segment = @segment else return true
+  now - segment.stream.advanced > window and candidate.advanced >= segment.stream.advanced
+}
+
+// Whether a candidate has had time for its second packet, and for both of those waits.
+fn is_stray(candidate: Stream, now: Duration) -> Bool {
+  now - candidate.reorder.began > max_skew + 2 * candidate.settings.window
+}

@@ -1,0 +1,95 @@
+import ./show { Sender, Show, outline, window }
+
+const ann = Sender {}
+
+test "a packet is lost only if it misses its window" {
+  var show = Show {}
+  show.send(ann, 0, 50)
+  show.send(ann, 52, 100)
+
+  // Packet 52 opens the window for both.
+  show.add(20ms * 52 + window, ann.packet(50))
+  show.add(20ms * 52 + window + 1us, ann.packet(51))
+  expect outline(show.play()) == ["1 starts at 0", "1 lost 1 at 1.02", "1 ends at 2: shutdown"]
+}
+
+test "a two-minute outage is a dropout" {
+  var show = Show {}
+  show.send(ann, 0, 50)
+  show.send(ann, 6050, 6100)
+  expect outline(show.play()) == ["1 starts at 0", "1 lost 6000 at 1", "1 ends at 122: shutdown"]
+}
+
+test "five minutes of silence end a segment" {
+  var show = Show {}
+  show.send(ann, 0, 50)
+  show.send(ann, 20_000, 20_050)
+  expect outline(show.play())
+    == ["1 starts at 0", "1 ends at 1: silence", "2 starts at 400", "2 ends at 401: shutdown"]
+}
+
+test "a new identifier begins a segment, even if the counters go on" {
+  var show = Show {}
+  show.send(ann, 0, 50)
+  show.send(Sender { ssrc: 8 }, 60, 100)
+  expect outline(show.play())
+    == ["1 starts at 0", "2 starts at 1.2", "1 ends at 1: shutdown", "2 ends at 2: shutdown"]
+}
+
+test "unrelated counters begin a segment, and both keep their own dropouts" {
+  again = each(
+    Sender { sequence: 40_000, timestamp: 9_000_000, start: 10s },
+    Sender { sequence: 1650, timestamp: 530_000, start: 10s },    // Only the sequence number jumps.
+    Sender { sequence: 1500, timestamp: 9_000_000, start: 10s },  // Only the timestamp does.
+    Sender { start: 10s },                                        // They begin as they did before.
+  )
+  var show = Show {}
+  show.send(ann, 0, 496)
+  show.send(ann, 497, 498, delay: 150ms)  // This comes after the restart, but within its window.
+  show.send(ann, 498, 500)
+  show.send(again, 0, 2)
+  show.send(again, 3, 50)
+  expect outline(show.play()) == [
+    "1 starts at 0",
+    "1 lost 1 at 9.92",
+    "1 ends at 10: restart",
+    "2 starts at 10",
+    "2 lost 1 at 10.04",
+    "2 ends at 11: shutdown",
+  ]
+}
+
+test "the backlog after a stall is never marked lost" {
+  stall = each(1s, 4.99s, 5s, 5.01s, 5.1s, 8s)
+  var show = Show {}
+  show.send(ann, 0, 50)
+  for index in 50..1000 { show.add(max(20ms * index, 1s + stall), ann.packet(index)) }
+  expect outline(show.play())
+    == if stall <= 5s {
+      ["1 starts at 0", "1 ends at 20: shutdown"]
+    } else {
+      ["1 starts at 0", "1 ends at 1: restart", "2 starts at 1", "2 ends at 20: shutdown"]
+    }
+}
+
+test "strays, duplicates and very late packets don't break up a segment" {
+  var show = Show {}
+  show.send(ann, 0, 1000)
+  show.send(ann, 990, 1000, delay: 1s)
+  show.send(ann, 100, 110, delay: 8s)
+  show.send(Sender { ssrc: 99, start: 3s }, 0, 1)
+  for index in 1..10 {
+    show.send(Sender { timestamp: 400_000_000 * u32(index), start: 30ms * index }, 0, 1)
+  }
+
+  expect outline(show.play(linger: 1m)) == ["1 starts at 0", "1 ends at 20: shutdown"]
+}
+
+test "two restarts within one window are both seen" {
+  var show = Show {}
+  show.send(ann, 0, 3)
+  show.send(Sender { timestamp: 9_000_000, start: 60ms }, 0, 3)
+  show.send(Sender { timestamp: 99_000_000, start: 120ms }, 0, 3)
+  expect outline(show.play()).filter(line => line.contains("starts"))
+    == ["1 starts at 0", "2 starts at 0.06", "3 starts at 0.12"]
+}
