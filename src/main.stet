@@ -48,32 +48,37 @@ fn take_turn(edit track: Track, inlet: Inlet, timeline: Timeline) -> Duration {
   now
 }
 
+// Watches every track until the server is told to stop. Returns false if a socket failed first.
+fn serve(options: Options, inlets: [Inlet], timeline: Timeline) -> Bool {
+  tasks.each_index(inlets.size, index => {
+    (name, _, clock_rate) = options.tracks[index]
+    watch(name, Settings { clock_rate, window: options.window }, inlets[index], timeline)
+  }) catch e {
+    Log.line("stopping: {e}")
+    return false
+  }
+
+  true
+}
+
 // The exit code is 2 for a bad command line, and 1 if a port or the marker file can't be used.
 fn main() -> u8 {
   system.private_file_modes()
-  Options { tracks, out, window, host } = cli.read<Options>("drift-logger") catch e {
-    return cli.report(e)
-  }
-
+  options = cli.read<Options>("drift-logger") catch e { return cli.report(e) }
   _serving = serving.begin()
-  inlets = tracks.map(((_, port, _)) => inlet.open(host, port))
+  inlets = options.tracks.map(((_, port, _)) => inlet.open(options.host, port))
   with Unsaved = marker_file.Backlog.new() {
-    var writer = marker_file.Writer.new(out.path())
+    var writer = marker_file.Writer.new(options.out.path())
     timeline = Timeline { began: Clock.monotonic() }
-    Unsaved.add(:session(Session { started: Clock.now(), window: seconds(window) }))
+    Unsaved.add(:session(Session { started: Clock.now(), window: seconds(options.window) }))
     writer.save()
-    _ = sockets.until_signal([:term, :int], shutdown_limit, () => {
-      Console.line("ready")
-      _ = tasks.all(
-        () => writer.keep_saving(),
-        () => tasks.each_index(tracks.size, index => {
-          (name, _, clock_rate) = tracks[index]
-          watch(name, Settings { clock_rate, window }, inlets[index], timeline)
-        }),
-      )
-      writer.save()
-    })
-  }
 
-  0
+    (stopped_cleanly, _) = sockets.until_signal([:term, :int], shutdown_limit, () => {
+      Console.line("ready")
+      tasks.race(() => writer.keep_saving(), () => serve(options, inlets, timeline)).1
+    })
+
+    writer.save()
+    if stopped_cleanly { 0 } else { 1 }
+  }
 }

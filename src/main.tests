@@ -2,8 +2,8 @@
 import json
 import tasks
 import server/scenarios {
-  checkpoint, power_loss, read_file, run_command, send_sigterm, start, udp_connect_to, wait,
-  write_bytes,
+  checkpoint, main_host, power_loss, read_file, run_command, send_sigterm, set_disk_fault, start,
+  udp_connect_to, wait, write_bytes,
 }
 import ./marker { Marker, Seconds }
 import ./packets
@@ -70,6 +70,70 @@ test "guests who send at once get their own dropouts, at their own clock rates" 
     for marker in saved_markers() {
       if marker is :dropout(gap) { expect gap.duration == Seconds(0.02) * gap.packets }
     }
+  })
+}
+
+test "a shutdown gives awaited packets their window, and then saves every marker" {
+  with_server(() => {
+    since = checkpoint()
+    for index in [0, 1, 4] { send("ann", Sender {}.packet(index)) }
+    _ = tasks.all(
+      () => send_sigterm(),
+      () => {
+        wait(100ms)
+        send("ann", Sender {}.packet(3))
+        send("ann", Sender {}.packet(6))  // The server stops before it can know about packet 5.
+      },
+    )
+
+    expect since.exit_codes() == [0]
+    expect saved_dropouts() == [("ann", 1002, 1)]
+    expect saved_markers().last() is some(:segment_end(end)) and end.media == 0.1
+  })
+}
+
+test "a packet that comes in time isn't lost because the server was held up" {
+  with_server(() => {
+    for index in [0, 1, 4] { send("ann", Sender {}.packet(index)) }
+    _ = tasks.all(
+      () => main_host().pause(2s),
+      () => {
+        for index in [5, 6, 3, 2] { send("ann", Sender {}.packet(index)) }
+      },
+    )
+
+    wait(3s)
+    send_sigterm()
+    expect saved_dropouts().is_empty()
+    expect saved_markers().last() is some(:segment_end(end)) and end.received == 7
+  })
+}
+
+test "markers wait out a bad disk, and are saved once each" {
+  with_server(() => {
+    since = checkpoint()
+    set_disk_fault(each(:full, :error, :slow(3s)))
+    for index in [0, 1, 3] { send("ann", Sender {}.packet(index)) }
+    wait(1s)
+    for index in [50, 52, 51] { send("ann", Sender {}.packet(index)) }
+    wait(2s)
+    set_disk_fault(:ok)
+    wait(10s)
+    power_loss()
+    expect saved_dropouts() == [("ann", 1002, 1), ("ann", 1004, 46)]
+    expect since.was_logged("can't save markers") == since.was_logged("saving markers again")
+  })
+}
+
+test "markers that can't be saved by the shutdown make it fail" {
+  with_server(() => {
+    since = checkpoint()
+    set_disk_fault(:full)
+    for index in [0, 1, 3] { send("ann", Sender {}.packet(index)) }
+    wait(1s)
+    expect since.was_logged("can't save markers")
+    send_sigterm()
+    expect since.exit_codes() == [1]
   })
 }
 
