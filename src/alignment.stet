@@ -1,0 +1,69 @@
+// Works out a segment's offset and drift from its sender reports.
+//
+// A guest's wall clock may be set to anything, so it's only trusted for the time between reports.
+// When the reports arrived is what ties that clock to the shared timeline.
+
+// This is about a minute of reports: enough for one to cross the network quickly, and few enough
+// that the guest's clock hasn't wandered from the server's.
+const max_recent = 12
+
+// Between two reports, the media clock and the wall clock may differ by this much, and by a
+// thousandth of the time. More than that is a jump in one of them, and isn't drift.
+const max_wobble = 50ms
+
+// Over a shorter time, a rate of drift would mostly be noise.
+const min_drift_span = 4s
+
+// One sender report: its media time in the segment, its wall time, and when it came.
+pub data Reading { media: Duration, wall_time: Moment, arrival: Duration }
+
+// Returns how much more audio there is than wall time between two readings.
+fn gain(from: Reading, to: Reading) -> Duration {
+  (to.media - from.media) - (to.wall_time - from.wall_time)
+}
+
+// `baseline` is the first reading since the last jump, and `earlier` has the few before `latest`.
+pub type Alignment { pub readonly latest: Reading, baseline: Reading, earlier: List<Reading> = [] }
+
+pub fn Alignment.new(reading: Reading) -> Alignment {
+  Alignment { latest: reading, baseline: reading }
+}
+
+pub type Outcome = stale | steady | jumped(by: Duration)
+
+pub fn Alignment.add(edit self, reading: Reading) -> Outcome {
+  if reading.media <= @latest.media { return :stale }
+
+  // If it was the wall clock that jumped, the earlier readings would now misplace the audio.
+  step = gain(@latest, reading)
+  if step.abs() > max_wobble + (reading.media - @latest.media) / 1000 {
+    self = Alignment.new(reading)
+    return :jumped(step)
+  }
+
+  @earlier.push(@latest)
+  if @earlier.size >= max_recent { _ = @earlier.remove(0) }
+  @latest = reading
+  :steady
+}
+
+// Returns what to add to a media time to get its place on the timeline. Each recent reading says
+// when the latest would have come, with the same delay. The earliest answer has the least delay.
+pub fn Alignment.offset(self) -> Duration {
+  var at = @latest.arrival
+  for reading in @earlier {
+    at = min(at, reading.arrival + (@latest.wall_time - reading.wall_time))
+  }
+
+  at - @latest.media
+}
+
+// Returns how much the audio has gained on the guest's wall clock since the baseline.
+pub fn Alignment.drift(self) -> Duration { gain(@baseline, @latest) }
+
+// The same in parts per million, which is above zero if the media clock runs fast.
+pub fn Alignment.drift_ppm(self) -> F64? {
+  span = @latest.wall_time - @baseline.wall_time
+  if span < min_drift_span { return none }
+  @drift().float_seconds() / span.float_seconds() * 1e6
+}

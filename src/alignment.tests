@@ -1,0 +1,62 @@
+const wall_start = Moment.from_seconds(1_800_000_000)
+
+// Reports go out every 5 s, from 100 s into the session. The media clock is 100 ppm fast.
+fn reading(index: Int, delay: Duration = 30ms, clock_error: Duration = 0s) -> Reading {
+  Reading {
+    media: 5.0005s * index,
+    wall_time: wall_start + 5s * index + clock_error,
+    arrival: 100s + 5s * index + delay,
+  }
+}
+
+fn after_reports(count: Int) -> Alignment {
+  var alignment = Alignment.new(reading(0))
+  for index in 1..count { expect alignment.add(reading(index)) == :steady }
+  alignment
+}
+
+test "a fast media clock drifts ahead, and its offset falls to match" {
+  alignment = after_reports(721)
+  expect alignment.drift() == 360ms and alignment.offset() == 100.03s - 360ms
+  expect alignment.drift_ppm() is some(ppm) and (ppm - 100.0).abs() < 1e-9
+}
+
+test "one report gives an offset, but no rate of drift" {
+  expect after_reports(1).offset() == 100.03s and after_reports(1).drift_ppm() is none
+}
+
+test "a slow report moves nothing" {
+  var alignment = after_reports(3)
+  expect alignment.add(reading(3, delay: 2s)) == :steady
+  expect alignment.offset() == after_reports(4).offset()
+  expect alignment.drift() == after_reports(4).drift()
+}
+
+test "a repeated or overtaken report is ignored" {
+  var alignment = after_reports(3)
+  expect alignment.add(reading(each(1, 2), delay: 1s)) == :stale and alignment == after_reports(3)
+}
+
+test "a wall clock that's corrected doesn't move the audio, or count as drift" {
+  clock_error = each(-1h, -1s, 100ms, 1h)
+  var alignment = after_reports(3)
+  expect alignment.add(reading(3, clock_error: clock_error)) == :jumped(500us - clock_error)
+  expect alignment.add(reading(4, clock_error: clock_error)) == :steady
+  expect alignment.offset() == after_reports(5).offset() and alignment.drift() == 500us
+}
+
+test "audio that stalled is moved at once" {
+  var alignment = after_reports(3)
+  expect alignment.add(Reading { ..reading(3), media: reading(3).media - 300ms })
+    == :jumped(-299.5ms)
+  expect alignment.offset() == after_reports(4).offset() + 300ms
+}
+
+test "a wall clock that runs slow is followed to within a minute's error" {
+  var alignment = Alignment.new(reading(0))
+  for index in 1..721 {
+    _ = alignment.add(reading(index, clock_error: -250us * index))
+  }
+
+  expect (alignment.offset() - after_reports(721).offset()).abs() <= 3ms
+}
