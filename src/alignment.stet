@@ -2,6 +2,7 @@
 //
 // A guest's wall clock may be set to anything, so it's only trusted for the time between reports.
 // When the reports arrived is what ties that clock to the shared timeline.
+import ./marker { Ppm }
 
 // This is about a minute of reports: enough for one to cross the network quickly, and few enough
 // that the guest's clock hasn't wandered from the server's.
@@ -62,8 +63,8 @@ pub fn Alignment.offset(self) -> Duration {
 pub fn Alignment.drift(self) -> Duration { gain(@baseline, @latest) }
 
 // The same in parts per million, which is above zero if the media clock runs fast.
-pub fn Alignment.drift_ppm(self) -> F64? {
+pub fn Alignment.drift_ppm(self) -> Ppm? {
   span = @latest.wall_time - @baseline.wall_time
   if span < min_drift_span { return none }
-  @drift().float_seconds() / span.float_seconds() * 1e6
+  Ppm.units(try @drift().micros().mul_div(100_000_000, span.micros(), :half_even))
 }

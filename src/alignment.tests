@@ -18,7 +18,7 @@ fn after_reports(count: Int) -> Alignment {
 test "a fast media clock drifts ahead, and its offset falls to match" {
   alignment = after_reports(721)
   expect alignment.drift() == 360ms and alignment.offset() == 100.03s - 360ms
-  expect alignment.drift_ppm() is some(ppm) and (ppm - 100.0).abs() < 1e-9
+  expect alignment.drift_ppm() == 100.00
 }
 
 test "one report gives an offset, but no rate of drift" {

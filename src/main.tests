@@ -73,6 +73,26 @@ test "guests who send at once get their own dropouts, at their own clock rates" 
   })
 }
 
+test "guests line up although their wall clocks are an hour apart" {
+  with_server(() => {
+    udp_connect_to("bo's control", 8092)
+    _ = tasks.map([("ann", 960, 0s), ("bo", 160, 1h)], ((name, step, clock_error)) => {
+      for index in 0..20 {
+        timestamp = u32(step * index)
+        send(name, packets.media(7, u16(index), timestamp))
+      }
+
+      send("{name}'s control", packets.sender_report(7, Clock.now() + clock_error, u32(step * 20)))
+    })
+
+    wait(1s)
+    [:alignment(one), :alignment(other)] = saved_markers().filter(marker => marker is :alignment(_))
+      else panic("expected a marker for each guest")
+    expect one.track != other.track and one.media == 0.4 and other.media == 0.4
+    expect one.at == other.at and (one.sender_time - other.sender_time).abs() == 1h
+  })
+}
+
 test "a shutdown gives awaited packets their window, and then saves every marker" {
   with_server(() => {
     since = checkpoint()

@@ -8,6 +8,7 @@ pub fn seconds(time: Duration) -> Seconds { Seconds.units(time.micros()) }
 pub type Marker =
   | session(Session)
   | segment_start(SegmentStart)
+  | alignment(Aligned)
   | dropout(Dropout)
   | segment_end(SegmentEnd)
   | overflow(Overflow)
@@ -27,6 +28,20 @@ pub data SegmentStart {
   clock_rate: Int,
   sequence: u16,
   timestamp: u32,
+}
+
+pub type Ppm = Decimal(2)
+
+pub data Aligned {
+  track: Text,
+  segment: Int,
+  at: Seconds,
+  media: Seconds,
+  offset: Seconds,
+  drift: Seconds,
+  drift_ppm: Ppm?,
+  jump: Seconds?,
+  sender_time: Moment,
 }
 
 pub data Dropout {

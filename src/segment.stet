@@ -1,7 +1,9 @@
 // A stream that has been accepted as part of a track, and the markers that describe it. All of a
 // segment's timing is kept here, so none of it can outlive the segment.
-import ./marker { Dropout, EndReason, Marker, SegmentEnd, SegmentStart, seconds }
+import ./alignment { Alignment, Reading }
+import ./marker { Aligned, Dropout, EndReason, Marker, Seconds, SegmentEnd, SegmentStart, seconds }
 import ./reorder { Point }
+import ./rtcp { SenderReport }
 import ./stream { Stream }
 
 // Collects one track's markers, and numbers its segments.
@@ -15,6 +17,7 @@ pub type Segment {
   pub readonly stream: Stream,
   number: Int,
   offset: Duration,  // Adding this to a media time gives its place on the timeline.
+  alignment: Alignment? = none,
   lost: Int = 0,
 }
 
@@ -35,6 +38,41 @@ pub fn Segment.begin(take stream: Stream, ssrc: u32, edit journal: Journal) -> S
 }
 
 pub fn Segment.add(edit self, point: Point, now: Duration) { @stream.add(point, now) }
+
+// Writes an alignment marker, unless the report is stale. Returns false if it isn't this segment's.
+pub fn Segment.align(
+  edit self,
+  report: SenderReport,
+  arrival: Duration,
+  edit journal: Journal,
+) -> Bool {
+  media = @stream.report_time(report.timestamp, arrival) else return false
+  reading = Reading { media, wall_time: report.wall_time, arrival }
+  var alignment = @alignment else Alignment.new(reading), jump: Seconds? = none
+  if @alignment is not none {
+    match alignment.add(reading) {
+      :stale => return true
+      :steady => {}
+      :jumped(by) => jump = seconds(by)
+    }
+  }
+
+  @offset = alignment.offset()
+  journal.markers.push(:alignment(Aligned {
+    track: journal.track,
+    segment: @number,
+    at: seconds(@offset + media),
+    media: seconds(media),
+    offset: seconds(@offset),
+    drift: seconds(alignment.drift()),
+    drift_ppm: alignment.drift_ppm(),
+    jump,
+    sender_time: report.wall_time,
+  }))
+
+  @alignment = alignment
+  true
+}
 
 // Writes a dropout marker for each gap whose window has passed.
 pub fn Segment.mark_dropouts(edit self, now: Duration, edit journal: Journal) {

@@ -12,10 +12,16 @@ pub data Sender {
   sequence: u16 = 1000,
   timestamp: u32 = 50_000,
   start: Duration = 0s,
+  clock: Moment = Moment.from_seconds(1_800_000_000),  // what its wall clock reads then
 }
 
 pub fn Sender.packet(self, index: Int) -> List<u8> {
   packets.media(@ssrc, u16.wrap(@sequence + index), u32.wrap(@timestamp + 960 * index))
+}
+
+// Returns the report that's sent at the same time as a packet.
+pub fn Sender.report(self, index: Int) -> List<u8> {
+  packets.sender_report(@ssrc, @clock + 20ms * index, u32.wrap(@timestamp + 960 * index))
 }
 
 pub data Show { arrivals: List<(Duration, List<u8>)> = [] }
@@ -27,6 +33,10 @@ pub fn Show.send(edit self, sender: Sender, from: Int, to: Int, delay: Duration 
   for index in from..to {
     @add(sender.start + 20ms * index + delay, sender.packet(index))
   }
+}
+
+pub fn Show.report(edit self, sender: Sender, index: Int, delay: Duration = 0s) {
+  @add(sender.start + 20ms * index + delay, sender.report(index))
 }
 
 // Returns the markers, once the track has been stopped `linger` after the last arrival. The track
@@ -54,6 +64,7 @@ pub fn outline(markers: [Marker]) -> List<Text> {
   markers.map(marker => match marker {
     :session(_) => "session"
     :segment_start(start) => "{start.segment} starts at {brief(start.at)}"
+    :alignment(aligned) => "{aligned.segment} has offset {brief(aligned.offset)}"
     :dropout(gap) => "{gap.segment} lost {gap.packets} at {brief(gap.at)}"
     :segment_end(end) => "{end.segment} ends at {brief(end.at)}: {end.reason.name}"
     :overflow(_) => "overflow"

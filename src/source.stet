@@ -3,22 +3,35 @@
 // A packet that's unrelated to the segment may be a restart, or may be a stray. So it begins a
 // candidate, which only takes over if another packet follows it and the old segment has gone quiet.
 import ./marker { EndReason }
+import ./rtcp { SenderReport }
 import ./rtp { Header }
 import ./segment { Journal, Segment }
 import ./stream { Fit, Settings, Stream, max_skew }
 
 const max_candidates = 4
+const max_early_reports = 8
+
+// A report that no segment has taken. A sender's first often comes before its first packet.
+data EarlyReport { report: SenderReport, arrival: Duration }
 
 // The candidates are in the order that they began.
-pub type Source { ssrc: u32, segment: Segment? = none, candidates: List<Stream> = [] }
+pub type Source {
+  ssrc: u32,
+  settings: Settings,
+  segment: Segment? = none,
+  candidates: List<Stream> = [],
+  early_reports: List<EarlyReport> = [],
+}
 
-pub fn Source.new(ssrc: u32) -> Source { Source { ssrc } }
+pub fn Source.new(ssrc: u32, settings: Settings) -> Source { Source { ssrc, settings } }
 
-pub fn Source.is_idle(self) -> Bool { @segment is none and @candidates.is_empty() }
+pub fn Source.is_idle(self) -> Bool {
+  @segment is none and @candidates.is_empty() and @early_reports.is_empty()
+}
 
 // A packet goes to the stream that it's closest to. After a long stall, the backlog begins a
 // candidate and then catches up with the old schedule, so the later packets fit both.
-pub fn Source.receive(edit self, settings: Settings, header: Header, now: Duration) {
+pub fn Source.receive(edit self, header: Header, now: Duration) {
   closest = @closest_candidate(header, now)
   if edit @segment is some(segment) and segment.stream.fit(header, now) is some(fit) {
     is_outdone = closest is some((_, other)) and other.distance < fit.distance
@@ -31,7 +44,7 @@ pub fn Source.receive(edit self, settings: Settings, header: Header, now: Durati
     _ = @candidates.remove(weakest)
   }
 
-  @candidates.push(Stream.new(settings, header, now))
+  @candidates.push(Stream.new(@settings, header, now))
 }
 
 fn Source.closest_candidate(self, header: Header, now: Duration) -> (Int, Fit)? {
@@ -45,19 +58,39 @@ fn Source.closest_candidate(self, header: Header, now: Duration) -> (Int, Fit)? 
   closest
 }
 
+pub fn Source.receive_report(
+  edit self,
+  report: SenderReport,
+  now: Duration,
+  edit journal: Journal,
+) {
+  if edit @segment is some(segment) and segment.align(report, now, edit journal) { return }
+  if @early_reports.size >= max_early_reports { _ = @early_reports.remove(0) }
+  @early_reports.push(EarlyReport { report, arrival: now })
+}
+
 // Writes the markers that are due. The segment ends once it has been silent for `silence_limit`.
 pub fn Source.advance(edit self, now: Duration, silence_limit: Duration, edit journal: Journal) {
   @mark_dropouts(now, edit journal)
   while @candidates.find_where(candidate => @may_take_over(candidate, now)) is some(index) {
     @end_segment(:restart, edit journal)
-    @segment = Segment.begin(@candidates.remove(index), @ssrc, edit journal)
+    @begin_segment(@candidates.remove(index), edit journal)
     @mark_dropouts(now, edit journal)
   }
 
-  @candidates.retain(candidate => not is_stray(candidate, now))
+  // This leaves a candidate time for its second packet, and for both waits in `may_take_over`.
+  patience = max_skew + 2 * @settings.window
+  @candidates.retain(candidate => now - candidate.reorder.began <= patience)
+  @early_reports.retain(early => now - early.arrival <= patience)
   if @segment is some(segment) and now - segment.stream.advanced > silence_limit {
     @end_segment(:silence, edit journal)
   }
+}
+
+fn Source.begin_segment(edit self, take stream: Stream, edit journal: Journal) {
+  var segment = Segment.begin(stream, @ssrc, edit journal)
+  @early_reports.retain(early => not segment.align(early.report, early.arrival, edit journal))
+  @segment = segment
 }
 
 fn Source.mark_dropouts(edit self, now: Duration, edit journal: Journal) {
@@ -71,13 +104,8 @@ pub fn Source.end_segment(edit self, reason: EndReason, edit journal: Journal) {
 // A candidate waits one window, so that its first packet is known. The old segment has to be quiet
 // for one too, so that it's awaiting nothing.
 fn Source.may_take_over(self, candidate: Stream, now: Duration) -> Bool {
-  window = candidate.settings.window
+  window = @settings.window
   if candidate.received < 2 or now - candidate.reorder.began <= window { return false }
   segment = @segment else return true
   now - segment.stream.advanced > window and candidate.advanced >= segment.stream.advanced
-}
-
-// Whether a candidate has had time for its second packet, and for both of those waits.
-fn is_stray(candidate: Stream, now: Duration) -> Bool {
-  now - candidate.reorder.began > max_skew + 2 * candidate.settings.window
 }

@@ -76,6 +76,12 @@ pub fn Stream.fit(self, header: Header, now: Duration) -> Fit? {
   }
 }
 
+// Returns the media time of a report's timestamp, or none if it isn't from this stream's clock.
+pub fn Stream.report_time(self, timestamp: u32, arrival: Duration) -> Duration? {
+  ticks = extend_timestamp(timestamp, @reorder.last.ticks)
+  if @is_on_schedule(ticks, arrival) { @media_time(ticks) } else { none }
+}
+
 fn Stream.awaits(self, point: Point) -> Bool {
   gap = @reorder.gap_at(point.position) else return false
   @time_of(gap.before.ticks - point.ticks) <= max_skew

@@ -1,5 +1,6 @@
 // One guest's track. It takes datagrams and the time, and gives back markers.
 import ./marker { Marker }
+import ./rtcp
 import ./rtp
 import ./segment { Journal }
 import ./source { Source }
@@ -15,8 +16,19 @@ pub fn Track.new(name: Str, settings: Settings) -> Track {
 }
 
 pub fn Track.receive(edit self, datagram: [u8], now: Duration) {
-  header = rtp.parse(datagram) else return
-  @sources.get_or_insert(header.ssrc, Source.new(header.ssrc)).receive(@settings, header, now)
+  if rtcp.is_rtcp(datagram) {
+    messages = rtcp.parse(datagram) else return
+    for message in messages { @receive_message(message, now) }
+  } else {
+    header = rtp.parse(datagram) else return
+    @sources.get_or_insert(header.ssrc, Source.new(header.ssrc, @settings)).receive(header, now)
+  }
+}
+
+fn Track.receive_message(edit self, message: rtcp.Message, now: Duration) {
+  :report(report) = message else return
+  edit source = @sources.get_or_insert(report.ssrc, Source.new(report.ssrc, @settings))
+  source.receive_report(report, now, edit @journal)
 }
 
 // Returns the markers that are due. Every datagram that came before `now` has to be received first.

@@ -93,3 +93,53 @@ test "two restarts within one window are both seen" {
   expect outline(show.play()).filter(line => line.contains("starts"))
     == ["1 starts at 0", "2 starts at 0.06", "3 starts at 0.12"]
 }
+
+test "reports place a track, and its dropouts, more exactly than its packets can" {
+  var show = Show {}
+  show.report(ann, 0, delay: 10ms)  // It comes before the first packet.
+  show.send(ann, 0, 50, delay: 90ms)
+  show.send(ann, 51, 300, delay: 90ms)
+  show.report(ann, 250, delay: 400ms)
+  show.report(ann, 250, delay: 500ms)
+  expect outline(show.play()) == [
+    "1 starts at 0.09",
+    "1 has offset 0.01",
+    "1 lost 1 at 1.01",
+    "1 has offset 0.01",
+    "1 ends at 6.01: shutdown",
+  ]
+}
+
+test "old reports never place a restarted source, even if they come after the restart" {
+  again = Sender { ssrc: each(7, 8), timestamp: 9_000_000, start: 3s, clock: Moment.epoch() }
+  var show = Show {}
+  show.report(ann, 0)
+  show.send(ann, 0, 50)
+  show.report(ann, 49, delay: 3s)
+  show.send(again, 0, 100)
+  show.send(again, 101, 200)
+  show.report(again, 150)
+  expect outline(show.play()).filter(line => line.starts_with("2"))
+    == ["2 starts at 3", "2 lost 1 at 5", "2 has offset 3", "2 ends at 7: shutdown"]
+}
+
+test "a restarted source's first report waits for its own segment" {
+  again = Sender { timestamp: 9_000_000, start: 1s }
+  var show = Show {}
+  show.send(ann, 0, 50)
+  show.report(again, 0)
+  show.send(again, 0, 50, delay: 30ms)
+  expect outline(show.play()).filter(line => line.contains("offset")) == ["2 has offset 1"]
+}
+
+test "reports keep their place when the timestamp and the wall clock wrap" {
+  sender = Sender { timestamp: 0xffff_0000, clock: Moment.from_seconds(2_085_978_493) }
+  var show = Show {}
+  show.send(sender, 0, 300)
+  for index in [0, 250] { show.report(sender, index) }
+  expect show.play() is [_, _, :alignment(aligned), _]
+    and aligned.offset == 0
+    and aligned.media == 5
+    and aligned.drift_ppm == 0
+    and aligned.jump is none
+}
