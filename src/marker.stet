@@ -54,7 +54,7 @@ pub data Dropout {
   sequence: u16,  // of the first missing packet
 }
 
-pub type EndReason = restart | silence | shutdown
+pub type EndReason = goodbye | restart | silence | shutdown
 
 pub data SegmentEnd {
   track: Text,

@@ -18,3 +18,5 @@ pub fn sender_report(ssrc: u32, wall_time: Moment, timestamp: u32) -> List<u8> {
   bytes.grow_by(8, 0)
   bytes
 }
+
+pub fn goodbye(ssrc: u32) -> List<u8> { concat([[0x81, 203, 0, 1], ssrc.be_bytes()]) }

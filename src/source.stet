@@ -21,6 +21,7 @@ pub type Source {
   segment: Segment? = none,
   candidates: List<Stream> = [],
   early_reports: List<EarlyReport> = [],
+  goodbye: Duration? = none,  // when the sender said that it was leaving
 }
 
 pub fn Source.new(ssrc: u32, settings: Settings) -> Source { Source { ssrc, settings } }
@@ -69,14 +70,17 @@ pub fn Source.receive_report(
   @early_reports.push(EarlyReport { report, arrival: now })
 }
 
+pub fn Source.receive_goodbye(edit self, now: Duration) { @goodbye = now }
+
 // Writes the markers that are due. The segment ends once it has been silent for `silence_limit`.
 pub fn Source.advance(edit self, now: Duration, silence_limit: Duration, edit journal: Journal) {
   @mark_dropouts(now, edit journal)
   while @candidates.find_where(candidate => @may_take_over(candidate, now)) is some(index) {
-    @end_segment(:restart, edit journal)
-    @begin_segment(@candidates.remove(index), edit journal)
+    @take_over(@candidates.remove(index), edit journal)
     @mark_dropouts(now, edit journal)
   }
+
+  @act_on_goodbye(now, edit journal)
 
   // This leaves a candidate time for its second packet, and for both waits in `may_take_over`.
   patience = max_skew + 2 * @settings.window
@@ -87,10 +91,30 @@ pub fn Source.advance(edit self, now: Duration, silence_limit: Duration, edit jo
   }
 }
 
-fn Source.begin_segment(edit self, take stream: Stream, edit journal: Journal) {
+fn Source.take_over(edit self, take stream: Stream, edit journal: Journal) {
+  if @goodbye is some(said) and said <= stream.reorder.began {
+    @goodbye = none
+    @end_segment(:goodbye, edit journal)
+  } else {
+    @end_segment(:restart, edit journal)
+  }
+
   var segment = Segment.begin(stream, @ssrc, edit journal)
   @early_reports.retain(early => not segment.align(early.report, early.arrival, edit journal))
   @segment = segment
+}
+
+// A goodbye can overtake the last packets, so the segment ends only after a quiet window. If
+// packets are still coming a window later, the sender hasn't left.
+fn Source.act_on_goodbye(edit self, now: Duration, edit journal: Journal) {
+  said = @goodbye else return
+  advanced = @segment?.stream.advanced else said
+  if advanced - said > @settings.window {
+    @goodbye = none
+  } else if now - max(said, advanced) > @settings.window {
+    @goodbye = none
+    @end_segment(:goodbye, edit journal)
+  }
 }
 
 fn Source.mark_dropouts(edit self, now: Duration, edit journal: Journal) {

@@ -26,9 +26,13 @@ pub fn Track.receive(edit self, datagram: [u8], now: Duration) {
 }
 
 fn Track.receive_message(edit self, message: rtcp.Message, now: Duration) {
-  :report(report) = message else return
-  edit source = @sources.get_or_insert(report.ssrc, Source.new(report.ssrc, @settings))
-  source.receive_report(report, now, edit @journal)
+  match message {
+    :report(report) => {
+      edit source = @sources.get_or_insert(report.ssrc, Source.new(report.ssrc, @settings))
+      source.receive_report(report, now, edit @journal)
+    }
+    :goodbye(ssrc) => if edit @sources.get(ssrc) is some(source) { source.receive_goodbye(now) }
+  }
 }
 
 // Returns the markers that are due. Every datagram that came before `now` has to be received first.
