@@ -11,11 +11,12 @@ import ./marker { Session, seconds }
 import ./marker_file { Unsaved }
 import ./options { Options }
 import ./stream { Settings }
-import ./track { Track }
+import ./track { Ignored, Track }
 
 // The longest that a track goes without looking at the time.
 const tick = 20ms
 
+const log_interval = 10s
 const shutdown_limit = 30s
 
 // The shared timeline. It follows the steady clock, so setting the server's date doesn't move it.
@@ -25,7 +26,14 @@ fn Timeline.now(self) -> Duration { Clock.monotonic() - @began }
 
 fn watch(name: Str, settings: Settings, inlet: Inlet, timeline: Timeline) {
   var track = Track.new(name, settings)
-  while not tasks.is_canceled() { _ = take_turn(edit track, inlet, timeline) }
+  var next_log = log_interval
+  while not tasks.is_canceled() {
+    now = take_turn(edit track, inlet, timeline)
+    if now >= next_log {
+      log_ignored(name, track.take_ignored())
+      next_log = now + log_interval
+    }
+  }
 
   // Packets that were awaited at the shutdown still get their whole window.
   stopped = timeline.now()
@@ -33,6 +41,7 @@ fn watch(name: Str, settings: Settings, inlet: Inlet, timeline: Timeline) {
     while take_turn(edit track, inlet, timeline) - stopped <= settings.window {}
   })
 
+  log_ignored(name, track.take_ignored())
   for marker in track.stop() { Unsaved.add(marker) }
 }
 
@@ -46,6 +55,16 @@ fn take_turn(edit track: Track, inlet: Inlet, timeline: Timeline) -> Duration {
   inlet.drain(datagram => track.receive(datagram, timeline.now()))
   for marker in track.advance(now) { Unsaved.add(marker) }
   now
+}
+
+fn log_ignored(name: Str, ignored: Ignored) {
+  if ignored.malformed > 0 {
+    Log.line("track {name}: malformed or encrypted datagrams ignored: {ignored.malformed}")
+  }
+
+  if ignored.crowded_out > 0 {
+    Log.line("track {name}: too many sources, so new ones' packets ignored: {ignored.crowded_out}")
+  }
 }
 
 // Watches every track until the server is told to stop. Returns false if a socket failed first.

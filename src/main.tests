@@ -93,6 +93,20 @@ test "guests line up although their wall clocks are an hour apart" {
   })
 }
 
+test "malformed datagrams are counted in the log, and harm nothing" {
+  with_server(() => {
+    since = checkpoint()
+    send("ann", Sender {}.packet(0))
+    send("ann", "GET / HTTP/1.1")
+    send("ann", Sender {}.packet(1)[..11])
+    send("ann's control", Sender {}.report(1)[..27])
+    for index in [1, 3] { send("ann", Sender {}.packet(index)) }
+    wait(11s)
+    expect since.was_logged("track ann: malformed or encrypted datagrams ignored: 3")
+    expect saved_dropouts() == [("ann", 1002, 1)]
+  })
+}
+
 test "a shutdown gives awaited packets their window, and then saves every marker" {
   with_server(() => {
     since = checkpoint()

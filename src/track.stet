@@ -8,39 +8,69 @@ import ./stream { Settings }
 
 // A shorter silence is a dropout if packets went missing in it. A longer one ends the segment.
 const silence_limit = 5m
+const crowded_silence_limit = 5s
 
-pub type Track { settings: Settings, journal: Journal, sources: Map<u32, Source> = Map() }
+// Anyone can make up identifiers. Once half of these places are taken, a silent source soon gives
+// up its own, so a flood shuts new sources out only while it lasts.
+const max_sources = 256
+
+// Counts of the packets that a track couldn't use.
+pub data Ignored { malformed: Int = 0, crowded_out: Int = 0 }
+
+pub type Track {
+  settings: Settings,
+  journal: Journal,
+  sources: Map<u32, Source> = Map(),
+  ignored: Ignored = Ignored {},
+}
 
 pub fn Track.new(name: Str, settings: Settings) -> Track {
   Track { settings, journal: Journal.new(name) }
 }
 
 pub fn Track.receive(edit self, datagram: [u8], now: Duration) {
-  if rtcp.is_rtcp(datagram) {
-    messages = rtcp.parse(datagram) else return
+  if rtcp.is_rtcp(datagram) and rtcp.parse(datagram) is some(messages) {
     for message in messages { @receive_message(message, now) }
+  } else if not rtcp.is_rtcp(datagram) and rtp.parse(datagram) is some(header) {
+    @admit(header.ssrc)
+    if edit @sources.get(header.ssrc) is some(source) { source.receive(header, now) }
   } else {
-    header = rtp.parse(datagram) else return
-    @sources.get_or_insert(header.ssrc, Source.new(header.ssrc, @settings)).receive(header, now)
+    @ignored.malformed += 1
   }
 }
 
 fn Track.receive_message(edit self, message: rtcp.Message, now: Duration) {
   match message {
     :report(report) => {
-      edit source = @sources.get_or_insert(report.ssrc, Source.new(report.ssrc, @settings))
+      @admit(report.ssrc)
+      edit source = @sources.get(report.ssrc) else return
       source.receive_report(report, now, edit @journal)
     }
     :goodbye(ssrc) => if edit @sources.get(ssrc) is some(source) { source.receive_goodbye(now) }
   }
 }
 
+// Adds a source if it's new and there's room.
+fn Track.admit(edit self, ssrc: u32) {
+  if @sources.has(ssrc) { return }
+  if @sources.size < max_sources {
+    @sources[ssrc] = Source.new(ssrc, @settings)
+  } else {
+    @ignored.crowded_out += 1
+  }
+}
+
 // Returns the markers that are due. Every datagram that came before `now` has to be received first.
 pub fn Track.advance(edit self, now: Duration) -> List<Marker> {
-  for _, edit source in @sources { source.advance(now, silence_limit, edit @journal) }
+  is_crowded = @sources.size >= max_sources / 2
+  limit = if is_crowded { @settings.window + crowded_silence_limit } else { silence_limit }
+  for _, edit source in @sources { source.advance(now, limit, edit @journal) }
   @sources.retain((_, source) => not source.is_idle())
   @journal.take_markers()
 }
+
+// Returns what has been ignored since the last call.
+pub fn Track.take_ignored(edit self) -> Ignored { replace(edit @ignored, Ignored {}) }
 
 // Ends every segment, and returns the last markers.
 pub fn Track.stop(take self) -> List<Marker> {

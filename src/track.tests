@@ -177,3 +177,24 @@ test "a goodbye is forgotten if the packets go on" {
   show.send(ann, 150, 200)
   expect outline(show.play()) == ["1 starts at 0", "1 lost 50 at 2", "1 ends at 4: shutdown"]
 }
+
+test "a flood of made-up sources spares a guest, and leaves room for the next soon after" {
+  var show = Show {}
+  show.send(ann, 0, 500)
+  show.send(ann, 501, 600)
+  for ssrc in 1000..2000 { show.send(Sender { ssrc: u32(ssrc), start: 1s }, 0, 2) }
+  show.send(Sender { ssrc: 8, start: 7s }, 0, 50)
+
+  lines = outline(show.play())
+  expect lines.count(line => line.contains("starts")) == max_sources + 1
+  expect lines.filter(line => line.starts_with("1 "))
+    == ["1 starts at 0", "1 lost 1 at 10", "1 ends at 12: shutdown"]
+  expect lines.has("{max_sources + 1} starts at 7")
+}
+
+test "a source is forgotten once it's silent" {
+  var track = Track.new("ann", Settings { clock_rate: 48_000, window })
+  for ssrc in 0..max_sources + 3 { track.receive(Sender { ssrc: u32(ssrc) }.report(0), 0s) }
+  expect track.take_ignored() == Ignored { crowded_out: 3 }
+  expect track.advance(1m).is_empty() and track.sources.is_empty()
+}
