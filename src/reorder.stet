@@ -26,13 +26,14 @@ pub fn Reorder.new(point: Point, now: Duration) -> Reorder {
   Reorder { first: point, last: point, began: now }
 }
 
-fn Reorder.find_gap(self, position: Int) -> Int? {
-  index = @gaps.partition_point(gap => gap.after.position <= position)
-  if index < @gaps.size and @gaps[index].has(position) { index } else { none }
+// Returns the index of the gap that has this packet. The gaps have to be in order.
+pub fn find_gap(gaps: [Gap], position: Int) -> Int? {
+  index = gaps.partition_point(gap => gap.after.position <= position)
+  if index < gaps.size and gaps[index].has(position) { index } else { none }
 }
 
 // Returns the gap in which this packet is still awaited.
-pub fn Reorder.gap_at(self, position: Int) -> Gap? { @gaps[try @find_gap(position)] }
+pub fn Reorder.gap_at(self, position: Int) -> Gap? { @gaps[try find_gap(@gaps, position)] }
 
 // Returns the highest packet that has nothing awaited before it.
 pub fn Reorder.settled(self) -> Point { @gaps.first()?.before else @last }
@@ -46,7 +47,7 @@ pub fn Reorder.add(edit self, point: Point, now: Duration) -> Bool {
     @open_gap(0, Gap { before: point, after: @first, opened: @began })
     @first = point
   } else {
-    index = @find_gap(point.position) else return false
+    index = find_gap(@gaps, point.position) else return false
     gap = @gaps.remove(index)
     @open_gap(index, Gap { ..gap, before: point })
     @open_gap(index, Gap { ..gap, after: point })

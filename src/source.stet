@@ -82,13 +82,20 @@ pub fn Source.advance(edit self, now: Duration, silence_limit: Duration, edit jo
 
   @act_on_goodbye(now, edit journal)
 
-  // This leaves a candidate time for its second packet, and for both waits in `may_take_over`.
-  patience = max_skew + 2 * @settings.window
-  @candidates.retain(candidate => now - candidate.reorder.began <= patience)
-  @early_reports.retain(early => now - early.arrival <= patience)
+  @drop_strays(now, silence_limit)
   if @segment is some(segment) and now - segment.stream.advanced > silence_limit {
     @end_segment(:silence, edit journal)
   }
+}
+
+// A candidate was a stray if the old segment went on for a whole window after it began.
+fn Source.drop_strays(edit self, now: Duration, silence_limit: Duration) {
+  if @segment?.stream.advanced is some(advanced) {
+    @candidates.retain(candidate => advanced - candidate.reorder.began <= @settings.window)
+  }
+
+  @candidates.retain(candidate => now - candidate.advanced <= silence_limit)
+  @early_reports.retain(early => now - early.arrival <= max_skew + 2 * @settings.window)
 }
 
 fn Source.take_over(edit self, take stream: Stream, edit journal: Journal) {

@@ -4,7 +4,7 @@
 // keeps pace with both the sequence number and the server's clock, and after a restart it doesn't.
 import ./counters { extend_sequence, extend_sequence_up_to, extend_timestamp }
 import ./options { ClockRate }
-import ./reorder { Gap, Point, Reorder }
+import ./reorder { Gap, Point, Reorder, find_gap }
 import ./rtp { Header }
 
 // How far a timestamp may be from where the server's clock says that it should be.
@@ -15,6 +15,8 @@ const max_misorder = 100
 
 // No audio packet is taken to be shorter than this.
 const min_packet_time = 1ms
+
+const sequence_range = 1 << 16
 
 pub data Settings { clock_rate: ClockRate, window: Duration }
 
@@ -27,6 +29,7 @@ pub type Stream {
   pub readonly advanced: Duration,  // when the highest packet came
   quickest: Arrival,                // the packet that the network delayed least
   packet_ticks: Int? = none,        // the shortest step from one packet to the next
+  given_up: List<Gap> = [],         // the lost gaps that a sequence number can still name
 }
 
 pub fn Stream.new(settings: Settings, header: Header, now: Duration) -> Stream {
@@ -67,6 +70,10 @@ pub fn Stream.fit(self, header: Header, now: Duration) -> Fit? {
   behind = Point { position: extend_sequence_up_to(header.sequence, last.position), ticks }
   if @awaits(behind) { return Fit { point: behind, distance: 0 } }
 
+  // A packet that was marked lost is no sign of a restart, however late it comes. But it fits only
+  // as a last resort, since a sender that restarts with the same counters sends those again.
+  if @gave_up_on(behind) { return Fit { point: behind, distance: sequence_range } }
+
   point = Point { position: extend_sequence(header.sequence, last.position), ticks }
   if not @is_on_schedule(ticks, now) or not @is_in_step(point) { return none }
   if point.position < first.position and not @may_begin_at(point, now) { return none }
@@ -86,6 +93,11 @@ fn Stream.awaits(self, point: Point) -> Bool {
   gap = @reorder.gap_at(point.position) else return false
   @time_of(gap.before.ticks - point.ticks) <= max_skew
     and @time_of(point.ticks - gap.after.ticks) <= max_skew
+}
+
+fn Stream.gave_up_on(self, point: Point) -> Bool {
+  index = find_gap(@given_up, point.position) else return false
+  @given_up[index].before.ticks <= point.ticks <= @given_up[index].after.ticks
 }
 
 // Whether the timestamp has moved far enough to account for the sequence number's move. A later
@@ -124,7 +136,11 @@ pub fn Stream.add(edit self, point: Point, now: Duration) {
 }
 
 pub fn Stream.take_lost(edit self, now: Duration) -> List<Gap> {
-  @reorder.take_lost(now, @settings.window)
+  lost = @reorder.take_lost(now, @settings.window)
+  @given_up.extend(lost)
+  oldest = @reorder.last.position - sequence_range
+  @given_up.remove_range(0, @given_up.partition_point(gap => gap.after.position <= oldest))
+  lost
 }
 
 // Returns the media times at which a gap's missing audio begins and ends. No header says how long

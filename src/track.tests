@@ -1,3 +1,4 @@
+import ./marker { Seconds }
 import ./packets
 import ./show { Sender, Show, outline, window }
 
@@ -19,6 +20,13 @@ test "a two-minute outage is a dropout" {
   show.send(ann, 0, 50)
   show.send(ann, 6050, 6100)
   expect outline(show.play()) == ["1 starts at 0", "1 lost 6000 at 1", "1 ends at 122: shutdown"]
+}
+
+test "an outage just after the first packet is a dropout too" {
+  var show = Show {}
+  show.send(ann, 0, 1)
+  show.send(ann, 271, 273)
+  expect outline(show.play()) == ["1 starts at 0", "1 lost 270 at 0.02", "1 ends at 5.46: shutdown"]
 }
 
 test "five minutes of silence end a segment" {
@@ -84,6 +92,14 @@ test "strays, duplicates and very late packets don't break up a segment" {
   }
 
   expect outline(show.play(linger: 1m)) == ["1 starts at 0", "1 ends at 20: shutdown"]
+}
+
+test "lost packets that turn up much later, in a silence, aren't a restart" {
+  var show = Show {}
+  show.send(ann, 0, 1)
+  show.send(ann, 199, 202, delay: each(5.02s, 1m))
+  show.send(ann, 202, 204)
+  expect outline(show.play()) == ["1 starts at 0", "1 lost 201 at 0.02", "1 ends at 4.08: shutdown"]
 }
 
 test "two restarts within one window are both seen" {
@@ -197,4 +213,123 @@ test "a source is forgotten once it's silent" {
   for ssrc in 0..max_sources + 3 { track.receive(Sender { ssrc: u32(ssrc) }.report(0), 0s) }
   expect track.take_ignored() == Ignored { crowded_out: 3 }
   expect track.advance(1m).is_empty() and track.sources.is_empty()
+}
+
+// What the network does to a packet. The longest delay is just under the window.
+type Delay = Int where 0 <= it < 200
+type Fate = delayed(Delay) | doubled(Delay, Delay) | dropped | far_too_late
+
+// How many packets there are before the counters wrap.
+type Headroom = Int where 0 <= it <= 40
+
+test "whatever the network does, exactly the missing packets are marked" (
+  fates: List<Fate>,
+  sequence_wrap: Headroom,
+  timestamp_wrap: Headroom,
+) {
+  sender = Sender { sequence: u16.wrap(-sequence_wrap), timestamp: u32.wrap(-960 * timestamp_wrap) }
+  var show = Show {}, missing = List<Int>()
+  show.send(sender, 0, 1)
+  for at, fate in fates {
+    index = at + 1
+    match fate {
+      :delayed(delay) => show.send(sender, index, index + 1, 1ms * delay)
+      :doubled(one, other) => for delay in [one, other] {
+        show.send(sender, index, index + 1, 1ms * delay)
+      }
+      :dropped => missing.push(index)
+      :far_too_late => {
+        show.send(sender, index, index + 1, 20ms * fates.size + 1s)
+        missing.push(index)
+      }
+    }
+  }
+
+  show.send(sender, fates.size + 1, fates.size + 3)
+
+  markers = show.play()
+  [:segment_start(start), .., :segment_end(end)] = markers else panic("expected a segment")
+  expect start.sequence == sender.sequence and end.media == Seconds(0.02) * (fates.size + 3)
+  expect end.lost == missing.size and end.received == fates.size + 3 - missing.size
+
+  var marked = List<Int>()
+  for marker in markers[1..markers.size - 1] {
+    :dropout(gap) = marker else panic("expected only one segment")
+    first = Int(gap.sequence -% sender.sequence)
+    expect gap.at == Seconds(0.02) * first and gap.duration == Seconds(0.02) * gap.packets
+    for index in first..first + gap.packets { marked.push(index) }
+  }
+
+  expect marked == missing
+}
+
+test "counters that restart anywhere far off begin a fresh segment" (
+  sequence: u16,
+  timestamp: u32,
+) {
+  is_far_off = Int(i32.wrap(timestamp -% ann.timestamp)).abs() > 48_000 * 20
+  if not is_far_off { return }
+  var show = Show {}
+  show.send(ann, 0, 50)
+  show.send(Sender { sequence, timestamp, start: 1s }, 0, 50)
+  expect outline(show.play())
+    == ["1 starts at 0", "1 ends at 1: restart", "2 starts at 1", "2 ends at 2: shutdown"]
+}
+
+// Small steps keep the counters close enough to be taken for related.
+type Move =
+  | media(other_source: Bool, sequence_step: i8, timestamp_step: i16)
+  | leap(sequence: u16, timestamp: u32)
+  | report(other_source: Bool, wall_seconds: u32)
+  | goodbye(other_source: Bool)
+  | noise(List<u8>)
+  | pause(ms: u8)
+  | long_pause(seconds: u8)
+
+test "whatever a sender does, each segment's markers lie between its start and its end" (
+  moves: List<Move>,
+) {
+  var show = Show {}, now = 0s, sequence = u16(0), timestamp = u32(0)
+  for move in moves {
+    match move {
+      :media(other_source, sequence_step, timestamp_step) => {
+        sequence +%= u16.wrap(sequence_step)
+        timestamp +%= u32.wrap(timestamp_step)
+        show.add(now, packets.media(ssrc_of(other_source), sequence, timestamp))
+      }
+      :leap(new_sequence, new_timestamp) => (sequence, timestamp) = (new_sequence, new_timestamp)
+      :report(other_source, wall_seconds) => {
+        wall_time = Moment.from_seconds(wall_seconds)
+        show.add(now, packets.sender_report(ssrc_of(other_source), wall_time, timestamp))
+      }
+      :goodbye(other_source) => show.add(now, packets.goodbye(ssrc_of(other_source)))
+      :noise(bytes) => show.add(now, bytes)
+      :pause(ms) => now += 1ms * ms
+      :long_pause(seconds) => now += 1s * seconds
+    }
+  }
+
+  var lost_in_open = Map<Int, Int>(), started = 0
+  for marker in show.play() {
+    match marker {
+      :segment_start(start) => {
+        started += 1
+        expect start.segment == started
+        lost_in_open[started] = 0
+      }
+      :alignment(aligned) => expect lost_in_open.has(aligned.segment)
+      :dropout(gap) => {
+        expect lost_in_open.has(gap.segment) and gap.packets > 0 and gap.duration >= 0
+        lost_in_open.get_or_insert(gap.segment, 0) += gap.packets
+      }
+      :segment_end(end) => expect lost_in_open.swap_remove(end.segment) == end.lost
+      :session(_) | :overflow(_) => panic("a track doesn't write these")
+    }
+  }
+
+  expect lost_in_open.is_empty()
+}
+
+fn ssrc_of(other_source: Bool) -> u32 {
+  if other_source { 8 } else { 7 }
 }
