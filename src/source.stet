@@ -11,6 +11,15 @@ import ./stream { Fit, Settings, Stream, max_skew }
 const max_candidates = 4
 const max_early_reports = 8
 
+// It keeps its packets' headers, in case they turn out to be the old segment's after all.
+data Candidate { stream: Stream, headers: List<Header> }
+
+fn Candidate.add(edit self, header: Header, fit: Fit, now: Duration) {
+  @stream.add(fit.point, now)
+  is_new = @stream.received > @headers.size
+  if is_new { @headers.push(header) }
+}
+
 // A report that no segment has taken. A sender's first often comes before its first packet.
 data EarlyReport { report: SenderReport, arrival: Duration }
 
@@ -19,7 +28,7 @@ pub type Source {
   ssrc: u32,
   settings: Settings,
   segment: Segment? = none,
-  candidates: List<Stream> = [],
+  candidates: List<Candidate> = [],
   early_reports: List<EarlyReport> = [],
   goodbye: Duration? = none,  // when the sender said that it was leaving
 }
@@ -39,19 +48,19 @@ pub fn Source.receive(edit self, header: Header, now: Duration) {
     if not is_outdone { return segment.add(fit.point, now) }
   }
 
-  if closest is some((index, fit)) { return @candidates[index].add(fit.point, now) }
+  if closest is some((index, fit)) { return @candidates[index].add(header, fit, now) }
   if @candidates.size >= max_candidates
-      and @candidates.find_min_by(it => it.received) is some(weakest) {
+      and @candidates.find_min_by(candidate => candidate.stream.received) is some(weakest) {
     _ = @candidates.remove(weakest)
   }
 
-  @candidates.push(Stream.new(@settings, header, now))
+  @candidates.push(Candidate { stream: Stream.new(@settings, header, now), headers: [header] })
 }
 
 fn Source.closest_candidate(self, header: Header, now: Duration) -> (Int, Fit)? {
   var closest: (Int, Fit)? = none
   for index, candidate in @candidates {
-    fit = candidate.fit(header, now) else continue
+    fit = candidate.stream.fit(header, now) else continue
     if closest is some((_, other)) and other.distance <= fit.distance { continue }
     closest = (index, fit)
   }
@@ -75,13 +84,12 @@ pub fn Source.receive_goodbye(edit self, now: Duration) { @goodbye = now }
 // Writes the markers that are due. The segment ends once it has been silent for `silence_limit`.
 pub fn Source.advance(edit self, now: Duration, silence_limit: Duration, edit journal: Journal) {
   @mark_dropouts(now, edit journal)
-  while @candidates.find_where(candidate => @may_take_over(candidate, now)) is some(index) {
-    @take_over(@candidates.remove(index), edit journal)
+  while @candidates.find_where(candidate => @may_take_over(candidate.stream, now)) is some(index) {
+    @take_over(@candidates.remove(index).stream, edit journal)
     @mark_dropouts(now, edit journal)
   }
 
   @act_on_goodbye(now, edit journal)
-
   @drop_strays(now, silence_limit)
   if @segment is some(segment) and now - segment.stream.advanced > silence_limit {
     @end_segment(:silence, edit journal)
@@ -91,10 +99,10 @@ pub fn Source.advance(edit self, now: Duration, silence_limit: Duration, edit jo
 // A candidate was a stray if the old segment went on for a whole window after it began.
 fn Source.drop_strays(edit self, now: Duration, silence_limit: Duration) {
   if @segment?.stream.advanced is some(advanced) {
-    @candidates.retain(candidate => advanced - candidate.reorder.began <= @settings.window)
+    @candidates.retain(candidate => advanced - candidate.stream.reorder.began <= @settings.window)
   }
 
-  @candidates.retain(candidate => now - candidate.advanced <= silence_limit)
+  @candidates.retain(candidate => now - candidate.stream.advanced <= silence_limit)
   @early_reports.retain(early => now - early.arrival <= max_skew + 2 * @settings.window)
 }
 
@@ -125,7 +133,20 @@ fn Source.act_on_goodbye(edit self, now: Duration, edit journal: Journal) {
 }
 
 fn Source.mark_dropouts(edit self, now: Duration, edit journal: Journal) {
-  if edit @segment is some(segment) { segment.mark_dropouts(now, edit journal) }
+  edit segment = @segment else return
+  @candidates.retain(candidate => not reclaim(edit segment, candidate.headers, now))
+  segment.mark_dropouts(now, edit journal)
+}
+
+// A stall's backlog can be too late to fit the segment, and be followed by live packets that do.
+// It then lies in the segment's gap, and mustn't be marked lost. Returns false if it doesn't.
+fn reclaim(edit segment: Segment, headers: [Header], now: Duration) -> Bool {
+  if segment.stream.fit(headers[0], now)?.distance != 0 { return false }
+  for header in headers {
+    if segment.stream.fit(header, now) is some(fit) { segment.add(fit.point, now) }
+  }
+
+  true
 }
 
 pub fn Source.end_segment(edit self, reason: EndReason, edit journal: Journal) {

@@ -81,6 +81,40 @@ test "the backlog after a stall is never marked lost" {
     }
 }
 
+test "after a stall that overflowed a queue, only the packets that never came are marked" {
+  var show = Show {}
+  show.send(ann, 0, 50)
+  for index in 50..80 { show.add(19.99s, ann.packet(index)) }
+  show.send(ann, 1000, 1050)
+  expect outline(show.play()) == ["1 starts at 0", "1 lost 920 at 1.6", "1 ends at 21: shutdown"]
+}
+
+// The network holds everything for a while, in a queue that drops what doesn't fit.
+type Packets = Int where 0 <= it <= 1000
+
+test "no stall makes a packet that came look lost" (
+  before: Packets,
+  queued: Packets,
+  dropped: Packets,
+) {
+  (stall, overflow, live) = (before + 1, before + 1 + queued, before + 1 + queued + dropped)
+  var show = Show {}
+  show.send(ann, 0, stall)
+  for index in stall..overflow { show.add(20ms * live, ann.packet(index)) }
+  show.send(ann, live, live + 20)
+
+  var received = 0
+  for marker in show.play() {
+    if marker is :dropout(gap) {
+      expect gap.sequence == 1000 + overflow and gap.packets == dropped
+    }
+
+    if marker is :segment_end(end) { received += end.received }
+  }
+
+  expect received >= queued + 20
+}
+
 test "strays, duplicates and very late packets don't break up a segment" {
   var show = Show {}
   show.send(ann, 0, 1000)
