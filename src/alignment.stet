@@ -33,6 +33,11 @@ pub fn Alignment.new(reading: Reading) -> Alignment {
 pub type Outcome = stale | steady | jumped(by: Duration)
 
 pub fn Alignment.add(edit self, reading: Reading) -> Outcome {
+  // Nothing from before a jump is used after it.
+  claim if result is :jumped(_) {
+    @offset() == reading.arrival - reading.media and @drift() == 0s
+  }
+
   if reading.media <= @latest.media { return :stale }
 
   // If it was the wall clock that jumped, the earlier readings would now misplace the audio.
@@ -51,6 +56,9 @@ pub fn Alignment.add(edit self, reading: Reading) -> Outcome {
 // Returns what to add to a media time to get its place on the timeline. Each recent reading says
 // when the latest would have come, with the same delay. The earliest answer has the least delay.
 pub fn Alignment.offset(self) -> Duration {
+  // Audio is never placed after the report about it arrived.
+  claim result <= @latest.arrival - @latest.media
+
   var at = @latest.arrival
   for reading in @earlier {
     at = min(at, reading.arrival + (@latest.wall_time - reading.wall_time))
@@ -67,4 +75,22 @@ pub fn Alignment.drift_ppm(self) -> Ppm? {
   span = @latest.wall_time - @baseline.wall_time
   if span < min_drift_span { return none }
   Ppm.units(try @drift().micros().mul_div(100_000_000, span.micros(), :half_even))
+}
+
+spec fn differs_only_in_wall_time(a: Reading, b: Reading, error: Int) -> Bool {
+  a.media == b.media
+    and a.arrival == b.arrival
+    and a.wall_time.micros() + error == b.wall_time.micros()
+}
+
+// However wrong a guest's wall clock is, the same readings give the same offset and drift.
+pub proof fn wall_clock_error_cancels(a: Alignment, b: Alignment, error: Int) {
+  require differs_only_in_wall_time(a.latest, b.latest, error)
+  require differs_only_in_wall_time(a.baseline, b.baseline, error)
+  require a.earlier.size == b.earlier.size
+  require every i in 0..a.earlier.size {
+    differs_only_in_wall_time(a.earlier[i], b.earlier[i], error)
+  }
+
+  claim a.offset() == b.offset() and a.drift() == b.drift()
 }

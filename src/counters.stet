@@ -3,16 +3,27 @@
 
 // Returns the count nearest to `near` that a sender would write as `sequence`.
 pub fn extend_sequence(sequence: u16, near: Int) -> Int {
+  // A wrap is never seen: the answer is the sender's true count, if that's within half a cycle.
+  claim every count in near - 32_768..near + 32_768 {
+    if count.floor_mod(1 << 16) == sequence { result == count }
+  }
+
   near + i16.wrap(sequence -% u16.wrap(near))
 }
 
 // Returns the highest count up to `limit` that a sender would write as `sequence`.
 pub fn extend_sequence_up_to(sequence: u16, limit: Int) -> Int {
+  claim limit - (1 << 16) < result <= limit and result.floor_mod(1 << 16) == sequence
+
   limit - (u16.wrap(limit) -% sequence)
 }
 
 // Returns the count nearest to `near` that a sender would write as `timestamp`.
 pub fn extend_timestamp(timestamp: u32, near: Int) -> Int {
+  claim every count in near - (1 << 31)..near + (1 << 31) {
+    if count.floor_mod(1 << 32) == timestamp { result == count }
+  }
+
   near + i32.wrap(timestamp -% u32.wrap(near))
 }
 

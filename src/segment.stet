@@ -22,6 +22,9 @@ pub type Segment {
 }
 
 pub fn Segment.begin(take stream: Stream, ssrc: u32, edit journal: Journal) -> Segment {
+  // It's placed by its own packets alone.
+  claim result.alignment is none and result.offset == (old stream).arrival_offset()
+
   journal.segment_count += 1
   offset = stream.arrival_offset()
   journal.markers.push(:segment_start(SegmentStart {
@@ -46,6 +49,8 @@ pub fn Segment.align(
   arrival: Duration,
   edit journal: Journal,
 ) -> Bool {
+  claim result or (@offset == old @offset and @alignment == old @alignment)
+
   media = @stream.report_time(report.timestamp, arrival) else return false
   reading = Reading { media, wall_time: report.wall_time, arrival }
   var alignment = @alignment else Alignment.new(reading), jump: Seconds? = none

@@ -61,8 +61,33 @@ fn Stream.is_on_schedule(self, ticks: Int, now: Duration) -> Bool {
 // `distance` is 0 for an awaited packet, and grows with how far outside the stream any other is.
 pub data Fit { point: Point, distance: Int }
 
+// Whether a sender would write this header for a packet that's less than a cycle before `last`.
+spec fn is_written_as(point: Point, header: Header, last: Point) -> Bool {
+  point.position.floor_mod(1 << 16) == header.sequence
+    and point.ticks.floor_mod(1 << 32) == header.timestamp
+    and last.position - point.position < 1 << 16
+    and -(1 << 31) <= point.ticks - last.ticks < 1 << 31
+}
+
 // Returns where a packet lies in this stream, or none if its counters are unrelated.
 pub fn Stream.fit(self, header: Header, now: Duration) -> Fit? {
+  // The next sequence number never skips ahead, whether or not it has wrapped.
+  claim if header.sequence == (@reorder.last.position + 1).floor_mod(1 << 16)
+      and result is some(fit) {
+    fit.point.position <= @reorder.last.position + 1
+  }
+
+  // An awaited packet is always recognized, whatever the time and whichever counters have wrapped.
+  claim every gap in @reorder.gaps {
+    every point: Point {
+      if is_written_as(point, header, @reorder.last)
+          and gap.before.position < point.position < gap.after.position
+          and gap.before.ticks <= point.ticks <= gap.after.ticks {
+        result is some(fit) and fit.point == point and fit.distance == 0
+      }
+    }
+  }
+
   (first, last) = (@reorder.first, @reorder.last)
   ticks = extend_timestamp(header.timestamp, last.ticks)
 

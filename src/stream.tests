@@ -77,10 +77,15 @@ test "unrelated counters don't fit" {
   expect stream.fit(header(sequence, ticks), now) is none
 }
 
+// A Stream has no `==`, because of the history that's kept for proofs.
+fn Stream.state(self) -> (Point, Point, List<Gap>, Int, Duration, Arrival, Int?) {
+  (@reorder.first, @reorder.last, @reorder.gaps, @received, @advanced, @quickest, @packet_ticks)
+}
+
 test "a duplicate fits, and changes nothing" {
   var stream = steady(10)
   stream.hear(each(0, 5, 9), 0, 1s)
-  expect stream == steady(10)
+  expect stream.state() == steady(10).state()
 }
 
 test "the quickest packet places the stream" {
