@@ -5,8 +5,11 @@ import tasks
 
 const max_datagram_size = 65_535
 
-// This is more than a socket's buffer holds, so a batch takes all that was waiting when it began.
-const max_batch = 8192
+// A batch is limited so that a flood can't hold up the other tracks. But it's larger than a
+// socket's buffer, which also charges for each datagram's overhead, so it takes all that was
+// waiting.
+const max_batch_bytes = 4 << 20
+const datagram_overhead = 512
 
 pub type Inlet { media: net.Socket, control: net.Socket }
 
@@ -47,13 +50,15 @@ pub fn Inlet.drain(self, handle: fn([u8])) fails SocketFailed {
 }
 
 fn drain_socket(socket: net.Socket, handle: fn([u8])) fails SocketFailed {
-  var bytes = List<u8>()
-  for _ in 0..max_batch {
+  var bytes = List<u8>(), taken = 0
+  while taken < max_batch_bytes {
     bytes.clear()
     match Udp.receive_now(socket, edit bytes, max_datagram_size) {
       :ok(_, _) => handle(bytes)
       :empty => return
       :refused | :closed => fail SocketFailed {}
     }
+
+    taken += bytes.size + datagram_overhead
   }
 }
