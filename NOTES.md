@@ -12,3 +12,20 @@
 5. A guest whose wall clock is wrong, or is corrected during the show, still lines up with the others.
 6. A stray or malformed datagram never stops the server or breaks up a guest's track.
 7. While the server runs, no marker is dropped without my being told.
+
+## Other rules
+- A segment needs two packets, and is announced one window after its first. A lone packet leaves no marker.
+- Counters are unrelated if the timestamp is over 5 s from where the server's clock puts it, or if the sequence number moves by more than 100 plus one for each millisecond of audio, or goes back while the timestamp goes on. So a network stall of over 5 s can begin a fresh segment too.
+- A source that keeps its identifier is only taken to have restarted once its old counters have been quiet for a window.
+- A source that goes back to the very same counters within 5 s can't be told from duplicates. It keeps its segment, and a later report shows a jump. Likewise, duplicates that come over 5 s late, during a silence, are taken for a restart.
+- A new identifier doesn't end the old one's segment, since a port may carry both.
+- Five minutes without a packet end a segment. A shorter silence is a dropout only if sequence numbers were skipped.
+- A packet that misses its window stays lost, and a duplicate is ignored.
+- A dropout next to silence that wasn't sent includes that silence, since no header says which side the missing packets were on.
+- A goodbye ends its segment after a quiet window, and is forgotten if packets keep coming.
+- A report is ignored if it has no wall time, is no newer than the last, or is over 5 s from its segment's schedule.
+- At a shutdown, a segment ends before any packets whose window is still open.
+- A track follows up to 256 identifiers. From 128 on, a source is dropped after 5 s and a window of silence.
+- Datagrams that are malformed or crowded out are counted in the log, at most every 10 s.
+- Markers are saved ten times a second, and a failed save is retried each second. A crash loses those that weren't saved.
+- A new marker file can be read only by the user who runs the server.

@@ -1,3 +1,80 @@
 # Remote Track Drift Logger
 
-A UDP server that watches copies of remote guests' RTP and RTCP packets (RFC 3550), and writes alignment and dropout markers for their tracks. It never decodes audio.
+A UDP server for podcast producers. It watches copies of remote guests' RTP and RTCP packets (RFC 3550), and writes markers that say where each track sits on a shared timeline, how it drifts, and where it dropped out. It never decodes audio, and never sends anything.
+
+## Running it
+
+    stet build
+    tmp/main --track ann 5004 48000 --track bo 5006 8000 --out markers.jsonl
+
+| Option | Meaning |
+|-|-|
+| `--track NAME PORT RATE` | A guest, the port that their packets are copied to, and their RTP clock rate in Hz (48000 for Opus). RTCP may come to that port or the next, so keep ports two apart |
+| `--out FILE` | The file to add markers to |
+| `--window TIME` | How long to wait for a packet that's out of order: 200ms by default, and up to 10s |
+| `--host HOST` | The address to listen on: 127.0.0.1 by default. Senders aren't authenticated, so use a network that you trust |
+
+It prints `ready` once it's listening. Ctrl-C or SIGTERM stops it, after one last window. The exit code is 2 for a bad option, and 1 if a port can't be used or the markers can't be saved.
+
+To try it, play a guest who loses five packets just as the sequence number wraps, and then look at markers.jsonl:
+
+    python3 - <<'END'
+    import socket, struct, time
+    out = socket.socket(socket.AF_INET, socket.SOCK_DGRAM)
+    began = time.time()
+    for i in range(300):
+        time.sleep(max(0, began + 0.02 * i - time.time()))
+        if i % 250 == 0:
+            ntp = int((began + 0.019998 * i + 2208988800) * 2**32)
+            out.sendto(struct.pack("!BBHIQI8x", 0x80, 200, 6, 7, ntp, 960 * i), ("127.0.0.1", 5005))
+        if not 100 <= i < 105:
+            out.sendto(struct.pack("!BBHII", 0x80, 111, (65434 + i) % 65536, 960 * i, 7), ("127.0.0.1", 5004))
+    out.sendto(struct.pack("!BBHI", 0x81, 203, 1, 7), ("127.0.0.1", 5005))
+    END
+
+## The markers
+
+Each line is a JSON object with a `type`, and times are in seconds. The *shared timeline* is the server's steady clock, counted from the start of the session. A *segment* is a stretch of one track whose counters belong together, and a restart begins a new one.
+
+A segment's markers all have `track`, `segment` (1, 2, … in each track) and `at`, their place on the timeline. `media` is the same instant in the segment's own audio, counted from its first packet.
+
+| Type | When | Other fields |
+|-|-|-|
+| `session` | The server starts. The timeline and the segment numbers begin again | `started` (UTC), `window` |
+| `segment_start` | A source is first heard, or restarts | `ssrc`, `clock_rate`, and its first packet's `sequence` and `timestamp` |
+| `alignment` | A sender report comes | `media`, `offset`, `drift`, `drift_ppm`, `jump`, `sender_time` |
+| `dropout` | Packets have missed their window | `media`, `duration`, `packets`, and the first missing `sequence` |
+| `segment_end` | Its `reason` is `goodbye`, `restart`, `silence` or `shutdown` | `media`, and the packets `received` and `lost` |
+| `overflow` | Over 64 MiB of markers were waiting to be saved | `markers`, how many were dropped |
+
+- **`offset`** is `at` minus `media`: where to put the segment's start so that this instant lines up. A guest's wall clock only measures the time between reports, and the quickest of the last 12 reports ties it to the timeline. So the clock may be set wrong, but the guest's one-way network delay stays in the offset. `sender_time` is what their clock said, in case you trust it. Until the first report, a segment is placed by when its first packets came.
+- **`drift`** is how much the audio has gained on the guest's wall clock since the first report, and **`drift_ppm`** is its rate, given once the reports span 4 s. Above zero, the track runs fast and comes out too long.
+- **`jump`** appears when the audio and the wall clock part by over 50 ms (and 0.1%) between two reports. If `offset` moved too, the track slipped. If it didn't, the guest's clock was reset. Drift is measured afresh from there. A jump in every report suggests a wrong `RATE`.
+
+Markers are written when they become certain, so sort them by `at`. After a crash, skip any line that isn't whole JSON.
+
+## What's left out
+
+- Encryption. SRTP's headers are in the clear, so its dropouts are marked, but SRTCP can't be read and gives no alignment.
+- Retransmission and error correction (RFC 4588, RFC 5109). A packet that was repaired that way is still marked lost, and a repair stream shows up as a segment of its own.
+- Receiver reports, source descriptions, feedback and reports' packet counts, which are skipped. So are payload types, contributing sources and header extensions: a track has one clock rate.
+- Loss before a segment's first packet or after its last, which leaves no gap to see.
+- Telling loss on the way to this server from loss on the way to the recorder.
+
+## What's proved, and what's tested
+
+Proved, for every input:
+- A wrapped sequence number or timestamp is read as the sender's true count, if that's within half a cycle of the latest. The next sequence number never skips ahead in its stream.
+- A stream recognizes a packet that it's awaiting, if its timestamp is between its neighbors' and both counters are within half a cycle of the latest.
+- The waiting window never gives up on a packet early, or after it has been given that packet, or twice. Every packet between its first and its last has come, is awaited or was given up on.
+- A new segment is placed by its own packets alone, and a report that a segment turns down doesn't move it.
+- Adding the same error to the wall times of the reports that a segment has kept doesn't change its offset or drift. After a jump, the offset comes from the newest report alone.
+- No datagram makes the RTP or RTCP parser panic.
+
+Only tested: reading the right fields, telling a restart from a dropout or a stray, getting each packet and report to the right segment, turning gaps into markers, the values of offset and drift, shutting down, and saving through a bad disk. The tests use generated networks and senders, a simulated machine, and real sockets. Arithmetic outside the parsers is checked at run time.
+
+By hand, 200 guests at 50 packets a second took a tenth of a core and 4 MB. A flood of 200,000 packets a second at one track cost another track no packets.
+
+## The code
+
+A datagram goes through these files in src/: `inlet` (sockets), `track`, `rtp` or `rtcp`, `source` (restarts), `segment` (markers), `stream` and `counters` (wraps), and `reorder` (the window) or `alignment`. `marker` is the format, and `marker_file` saves it.
