@@ -1,6 +1,6 @@
 // drift-logger --track NAME PORT RATE... --out FILE [--window TIME] [--host HOST]
 //
-// Listens for copies of each guest's RTP packets, in a task for each track.
+// Each track has a task, which gives its RTP and RTCP packets to a Track. Another saves markers.
 import cli
 import serving
 import sockets
