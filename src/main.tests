@@ -13,8 +13,11 @@ with scenarios
 
 const command_line = "--track ann 8090 48000 --track bo 8092 8000 --out markers.jsonl"
 
-fn with_server(scene: fn()) {
-  scenarios.run(main, settings: command_line.words().list(), () => {
+fn with_server(scene: fn()) { with_options("", scene) }
+
+fn with_options(options: Str, scene: fn()) {
+  arguments = "{command_line} {options}"
+  scenarios.run(main, settings: arguments.words().list(), () => {
     udp_connect_to("ann", 8090)
     udp_connect_to("ann's control", 8091)
     udp_connect_to("bo", 8092)
@@ -70,6 +73,39 @@ test "guests who send at once get their own dropouts, at their own clock rates" 
     for marker in saved_markers() {
       if marker is :dropout(gap) { expect gap.duration == Seconds(0.02) * gap.packets }
     }
+  })
+}
+
+test "every track waits for as long as --window says" {
+  (options, window) = each(("", 200ms), ("--window 60ms", 60ms), ("--window 10s", 10s))
+  (name, step) = each(("ann", 960), ("bo", 160))
+  with_options(options, () => {
+    for index in [0, 1, 4, 5] { send(name, packets.media(7, u16(index), u32(step * index))) }
+
+    // Packet 4 came 40 ms ago. Packet 2 is 10 ms inside its window, and packet 3 is 30 ms outside.
+    wait(window - 50ms)
+    send(name, packets.media(7, 2, u32(step * 2)))
+    wait(20ms)
+    send(name, packets.media(7, 3, u32(step * 3)))
+    wait(1s)
+    expect saved_dropouts() == [(name, 3, 1)]
+    expect saved_markers() is [:session(session), ..] and session.window == marker.seconds(window)
+  })
+}
+
+test "a shutdown waits for as long as --window says" {
+  with_options("--window 10s", () => {
+    since = checkpoint()
+    for index in [0, 1, 4, 5] { send("ann", Sender {}.packet(index)) }
+    _ = tasks.all(
+      () => send_sigterm(),
+      () => {
+        wait(9.9s)
+        send("ann", Sender {}.packet(3))
+      },
+    )
+
+    expect since.exit_codes() == [0] and saved_dropouts() == [("ann", 1002, 1)]
   })
 }
 
