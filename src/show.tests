@@ -6,22 +6,27 @@ import ./track { Track }
 
 pub const window = 200ms
 
-// A sender of 20 ms packets at 48 kHz. Its packet 0 has these counters, and is sent at `start`.
+// A sender of packets at 48 kHz. Its packet 0 has these counters, and is sent at `start`.
 pub data Sender {
   ssrc: u32 = 7,
   sequence: u16 = 1000,
   timestamp: u32 = 50_000,
   start: Duration = 0s,
+  packet_time: Duration = 20ms,
   clock: Moment = Moment.from_seconds(1_800_000_000),  // what its wall clock reads then
 }
 
+fn Sender.timestamp_of(self, index: Int) -> u32 {
+  u32.wrap(@timestamp + (@packet_time * index).micros() * 48 / 1000)
+}
+
 pub fn Sender.packet(self, index: Int) -> List<u8> {
-  packets.media(@ssrc, u16.wrap(@sequence + index), u32.wrap(@timestamp + 960 * index))
+  packets.media(@ssrc, u16.wrap(@sequence + index), @timestamp_of(index))
 }
 
 // Returns the report that's sent at the same time as a packet.
 pub fn Sender.report(self, index: Int) -> List<u8> {
-  packets.sender_report(@ssrc, @clock + 20ms * index, u32.wrap(@timestamp + 960 * index))
+  packets.sender_report(@ssrc, @clock + @packet_time * index, @timestamp_of(index))
 }
 
 pub data Show { arrivals: List<(Duration, List<u8>)> = [] }
@@ -31,12 +36,12 @@ pub fn Show.add(edit self, at: Duration, take datagram: List<u8>) { @arrivals.pu
 // Delivers the packets from `from` up to `to`, each `delay` after it was sent.
 pub fn Show.send(edit self, sender: Sender, from: Int, to: Int, delay: Duration = 0s) {
   for index in from..to {
-    @add(sender.start + 20ms * index + delay, sender.packet(index))
+    @add(sender.start + sender.packet_time * index + delay, sender.packet(index))
   }
 }
 
 pub fn Show.report(edit self, sender: Sender, index: Int, delay: Duration = 0s) {
-  @add(sender.start + 20ms * index + delay, sender.report(index))
+  @add(sender.start + sender.packet_time * index + delay, sender.report(index))
 }
 
 // Returns the markers, once the track has been stopped `linger` after the last arrival. The track

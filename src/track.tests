@@ -22,6 +22,28 @@ test "a two-minute outage is a dropout" {
   expect outline(show.play()) == ["1 starts at 0", "1 lost 6000 at 1", "1 ends at 122: shutdown"]
 }
 
+test "an outage is a dropout, however short the packets are" {
+  packet_time = each(1ms, 2.5ms, 10ms, 120ms)
+  (sender, count) = (Sender { packet_time }, 30s / packet_time)
+  var show = Show {}
+  show.send(sender, 0, 50)
+  show.send(sender, 50 + count, 100 + count)
+  expect show.play() is [:segment_start(_), :dropout(gap), :segment_end(end)]
+    and gap.packets == count
+    and gap.duration == 30
+    and end.received == 100
+}
+
+test "the first packet to come may have overtaken a hundred" {
+  (sender, overtaken) = (Sender { packet_time: 1ms, sequence: 65_500 }, each(1, 4, 100))
+  var show = Show {}
+  show.send(sender, overtaken, 400)
+  for index in 0..overtaken { show.add(1ms * overtaken + window, sender.packet(index)) }
+  expect show.play() is [:segment_start(start), :segment_end(end)]
+    and start.sequence == sender.sequence
+    and end.received == 400
+}
+
 test "an outage just after the first packet is a dropout too" {
   var show = Show {}
   show.send(ann, 0, 1)
@@ -66,6 +88,21 @@ test "unrelated counters begin a segment, and both keep their own dropouts" {
     "2 lost 1 at 10.04",
     "2 ends at 11: shutdown",
   ]
+}
+
+test "a restart waits for the windows that the old segment's last packets open" {
+  is_lost = each(false, true)
+  var show = Show {}
+  show.send(ann, 0, 47)
+  show.send(ann, 48, 50, delay: 150ms)  // Packet 47's window opens at 1.11 s, after the restart.
+  if not is_lost { show.add(1.11s + window, ann.packet(47)) }
+  show.send(Sender { timestamp: 9_000_000, start: 1s }, 0, 50)
+
+  dropouts: List<Text> = if is_lost { ["1 lost 1 at 0.94"] } else { [] }
+  expect outline(show.play())
+    == ["1 starts at 0"]
+      + dropouts
+      + ["1 ends at 1: restart", "2 starts at 1", "2 ends at 2: shutdown"]
 }
 
 test "the backlog after a stall is never marked lost" {
