@@ -40,7 +40,7 @@ pub fn Segment.begin(take stream: Stream, ssrc: u32, edit journal: Journal) -> S
   Segment { stream, number: journal.segment_count, offset }
 }
 
-pub fn Segment.add(edit self, point: Point, now: Duration) { @stream.add(point, now) }
+pub fn Segment.add(edit self, point: Point, now: Duration) { _ = @stream.receive(point, now) }
 
 // Writes an alignment marker, unless the report is stale. Returns false if it isn't this segment's.
 pub fn Segment.align(

@@ -8,7 +8,10 @@ fn stream_of(later: [Int]) -> Stream {
   settings = Settings { clock_rate: 8000, window: 200ms }
   var stream = Stream.new(settings, Header { ssrc: 7, sequence: 65_533, timestamp: 1000 }, 10s)
   for index in later {
-    stream.add(Point { position: 65_533 + index, ticks: 1000 + 160 * index }, 10s + 20ms * index)
+    _ = stream.receive(
+      Point { position: 65_533 + index, ticks: 1000 + 160 * index },
+      10s + 20ms * index,
+    )
   }
 
   stream

@@ -15,9 +15,7 @@ const max_early_reports = 8
 data Candidate { stream: Stream, headers: List<Header> }
 
 fn Candidate.add(edit self, header: Header, fit: Fit, now: Duration) {
-  @stream.add(fit.point, now)
-  is_new = @stream.received > @headers.size
-  if is_new { @headers.push(header) }
+  if @stream.receive(fit.point, now) { @headers.push(header) }
 }
 
 // A report that no segment has taken. A sender's first often comes before its first packet.

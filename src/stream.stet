@@ -2,6 +2,9 @@
 //
 // A sequence number alone can't tell a long dropout from a restart. But in a dropout the timestamp
 // keeps pace with both the sequence number and the server's clock, and after a restart it doesn't.
+//
+// A stray may fit too. If one that's ahead were believed, the packets up to it would be given up on
+// before they had been sent. So a surprising packet is kept in doubt until another bears it out.
 import ./counters { extend_sequence, extend_sequence_up_to, extend_timestamp }
 import ./options { ClockRate }
 import ./reorder { Gap, Point, Reorder, find_gap }
@@ -16,11 +19,21 @@ const max_misorder = 100
 // No audio packet is taken to be shorter than this.
 const min_packet_time = 1ms
 
+// How early a packet may be and still cause no surprise.
+const max_lead = 100ms
+
+// Two surprising packets bear each other out if they're this close in number, and in how late.
+const max_pair_distance = 3
+const max_pair_lead = 1s
+
+// More than this many in doubt are no longer strays.
+const max_doubted = 16
+
 const sequence_range = 1 << 16
 
 pub data Settings { clock_rate: ClockRate, window: Duration }
 
-data Arrival { ticks: Int, at: Duration }
+data Arrival { point: Point, at: Duration }
 
 pub type Stream {
   pub readonly settings: Settings,
@@ -30,6 +43,7 @@ pub type Stream {
   quickest: Arrival,                // the packet that the network delayed least
   packet_ticks: Int? = none,        // the shortest step from one packet to the next
   given_up: List<Gap> = [],         // the lost gaps that a sequence number can still name
+  doubted: List<Arrival> = [],      // the surprising packets, in order
 }
 
 pub fn Stream.new(settings: Settings, header: Header, now: Duration) -> Stream {
@@ -38,7 +52,7 @@ pub fn Stream.new(settings: Settings, header: Header, now: Duration) -> Stream {
     settings,
     reorder: Reorder.new(point, now),
     advanced: now,
-    quickest: Arrival { ticks: point.ticks, at: now },
+    quickest: Arrival { point, at: now },
   }
 }
 
@@ -52,7 +66,7 @@ fn Stream.time_of(self, ticks: Int) -> Duration {
 pub fn Stream.media_time(self, ticks: Int) -> Duration { @time_of(ticks - @reorder.first.ticks) }
 
 // Returns where the stream's audio begins on the timeline, going only by when its packets came.
-pub fn Stream.arrival_offset(self) -> Duration { @quickest.at - @media_time(@quickest.ticks) }
+pub fn Stream.arrival_offset(self) -> Duration { @quickest.at - @media_time(@quickest.point.ticks) }
 
 fn Stream.is_on_schedule(self, ticks: Int, now: Duration) -> Bool {
   (@time_of(ticks - @reorder.last.ticks) - (now - @advanced)).abs() <= max_skew
@@ -143,21 +157,87 @@ fn Stream.may_begin_at(self, point: Point, now: Duration) -> Bool {
     and @reorder.first.position - point.position <= max_misorder
 }
 
-// Records a packet at the point that `fit` found for it.
-pub fn Stream.add(edit self, point: Point, now: Duration) {
+// Takes a packet at the point that `fit` found for it. Returns false if it tells nothing new.
+pub fn Stream.receive(edit self, point: Point, now: Duration) -> Bool {
+  if point.position <= @reorder.last.position { return @add(point, now) }
+
+  arrival = Arrival { point, at: now }
+  if not @is_expected(arrival) {
+    if @doubted.any(other => other.point == point) { return false }
+    if @doubted.first_where(other => @are_pair(other, arrival)) is some(partner) {
+      @believe(partner)
+    } else if @doubted.size < max_doubted {
+      index = @doubted.partition_point(other => other.point.position < point.position)
+      @doubted.insert(index, arrival)
+      return true
+    }
+  }
+
+  @believe(arrival)
+  if not @doubted.is_empty() { @settle_doubts() }
+  true
+}
+
+// Returns how much sooner a packet came than its timestamp and another's arrival would suggest.
+fn Stream.lead(self, from: Arrival, to: Arrival) -> Duration {
+  @time_of(to.point.ticks - from.point.ticks) - (to.at - from.at)
+}
+
+// Whether a packet that's beyond the highest is just what the sender would be sending now.
+fn Stream.is_expected(self, arrival: Arrival) -> Bool {
+  highest = Arrival { point: @reorder.last, at: @advanced }
+  packets = arrival.point.position - highest.point.position
+  step = arrival.point.ticks - highest.point.ticks
+  is_steady = @packet_ticks is some(ticks) and step == packets * ticks
+  if packets == 1 and is_steady { return true }
+
+  lead = @lead(highest, arrival)
+  if packets == 1 {
+    return step >= (@packet_ticks else 1) and lead.abs() <= max_lead
+  }
+
+  // If it's a stray after all, the packets that it skips still come well within their window.
+  is_steady and -@settings.window <= lead <= min(max_lead, @settings.window / 2)
+}
+
+fn Stream.are_pair(self, one: Arrival, other: Arrival) -> Bool {
+  1 <= (other.point.position - one.point.position).abs() <= max_pair_distance
+    and @lead(one, other).abs() <= max_pair_lead
+}
+
+// A packet that was in doubt counts as having come no sooner than the stream's last advance.
+fn Stream.believe(edit self, arrival: Arrival) {
+  _ = @add(arrival.point, max(arrival.at, @advanced))
+}
+
+// Believes the doubted packets that the stream has reached or skipped, and forgets the strays.
+fn Stream.settle_doubts(edit self) {
+  for arrival in replace(edit @doubted, []) {
+    if arrival.point.position <= @reorder.last.position {
+      if @awaits(arrival.point) { @believe(arrival) }
+    } else if @is_expected(arrival) {
+      @believe(arrival)
+    } else if @time_of(@reorder.last.ticks - arrival.point.ticks) <= max_skew {
+      @doubted.push(arrival)
+    }
+  }
+}
+
+// Records a packet that's believed. Returns false for a duplicate, or one that was given up on.
+fn Stream.add(edit self, point: Point, now: Duration) -> Bool {
   last = @reorder.last
-  if not @reorder.add(point, now) { return }
+  if not @reorder.add(point, now) { return false }
 
   @received += 1
   if point.position > last.position { @advanced = now }
-  if now - @media_time(point.ticks) < @arrival_offset() {
-    @quickest = Arrival { ticks: point.ticks, at: now }
-  }
+  if now - @media_time(point.ticks) < @arrival_offset() { @quickest = Arrival { point, at: now } }
 
   step = point.ticks - last.ticks
   if point.position == last.position + 1 and step > 0 {
     @packet_ticks = min(step, @packet_ticks else step)
   }
+
+  true
 }
 
 pub fn Stream.take_lost(edit self, now: Duration) -> List<Gap> {

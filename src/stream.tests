@@ -6,7 +6,7 @@ fn header(sequence: Int, ticks: Int) -> Header {
 
 fn Stream.hear(edit self, sequence: Int, ticks: Int, now: Duration) {
   fit = @fit(header(sequence, ticks), now) else panic("the packet should fit")
-  @add(fit.point, now)
+  _ = @add(fit.point, now)
 }
 
 // Packets of 20 ms, from these counters, each arriving on time.

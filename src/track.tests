@@ -165,6 +165,67 @@ test "strays, duplicates and very late packets don't break up a segment" {
   expect outline(show.play(linger: 1m)) == ["1 starts at 0", "1 ends at 20: shutdown"]
 }
 
+// Returns a packet with Ann's identifier, whose counters are ahead of one of hers.
+fn stray(index: Int, packets_ahead: Int, time_ahead: Duration) -> List<u8> {
+  timestamp = ann.timestamp + 960 * index + 48 * time_ahead.ms()
+  packets.media(ann.ssrc, u16.wrap(ann.sequence + index + packets_ahead), u32.wrap(timestamp))
+}
+
+test "a stray that's a little ahead of a guest changes none of their markers" {
+  packets_ahead = each(1, 2, 5, 12, 50, 99, 150, 3000)
+  time_ahead = each(-4.99s, 0s, 40ms, 100ms, 240ms, 1s, 4s, 5s)
+  var show = Show {}
+  show.send(ann, 0, 400)
+  show.send(ann, 403, 500)
+  expected = show.play()
+  show.add(1s + 1ms, stray(50, packets_ahead, time_ahead))
+  expect show.play() == expected
+}
+
+type PacketsAhead = Int where -200 <= it <= 200
+type MillisAhead = Int where -6000 <= it <= 6000
+
+test "a lone stray never costs a guest a dropout or a segment" (
+  packets_ahead: PacketsAhead,
+  ms_ahead: MillisAhead,
+  is_in_step: Bool,
+  delays: List<Delay>,
+) {
+  var show = Show {}
+  show.send(ann, 0, 50)
+  for at, delay in delays { show.send(ann, 50 + at, 51 + at, 1ms * (delay / 3)) }
+  show.send(ann, 50 + delays.size, 400 + delays.size)
+  time_ahead = if is_in_step { 20ms * packets_ahead } else { 1ms * ms_ahead }
+  show.add(1s + 1ms, stray(50, packets_ahead, time_ahead))
+  expect show.play() is [:segment_start(_), :segment_end(end)] and end.received == 400 + delays.size
+}
+
+test "strays that keep coming, a few a second, don't break up a segment" {
+  var show = Show {}
+  show.send(ann, 0, 1000)
+  for index in 50..900 by 10 { show.add(20ms * index, stray(index, 50, 1s)) }
+  expect outline(show.play()) == ["1 starts at 0", "1 ends at 20: shutdown"]
+}
+
+test "a stray doesn't break up a segment that's just beginning, or is silent" {
+  var show = Show {}
+  show.send(ann, 0, 50)
+  show.send(Sender { sequence: 1050, timestamp: ann.timestamp + 48_000 * 4, start: 4s }, 0, 100)
+  show.add(each(10ms, 50ms, 1s, 3s), stray(each(0, 49), 20, each(20ms, 900ms)))
+  expect outline(show.play()) == ["1 starts at 0", "1 ends at 6: shutdown"]
+}
+
+test "packets that each come alone, after a loss and off their time, all count" {
+  var show = Show {}
+  show.send(ann, 0, 50)
+  for step in 1..=40 {
+    show.send(ann, 50 * step, 50 * step + 1, delay: 500ms * (step % 2))
+  }
+
+  show.send(ann, 2050, 2052)
+  expect show.play().last() is some(:segment_end(end)) and end.received == 92 and end.lost == 1960
+}
+
 test "lost packets that turn up much later, in a silence, aren't a restart" {
   var show = Show {}
   show.send(ann, 0, 1)
@@ -403,4 +464,44 @@ test "whatever a sender does, each segment's markers lie between its start and i
 
 fn ssrc_of(other_source: Bool) -> u32 {
   if other_source { 8 } else { 7 }
+}
+
+// What a sender does next. A key press (RFC 4733) holds its timestamp while the time goes on.
+// No key is held for 5 s here, and no silence lasts five minutes, since those begin a segment.
+type Pause = Int where 1 <= it <= 400
+type Utterance = speech | long_packet | key_press | after_pause(Pause)
+
+test "exactly the missing packets are marked when the sender pauses, or its packets vary" (
+  steps: List<(Utterance, Fate)>,
+) {
+  var show = Show {}, missing = List<Int>(), slot = 20, timestamp = 0
+  show.send(Sender { sequence: u16.wrap(-20), timestamp: 0 }, 0, 20)
+  for index, (utterance, fate) in steps {
+    if utterance is :after_pause(slots) and 20ms * slot < 3m { slot += slots }
+    if utterance != :key_press or index % 200 == 0 { timestamp = 960 * slot }
+    packet = packets.media(ann.ssrc, u16(index), u32(timestamp))
+    match fate {
+      :delayed(delay) => show.add(20ms * slot + 1ms * delay, packet)
+      :doubled(one, other) => for delay in [one, other] {
+        show.add(20ms * slot + 1ms * delay, packet)
+      }
+      :dropped | :far_too_late => missing.push(index)
+    }
+
+    slot += if utterance == :long_packet { 6 } else { 1 }
+  }
+
+  ending = Sender { sequence: u16(steps.size), timestamp: u32(960 * slot), start: 20ms * slot }
+  show.send(ending, 0, 20)
+
+  markers = show.play()
+  var marked = List<Int>()
+  for marker in markers[1..markers.size - 1] {
+    :dropout(gap) = marker else panic("expected only one segment")
+    for index in 0..gap.packets { marked.push(gap.sequence + index) }
+  }
+
+  expect marked == missing
+  expect markers.last() is some(:segment_end(end))
+    and end.received == 40 + steps.size - missing.size
 }
