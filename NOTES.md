@@ -4,6 +4,7 @@
 - Can the guests' wall clocks be trusted to agree? SPEC.md doesn't say, so they aren't. The shared timeline is the server's clock, and a track sits late on it by its quickest trip across the network.
 - How long is the waiting window, and when does it start? It's 200 ms unless the producer chooses another, from the moment that a later packet arrives.
 - What if a stray can't be told from the guest's own packet? Rule 6 has no exception, but these are believed, and can cause a false dropout or a fresh segment: two strays that agree, more than 16 at once, one that comes in a silence and is just what the guest would have sent had they gone on talking, and one that passes for a segment's first packet. Waiting for a second packet would close the third case, but would hold back the marker for a dropout that only one packet follows.
+- How exactly must a corrected clock line up (rule 5)? A correction within 0.1% of the time between reports (5 ms in 5 s) passes for drift, and can move the track that much for 12 reports. A forward one passes for stalled audio if the report and the packets are all late by about that much, until the next quick report. Any other moves nothing.
 
 ## Rules that must always hold
 1. A counter that wraps around to zero never looks like a gap.
@@ -26,6 +27,9 @@
 - A dropout next to silence that wasn't sent includes that silence, since no header says which side the missing packets were on.
 - A goodbye ends its segment after a quiet window, and is forgotten if packets keep coming.
 - A report is ignored if it has no wall time, is no newer than the last, or is over 5 s from its segment's schedule.
+- A correction that's too small to be a jump doesn't move `offset`, but is counted in `drift`.
+- Audio that stalls is moved by the first report that comes about that much later. If the wall clock was corrected in the same interval, that takes 12 reports.
+- A stray report that fits a segment shows a jump, and can place it too early until the next true report. A slow first report places it too late until a quicker one comes.
 - At a shutdown, a segment ends before any packets whose window is still open.
 - A track follows up to 256 identifiers. From 128 on, a source is dropped after 5 s and a window of silence.
 - Datagrams that are malformed or crowded out are counted in the log, at most every 10 s.

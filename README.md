@@ -47,9 +47,9 @@ A segment's markers all have `track`, `segment` (1, 2, … in each track) and `a
 | `segment_end` | Its `reason` is `goodbye`, `restart`, `silence` or `shutdown` | `media`, and the packets `received` and `lost` |
 | `overflow` | Over 64 MiB of markers were waiting to be saved | `markers`, how many were dropped |
 
-- **`offset`** is `at` minus `media`: where to put the segment's start so that this instant lines up. A guest's wall clock only measures the time between reports, and the quickest of the last 12 reports ties it to the timeline. So the clock may be set wrong, but the guest's one-way network delay stays in the offset. `sender_time` is what their clock said, in case you trust it. Until the first report, a segment is placed by when its first packets came.
+- **`offset`** is `at` minus `media`: where to put the segment's start so that this instant lines up. The quickest of the last 12 reports ties the audio to the timeline, and a guest's wall clock only measures the drift between them. So the clock may be set wrong, or corrected, but the guest's one-way network delay stays in the offset. `sender_time` is what their clock said, in case you trust it. Until the first report, a segment is placed by when its first packets came.
 - **`drift`** is how much the audio has gained on the guest's wall clock since the first report, and **`drift_ppm`** is its rate, given once the reports span 4 s. Above zero, the track runs fast and comes out too long.
-- **`jump`** appears when the audio and the wall clock part by over 50 ms (and 0.1%) between two reports. If `offset` moved too, the track slipped. If it didn't, the guest's clock was reset. Drift is measured afresh from there. A jump in every report suggests a wrong `RATE`.
+- **`jump`** appears when the audio and the wall clock part by over 50 ms (and 0.1%) between two reports. If `offset` moved too, the track slipped. If it didn't, the guest's clock was reset, or the report was too slow to tell and a later one will. Drift is measured afresh from there. A jump in every report suggests a wrong `RATE`.
 
 Markers are written when they become certain, so sort them by `at`. After a crash, skip any line that isn't whole JSON.
 
@@ -68,7 +68,7 @@ Proved, for every input:
 - A stream recognizes a packet that it's awaiting, if its timestamp is between its neighbors' and both counters are within half a cycle of the latest.
 - The waiting window never gives up on a packet early, or after it has been given that packet, or twice. Every packet between its first and its last has come, is awaited or was given up on.
 - A new segment is placed by its own packets alone, and a report that a segment turns down doesn't move it.
-- Adding the same error to the wall times of the reports that a segment has kept doesn't change its offset or drift. After a jump, the offset comes from the newest report alone.
+- Adding the same error to the wall times of the reports that a segment has kept doesn't change its offset or drift. Drift starts again from zero at a jump.
 - No datagram makes the RTP or RTCP parser panic.
 
 Only tested: reading the right fields, telling a restart from a dropout or a stray, getting each packet and report to the right segment, turning gaps into markers, the values of offset and drift, shutting down, and saving through a bad disk. The tests use generated networks and senders, a simulated machine, and real sockets. Arithmetic outside the parsers is checked at run time.

@@ -1,7 +1,7 @@
 // Works out a segment's offset and drift from its sender reports.
 //
-// A guest's wall clock may be set to anything, so it's only trusted for the time between reports.
-// When the reports arrived is what ties that clock to the shared timeline.
+// A guest's wall clock may be set to anything, and set again at any time. So it's trusted only
+// for a slow drift. When the reports arrived is what ties the audio to the shared timeline.
 import ./marker { Ppm }
 
 // This is about a minute of reports: enough for one to cross the network quickly, and few enough
@@ -23,48 +23,74 @@ fn gain(from: Reading, to: Reading) -> Duration {
   (to.media - from.media) - (to.wall_time - from.wall_time)
 }
 
-// `baseline` is the first reading since the last jump, and `earlier` has the few before `latest`.
-pub type Alignment { pub readonly latest: Reading, baseline: Reading, earlier: List<Reading> = [] }
+// Returns the offset that a reading would give if it had crossed the network in no time.
+fn Reading.offset(self) -> Duration { @arrival - @media }
 
-pub fn Alignment.new(reading: Reading) -> Alignment {
-  Alignment { latest: reading, baseline: reading }
+pub type Alignment {
+  pub readonly latest: Reading,
+  baseline: Reading,             // the first reading since the last jump
+  earlier: List<Duration> = [],  // the offsets of the few before `latest`, kept up with the drift
+  fallback: Duration? = none,    // the offset without `latest`, while no reading agrees with that
+  stall: Duration = 0s,          // how long the wall clock says the audio stalled, until it's seen
+}
+
+// `fallback` is where the segment was placed before it had a report.
+pub fn Alignment.new(reading: Reading, fallback: Duration? = none) -> Alignment {
+  Alignment { latest: reading, baseline: reading, fallback }
 }
 
 pub type Outcome = stale | steady | jumped(by: Duration)
 
-pub fn Alignment.add(edit self, reading: Reading) -> Outcome {
-  // Nothing from before a jump is used after it.
-  claim if result is :jumped(_) {
-    @offset() == reading.arrival - reading.media and @drift() == 0s
-  }
+// `by_packet` is the offset that's given by a packet which overtook the report, if one did.
+pub fn Alignment.add(edit self, reading: Reading, by_packet: Duration? = none) -> Outcome {
+  // No drift from before a jump is counted after it.
+  claim if result is :jumped(_) { @drift() == 0s }
 
   if reading.media <= @latest.media { return :stale }
 
-  // If it was the wall clock that jumped, the earlier readings would now misplace the audio.
   step = gain(@latest, reading)
-  if step.abs() > max_wobble + (reading.media - @latest.media) / 1000 {
-    self = Alignment.new(reading)
-    return :jumped(step)
-  }
+  max_drift = (reading.media - @latest.media) / 1000
+  is_jump = step.abs() > max_wobble + max_drift
+  offset_before = @offset()
 
-  @earlier.push(@latest)
+  // A reading that agrees with neither of its neighbors may be a stray, so it can't be the
+  // quickest.
+  own = @latest.offset()
+  @earlier.push(if is_jump { max(own, @fallback else own) } else { own })
   if @earlier.size >= max_recent { _ = @earlier.remove(0) }
+
+  if step.abs() <= max_drift { @shift(-step) } else { @stall -= step }
+  @settle_stall(min(reading.offset(), by_packet else reading.offset()))
+
   @latest = reading
-  :steady
+  @fallback = if is_jump { offset_before } else { none }
+  if not is_jump { return :steady }
+  @baseline = reading
+  :jumped(step)
 }
 
-// Returns what to add to a media time to get its place on the timeline. Each recent reading says
-// when the latest would have come, with the same delay. The earliest answer has the least delay.
+fn Alignment.shift(edit self, by: Duration) {
+  for edit offset in @earlier { offset += by }
+}
+
+// A wall clock that's set forward looks like audio that stalled, but only a stall makes the audio
+// come that much later. If it's later still, the network is slow, and the next reading decides.
+// Audio that skips ahead needs no such test, since its own readings are then the quickest.
+fn Alignment.settle_stall(edit self, seen: Duration) {
+  late = seen - (@earlier.min() else seen)
+  margin = min(max_wobble, @stall / 2)
+  if @stall > 0s and late > @stall + margin { return }
+  if @stall > 0s and late >= @stall - margin { @shift(@stall) }
+  @stall = 0s
+}
+
+// Returns what to add to a media time to get its place on the timeline. The least of the recent
+// readings' offsets has the least delay in it.
 pub fn Alignment.offset(self) -> Duration {
   // Audio is never placed after the report about it arrived.
   claim result <= @latest.arrival - @latest.media
 
-  var at = @latest.arrival
-  for reading in @earlier {
-    at = min(at, reading.arrival + (@latest.wall_time - reading.wall_time))
-  }
-
-  at - @latest.media
+  min(@latest.offset(), @earlier.min() else @latest.offset())
 }
 
 // Returns how much the audio has gained on the guest's wall clock since the baseline.
@@ -83,14 +109,17 @@ spec fn differs_only_in_wall_time(a: Reading, b: Reading, error: Int) -> Bool {
     and a.wall_time.micros() + error == b.wall_time.micros()
 }
 
+spec fn differ_only_in_wall_times(a: Alignment, b: Alignment, error: Int) -> Bool {
+  differs_only_in_wall_time(a.latest, b.latest, error)
+    and differs_only_in_wall_time(a.baseline, b.baseline, error)
+    and a.earlier == b.earlier
+    and a.fallback == b.fallback
+    and a.stall == b.stall
+}
+
 // However wrong a guest's wall clock is, the same readings give the same offset and drift.
 pub proof fn wall_clock_error_cancels(a: Alignment, b: Alignment, error: Int) {
-  require differs_only_in_wall_time(a.latest, b.latest, error)
-  require differs_only_in_wall_time(a.baseline, b.baseline, error)
-  require a.earlier.size == b.earlier.size
-  require every i in 0..a.earlier.size {
-    differs_only_in_wall_time(a.earlier[i], b.earlier[i], error)
-  }
+  require differ_only_in_wall_times(a, b, error)
 
   claim a.offset() == b.offset() and a.drift() == b.drift()
 }

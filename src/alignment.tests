@@ -45,6 +45,36 @@ test "a wall clock that's corrected doesn't move the audio, or count as drift" {
   expect alignment.offset() == after_reports(5).offset() and alignment.drift() == 500us
 }
 
+test "a correction of any size moves nothing, even if the reports after it are slow" {
+  clock_error = each(-1, 1) * each(6ms, 20ms, 49ms, 100ms, 1s, 3s, 1h)
+  (count, delay) = (each(1, 3, 20), each(30ms, 2s))
+  var alignment = after_reports(count)
+  for index in count..count + 20 {
+    _ = alignment.add(reading(index, if index < count + 3 { delay } else { 30ms }, clock_error))
+
+    // All that's unknown is the drift between the two reports on either side of the correction.
+    error = alignment.offset() - after_reports(index + 1).offset()
+    expect error == if delay == 2s and index < count + 3 { 500us } else { 0s }
+  }
+}
+
+test "a stall whose report is slow is followed at the next quick one" {
+  stall = each(20ms, 300ms)
+  var alignment = after_reports(3)
+  _ = alignment.add(Reading { ..reading(3, delay: 2s), media: reading(3).media - stall })
+  _ = alignment.add(Reading { ..reading(4), media: reading(4).media - stall })
+  expect alignment.offset() == after_reports(5).offset() + stall
+}
+
+test "a network that has become slower is followed after twelve reports" {
+  var alignment = after_reports(3)
+  for index in 3..20 {
+    _ = alignment.add(reading(index, delay: 130ms))
+    expect alignment.offset() - after_reports(index + 1).offset()
+      == if index < 14 { 0s } else { 100ms }
+  }
+}
+
 test "audio that stalled is moved at once" {
   var alignment = after_reports(3)
   expect alignment.add(Reading { ..reading(3), media: reading(3).media - 300ms })

@@ -53,9 +53,9 @@ pub fn Segment.align(
 
   media = @stream.report_time(report.timestamp, arrival) else return false
   reading = Reading { media, wall_time: report.wall_time, arrival }
-  var alignment = @alignment else Alignment.new(reading), jump: Seconds? = none
+  var alignment = @alignment else Alignment.new(reading, @offset), jump: Seconds? = none
   if @alignment is not none {
-    match alignment.add(reading) {
+    match alignment.add(reading, @stream.offset_since(media)) {
       :stale => return true
       :steady => {}
       :jumped(by) => jump = seconds(by)

@@ -68,6 +68,12 @@ pub fn Stream.media_time(self, ticks: Int) -> Duration { @time_of(ticks - @reord
 // Returns where the stream's audio begins on the timeline, going only by when its packets came.
 pub fn Stream.arrival_offset(self) -> Duration { @quickest.at - @media_time(@quickest.point.ticks) }
 
+// The same, going only by the highest packet. Returns none if that's from before this media time.
+pub fn Stream.offset_since(self, media: Duration) -> Duration? {
+  highest = @media_time(@reorder.last.ticks)
+  if highest >= media { @advanced - highest } else { none }
+}
+
 fn Stream.is_on_schedule(self, ticks: Int, now: Duration) -> Bool {
   (@time_of(ticks - @reorder.last.ticks) - (now - @advanced)).abs() <= max_skew
 }

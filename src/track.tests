@@ -259,6 +259,57 @@ test "reports place a track, and its dropouts, more exactly than its packets can
   ]
 }
 
+// Ann's wall clock is off by `error` from this report on.
+fn Show.report_with_error(edit self, index: Int, error: Duration, delay: Duration) {
+  @report(Sender { clock: ann.clock + error }, index, delay)
+}
+
+fn offsets(markers: [Marker]) -> List<Seconds> {
+  markers.filter_map(marker => if marker is :alignment(aligned) { aligned.offset } else { none })
+}
+
+test "a correction isn't taken for a stall because its report is just that slow" {
+  error = each(20ms, 300ms, 3s)
+  var show = Show {}
+  show.send(ann, 0, 800)
+  for index in [0, 250] { show.report(ann, index) }
+  show.report_with_error(500, error, delay: error)
+  expect offsets(show.play()) == [0, 0, 0]
+}
+
+type Correction = Int where -4000 <= it <= 4000
+type ReportDelay = Int where 0 <= it <= 4000
+type Reports = List<(Correction, ReportDelay)> where it.size <= 11
+
+test "however a wall clock is corrected, and however slow its reports are, the track stays put" (
+  reports: Reports,
+) {
+  var show = Show {}, error = 0s, like_drift = 0s
+  show.send(ann, 0, 250 * (reports.size + 1))
+  show.report(ann, 0)
+  for at, (correction, delay) in reports {
+    error += 1ms * correction
+    if correction.abs() <= 5 { like_drift += 1ms * correction.abs() }  // It's within 0.1% of 5 s.
+    show.report_with_error(250 * (at + 1), error, 1ms * delay)
+  }
+
+  found = offsets(show.play())
+  expect found.size == reports.size + 1
+  expect found.all(offset => offset.abs() <= marker.seconds(like_drift))
+}
+
+test "a stray report misplaces a track only until the next true one" {
+  liar = Sender { timestamp: ann.timestamp + 96_000, clock: ann.clock + each(-1h, 0s, 1h) }
+  is_first = each(false, true)
+  var show = Show {}
+  show.send(ann, 0, 800)
+  if not is_first { show.report(ann, 0) }
+  show.report(liar, 50)
+  show.report(ann, 250, delay: 1s)
+  show.report(ann, 500)
+  expect offsets(show.play()).last_items(3) == [-2, 0, 0]
+}
+
 test "old reports never place a restarted source, even if they come after the restart" {
   again = Sender { ssrc: each(7, 8), timestamp: 9_000_000, start: 3s, clock: Moment.epoch() }
   var show = Show {}
