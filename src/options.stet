@@ -5,7 +5,7 @@ import net
 // A track's RTCP may come to the port after its RTP's, so that one has to exist too.
 type MediaPort = Int where 1 <= it <= 65_534, "must be 1 to 65534"
 pub type ClockRate = Int where 1 <= it <= 1_000_000, "must be 1 to 1000000"
-type Window = Duration where 0s <= it <= 10s, "must be 0s to 10s"
+pub type Window = Duration where 0s <= it <= 10s, "must be 0s to 10s"
 
 // Writes alignment and dropout markers for remote guests' RTP tracks.
 pub data Options {

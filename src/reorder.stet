@@ -50,6 +50,15 @@ pub type Reorder {
     if is_in(@lost, n) { @first.position < n < @last.position and not is_in(@gaps, n) }
   }
 
+// Whether it covers all that `earlier` did, and awaits none of those packets afresh.
+pub spec fn Reorder.follows(self, earlier: Reorder) -> Bool {
+  @first.position <= earlier.first.position
+    and earlier.last.position <= @last.position
+    and every n in earlier.first.position..=earlier.last.position {
+      if is_in(@gaps, n) { is_in(earlier.gaps, n) }
+    }
+}
+
 pub fn Reorder.new(point: Point, now: Duration) -> Reorder {
   claim result.first == point and result.last == point and result.gaps.is_empty()
 

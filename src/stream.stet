@@ -6,8 +6,8 @@
 // A stray may fit too. If one that's ahead were believed, the packets up to it would be given up on
 // before they had been sent. So a surprising packet is kept in doubt until another bears it out.
 import ./counters { extend_sequence, extend_sequence_up_to, extend_timestamp }
-import ./options { ClockRate }
-import ./reorder { Gap, Point, Reorder, find_gap }
+import ./options { ClockRate, Window }
+import ./reorder { Gap, Point, Reorder, find_gap, is_in }
 import ./rtp { Header }
 
 // How far a timestamp may be from where the server's clock says that it should be.
@@ -31,7 +31,7 @@ const max_doubted = 16
 
 const sequence_range = 1 << 16
 
-pub data Settings { clock_rate: ClockRate, window: Duration }
+pub data Settings { clock_rate: ClockRate, window: Window }
 
 data Arrival { point: Point, at: Duration }
 
@@ -45,6 +45,8 @@ pub type Stream {
   given_up: List<Gap> = [],         // the lost gaps that a sequence number can still name
   doubted: List<Arrival> = [],      // the surprising packets, in order
 }
+  // A packet that's in doubt lies beyond every gap, so it can't be marked lost meanwhile.
+  claim every arrival in @doubted { arrival.point.position > @reorder.last.position }
 
 pub fn Stream.new(settings: Settings, header: Header, now: Duration) -> Stream {
   point = Point { position: header.sequence, ticks: header.timestamp }
@@ -58,6 +60,12 @@ pub fn Stream.new(settings: Settings, header: Header, now: Duration) -> Stream {
 
 // Whole seconds are split off first, so that no count of ticks can overflow.
 fn Stream.time_of(self, ticks: Int) -> Duration {
+  // It's exact, but for rounding toward zero.
+  claim if 0 <= ticks <= 1 << 32 { result.micros() == ticks * 1_000_000 / @settings.clock_rate }
+  claim if -(1 << 32) <= ticks <= 0 {
+    -result.micros() == -ticks * 1_000_000 / @settings.clock_rate
+  }
+
   rate = @settings.clock_rate
   1s * (ticks / rate) + 1us * (ticks % rate * 1_000_000 / rate)
 }
@@ -89,12 +97,72 @@ spec fn is_written_as(point: Point, header: Header, last: Point) -> Bool {
     and -(1 << 31) <= point.ticks - last.ticks < 1 << 31
 }
 
+// The claims measure audio by this, and spell out their limits, so that they share no slip with the
+// code.
+spec fn Stream.micros_between(self, from: Point, to: Point) -> Int {
+  if to.ticks >= from.ticks {
+    (to.ticks - from.ticks) * 1_000_000 / @settings.clock_rate
+  } else {
+    -((from.ticks - to.ticks) * 1_000_000 / @settings.clock_rate)
+  }
+}
+
+// How far a packet's timestamp is ahead of where the server's clock puts it.
+spec fn Stream.lead_micros(self, point: Point, now: Duration) -> Int {
+  @micros_between(@reorder.last, point) - (now.micros() - @advanced.micros())
+}
+
+spec fn Stream.keeps_time(self, point: Point, now: Duration) -> Bool {
+  -5_000_000 <= @lead_micros(point, now) <= 5_000_000
+}
+
+// Whether no gap could be mistaken for the place of a packet that's beyond the highest.
+spec fn Stream.is_clear_of_gaps(self, point: Point) -> Bool {
+  (every gap in @reorder.gaps { point.position - gap.before.position <= 1 << 16 })
+    and every gap in @given_up { gap.after.ticks < point.ticks }
+}
+
 // Returns where a packet lies in this stream, or none if its counters are unrelated.
 pub fn Stream.fit(self, header: Header, now: Duration) -> Fit? {
   // The next sequence number never skips ahead, whether or not it has wrapped.
   claim if header.sequence == (@reorder.last.position + 1).floor_mod(1 << 16)
       and result is some(fit) {
     fit.point.position <= @reorder.last.position + 1
+  }
+
+  // Neither a wrap nor an outage is taken for a restart: a later packet is given its true place, if
+  // it keeps time and the packets that it skips had a millisecond each.
+  claim every point: Point {
+    if is_written_as(point, header, @reorder.last)
+        and 0 < point.position - @reorder.last.position < 1 << 15
+        and (point.position == @reorder.last.position + 1
+          or @micros_between(@reorder.last, point)
+            >= 1000 * (point.position - @reorder.last.position))
+        and @keeps_time(point, now)
+        and @is_clear_of_gaps(point) {
+      result is some(fit) and fit.point == point
+    }
+  }
+
+  // A restart isn't taken for an outage: a packet only extends the stream if it keeps time, and
+  // skips no more than 100 packets and one for each millisecond.
+  claim if result is some(fit) and fit.point.position > @reorder.last.position {
+    @keeps_time(fit.point, now)
+      and 1000 * (fit.point.position - @reorder.last.position - 100)
+        <= max(@micros_between(@reorder.last, fit.point), 0)
+  }
+
+  // Within the first window, a packet that the first overtook is given its true place too.
+  claim every point: Point {
+    if is_written_as(point, header, @reorder.last)
+        and @reorder.first.position - 100 <= point.position < @reorder.first.position
+        and now.micros() - @reorder.began.micros() <= @settings.window.micros()
+        and @reorder.last.position - point.position <= 1 << 15
+        and @micros_between(point, @reorder.last)
+          >= 1000 * (@reorder.last.position - point.position)
+        and @keeps_time(point, now) {
+      result is some(fit) and fit.point == point
+    }
   }
 
   // An awaited packet is always recognized, whatever the time and whichever counters have wrapped.
@@ -165,22 +233,41 @@ fn Stream.may_begin_at(self, point: Point, now: Duration) -> Bool {
 
 // Takes a packet at the point that `fit` found for it. Returns false if it tells nothing new.
 pub fn Stream.receive(edit self, point: Point, now: Duration) -> Bool {
+  // The packet is no longer awaited, so it can't be marked lost.
+  claim not is_in(@reorder.gaps, point.position)
+
+  // With nothing in doubt, a packet that skips others and is over half a window early moves
+  // nothing.
+  claim if old @doubted.is_empty()
+      and point.position > old @reorder.last.position + 1
+      and 0 <= point.ticks - old @reorder.last.ticks < 1 << 31
+      and (old self).lead_micros(point, now) > @settings.window.micros() / 2 {
+    identical(self, Stream { ..old self, doubted: @doubted })
+  }
+
+  // With nothing in doubt, the next packet opens no gap, whether or not its counters have wrapped.
+  claim if old @doubted.is_empty() and point.position == old @reorder.last.position + 1 {
+    every n: Int { is_in(@reorder.gaps, n) == is_in(old @reorder.gaps, n) }
+  }
+
   if point.position <= @reorder.last.position { return @add(point, now) }
 
   arrival = Arrival { point, at: now }
+  var partner: Arrival? = none
   if not @is_expected(arrival) {
     if @doubted.any(other => other.point == point) { return false }
-    if @doubted.first_where(other => @are_pair(other, arrival)) is some(partner) {
-      @believe(partner)
-    } else if @doubted.size < max_doubted {
+    partner = @doubted.first_where(other => @are_pair(other, arrival))
+    if partner is none and @doubted.size < max_doubted {
       index = @doubted.partition_point(other => other.point.position < point.position)
       @doubted.insert(index, arrival)
       return true
     }
   }
 
+  doubted = replace(edit @doubted, [])
+  if partner is some(earlier) { @believe(earlier) }
   @believe(arrival)
-  if not @doubted.is_empty() { @settle_doubts() }
+  if not doubted.is_empty() { @settle_doubts(doubted) }
   true
 }
 
@@ -213,24 +300,40 @@ fn Stream.are_pair(self, one: Arrival, other: Arrival) -> Bool {
 
 // A packet that was in doubt counts as having come no sooner than the stream's last advance.
 fn Stream.believe(edit self, arrival: Arrival) {
+  proved require @doubted.is_empty()
+
   _ = @add(arrival.point, max(arrival.at, @advanced))
 }
 
 // Believes the doubted packets that the stream has reached or skipped, and forgets the strays.
-fn Stream.settle_doubts(edit self) {
-  for arrival in replace(edit @doubted, []) {
-    if arrival.point.position <= @reorder.last.position {
-      if @awaits(arrival.point) { @believe(arrival) }
-    } else if @is_expected(arrival) {
+fn Stream.settle_doubts(edit self, doubted: [Arrival]) {
+  proved require @doubted.is_empty()
+  claim @reorder.follows(old @reorder)
+
+  for arrival in doubted {
+    invariant @reorder.follows(old @reorder) and @doubted.is_empty()
+
+    if arrival.point.position > @reorder.last.position and @is_expected(arrival) {
       @believe(arrival)
-    } else if @time_of(@reorder.last.ticks - arrival.point.ticks) <= max_skew {
-      @doubted.push(arrival)
     }
   }
+
+  for arrival in doubted {
+    invariant @reorder.follows(old @reorder) and @doubted.is_empty()
+
+    if @awaits(arrival.point) { @believe(arrival) }
+  }
+
+  @doubted = doubted.filter(arrival => {
+    arrival.point.position > @reorder.last.position
+      and @time_of(@reorder.last.ticks - arrival.point.ticks) <= max_skew
+  })
 }
 
 // Records a packet that's believed. Returns false for a duplicate, or one that was given up on.
 fn Stream.add(edit self, point: Point, now: Duration) -> Bool {
+  proved require point.position <= @reorder.last.position or @doubted.is_empty()
+
   last = @reorder.last
   if not @reorder.add(point, now) { return false }
 
@@ -247,6 +350,9 @@ fn Stream.add(edit self, point: Point, now: Duration) -> Bool {
 }
 
 pub fn Stream.take_lost(edit self, now: Duration) -> List<Gap> {
+  claim old @reorder.gaps == result + @reorder.gaps
+  claim every gap in result { now - gap.opened > @settings.window }
+
   lost = @reorder.take_lost(now, @settings.window)
   @given_up.extend(lost)
   oldest = @reorder.last.position - sequence_range
