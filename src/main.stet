@@ -10,8 +10,13 @@ import ./inlet { Inlet }
 import ./marker { Session, seconds }
 import ./marker_file { Unsaved }
 import ./options { Options }
+import ./reorder
+import ./segment
 import ./stream { Settings }
 import ./track { Ignored, Track }
+
+// A packet is only ever given up on where its marker is written.
+claim never uses reorder.Reorder.take_lost except [segment.Segment.mark_dropouts]
 
 // The longest that a track goes without looking at the time.
 const tick = 20ms

@@ -2,7 +2,7 @@
 // segment's timing is kept here, so none of it can outlive the segment.
 import ./alignment { Alignment, Reading }
 import ./marker { Aligned, Dropout, EndReason, Marker, Seconds, SegmentEnd, SegmentStart, seconds }
-import ./reorder { Point }
+import ./reorder { Gap, Point }
 import ./rtcp { SenderReport }
 import ./stream { Stream }
 
@@ -79,8 +79,28 @@ pub fn Segment.align(
   true
 }
 
+spec fn marks(marker: Marker, gap: Gap, segment: Int) -> Bool {
+  marker is :dropout(dropout)
+    and dropout.segment == segment
+    and dropout.sequence == (gap.before.position + 1).floor_mod(1 << 16)
+    and dropout.packets == gap.after.position - gap.before.position - 1
+}
+
 // Writes a dropout marker for each gap whose window has passed.
 pub fn Segment.mark_dropouts(edit self, now: Duration, edit journal: Journal) {
+  // Each gap that's no longer awaited gets one marker, which names just its packets.
+  spec awaited = (old @stream).reorder.gaps
+  spec written = (old journal).markers.size
+  claim (old journal.markers).is_prefix_of(journal.markers)
+  claim journal.markers.size - written == awaited.size - @stream.reorder.gaps.size
+  claim @stream.reorder.gaps == awaited[journal.markers.size - written..]
+  claim every i in written..journal.markers.size {
+    marks(journal.markers[i], awaited[i - written], @number)
+  }
+
+  claim @stream.advanced == old @stream.advanced and @stream.settings == old @stream.settings
+  claim if now - @stream.advanced > @stream.settings.window { @stream.reorder.gaps.is_empty() }
+
   for gap in @stream.take_lost(now) {
     (from, to) = @stream.missing_audio(gap)
     @lost += gap.size()
@@ -99,6 +119,9 @@ pub fn Segment.mark_dropouts(edit self, now: Duration, edit journal: Journal) {
 // If packets are still awaited, as at a shutdown, the segment ends before them, since nobody can
 // say whether they were lost.
 pub fn Segment.end(take self, reason: EndReason, edit journal: Journal) {
+  // Only a shutdown can cut a window short, or leave a missing packet unmarked.
+  proved require reason == :shutdown or @stream.reorder.gaps.is_empty()
+
   media = @stream.settled_time()
   journal.markers.push(:segment_end(SegmentEnd {
     track: journal.track,

@@ -24,11 +24,24 @@ data EarlyReport { report: SenderReport, arrival: Duration }
 // The candidates are in the order that they began.
 pub type Source {
   ssrc: u32,
-  settings: Settings,
+  pub readonly settings: Settings,
   segment: Segment? = none,
   candidates: List<Candidate> = [],
   early_reports: List<EarlyReport> = [],
   goodbye: Duration? = none,  // when the sender said that it was leaving
+}
+  claim if @segment is some(segment) { segment.stream.settings == @settings }
+  claim every candidate in @candidates { candidate.stream.settings == @settings }
+  claim every method { @settings == old @settings }
+
+// Whether the segment, if there is one, is awaiting no packet.
+spec fn Source.is_settled(self) -> Bool {
+  if @segment is some(segment) { segment.stream.reorder.gaps.is_empty() } else { true }
+}
+
+// Whether it is, or else has been heard from within a window.
+spec fn Source.is_up_to_date(self, now: Duration) -> Bool {
+  @is_settled() or (@segment is some(segment) and now - segment.stream.advanced <= @settings.window)
 }
 
 pub fn Source.new(ssrc: u32, settings: Settings) -> Source { Source { ssrc, settings } }
@@ -81,8 +94,12 @@ pub fn Source.receive_goodbye(edit self, now: Duration) { @goodbye = now }
 
 // Writes the markers that are due. The segment ends once it has been silent for `silence_limit`.
 pub fn Source.advance(edit self, now: Duration, silence_limit: Duration, edit journal: Journal) {
+  proved require silence_limit >= @settings.window
+
   @mark_dropouts(now, edit journal)
   while @candidates.find_where(candidate => @may_take_over(candidate.stream, now)) is some(index) {
+    invariant @is_up_to_date(now) and @settings == old @settings
+
     @take_over(@candidates.remove(index).stream, edit journal)
     @mark_dropouts(now, edit journal)
   }
@@ -105,6 +122,8 @@ fn Source.drop_strays(edit self, now: Duration, silence_limit: Duration) {
 }
 
 fn Source.take_over(edit self, take stream: Stream, edit journal: Journal) {
+  proved require @is_settled() and stream.settings == @settings
+
   if @goodbye is some(said) and said <= stream.reorder.began {
     @goodbye = none
     @end_segment(:goodbye, edit journal)
@@ -120,6 +139,8 @@ fn Source.take_over(edit self, take stream: Stream, edit journal: Journal) {
 // A goodbye can overtake the last packets, so the segment ends only after a quiet window. If
 // packets are still coming a window later, the sender hasn't left.
 fn Source.act_on_goodbye(edit self, now: Duration, edit journal: Journal) {
+  proved require @is_up_to_date(now)
+
   said = @goodbye else return
   advanced = @segment?.stream.advanced else said
   if advanced - said > @settings.window {
@@ -131,6 +152,8 @@ fn Source.act_on_goodbye(edit self, now: Duration, edit journal: Journal) {
 }
 
 fn Source.mark_dropouts(edit self, now: Duration, edit journal: Journal) {
+  claim @is_up_to_date(now)
+
   edit segment = @segment else return
   @candidates.retain(candidate => not reclaim(edit segment, candidate.headers, now))
   segment.mark_dropouts(now, edit journal)
@@ -148,6 +171,8 @@ fn reclaim(edit segment: Segment, headers: [Header], now: Duration) -> Bool {
 }
 
 pub fn Source.end_segment(edit self, reason: EndReason, edit journal: Journal) {
+  proved require reason == :shutdown or @is_settled()
+
   if @segment.take() is some(segment) { segment.end(reason, edit journal) }
 }
 

@@ -48,6 +48,10 @@ pub type Stream {
   // A packet that's in doubt lies beyond every gap, so it can't be marked lost meanwhile.
   claim every arrival in @doubted { arrival.point.position > @reorder.last.position }
 
+  // So once it has been quiet for a window, every window has passed.
+  claim @reorder.began <= @advanced and every gap in @reorder.gaps { gap.opened <= @advanced }
+  claim every method { @settings == old @settings }
+
 pub fn Stream.new(settings: Settings, header: Header, now: Duration) -> Stream {
   point = Point { position: header.sequence, ticks: header.timestamp }
   Stream {
@@ -332,7 +336,8 @@ fn Stream.settle_doubts(edit self, doubted: [Arrival]) {
 
 // Records a packet that's believed. Returns false for a duplicate, or one that was given up on.
 fn Stream.add(edit self, point: Point, now: Duration) -> Bool {
-  proved require point.position <= @reorder.last.position or @doubted.is_empty()
+  proved require point.position <= @reorder.last.position
+    or (@doubted.is_empty() and now >= @advanced)
 
   last = @reorder.last
   if not @reorder.add(point, now) { return false }
@@ -352,6 +357,8 @@ fn Stream.add(edit self, point: Point, now: Duration) -> Bool {
 pub fn Stream.take_lost(edit self, now: Duration) -> List<Gap> {
   claim old @reorder.gaps == result + @reorder.gaps
   claim every gap in result { now - gap.opened > @settings.window }
+  claim @advanced == old @advanced
+  claim if now - @advanced > @settings.window { @reorder.gaps.is_empty() }
 
   lost = @reorder.take_lost(now, @settings.window)
   @given_up.extend(lost)

@@ -23,6 +23,7 @@ pub type Track {
   sources: Map<u32, Source> = Map(),
   ignored: Ignored = Ignored {},
 }
+  claim every _, source in @sources { source.settings == @settings }
 
 pub fn Track.new(name: Str, settings: Settings) -> Track {
   Track { settings, journal: Journal.new(name) }
