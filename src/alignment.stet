@@ -33,6 +33,7 @@ pub type Alignment {
   fallback: Duration? = none,    // the offset without `latest`, while no reading agrees with that
   stall: Duration = 0s,          // how long the wall clock says the audio stalled, until it's seen
 }
+  claim @earlier.size < max_recent
 
 // `fallback` is where the segment was placed before it had a report.
 pub fn Alignment.new(reading: Reading, fallback: Duration? = none) -> Alignment {
@@ -41,8 +42,56 @@ pub fn Alignment.new(reading: Reading, fallback: Duration? = none) -> Alignment 
 
 pub type Outcome = stale | steady | jumped(by: Duration)
 
+// The offsets of the 11 reports that the next is weighed with.
+spec fn Alignment.kept_offsets(self) -> [Duration] {
+  own = @latest.arrival - @latest.media
+  offsets = @earlier + [max(own, @fallback else own)]
+  if offsets.size > 11 { offsets[1..] } else { offsets }
+}
+
+// Whether every time is under a thousand years, so that no sum of them is clamped.
+spec fn Alignment.is_in_range(self, reading: Reading, by_packet: Duration?) -> Bool {
+  is_modest(@stall)
+    and is_modest(reading.media)
+    and is_modest(@latest.media)
+    and is_modest(reading.arrival)
+    and is_modest(reading.wall_time - @latest.wall_time)
+    and is_modest(@latest.arrival)
+    and is_modest(by_packet else 0s)
+    and every kept in @kept_offsets() { is_modest(kept) }
+}
+
+spec fn is_modest(time: Duration) -> Bool { -(1 << 55) <= time.micros() <= 1 << 55 }
+
+// Whether the wall clock is ahead of the audio, by within 50 ms of how late the audio has become.
+spec fn Alignment.is_borne_out(self, reading: Reading, by_packet: Duration?) -> Bool {
+  stall = @stall - ((reading.media - @latest.media) - (reading.wall_time - @latest.wall_time))
+  own = reading.arrival - reading.media
+  seen = min(own, by_packet else own)
+  max(stall, @stall) > 0s and any kept in @kept_offsets() + [@latest.arrival - @latest.media] {
+    (seen - kept - stall).abs() <= 50ms
+  }
+}
+
 // `by_packet` is the offset that's given by a packet which overtook the report, if one did.
 pub fn Alignment.add(edit self, reading: Reading, by_packet: Duration? = none) -> Outcome {
+  spec was = old self
+  spec most_drift = (reading.media - was.latest.media) / 1000
+
+  // Whatever the wall clock says, it moves the audio earlier by no more than 0.1% of the time since
+  // the last report. Only a report that really came sooner can do more.
+  claim if result is not :stale {
+    @offset() >= min(was.offset() - most_drift, reading.arrival - reading.media)
+  }
+
+  // Nor does it move the audio later than a report that's still kept would put it, by more than
+  // that, unless it says that the audio stalled and the audio is seen to come that much later.
+  claim if result is not :stale
+      and was.is_in_range(reading, by_packet)
+      and not was.is_borne_out(reading, by_packet) {
+    every kept in was.kept_offsets() { @offset() <= kept + most_drift }
+  }
+
   // No drift from before a jump is counted after it.
   claim if result is :jumped(_) { @drift() == 0s }
 
@@ -70,6 +119,8 @@ pub fn Alignment.add(edit self, reading: Reading, by_packet: Duration? = none) -
 }
 
 fn Alignment.shift(edit self, by: Duration) {
+  claim self == Alignment { ..old self, earlier: (old @earlier).map(offset => offset + by) }
+
   for edit offset in @earlier { offset += by }
 }
 
@@ -117,9 +168,34 @@ spec fn differ_only_in_wall_times(a: Alignment, b: Alignment, error: Int) -> Boo
     and a.stall == b.stall
 }
 
+fn with_reading(alignment: Alignment, reading: Reading, by_packet: Duration?) -> Alignment {
+  var next = copy alignment
+  _ = next.add(reading, by_packet)
+  next
+}
+
 // However wrong a guest's wall clock is, the same readings give the same offset and drift.
 pub proof fn wall_clock_error_cancels(a: Alignment, b: Alignment, error: Int) {
   require differ_only_in_wall_times(a, b, error)
 
   claim a.offset() == b.offset() and a.drift() == b.drift()
+}
+
+// That stays so through each later report.
+pub proof fn wall_clock_error_stays_harmless(
+  a: Alignment,
+  b: Alignment,
+  next_a: Reading,
+  next_b: Reading,
+  by_packet: Duration?,
+  error: Int,
+) {
+  require differ_only_in_wall_times(a, b, error)
+    and differs_only_in_wall_time(next_a, next_b, error)
+
+  claim differ_only_in_wall_times(
+    with_reading(a, next_a, by_packet),
+    with_reading(b, next_b, by_packet),
+    error,
+  )
 }
