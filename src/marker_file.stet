@@ -19,10 +19,25 @@ pub type Backlog { max_bytes: Int, lines: Text = "", dropped: Int = 0 }
 pub fn Backlog.new(max_bytes: Int = max_backlog_bytes) -> Backlog { Backlog { max_bytes } }
 
 pub fn Backlog.add(edit self, marker: Marker) {
+  // A marker is kept, or else the backlog is full and it's counted.
+  claim if old @lines.size < old @max_bytes {
+    @lines == old @lines + marker.line() and @dropped == old @dropped
+  } else {
+    @lines == old @lines and @dropped == old @dropped + 1
+  }
+
   if @lines.size < @max_bytes { @lines.add(marker.line()) } else { @dropped += 1 }
 }
 
 pub fn Backlog.take_lines(edit self) -> Text {
+  // Every line is handed over once, and so is the count of those that were dropped.
+  claim @lines == "" and @dropped == 0
+  claim if old @dropped > 0 {
+    result == old @lines + Marker.overflow(Overflow { markers: old @dropped }).line()
+  } else {
+    result == old @lines
+  }
+
   if @dropped > 0 {
     @lines.add(Marker.overflow(Overflow { markers: @dropped }).line())
   }
@@ -36,8 +51,21 @@ pub type Writer { path: Path, batch: Text = "" }
 
 pub fn Writer.new(path: Path) -> Writer { Writer { path } }
 
+spec fn was_saved(path: Path, lines: Str) -> Bool {
+  any io.append_lines(to, added, _, _) returned _ { to == path and added == lines.bytes }
+}
+
 // Adds every unsaved marker to the file, even during a shutdown.
 pub fn Writer.save(edit self) {
+  // No more lines are taken until the last ones are in the file. The new ones are saved or kept.
+  claim before Unsaved.take_lines() { old @batch.is_empty() or was_saved(old @path, old @batch) }
+  claim after Unsaved.take_lines() returned lines {
+    if succeeds { lines.is_empty() or was_saved(old @path, lines) } else { @batch == lines }
+  }
+
+  claim if succeeds { Unsaved.take_lines called and @batch.is_empty() }
+  claim if Unsaved.take_lines never called { @batch == old @batch }
+
   @save_batch()
   @batch = Unsaved.take_lines()
   @save_batch()
