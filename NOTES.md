@@ -23,6 +23,7 @@
 - A source that goes back to the very same counters within 5 s can't be told from duplicates. It keeps its segment, and a later report shows a jump. Likewise, duplicates that come over 5 s late, during a silence, are taken for a restart.
 - A new identifier doesn't end the old one's segment, since a port may carry both.
 - Five minutes without a packet end a segment. A shorter silence is a dropout only if sequence numbers were skipped.
+- An outage of over 32,767 packets, which needs packets shorter than 10 ms, may begin a fresh segment, or have its `packets` count short by whole cycles of 65,536.
 - A packet that misses its window stays lost, and a duplicate is ignored.
 - A dropout next to silence that wasn't sent includes that silence, since no header says which side the missing packets were on.
 - A goodbye ends its segment after a quiet window, and is forgotten if packets keep coming.

@@ -29,7 +29,7 @@ pub fn Sender.report(self, index: Int) -> List<u8> {
   packets.sender_report(@ssrc, @clock + @packet_time * index, @timestamp_of(index))
 }
 
-pub data Show { arrivals: List<(Duration, List<u8>)> = [] }
+pub data Show { arrivals: List<(Duration, List<u8>)> = [], window: Duration = window }
 
 pub fn Show.add(edit self, at: Duration, take datagram: List<u8>) { @arrivals.push((at, datagram)) }
 
@@ -47,7 +47,7 @@ pub fn Show.report(edit self, sender: Sender, index: Int, delay: Duration = 0s) 
 // Returns the markers, once the track has been stopped `linger` after the last arrival. The track
 // looks at the time just before each arrival, which is the worst moment for a late packet.
 pub fn Show.play(self, linger: Duration = 1s) -> List<Marker> {
-  var track = Track.new("ann", Settings { clock_rate: 48_000, window })
+  var track = Track.new("ann", Settings { clock_rate: 48_000, window: @window })
   var markers = List<Marker>(), now = 0s
   for (at, datagram) in @arrivals.sorted_by(arrival => arrival.0) {
     pass_time(edit track, now, at, edit markers)

@@ -77,6 +77,64 @@ test "unrelated counters don't fit" {
   expect stream.fit(header(sequence, ticks), now) is none
 }
 
+test "a restart's packet isn't taken for an awaited one, or for one from before the start" {
+  var stream = steady(5, 1000, 480_000)
+  stream.hear(1010, 480_000 + 960 * 10, 200ms)
+  (sequence, ticks) = each(
+    (1007, 480_000 + 48_000 * 6),  // It's awaited, but the timestamp is far ahead,
+    (1007, 480_000 - 48_000 * 6),  // or far behind.
+    (899, 480_000 - 960 * 101),    // The first packet didn't overtake as many as that.
+  )
+  expect stream.fit(header(sequence, ticks), 200ms) is none
+}
+
+test "a sequence number that goes far back, with no time to account for it, isn't a duplicate" {
+  expect steady(500).fit(header(300, 960 * 498), 10s) is none
+}
+
+// Gives it one of the steady packets by way of the test for strays. Returns the highest believed.
+fn Stream.offer(edit self, position: Int, now: Duration, ticks_off: Int = 0) -> Int {
+  _ = @receive(Point { position, ticks: 960 * position + ticks_off }, now)
+  @reorder.last.position
+}
+
+test "a packet that skips ahead is believed at once only if it's on time" {
+  (lead, is_believed) = each((100ms, true), (101ms, false), (-200ms, true), (-201ms, false))
+  var stream = steady(10)
+  expect stream.offer(20, 400ms - lead) == if is_believed { 20 } else { 9 }
+}
+
+test "so is the next packet, after a pause" {
+  (lead, is_believed) = each((100ms, true), (101ms, false), (-100ms, true), (-101ms, false))
+  var stream = steady(10)
+  expect stream.offer(10, 1.2s - lead, ticks_off: 48_000) == if is_believed { 10 } else { 9 }
+}
+
+test "a doubted packet is borne out by a close neighbor, and not by its own copy" {
+  (position, now, highest) =
+    each((103, 260ms, 103), (97, 200ms, 100), (104, 280ms, 9), (101, 1.3s, 9), (100, 210ms, 9))
+  var stream = steady(10)
+  expect stream.offer(100, 200ms) == 9
+  for _ in 0..20 { expect stream.offer(position, now) == highest }
+}
+
+test "a doubted packet counts once the stream reaches it" {
+  var stream = steady(10)
+  expect stream.offer(11, 1s) == 9 and stream.offer(10, 1.01s) == 11
+  expect stream.received == 12
+}
+
+test "up to sixteen packets are kept in doubt, and each for only a few seconds" {
+  var stream = steady(10)
+  for index in 1..=16 { expect stream.offer(1000 + 10 * index, 200ms, -960_000) == 9 }
+
+  var crowded = copy stream
+  expect crowded.offer(1200, 200ms, -960_000) == 1200 and crowded.received == 27
+
+  for position in 10..500 { _ = stream.offer(position, 20ms * position) }
+  expect stream.doubted.is_empty() and stream.received == 500
+}
+
 // A Stream has no `==`, because of the history that's kept for proofs.
 fn Stream.state(self) -> (Point, Point, List<Gap>, Int, Duration, Arrival, Int?) {
   (@reorder.first, @reorder.last, @reorder.gaps, @received, @advanced, @quickest, @packet_ticks)

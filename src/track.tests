@@ -15,6 +15,24 @@ test "a packet is lost only if it misses its window" {
   expect outline(show.play()) == ["1 starts at 0", "1 lost 1 at 1.02", "1 ends at 2: shutdown"]
 }
 
+test "the window can be any length" {
+  wait = each(0s, 20ms, 3s, 10s)
+  var show = Show { window: wait }
+  show.send(ann, 0, 600)
+  show.send(ann, 602, 1200)
+  show.add(20ms * 602 + wait, ann.packet(600))
+  show.add(20ms * 602 + wait + 1us, ann.packet(601))
+  expect outline(show.play()) == ["1 starts at 0", "1 lost 1 at 12.02", "1 ends at 24: shutdown"]
+}
+
+test "an outage of just under five minutes is a dropout, even beside other sources" {
+  var show = Show {}
+  show.send(ann, 0, 50)
+  for ssrc in 1000..1100 { show.send(Sender { ssrc: u32(ssrc) }, 0, 1) }
+  show.send(ann, 15_040, 15_050)
+  expect outline(show.play()) == ["1 starts at 0", "1 lost 14990 at 1", "1 ends at 301: shutdown"]
+}
+
 test "a two-minute outage is a dropout" {
   var show = Show {}
   show.send(ann, 0, 50)
@@ -234,6 +252,22 @@ test "lost packets that turn up much later, in a silence, aren't a restart" {
   expect outline(show.play()) == ["1 starts at 0", "1 lost 201 at 0.02", "1 ends at 4.08: shutdown"]
 }
 
+test "strays that agree aren't a restart if the guest is heard after them" {
+  var show = Show {}
+  show.send(ann, 0, 50)
+  show.send(Sender { timestamp: 9_000_000, start: 900ms }, 0, 2)
+  expect outline(show.play()) == ["1 starts at 0", "1 ends at 1: shutdown"]
+}
+
+test "a stray from while the guest was talking doesn't pair with one in a later silence" {
+  other = Sender { timestamp: 9_000_000, start: 500ms }
+  var show = Show {}
+  show.send(ann, 0, 50)
+  show.send(other, 0, 1)
+  show.send(other, 1, 2, delay: 1s)
+  expect outline(show.play()) == ["1 starts at 0", "1 ends at 1: shutdown"]
+}
+
 test "two restarts within one window are both seen" {
   var show = Show {}
   show.send(ann, 0, 3)
@@ -360,6 +394,14 @@ test "a goodbye ends a segment that's shorter than the window" {
   expect outline(show.play()) == ["1 starts at 0", "1 ends at 0.06: goodbye"]
 }
 
+test "a goodbye waits as long as the window is" {
+  var show = Show { window: 3s }
+  show.send(ann, 0, 249)
+  show.add(5s, packets.goodbye(ann.ssrc))
+  show.add(7.9s, ann.packet(249))
+  expect outline(show.play(linger: 4s)) == ["1 starts at 0", "1 ends at 5: goodbye"]
+}
+
 test "a goodbye doesn't end the segment after it" {
   var show = Show {}
   show.send(ann, 0, 50)
@@ -389,6 +431,14 @@ test "a flood of made-up sources spares a guest, and leaves room for the next so
   expect lines.filter(line => line.starts_with("1 "))
     == ["1 starts at 0", "1 lost 1 at 10", "1 ends at 12: shutdown"]
   expect lines.has("{max_sources + 1} starts at 7")
+}
+
+test "a guest's short outage is still a dropout during a flood" {
+  var show = Show {}
+  show.send(ann, 0, 50)
+  for ssrc in 1000..2000 { show.send(Sender { ssrc: u32(ssrc), start: 1s }, 0, 1) }
+  show.send(ann, 300, 350)
+  expect outline(show.play()) == ["1 starts at 0", "1 lost 250 at 1", "1 ends at 7: shutdown"]
 }
 
 test "a source is forgotten once it's silent" {
