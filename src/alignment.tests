@@ -25,6 +25,20 @@ test "one report gives an offset, but no rate of drift" {
   expect after_reports(1).offset() == 100.03s and after_reports(1).drift_ppm() is none
 }
 
+test "a rate of drift needs 4 s of reports" {
+  span = each(4s - 1us, 4s)
+  var alignment = after_reports(1)
+  _ = alignment.add(Reading { media: span, wall_time: wall_start + span, arrival: 101s + span })
+  expect (alignment.drift_ppm() is not none) == (span == 4s)
+}
+
+test "a jump is over 50 ms and 0.1%" {
+  step = each(-1, 1) * each(55ms, 55ms + 1us)
+  var alignment = after_reports(1)
+  outcome = alignment.add(Reading { media: 5s, wall_time: wall_start + 5s - step, arrival: 106s })
+  expect outcome == if step.abs() == 55ms { :steady } else { :jumped(step) }
+}
+
 test "a slow report moves nothing" {
   var alignment = after_reports(3)
   expect alignment.add(reading(3, delay: 2s)) == :steady
@@ -56,6 +70,21 @@ test "a correction of any size moves nothing, even if the reports after it are s
     error = alignment.offset() - after_reports(index + 1).offset()
     expect error == if delay == 2s and index < count + 3 { 500us } else { 0s }
   }
+}
+
+test "a stall is followed although its report is a little quicker or slower than the others" {
+  delay = each(0ms, 70ms)
+  var alignment = after_reports(3)
+  _ = alignment.add(Reading { ..reading(3, delay), media: reading(3).media - 300ms })
+  expect alignment.offset() == after_reports(4).offset() + 300ms + min(delay - 30ms, 0s)
+}
+
+test "a correction that's over doesn't hide a later stall" {
+  clock_error = each(-1h, 1h)
+  var alignment = after_reports(3)
+  _ = alignment.add(reading(3, clock_error: clock_error))
+  _ = alignment.add(Reading { ..reading(4, 30ms, clock_error), media: reading(4).media - 300ms })
+  expect alignment.offset() == after_reports(5).offset() + 300ms
 }
 
 test "a stall whose report is slow is followed at the next quick one" {

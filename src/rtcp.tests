@@ -40,6 +40,12 @@ test "media isn't taken for RTCP, even with its marker bit set" {
   expect not is_rtcp([0x80, each(0, 8, 111, 0x80, 0x80 + 96, 0x80 + 127)])
 }
 
+test "no kind of RTCP is taken for media" { expect is_rtcp([0x80, u8(each(192..=223))]) }
+
+test "the padding bit isn't part of the count" {
+  expect parse(bytes("a1cb0002 00000007 00000004")) == [:goodbye(7)]
+}
+
 test "the wall clock goes on when NTP's seconds wrap" {
   expect from_ntp(0xffff_ffff << 32) == moment("2036-02-07T06:28:15Z")
   expect from_ntp(1 << 32) == moment("2036-02-07T06:28:17Z")

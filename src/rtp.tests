@@ -18,6 +18,11 @@ test "the contributors and the extension have to be whole" {
   expect parse(whole[..each(0..whole.size)]) is none
 }
 
+test "there can be fifteen contributors" {
+  whole = packet(0x8f, List.filled(60, u8(0)))
+  expect parse(whole) == header and parse(whole[..whole.size - 1]) is none
+}
+
 test "other versions are refused" {
   expect parse(packet(each(0x00, 0x40, 0xc0), "audio")) is none
 }

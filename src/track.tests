@@ -311,6 +311,23 @@ test "a correction isn't taken for a stall because its report is just that slow"
   expect offsets(show.play()) == [0, 0, 0]
 }
 
+test "audio that stalled is moved by the next report, even one that's slow or leads its packets" {
+  resumed = Sender { start: 300ms, clock: ann.clock + 300ms }
+  var show = Show {}
+  show.send(ann, 0, 250)
+  show.report(ann, 0)
+  show.send(resumed, 250, 400, delay: 1ms)
+  show.report(resumed, 250, delay: each(0s, 2s))
+  expect offsets(show.play()) == [0, 0.3]
+}
+
+test "every report that comes before a segment begins is kept for it" {
+  var show = Show { window: 10s }
+  show.send(ann, 0, 1000)
+  for index in [0, 200, 400] { show.report(ann, index) }
+  expect offsets(show.play()) == [0, 0, 0]
+}
+
 type Correction = Int where -4000 <= it <= 4000
 type ReportDelay = Int where 0 <= it <= 4000
 type Reports = List<(Correction, ReportDelay)> where it.size <= 11
