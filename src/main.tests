@@ -3,7 +3,7 @@ import json
 import tasks
 import server/scenarios {
   checkpoint, main_host, power_loss, read_file, run_command, send_sigterm, set_disk_fault, start,
-  udp_connect_to, wait, write_bytes,
+  start_command, udp_connect_to, wait, write_bytes,
 }
 import ./marker { Marker, Seconds }
 import ./packets
@@ -176,6 +176,68 @@ test "a packet that comes in time isn't lost because the server was held up" {
     send_sigterm()
     expect saved_dropouts().is_empty()
     expect saved_markers().last() is some(:segment_end(end)) and end.received == 7
+  })
+}
+
+test "nor is one that waits behind many others, at either port" {
+  port = each("ann", "ann's control")
+  with_options("--window 10s", () => {
+    for index in [0, 1, 3, 4] { send("ann", Sender {}.packet(index)) }
+    _ = tasks.all(
+      () => main_host().pause(15s),
+      () => {
+        for _ in 0..50 { send(port, Sender {}.packet(4)) }
+        send(port, Sender {}.packet(2))
+      },
+    )
+
+    wait(20s)
+    send_sigterm()
+    expect saved_dropouts().is_empty()
+    expect saved_markers().last() is some(:segment_end(end)) and end.received == 5
+  })
+}
+
+test "what was ignored since the last line of the log is told at a shutdown" {
+  with_server(() => {
+    since = checkpoint()
+    var reports = List<u8>()
+    for ssrc in 0..258 { reports.append(Sender { ssrc: u32(ssrc) }.report(0)) }
+    send("ann's control", reports)
+    send("bo", "?")
+    send_sigterm()
+    expect since.was_logged("track ann: too many sources, so new ones' packets ignored: 2")
+    expect since.was_logged("track bo: malformed or encrypted datagrams ignored: 1")
+  })
+}
+
+test "Ctrl-C saves the last markers too" {
+  scenarios.run(main, autostart: false, () => {
+    server = start_command(command_line)
+    wait(1s)
+    udp_connect_to("ann", 8090)
+    for index in [0, 1, 3] { send("ann", Sender {}.packet(index)) }
+    server.signal(:int)
+    expect server.wait_for_exit(5s) == 0 and saved_dropouts() == [("ann", 1002, 1)]
+  })
+}
+
+test "a socket that fails is reported, and stops the server" {
+  with_server(() => {
+    since = checkpoint()
+    Udp.receive_now.answer_next(:closed)
+    wait(5s)
+    expect since.was_logged("stopping: a socket failed") and since.exit_codes() == [1]
+  })
+}
+
+test "a marker is on the disk soon after it's certain" {
+  with_server(() => {
+    wait(100ms * each(0..10))
+    for index in [0, 1, 3] { send("ann", Sender {}.packet(index)) }
+    wait(330ms)  // This is the window, a tick and a tenth of a second.
+    power_loss()
+    expect saved_dropouts() == [("ann", 1002, 1)]
   })
 }
 

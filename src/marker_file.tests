@@ -10,3 +10,5 @@ test "markers that don't fit in the backlog are counted in the file" {
   expect backlog.take_lines() == session.line()
   expect backlog.take_lines() == ""
 }
+
+test "the backlog holds 64 MiB" { expect Backlog.new().max_bytes == 64 * 1024 * 1024 }

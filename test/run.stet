@@ -1,6 +1,7 @@
 // Runs the built server on real sockets, with the largest datagram and a long run of packets.
 // Tests of behavior, races and failures are in src/.
 import exec
+import file_details
 import io
 import json
 import net
@@ -96,4 +97,5 @@ fn main() {
     "alignment at 3", "dropout of 10 at 2", "goodbye after 2990", "segment_start", "session",
   ]
   if found != expected { panic("wrong markers: {found}") }
+  if file_details.metadata("markers.jsonl", true)?.mode != 0o600 { panic("the file isn't private") }
 }
