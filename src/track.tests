@@ -28,7 +28,7 @@ test "the window can be any length" {
 test "an outage of just under five minutes is a dropout, even beside other sources" {
   var show = Show {}
   show.send(ann, 0, 50)
-  for ssrc in 1000..1100 { show.send(Sender { ssrc: u32(ssrc) }, 0, 1) }
+  for ssrc in 1000..1100 { show.send(Sender { ssrc: u32(ssrc), start: 10s }, 0, 1) }
   show.send(ann, 15_040, 15_050)
   expect outline(show.play()) == ["1 starts at 0", "1 lost 14990 at 1", "1 ends at 301: shutdown"]
 }
@@ -260,11 +260,10 @@ test "strays that agree aren't a restart if the guest is heard after them" {
 }
 
 test "a stray from while the guest was talking doesn't pair with one in a later silence" {
-  other = Sender { timestamp: 9_000_000, start: 500ms }
   var show = Show {}
   show.send(ann, 0, 50)
-  show.send(other, 0, 1)
-  show.send(other, 1, 2, delay: 1s)
+  show.add(500ms, packets.media(ann.ssrc, 1, 9_000_000))
+  show.add(1.5s, packets.media(ann.ssrc, 2, 9_048_000))
   expect outline(show.play()) == ["1 starts at 0", "1 ends at 1: shutdown"]
 }
 
