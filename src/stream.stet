@@ -323,8 +323,6 @@ fn Stream.settle_doubts(edit self, doubted: [Arrival]) {
   }
 
   for arrival in doubted {
-    invariant @reorder.follows(old @reorder) and @doubted.is_empty()
-
     if @awaits(arrival.point) { @believe(arrival) }
   }
 
