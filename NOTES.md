@@ -3,7 +3,7 @@
 ## Open questions
 - Can the guests' wall clocks be trusted to agree? SPEC.md doesn't say, so they aren't. The shared timeline is the server's clock, and a track sits late on it by its quickest trip across the network.
 - How long is the waiting window, and when does it start? It's 200 ms unless the producer chooses another, from the moment that a later packet arrives.
-- What if a stray can't be told from the guest's own packet? Rule 6 has no exception, but these are believed, and can cause a false dropout or a fresh segment: two strays that agree, more than 16 at once, one that comes in a silence and is just what the guest would have sent had they gone on talking, and one that passes for a segment's first packet. Waiting for a second packet would close the third case, but would hold back the marker for a dropout that only one packet follows.
+- What if a stray can't be told from the guest's own packet? Rule 6 has no exception, but these are believed, and can cause a false dropout or a fresh segment: two strays that agree, more than 16 at once, one that comes in a silence and is just what the guest would have sent had they gone on talking, and one that passes for a segment's first packet. A stray can also pass for a packet that was really lost, which then goes unmarked. Waiting for a second packet would close the third case, but would hold back the marker for a dropout that only one packet follows.
 - How exactly must a corrected clock line up (rule 5)? A correction within 0.1% of the time between reports (5 ms in 5 s) passes for drift, and can move the track that much for 12 reports. A forward one passes for stalled audio if the report and the packets are all late by about that much, until the next quick report. Any other moves nothing.
 
 ## Rules that must always hold
@@ -16,8 +16,8 @@
 7. While the server runs, no marker is dropped without my being told.
 
 ## Other rules
-- A segment needs two packets, and is announced one window after its first. A lone packet leaves no marker.
-- A packet that skips ahead, or whose timestamp is off its time, is believed at once only if it's about what the sender would be sending now. Otherwise it counts once a neighbor agrees with it or the stream reaches it, and no window opens until then. If it's a segment's last, the segment ends before it.
+- A segment needs two packets that are believed, and is announced one window after its first. A lone packet leaves no marker.
+- A packet that skips ahead, or whose timestamp is off its time, is believed at once only if it's about what the sender would be sending now. Otherwise it counts once a neighbor agrees with it or the stream reaches it, and nothing before it is marked lost until then. If it's a segment's last, the segment ends before it.
 - Counters are unrelated if the timestamp is over 5 s from where the server's clock puts it, or if the sequence number moves by more than 100 plus one for each millisecond of audio, or goes back while the timestamp goes on. So a network stall or a key press of over 5 s can begin a fresh segment too.
 - A source that keeps its identifier is only taken to have restarted once its old counters have been quiet for a window.
 - A source that goes back to the very same counters within 5 s can't be told from duplicates. It keeps its segment, and a later report shows a jump. Likewise, duplicates that come over 5 s late, during a silence, are taken for a restart.
