@@ -62,6 +62,14 @@ test "the first packet to come may have overtaken a hundred" {
     and end.received == 400
 }
 
+test "first packets that come too late don't pass for a restart when the guest pauses" {
+  var show = Show {}
+  show.send(ann, 0, 2, delay: 300ms)
+  show.send(ann, 2, 13)
+  show.send(Sender { sequence: 1013, timestamp: ann.timestamp + 96_000, start: 2s }, 0, 50)
+  expect outline(show.play()) == ["1 starts at 0.04", "1 ends at 3: shutdown"]
+}
+
 test "an outage just after the first packet is a dropout too" {
   var show = Show {}
   show.send(ann, 0, 1)
