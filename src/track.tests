@@ -520,6 +520,45 @@ test "whatever the network does, exactly the missing packets are marked" (
   expect marked == missing
 }
 
+// Any packet can be slow, including the first, by up to the 5 s at which counters are unrelated.
+type Lag = Int where 0 <= it < 5000
+type Trip = prompt | slow(Lag) | twice(Lag, Lag) | never_comes
+type Rest = Int where 0 <= it <= 30
+type WindowMillis = Int where 0 <= it <= 10_000
+
+test "however packets are shuffled, they make one segment, and none that's in time is lost" (
+  trips: List<(Trip, Rest)>,
+  window_ms: WindowMillis,
+) {
+  (wait, packet_ms) = (each(window, 1ms * window_ms), each(1, 20, 120))
+  var show = Show { window: wait }, arrivals = List<(Int, Duration)>(), sent_ms = 0
+  for index, (trip, rest) in trips {
+    lags: List<Int> = match trip {
+      :prompt => [0]
+      :slow(lag) => [lag]
+      :twice(one, other) => [one, other]
+      :never_comes => []
+    }
+
+    for lag in lags {
+      show.add(1ms * (sent_ms + lag), packets.media(ann.ssrc, u16(index), u32(48 * sent_ms)))
+      arrivals.push((index, 1ms * (sent_ms + lag)))
+    }
+
+    sent_ms += packet_ms * (1 + rest)
+  }
+
+  markers = show.play(linger: 11s)
+  expect markers.count(marker => marker is :segment_start(_)) <= 1
+  for marker in markers {
+    :dropout(gap) = marker else continue
+    for (index, at) in arrivals {
+      if not (gap.sequence <= index < gap.sequence + gap.packets) { continue }
+      expect arrivals.any(((other, sooner)) => other > index and at - sooner > wait)
+    }
+  }
+}
+
 test "counters that restart anywhere far off begin a fresh segment" (
   sequence: u16,
   timestamp: u32,
