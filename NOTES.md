@@ -24,7 +24,7 @@
 - A new identifier doesn't end the old one's segment, since a port may carry both.
 - Five minutes without a packet end a segment. A shorter silence is a dropout only if sequence numbers were skipped.
 - An outage of over 32,767 packets, which needs packets shorter than 10 ms, may begin a fresh segment, or have its `packets` count short by whole cycles of 65,536.
-- A packet that misses its window stays lost, and a duplicate is ignored.
+- A packet that misses its window stays lost, and a duplicate is ignored. So is a packet from before a segment's first, once the segment has been announced.
 - A dropout next to silence that wasn't sent includes that silence, since no header says which side the missing packets were on.
 - A goodbye ends its segment after a quiet window, and is forgotten if packets keep coming.
 - A report is ignored if it has no wall time, is no newer than the last, or is over 5 s from its segment's schedule.

@@ -11,11 +11,13 @@ import ./stream { Fit, Settings, Stream, max_skew }
 const max_candidates = 4
 const max_early_reports = 8
 
-// It keeps its packets' headers, in case they turn out to be the old segment's after all.
-data Candidate { stream: Stream, headers: List<Header> }
+data Packet { header: Header, arrival: Duration }
+
+// It keeps its packets, in case they turn out to be the segment's after all.
+data Candidate { stream: Stream, packets: List<Packet> }
 
 fn Candidate.add(edit self, header: Header, fit: Fit, now: Duration) {
-  if @stream.receive(fit.point, now) { @headers.push(header) }
+  if @stream.receive(fit.point, now) { @packets.push(Packet { header, arrival: now }) }
 }
 
 // A report that no segment has taken. A sender's first often comes before its first packet.
@@ -62,10 +64,15 @@ pub fn Source.receive(edit self, header: Header, now: Duration) {
   if closest is some((index, fit)) { return @candidates[index].add(header, fit, now) }
   if @candidates.size >= max_candidates
       and @candidates.find_min_by(candidate => candidate.stream.received) is some(weakest) {
+    // A packet that's only late doesn't push out one that overtook it.
+    if @candidates[weakest].stream.is_related(header, now) { return }
     _ = @candidates.remove(weakest)
   }
 
-  @candidates.push(Candidate { stream: Stream.new(@settings, header, now), headers: [header] })
+  @candidates.push(Candidate {
+    stream: Stream.new(@settings, header, now),
+    packets: [Packet { header, arrival: now }],
+  })
 }
 
 fn Source.closest_candidate(self, header: Header, now: Duration) -> (Int, Fit)? {
@@ -155,19 +162,32 @@ fn Source.mark_dropouts(edit self, now: Duration, edit journal: Journal) {
   claim @is_up_to_date(now)
 
   edit segment = @segment else return
-  @candidates.retain(candidate => not reclaim(edit segment, candidate.headers, now))
+  @candidates.retain(candidate => not reclaim(edit segment, candidate.packets))
   segment.mark_dropouts(now, edit journal)
 }
 
-// A stall's backlog can be too late to fit the segment, and be followed by live packets that do.
-// It then lies in the segment's gap, and mustn't be marked lost. Returns false if it doesn't.
-fn reclaim(edit segment: Segment, headers: [Header], now: Duration) -> Bool {
-  if segment.stream.fit(headers[0], now)?.distance != 0 { return false }
-  for header in headers {
-    if segment.stream.fit(header, now) is some(fit) { segment.add(fit.point, now) }
+// Gives the segment a candidate's packets if they're its own, and returns whether they were.
+fn reclaim(edit segment: Segment, packets: [Packet]) -> Bool {
+  if not belong_to(segment.stream, packets) { return false }
+  for packet in packets {
+    fit = segment.stream.fit(packet.header, packet.arrival) else continue
+
+    // The segment's start has been announced, so it can't move.
+    if fit.point.position > segment.stream.reorder.first.position {
+      segment.add(fit.point, packet.arrival)
+    }
   }
 
   true
+}
+
+fn belong_to(stream: Stream, packets: [Packet]) -> Bool {
+  // Packets that come out of order as a source begins can be too far apart to make one stream.
+  if stream.is_related(packets[0].header, packets[0].arrival) { return true }
+
+  // A stall's backlog can be too late to fit the segment, and be followed by live packets that do.
+  // It then lies in the segment's gap, and mustn't be marked lost.
+  stream.fit(packets[0].header, packets[0].arrival)?.distance == 0
 }
 
 pub fn Source.end_segment(edit self, reason: EndReason, edit journal: Journal) {

@@ -191,12 +191,25 @@ pub fn Stream.fit(self, header: Header, now: Duration) -> Fit? {
   // as a last resort, since a sender that restarts with the same counters sends those again.
   if @gave_up_on(behind) { return Fit { point: behind, distance: sequence_range } }
 
-  point = Point { position: extend_sequence(header.sequence, last.position), ticks }
-  if not @is_on_schedule(ticks, now) or not @is_in_step(point) { return none }
+  if not @is_related(header, now) { return none }
+  point = @nearest_point(header)
   if point.position < first.position and not @may_begin_at(point, now) { return none }
   Fit {
     point,
     distance: 1 + max(max(point.position - last.position, first.position - point.position), 0),
+  }
+}
+
+// Whether a packet's counters go with this stream's, even if it came too late to have a place.
+pub fn Stream.is_related(self, header: Header, arrival: Duration) -> Bool {
+  point = @nearest_point(header)
+  @is_on_schedule(point.ticks, arrival) and @is_in_step(point)
+}
+
+fn Stream.nearest_point(self, header: Header) -> Point {
+  Point {
+    position: extend_sequence(header.sequence, @reorder.last.position),
+    ticks: extend_timestamp(header.timestamp, @reorder.last.ticks),
   }
 }
 
