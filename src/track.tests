@@ -152,6 +152,14 @@ test "after a stall that overflowed a queue, only the packets that never came ar
   expect outline(show.play()) == ["1 starts at 0", "1 lost 920 at 1.6", "1 ends at 21: shutdown"]
 }
 
+test "a backlog isn't marked lost because it begins with a duplicate" {
+  var show = Show {}
+  show.send(ann, 0, 50)
+  for index in 49..80 { show.add(19.99s, ann.packet(index)) }
+  show.send(ann, 1000, 1050)
+  expect outline(show.play()) == ["1 starts at 0", "1 lost 920 at 1.6", "1 ends at 21: shutdown"]
+}
+
 // The network holds everything for a while, in a queue that drops what doesn't fit.
 type Packets = Int where 0 <= it <= 1000
 
