@@ -160,18 +160,20 @@ test "a backlog isn't marked lost because it begins with a duplicate" {
   expect outline(show.play()) == ["1 starts at 0", "1 lost 920 at 1.6", "1 ends at 21: shutdown"]
 }
 
-// The network holds everything for a while, in a queue that drops what doesn't fit.
+// The network holds everything for a while, in a queue that drops what doesn't fit. It may begin
+// again with packets that it had already delivered.
 type Packets = Int where 0 <= it <= 1000
 
 test "no stall makes a packet that came look lost" (
   before: Packets,
   queued: Packets,
   dropped: Packets,
+  repeated: Packets,
 ) {
   (stall, overflow, live) = (before + 1, before + 1 + queued, before + 1 + queued + dropped)
   var show = Show {}
   show.send(ann, 0, stall)
-  for index in stall..overflow { show.add(20ms * live, ann.packet(index)) }
+  for index in max(stall - repeated, 0)..overflow { show.add(20ms * live, ann.packet(index)) }
   show.send(ann, live, live + 20)
 
   var received = 0
