@@ -186,8 +186,9 @@ fn belong_to(stream: Stream, packets: [Packet]) -> Bool {
   if stream.is_related(packets[0].header, packets[0].arrival) { return true }
 
   // A stall's backlog can be too late to fit the segment, and be followed by live packets that do.
-  // It then lies in the segment's gap, and mustn't be marked lost.
-  stream.fit(packets[0].header, packets[0].arrival)?.distance == 0
+  // What's new in it then lies in the segment's gap, and mustn't be marked lost.
+  not stream.reorder.gaps.is_empty()
+    and packets.any(packet => stream.fit(packet.header, packet.arrival)?.distance == 0)
 }
 
 pub fn Source.end_segment(edit self, reason: EndReason, edit journal: Journal) {
