@@ -310,6 +310,15 @@ test "reports place a track, and its dropouts, more exactly than its packets can
   ]
 }
 
+test "a slow first report doesn't move audio whose packets came on time" {
+  var show = Show {}
+  show.send(ann, 0, 200)
+  show.report(ann, 0, delay: 3s)
+  show.send(ann, 201, 300)
+  expect outline(show.play())
+    == ["1 starts at 0", "1 has offset 0", "1 lost 1 at 4", "1 ends at 6: shutdown"]
+}
+
 // Ann's wall clock is off by `error` from this report on.
 fn Show.report_with_error(edit self, index: Int, error: Duration, delay: Duration) {
   @report(Sender { clock: ann.clock + error }, index, delay)
