@@ -51,6 +51,13 @@ pub fn Segment.align(
 ) -> Bool {
   claim result or (@offset == old @offset and @alignment == old @alignment)
 
+  // However slow a report is, it never puts a packet that overtook it later than that packet came.
+  claim if @alignment != old @alignment
+      and @stream.report_time(report.timestamp, arrival) is some(reported)
+      and @stream.offset_since(reported) is some(by_packet) {
+    @offset <= by_packet
+  }
+
   media = @stream.report_time(report.timestamp, arrival) else return false
   reading = Reading { media, wall_time: report.wall_time, arrival }
   var alignment = @alignment else Alignment.new(reading, @offset), jump: Seconds? = none

@@ -359,11 +359,12 @@ type ReportDelay = Int where 0 <= it <= 4000
 type Reports = List<(Correction, ReportDelay)> where it.size <= 11
 
 test "however a wall clock is corrected, and however slow its reports are, the track stays put" (
+  first_delay: ReportDelay,
   reports: Reports,
 ) {
   var show = Show {}, error = 0s, like_drift = 0s
   show.send(ann, 0, 250 * (reports.size + 1))
-  show.report(ann, 0)
+  show.report(ann, 0, 1ms * first_delay)
   for at, (correction, delay) in reports {
     error += 1ms * correction
     if correction.abs() <= 5 { like_drift += 1ms * correction.abs() }  // It's within 0.1% of 5 s.
