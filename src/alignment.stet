@@ -15,7 +15,8 @@ const max_wobble = 50ms
 // Over a shorter time, a rate of drift would mostly be noise.
 const min_drift_span = 4s
 
-// One sender report: its media time in the segment, its wall time, and when it came.
+// One sender report: its media time in the segment, its wall time, and when it came, or would have
+// come if it had been as quick as a packet that overtook it.
 pub data Reading { media: Duration, wall_time: Moment, arrival: Duration }
 
 // Returns how much more audio there is than wall time between two readings.
@@ -50,31 +51,28 @@ spec fn Alignment.kept_offsets(self) -> [Duration] {
 }
 
 // Whether every time is under a thousand years, so that no sum of them is clamped.
-spec fn Alignment.is_in_range(self, reading: Reading, by_packet: Duration?) -> Bool {
+spec fn Alignment.is_in_range(self, reading: Reading) -> Bool {
   is_modest(@stall)
     and is_modest(reading.media)
     and is_modest(@latest.media)
     and is_modest(reading.arrival)
     and is_modest(reading.wall_time - @latest.wall_time)
     and is_modest(@latest.arrival)
-    and is_modest(by_packet else 0s)
     and every kept in @kept_offsets() { is_modest(kept) }
 }
 
-spec fn is_modest(time: Duration) -> Bool { -(1 << 55) <= time.micros() <= 1 << 55 }
+pub spec fn is_modest(time: Duration) -> Bool { -(1 << 55) <= time.micros() <= 1 << 55 }
 
 // Whether the wall clock is ahead of the audio, by within 50 ms of how late the audio has become.
-spec fn Alignment.is_borne_out(self, reading: Reading, by_packet: Duration?) -> Bool {
+spec fn Alignment.is_borne_out(self, reading: Reading) -> Bool {
   stall = @stall - ((reading.media - @latest.media) - (reading.wall_time - @latest.wall_time))
-  own = reading.arrival - reading.media
-  seen = min(own, by_packet else own)
+  seen = reading.arrival - reading.media
   max(stall, @stall) > 0s and any kept in @kept_offsets() + [@latest.arrival - @latest.media] {
     (seen - kept - stall).abs() <= 50ms
   }
 }
 
-// `by_packet` is the offset that's given by a packet which overtook the report, if one did.
-pub fn Alignment.add(edit self, reading: Reading, by_packet: Duration? = none) -> Outcome {
+pub fn Alignment.add(edit self, reading: Reading) -> Outcome {
   spec was = old self
   spec most_drift = (reading.media - was.latest.media) / 1000
 
@@ -86,9 +84,7 @@ pub fn Alignment.add(edit self, reading: Reading, by_packet: Duration? = none) -
 
   // Nor does it move the audio later than a report that's still kept would put it, by more than
   // that, unless it says that the audio stalled and the audio is seen to come that much later.
-  claim if result is not :stale
-      and was.is_in_range(reading, by_packet)
-      and not was.is_borne_out(reading, by_packet) {
+  claim if result is not :stale and was.is_in_range(reading) and not was.is_borne_out(reading) {
     every kept in was.kept_offsets() { @offset() <= kept + most_drift }
   }
 
@@ -109,7 +105,7 @@ pub fn Alignment.add(edit self, reading: Reading, by_packet: Duration? = none) -
   if @earlier.size >= max_recent { _ = @earlier.remove(0) }
 
   if step.abs() <= max_drift { @shift(-step) } else { @stall -= step }
-  @settle_stall(min(reading.offset(), by_packet else reading.offset()))
+  @settle_stall(reading.offset())
 
   @latest = reading
   @fallback = if is_jump { offset_before } else { none }
@@ -168,9 +164,9 @@ spec fn differ_only_in_wall_times(a: Alignment, b: Alignment, error: Int) -> Boo
     and a.stall == b.stall
 }
 
-fn with_reading(alignment: Alignment, reading: Reading, by_packet: Duration?) -> Alignment {
+fn with_reading(alignment: Alignment, reading: Reading) -> Alignment {
   var next = copy alignment
-  _ = next.add(reading, by_packet)
+  _ = next.add(reading)
   next
 }
 
@@ -187,15 +183,10 @@ pub proof fn wall_clock_error_stays_harmless(
   b: Alignment,
   next_a: Reading,
   next_b: Reading,
-  by_packet: Duration?,
   error: Int,
 ) {
   require differ_only_in_wall_times(a, b, error)
     and differs_only_in_wall_time(next_a, next_b, error)
 
-  claim differ_only_in_wall_times(
-    with_reading(a, next_a, by_packet),
-    with_reading(b, next_b, by_packet),
-    error,
-  )
+  claim differ_only_in_wall_times(with_reading(a, next_a), with_reading(b, next_b), error)
 }

@@ -1,6 +1,6 @@
 // A stream that has been accepted as part of a track, and the markers that describe it. All of a
 // segment's timing is kept here, so none of it can outlive the segment.
-import ./alignment { Alignment, Reading }
+import ./alignment { Alignment, Reading, is_modest }
 import ./marker { Aligned, Dropout, EndReason, Marker, Seconds, SegmentEnd, SegmentStart, seconds }
 import ./reorder { Gap, Point }
 import ./rtcp { SenderReport }
@@ -51,18 +51,20 @@ pub fn Segment.align(
 ) -> Bool {
   claim result or (@offset == old @offset and @alignment == old @alignment)
 
-  // However slow a report is, it never puts a packet that overtook it later than that packet came.
+  // However slow a report is, it never moves a packet that overtook it to after that packet came.
   claim if @alignment != old @alignment
       and @stream.report_time(report.timestamp, arrival) is some(reported)
-      and @stream.offset_since(reported) is some(by_packet) {
-    @offset <= by_packet
+      and @stream.offset_since(reported) is some(by_packet)
+      and is_modest(reported)
+      and is_modest(by_packet) {
+    @offset <= max(by_packet, old @offset)
   }
 
   media = @stream.report_time(report.timestamp, arrival) else return false
-  reading = Reading { media, wall_time: report.wall_time, arrival }
+  reading = Reading { media, wall_time: report.wall_time, arrival: @soonest(media, arrival) }
   var alignment = @alignment else Alignment.new(reading, @offset), jump: Seconds? = none
   if @alignment is not none {
-    match alignment.add(reading, @stream.offset_since(media)) {
+    match alignment.add(reading) {
       :stale => return true
       :steady => {}
       :jumped(by) => jump = seconds(by)
@@ -84,6 +86,13 @@ pub fn Segment.align(
 
   @alignment = alignment
   true
+}
+
+// Returns when a report would have come, had it been as quick as a packet that overtook it. That
+// packet may be a stray, so it can hold the audio where it is, but can't move it earlier.
+fn Segment.soonest(self, media: Duration, arrival: Duration) -> Duration {
+  by_packet = @stream.offset_since(media) else return arrival
+  min(arrival, media + max(by_packet, @offset))
 }
 
 spec fn marks(marker: Marker, gap: Gap, segment: Int) -> Bool {

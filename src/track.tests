@@ -319,6 +319,14 @@ test "a slow first report doesn't move audio whose packets came on time" {
     == ["1 starts at 0", "1 has offset 0", "1 lost 1 at 4", "1 ends at 6: shutdown"]
 }
 
+test "strays that seem to overtake a report don't move the audio" {
+  var show = Show {}
+  show.send(ann, 0, 300)
+  for ahead in [100, 101] { show.add(1s, stray(50, ahead, 20ms * ahead)) }
+  show.report(ann, 55)
+  expect offsets(show.play()) == [0]
+}
+
 // Ann's wall clock is off by `error` from this report on.
 fn Show.report_with_error(edit self, index: Int, error: Duration, delay: Duration) {
   @report(Sender { clock: ann.clock + error }, index, delay)
