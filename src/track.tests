@@ -409,6 +409,18 @@ test "old reports never place a restarted source, even if they come after the re
     == ["2 starts at 3", "2 lost 1 at 5", "2 has offset 3", "2 ends at 7: shutdown"]
 }
 
+test "an old report doesn't place a restarted source whose timestamps begin where they did before" {
+  again = Sender { sequence: 40_000, start: 3s, clock: ann.clock + 3s }
+  var show = Show {}
+  show.send(ann, 0, 150)
+  show.report(ann, 149, delay: 400ms)
+  show.send(again, 0, 100)
+  show.send(again, 101, 300)
+  show.report(again, 250)
+  expect outline(show.play()).filter(line => line.starts_with("2"))
+    == ["2 starts at 3", "2 lost 1 at 5", "2 has offset 3", "2 ends at 9: shutdown"]
+}
+
 test "a restarted source's first report waits for its own segment" {
   again = Sender { timestamp: 9_000_000, start: 1s }
   var show = Show {}
