@@ -421,6 +421,30 @@ test "an old report doesn't place a restarted source whose timestamps begin wher
     == ["2 starts at 3", "2 lost 1 at 5", "2 has offset 3", "2 ends at 9: shutdown"]
 }
 
+type ShowMillis = Int where 0 <= it <= 20_000
+
+// The audio begins at 6 s, and has a silence from 8 s to 12 s.
+test "a report from an earlier run never moves audio by over 100 ms, whatever it says and whenever" (
+  arrival_ms: ShowMillis,
+  ms_ahead: MillisAhead,
+  age_ms: ShowMillis,
+  is_doubled: Bool,
+) {
+  (sender, at) = (Sender { start: 6s }, 1ms * arrival_ms)
+  var show = Show {}
+  show.send(sender, 0, 100)
+  show.send(Sender { ..sender, sequence: sender.sequence - 200 }, 300, 1000)
+  for index in [450, 700, 950] { show.report(sender, index) }
+
+  timestamp = u32.wrap(sender.timestamp + 48 * (arrival_ms - 6000 + ms_ahead))
+  old_report = packets.sender_report(sender.ssrc, sender.clock - 1ms * age_ms, timestamp)
+  show.add(at, old_report)
+  if is_doubled { show.add(at, old_report) }
+
+  found = offsets(show.play())
+  expect found.all(offset => (offset - 6).abs() <= 0.1) and found.last() == 6
+}
+
 test "a restarted source's first report waits for its own segment" {
   again = Sender { timestamp: 9_000_000, start: 1s }
   var show = Show {}
