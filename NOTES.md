@@ -30,7 +30,7 @@
 - A report is ignored if it has no wall time, is no newer than the last, or is over 5 s from its segment's schedule.
 - A correction that's too small to be a jump doesn't move `offset`, but is counted in `drift`.
 - Audio that stalls is moved by the first report that comes about that much later. If the wall clock was corrected in the same interval, that takes 12 reports.
-- A stray report that fits a segment shows a jump, and can place it too early until the next true report.
+- A report is surprising if it puts the audio over 100 ms earlier than any packet and the current offset do, or is a segment's first and puts it over 100 ms later. It's ignored unless the report before it was surprising too. A stray report that causes no surprise shows a jump, and can misplace the segment until the next true one.
 - At a shutdown, a segment ends before any packets whose window is still open.
 - A track follows up to 256 identifiers. From 128 on, a source is dropped after 5 s and a window of silence.
 - Datagrams that are malformed or crowded out are counted in the log, at most every 10 s.

@@ -47,7 +47,7 @@ A segment's markers all have `track`, `segment` (1, 2, … in each track) and `a
 | `segment_end` | Its `reason` is `goodbye`, `restart`, `silence` or `shutdown` | `media`, and the packets `received` and `lost` |
 | `overflow` | Over 64 MiB of markers were waiting to be saved | `markers`, how many were dropped |
 
-- **`offset`** is `at` minus `media`: where to put the segment's start so that this instant lines up. The quickest of the last 12 reports ties the audio to the timeline, where a report counts as no slower than a packet that overtook it, and a guest's wall clock only measures the drift between them. So the clock may be set wrong, or corrected, but the guest's one-way network delay stays in the offset. `sender_time` is what their clock said, in case you trust it. Until the first report, a segment is placed by when its first packets came.
+- **`offset`** is `at` minus `media`: where to put the segment's start so that this instant lines up. The quickest of the last 12 reports ties the audio to the timeline, where a report counts as no slower than a packet that overtook it, and a guest's wall clock only measures the drift between them. So the clock may be set wrong, or corrected, but the guest's one-way network delay stays in the offset. `sender_time` is what their clock said, in case you trust it. Until the first report, a segment is placed by when its first packets came. A report that's at odds with the packets by over 100 ms may be from before a restart, so it takes a second one to move the segment.
 - **`drift`** is how much the audio has gained on the guest's wall clock since the first report, and **`drift_ppm`** is its rate, given once the reports span 4 s. Above zero, the track runs fast and comes out too long.
 - **`jump`** appears when the audio and the wall clock part by over 50 ms (and 0.1%) between two reports. If `offset` moved too, the track slipped. If it didn't, the guest's clock was reset, or the report was too slow to tell and a later one will. Drift is measured afresh from there. A jump in every report suggests a wrong `RATE`.
 

@@ -25,7 +25,7 @@ fn gain(from: Reading, to: Reading) -> Duration {
 }
 
 // Returns the offset that a reading would give if it had crossed the network in no time.
-fn Reading.offset(self) -> Duration { @arrival - @media }
+pub fn Reading.offset(self) -> Duration { @arrival - @media }
 
 pub type Alignment {
   pub readonly latest: Reading,

@@ -6,6 +6,9 @@ import ./reorder { Gap, Point }
 import ./rtcp { SenderReport }
 import ./stream { Stream }
 
+// How far from its own packets a report can place a segment, and still cause no surprise.
+const max_surprise = 100ms
+
 // Collects one track's markers, and numbers its segments.
 pub type Journal { pub readonly track: Text, segment_count: Int = 0, markers: List<Marker> = [] }
 
@@ -18,6 +21,7 @@ pub type Segment {
   number: Int,
   offset: Duration,  // Adding this to a media time gives its place on the timeline.
   alignment: Alignment? = none,
+  surprise: Duration? = none,  // the last report's media time, if that report was surprising
   lost: Int = 0,
 }
 
@@ -42,7 +46,8 @@ pub fn Segment.begin(take stream: Stream, ssrc: u32, edit journal: Journal) -> S
 
 pub fn Segment.add(edit self, point: Point, now: Duration) { _ = @stream.receive(point, now) }
 
-// Writes an alignment marker, unless the report is stale. Returns false if it isn't this segment's.
+// Writes an alignment marker, unless the report is stale. Returns false if it isn't this segment's,
+// or may not be.
 pub fn Segment.align(
   edit self,
   report: SenderReport,
@@ -60,8 +65,19 @@ pub fn Segment.align(
     @offset <= max(by_packet, old @offset)
   }
 
+  // Whatever run a lone report is from, it can't give a new segment a place that's over 100 ms from
+  // where the segment's own packets put it.
+  claim if old @alignment is none and old @surprise is none and is_modest(old @offset) {
+    min(old @offset, @stream.arrival_offset()) - 100ms <= @offset <= old @offset + 100ms
+  }
+
   media = @stream.report_time(report.timestamp, arrival) else return false
   reading = Reading { media, wall_time: report.wall_time, arrival: @soonest(media, arrival) }
+
+  // A report from before a restart can fit by chance, so a surprising one needs another after it.
+  earlier = replace(edit @surprise, if @is_surprised_by(reading) { media } else { none })
+  if @surprise is not none and (earlier is none or earlier == media) { return false }
+
   var alignment = @alignment else Alignment.new(reading, @offset), jump: Seconds? = none
   if @alignment is not none {
     match alignment.add(reading) {
@@ -93,6 +109,13 @@ pub fn Segment.align(
 fn Segment.soonest(self, media: Duration, arrival: Duration) -> Duration {
   by_packet = @stream.offset_since(media) else return arrival
   min(arrival, media + max(by_packet, @offset))
+}
+
+// Whether it puts the audio much earlier than anything has, or is the first and puts it much later.
+// After the first, Alignment weighs a late one against the others.
+fn Segment.is_surprised_by(self, reading: Reading) -> Bool {
+  reading.offset() < min(@offset, @stream.arrival_offset()) - max_surprise
+    or (@alignment is none and reading.offset() > @offset + max_surprise)
 }
 
 spec fn marks(marker: Marker, gap: Gap, segment: Int) -> Bool {

@@ -384,8 +384,13 @@ test "however a wall clock is corrected, and however slow its reports are, the t
   expect found.all(offset => offset.abs() <= marker.seconds(like_drift))
 }
 
-test "a stray report misplaces a track only until the next true one" {
-  liar = Sender { timestamp: ann.timestamp + 96_000, clock: ann.clock + each(-1h, 0s, 1h) }
+test "a stray report misplaces a track by 100 ms at most, and only until the next true one" {
+  (ticks_ahead, misplaced) = each((4800, true), (4848, false), (96_000, false))
+  liar = Sender {
+    timestamp: ann.timestamp + u32(ticks_ahead),
+    clock: ann.clock + each(-1h, 0s, 1h),
+  }
+
   is_first = each(false, true)
   var show = Show {}
   show.send(ann, 0, 800)
@@ -393,7 +398,18 @@ test "a stray report misplaces a track only until the next true one" {
   show.report(liar, 50)
   show.report(ann, 250, delay: 1s)
   show.report(ann, 500)
-  expect offsets(show.play()).last_items(3) == [-2, 0, 0]
+
+  first: List<Seconds> = if is_first { [] } else { [0] }
+  wrong: List<Seconds> = if misplaced { [-0.1] } else { [] }
+  expect offsets(show.play()) == first + wrong + [0, 0]
+}
+
+test "reports that keep placing audio far from its packets are believed from the second on" {
+  (packet_delay, report_delay) = each((2s, 0s), (0s, 2s))
+  var show = Show {}
+  show.send(ann, 0, 100, packet_delay)
+  for index in [100, 150, 200] { show.report(ann, index, report_delay) }
+  expect offsets(show.play()) == [marker.seconds(report_delay), marker.seconds(report_delay)]
 }
 
 test "old reports never place a restarted source, even if they come after the restart" {
@@ -436,13 +452,17 @@ test "a report from an earlier run never moves audio by over 100 ms, whatever it
   show.send(Sender { ..sender, sequence: sender.sequence - 200 }, 300, 1000)
   for index in [450, 700, 950] { show.report(sender, index) }
 
-  timestamp = u32.wrap(sender.timestamp + 48 * (arrival_ms - 6000 + ms_ahead))
+  media_ms = arrival_ms - 6000 + ms_ahead
+  timestamp = u32.wrap(sender.timestamp + 48 * media_ms)
   old_report = packets.sender_report(sender.ssrc, sender.clock - 1ms * age_ms, timestamp)
   show.add(at, old_report)
   if is_doubled { show.add(at, old_report) }
 
   found = offsets(show.play())
-  expect found.all(offset => (offset - 6).abs() <= 0.1) and found.last() == 6
+  expect found.all(offset => (offset - 6).abs() <= 0.1)
+
+  // It's forgotten, unless its wall time is too near the guest's own to show a jump.
+  if (media_ms + age_ms).abs() > 70 { expect found.last() == 6 }
 }
 
 test "a restarted source's first report waits for its own segment" {
