@@ -549,6 +549,25 @@ test "a guest's short outage is still a dropout during a flood" {
   expect outline(show.play()) == ["1 starts at 0", "1 lost 250 at 1", "1 ends at 7: shutdown"]
 }
 
+test "lone strays don't end a guest's segment during a long outage" {
+  var show = Show {}
+  show.send(ann, 0, 50)
+  for ssrc in 1000..1130 { show.send(Sender { ssrc: u32(ssrc), start: 7s }, 0, 1) }
+  show.send(ann, 500, 550)
+  expect outline(show.play()) == ["1 starts at 0", "1 lost 450 at 1", "1 ends at 11: shutdown"]
+}
+
+test "lone strays don't shut out a guest who joins among them" {
+  var show = Show {}
+  for n in 0..1000 {
+    show.send(Sender { ssrc: u32(1000 + n), start: 5ms * n }, 0, 1)
+  }
+
+  show.send(Sender { start: 2s }, 0, 50)
+  show.send(Sender { start: 2s }, 55, 100)
+  expect outline(show.play()) == ["1 starts at 2", "1 lost 5 at 3", "1 ends at 4: shutdown"]
+}
+
 test "a source is forgotten once it's silent" {
   var track = Track.new("ann", Settings { clock_rate: 48_000, window })
   for ssrc in 0..max_sources + 3 { track.receive(Sender { ssrc: u32(ssrc) }.report(0), 0s) }
