@@ -568,6 +568,35 @@ test "lone strays don't shut out a guest who joins among them" {
   expect outline(show.play()) == ["1 starts at 2", "1 lost 5 at 3", "1 ends at 4: shutdown"]
 }
 
+// Strays come in bursts, each with an identifier of its own, and at least 100 ms apart.
+type BurstSize = Int where 0 <= it <= 200
+data Burst { rest: Rest, size: BurstSize, are_reports: Bool }
+type Bursts = List<Burst> where it.size <= 12
+
+test "lone strays with other identifiers change none of a guest's markers" (bursts: Bursts) {
+  sender = Sender { start: 1s }
+  var show = Show {}
+  show.report(sender, 0)
+  show.send(sender, 0, 50)
+  show.send(sender, 2000, 2050)
+  expected = show.play()
+
+  var at = 0s, ssrc = u32(1000)
+  for burst in bursts {
+    for _ in 0..burst.size {
+      ssrc += 1
+      show.add(
+        at,
+        if burst.are_reports { Sender { ssrc }.report(0) } else { Sender { ssrc }.packet(0) },
+      )
+    }
+
+    at += 100ms * (1 + burst.rest)
+  }
+
+  expect show.play() == expected
+}
+
 test "a source is forgotten once it's silent" {
   var track = Track.new("ann", Settings { clock_rate: 48_000, window })
   for ssrc in 0..max_sources + 3 { track.receive(Sender { ssrc: u32(ssrc) }.report(0), 0s) }
