@@ -32,7 +32,7 @@
 - Audio that stalls is moved by the first report that comes about that much later. If the wall clock was corrected in the same interval, that takes 12 reports.
 - A report is surprising if it puts the audio over 100 ms earlier than any packet and the current offset do, or is a segment's first and puts it over 100 ms later. It's ignored unless the report before it was surprising too. A stray report that causes no surprise shows a jump, and can misplace the segment until the next true one.
 - At a shutdown, a segment ends before any packets whose window is still open.
-- A track follows up to 256 identifiers. From 128 on, a source is dropped after 5 s and a window of silence.
+- A track follows up to 256 identifiers. Beyond that, the oldest that hasn't sent two packets which go together makes way for a new one. Once 128 have sent two, a source is dropped after 5 s and a window of silence.
 - Datagrams that are malformed or crowded out are counted in the log, at most every 10 s.
 - Markers are saved ten times a second, and a failed save is retried each second. A crash loses those that weren't saved.
 - A new marker file can be read only by the user who runs the server.

@@ -52,6 +52,11 @@ pub fn Source.is_idle(self) -> Bool {
   @segment is none and @candidates.is_empty() and @early_reports.is_empty()
 }
 
+// Whether it has sent two packets that go together, which a lone stray hasn't.
+pub fn Source.is_confirmed(self) -> Bool {
+  @segment is not none or @candidates.any(candidate => candidate.stream.received >= 2)
+}
+
 // A packet goes to the stream that it's closest to. After a long stall, the backlog begins a
 // candidate and then catches up with the old schedule, so the later packets fit both.
 pub fn Source.receive(edit self, header: Header, now: Duration) {

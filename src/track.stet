@@ -10,8 +10,9 @@ import ./stream { Settings }
 const silence_limit = 5m
 const crowded_silence_limit = 5s
 
-// Anyone can make up identifiers. Once half of these places are taken, a silent source soon gives
-// up its own, so a flood shuts new sources out only while it lasts.
+// Anyone can make up identifiers. A source that may be a lone stray gives up its place to a newer
+// one. Once half the places are taken by others, a silent source soon gives up its own, so a flood
+// shuts new sources out only while it lasts.
 const max_sources = 256
 
 // Counts of the packets that a track couldn't use.
@@ -21,6 +22,7 @@ pub type Track {
   settings: Settings,
   journal: Journal,
   sources: Map<u32, Source> = Map(),
+  newcomers: Deque<u32> = Deque(),  // the sources that may be lone strays, oldest first
   ignored: Ignored = Ignored {},
 }
   claim every _, source in @sources { source.settings == @settings }
@@ -51,22 +53,40 @@ fn Track.receive_message(edit self, message: rtcp.Message, now: Duration) {
   }
 }
 
-// Adds a source if it's new and there's room.
+// Adds a source if it's new, and there's room or room can be made.
 fn Track.admit(edit self, ssrc: u32) {
   if @sources.has(ssrc) { return }
-  if @sources.size < max_sources {
-    @sources[ssrc] = Source.new(ssrc, @settings)
-  } else {
+  if @sources.size >= max_sources {
     @ignored.crowded_out += 1
+    if not @drop_newcomer() { return }
   }
+
+  @sources[ssrc] = Source.new(ssrc, @settings)
+  @newcomers.push_back(ssrc)
+}
+
+// Drops the oldest source that may be a lone stray. Returns false if there's none.
+fn Track.drop_newcomer(edit self) -> Bool {
+  while @newcomers.pop_front() is some(ssrc) {
+    if not is_unconfirmed(@sources, ssrc) { continue }
+    @sources.swap_remove(ssrc)
+    return true
+  }
+
+  false
+}
+
+fn is_unconfirmed(sources: Map<u32, Source>, ssrc: u32) -> Bool {
+  sources.get(ssrc) is some(source) and not source.is_confirmed()
 }
 
 // Returns the markers that are due. Every datagram that came before `now` has to be received first.
 pub fn Track.advance(edit self, now: Duration) -> List<Marker> {
-  is_crowded = @sources.size >= max_sources / 2
+  is_crowded = @sources.count((_, source) => source.is_confirmed()) >= max_sources / 2
   limit = if is_crowded { @settings.window + crowded_silence_limit } else { silence_limit }
   for _, edit source in @sources { source.advance(now, limit, edit @journal) }
   @sources.retain((_, source) => not source.is_idle())
+  @newcomers.retain(ssrc => is_unconfirmed(@sources, ssrc))
   @journal.take_markers()
 }
 

@@ -527,11 +527,18 @@ test "a goodbye is forgotten if the packets go on" {
   expect outline(show.play()) == ["1 starts at 0", "1 lost 50 at 2", "1 ends at 4: shutdown"]
 }
 
+// A thousand made-up sources each send two packets, so that they aren't lone strays.
+fn Show.flood(edit self, at: Duration) {
+  for ssrc in 1000..2000 {
+    for index in 0..2 { @add(at, Sender { ssrc: u32(ssrc) }.packet(index)) }
+  }
+}
+
 test "a flood of made-up sources spares a guest, and leaves room for the next soon after" {
   var show = Show {}
   show.send(ann, 0, 500)
   show.send(ann, 501, 600)
-  for ssrc in 1000..2000 { show.send(Sender { ssrc: u32(ssrc), start: 1s }, 0, 2) }
+  show.flood(1s)
   show.send(Sender { ssrc: 8, start: 7s }, 0, 50)
 
   lines = outline(show.play())
@@ -544,9 +551,10 @@ test "a flood of made-up sources spares a guest, and leaves room for the next so
 test "a guest's short outage is still a dropout during a flood" {
   var show = Show {}
   show.send(ann, 0, 50)
-  for ssrc in 1000..2000 { show.send(Sender { ssrc: u32(ssrc), start: 1s }, 0, 1) }
+  show.flood(1s)
   show.send(ann, 300, 350)
-  expect outline(show.play()) == ["1 starts at 0", "1 lost 250 at 1", "1 ends at 7: shutdown"]
+  expect outline(show.play()).filter(line => line.starts_with("1 "))
+    == ["1 starts at 0", "1 lost 250 at 1", "1 ends at 7: shutdown"]
 }
 
 test "lone strays don't end a guest's segment during a long outage" {
@@ -601,7 +609,7 @@ test "a source is forgotten once it's silent" {
   var track = Track.new("ann", Settings { clock_rate: 48_000, window })
   for ssrc in 0..max_sources + 3 { track.receive(Sender { ssrc: u32(ssrc) }.report(0), 0s) }
   expect track.take_ignored() == Ignored { crowded_out: 3 }
-  expect track.advance(1m).is_empty() and track.sources.is_empty()
+  expect track.advance(1m).is_empty() and track.sources.is_empty() and track.newcomers.is_empty()
 }
 
 // What the network does to a packet. The longest delay is just under the window.
