@@ -211,13 +211,13 @@ test "what was ignored since the last line of the log is told at a shutdown" {
   })
 }
 
-test "Ctrl-C saves the last markers too" {
+test "Ctrl-C saves the last markers too, and so does closing the terminal" {
   scenarios.run(main, autostart: false, () => {
     server = start_command(command_line)
     wait(1s)
     udp_connect_to("ann", 8090)
     for index in [0, 1, 3] { send("ann", Sender {}.packet(index)) }
-    server.signal(:int)
+    server.signal(each(:int, :hup))
     expect server.wait_for_exit(5s) == 0 and saved_dropouts() == [("ann", 1002, 1)]
   })
 }
