@@ -14,7 +14,7 @@ A UDP server for podcast producers. It watches copies of remote guests' RTP and 
 | `--window TIME` | How long to wait for a packet that's out of order: 200ms by default, and up to 10s |
 | `--host HOST` | The address to listen on: 127.0.0.1 by default. Senders aren't authenticated, so use a network that you trust |
 
-It prints `ready` once it's listening. Ctrl-C or SIGTERM stops it, after one last window. The exit code is 2 for a bad option, and 1 if a port can't be used or the markers can't be saved.
+It prints `ready` once it's listening. Ctrl-C, SIGTERM or closing its terminal stops it, after one last window. A second Ctrl-C stops it at once, without the last markers. The exit code is 2 for a bad option, and 1 if a port can't be used or the markers can't be saved.
 
 To try it, play a guest who loses five packets just as the sequence number wraps, and then look at markers.jsonl:
 

@@ -97,7 +97,7 @@ fn main() -> u8 {
     Unsaved.add(:session(Session { started: Clock.now(), window: seconds(options.window) }))
     writer.save()
 
-    (stopped_cleanly, _) = sockets.until_signal([:term, :int], shutdown_limit, () => {
+    (stopped_cleanly, _) = sockets.until_signal([:term, :int, :hup], shutdown_limit, () => {
       Console.line("ready")
       tasks.race(() => writer.keep_saving(), () => serve(options, inlets, timeline)).1
     })
