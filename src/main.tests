@@ -257,6 +257,21 @@ test "markers wait out a bad disk, and are saved once each" {
   })
 }
 
+test "a disk that hangs doesn't hold up a track" {
+  with_server(() => {
+    set_disk_fault(:stalled("markers.jsonl"))
+    for index in 0..750 {
+      if index != 5 { send("ann", Sender {}.packet(index)) }
+    }
+
+    set_disk_fault(:ok)
+    wait(30s)
+    send_sigterm()
+    expect saved_markers() is [:session(_), :segment_start(_), :dropout(_), :segment_end(end)]
+      and end.received == 749
+  })
+}
+
 test "markers that can't be saved by the shutdown make it fail" {
   with_server(() => {
     since = checkpoint()
