@@ -34,5 +34,5 @@
 - At a shutdown, a segment ends before any packets whose window is still open.
 - A track follows up to 256 identifiers. Beyond that, the oldest that hasn't sent two packets which go together makes way for a new one. Once 128 have sent two, a source is dropped after 5 s and a window of silence.
 - Datagrams that are malformed or crowded out are counted in the log, at most every 10 s.
-- Markers are saved ten times a second, and a failed save is retried each second. A crash loses those that weren't saved.
+- Markers are saved ten times a second, and a failed save is retried each second. A disk that hangs holds up no track, but is waited for with no line in the log, and a shutdown gives up on it after 30 s. A crash loses the markers that weren't saved.
 - A new marker file can be read only by the user who runs the server.

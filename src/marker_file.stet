@@ -1,12 +1,13 @@
 // Takes markers from the tracks to the file. A track never waits for the disk, since packets that
 // overflowed its socket meanwhile would look like a dropout.
+import cores
 import io
 import tasks
 import ./marker { Marker, Overflow }
 
 const save_interval = 100ms
 const retry_interval = 1s
-const save_limit = 10s
+const lock_limit = 10s
 
 // This is about 400,000 markers.
 const max_backlog_bytes = 64 << 20
@@ -73,7 +74,12 @@ pub fn Writer.save(edit self) {
 
 fn Writer.save_batch(edit self) {
   if @batch.is_empty() { return }
-  tasks.uncanceled(save_limit, () => io.append_lines(@path, @batch))
+
+  // A write has no time limit, since one that was abandoned might still land, and be repeated.
+  tasks.uncanceled(forever, () => {
+    cores.without_blocking(() => io.append_lines(@path, @batch, wait: lock_limit))
+  })
+
   @batch.clear()
 }
 
