@@ -267,6 +267,13 @@ pub fn Stream.receive(edit self, point: Point, now: Duration) -> Bool {
     every n: Int { is_in(@reorder.gaps, n) == is_in(old @reorder.gaps, n) }
   }
 
+  // With nothing in doubt, the window for the packets that it skips doesn't open before it came.
+  claim if old @doubted.is_empty() {
+    every gap in @reorder.gaps {
+      if gap.before.position >= old @reorder.last.position { gap.opened >= now }
+    }
+  }
+
   if point.position <= @reorder.last.position { return @add(point, now) }
 
   arrival = Arrival { point, at: now }
