@@ -70,6 +70,21 @@ test "first packets that come too late don't pass for a restart when the guest p
   expect outline(show.play()) == ["1 starts at 0.04", "1 ends at 3: shutdown"]
 }
 
+test "late first packets don't push out the ones that overtook them" {
+  var show = Show { window: 0s }
+  for index in 14..=20 { show.add(410ms - 1ms * (index - 14), ann.packet(index)) }
+  show.send(ann, 21, 50)
+  expect outline(show.play()) == ["1 starts at 0.4", "1 ends at 1: shutdown"]
+}
+
+test "packets from far before the first don't move a segment's start once it's announced" {
+  sender = Sender { packet_time: 1ms }
+  var show = Show {}
+  show.send(sender, 150, 400)
+  show.send(sender, 0, 100, delay: 160ms)
+  expect outline(show.play()) == ["1 starts at 0.15", "1 ends at 0.4: shutdown"]
+}
+
 test "an outage just after the first packet is a dropout too" {
   var show = Show {}
   show.send(ann, 0, 1)
@@ -574,6 +589,13 @@ test "lone strays don't shut out a guest who joins among them" {
   show.send(Sender { start: 2s }, 0, 50)
   show.send(Sender { start: 2s }, 55, 100)
   expect outline(show.play()) == ["1 starts at 2", "1 lost 5 at 3", "1 ends at 4: shutdown"]
+}
+
+test "a guest's second packet secures their place at once" {
+  var track = Track.new("ann", Settings { clock_rate: 48_000, window })
+  for index in 0..2 { track.receive(ann.packet(index), 20ms * index) }
+  for ssrc in 1000..2000 { track.receive(Sender { ssrc: u32(ssrc) }.packet(0), 20ms) }
+  expect outline(track.advance(1s)) == ["1 starts at 0"]
 }
 
 // Strays come in bursts, each with an identifier of its own, and at least 100 ms apart.
