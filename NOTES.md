@@ -5,6 +5,11 @@
 - How long is the waiting window, and when does it start? It's 200 ms unless the producer chooses another, from the moment that a later packet arrives.
 - What if a stray can't be told from the guest's own packet? Rule 6 has no exception, but these are believed, and can cause a false dropout or a fresh segment: two strays that agree, more than 16 at once, one that comes in a silence and is just what the guest would have sent had they gone on talking, and one that passes for a segment's first packet. A stray can also pass for a packet that was really lost, which then goes unmarked. Waiting for a second packet would close the third case, but would hold back the marker for a dropout that only one packet follows.
 - How exactly must a corrected clock line up (rule 5)? A correction within 0.1% of the time between reports (5 ms in 5 s) passes for drift, and can move the track that much for 12 reports. A forward one passes for stalled audio if the report and the packets are all late by about that much, until the next quick report. Any other moves nothing.
+- Is a change of over 5 s in a guest's delay a restart? It's taken for one, since a sender that froze looks the same, and its audio needs a fresh place. But then a loss at that moment goes unmarked, and if packets from either side of it are mixed, some that came in time can be marked lost (rules 2 and 3). A higher limit would make that rarer, and let a restart be misplaced by more.
+- Do any guests restart with the same identifier, and counters that aren't random? Three such restarts are mishandled (rule 4). With the very same counters within 5 s, the new packets pass for duplicates, so their losses go unmarked and the audio is early until a report. With a timestamp that keeps time, a new sequence number can pass for a dropout with too many `packets`. And with a timestamp within 5 s, a report that leads the new packets goes to the old segment, and can move its end. Stricter tests would take some real duplicates, outages and stalls for restarts.
+- How far may one report move a track (rule 4)? One from before a restart can't be told from a quick one, so 100 ms is allowed, and two in a row are believed. Allowing nothing would leave every segment late by its packets' delay until its second report.
+- Do any guests send packets shorter than 10 ms? Only they can lose over 32,767 in one outage (rule 3). That may begin a fresh segment in place of a dropout, or have its `packets` count short by whole cycles of 65,536, so that exactly 65,536 go unmarked. The timestamp could give the count, but only for a sender whose packets never vary or pause.
+- Do any guests send key presses, or payload types 64 to 95? README.md lists both as left out, and either can cause false dropouts.
 
 ## Rules that must always hold
 1. A counter that wraps around to zero never looks like a gap.
@@ -18,15 +23,14 @@
 ## Other rules
 - A segment needs two packets that are believed, and is announced one window after its first. A lone packet leaves no marker.
 - A packet that skips ahead, or whose timestamp is off its time, is believed at once only if it's about what the sender would be sending now. Otherwise it counts once a neighbor agrees with it or the stream reaches it, and nothing before it is marked lost until then. If it's a segment's last, the segment ends before it.
-- Counters are unrelated if the timestamp is over 5 s from where the server's clock puts it, or if the sequence number moves by more than 100 plus one for each millisecond of audio, or goes back while the timestamp goes on. So a network stall or a key press of over 5 s can begin a fresh segment too.
+- Counters are unrelated if the timestamp is over 5 s from where the server's clock puts it, or if the sequence number moves by more than 100 plus one for each millisecond of audio, or goes back while the timestamp goes on.
 - A source that keeps its identifier is only taken to have restarted once its old counters have been quiet for a window.
-- A source that goes back to the very same counters within 5 s can't be told from duplicates. It keeps its segment, and a later report shows a jump. Likewise, duplicates that come over 5 s late, during a silence, are taken for a restart.
+- Duplicates that come over 5 s late, during a silence, are taken for a restart.
 - A new identifier doesn't end the old one's segment, since a port may carry both.
 - Five minutes without a packet end a segment. A shorter silence is a dropout only if sequence numbers were skipped.
-- An outage of over 32,767 packets, which needs packets shorter than 10 ms, may begin a fresh segment, or have its `packets` count short by whole cycles of 65,536.
 - A packet that misses its window stays lost, and a duplicate is ignored. So is a packet from before a segment's first, once the segment has been announced.
 - A dropout next to silence that wasn't sent includes that silence, since no header says which side the missing packets were on.
-- A goodbye ends its segment after a quiet window, and is forgotten if packets keep coming.
+- A goodbye ends its segment after a quiet window, and is forgotten if packets keep coming. Two packets that come after that begin another, even if they're only late.
 - A report is ignored if it has no wall time, is no newer than the last, or is over 5 s from its segment's schedule.
 - A correction that's too small to be a jump doesn't move `offset`, but is counted in `drift`.
 - Audio that stalls is moved by the first report that comes about that much later. If the wall clock was corrected in the same interval, that takes 12 reports.

@@ -58,6 +58,8 @@ Markers are written when they become certain, so sort them by `at`. After a cras
 - Encryption. SRTP's headers are in the clear, so its dropouts are marked, but SRTCP can't be read and gives no alignment.
 - Retransmission and error correction (RFC 4588, RFC 5109). A packet that was repaired that way is still marked lost, and a repair stream shows up as a segment of its own.
 - Receiver reports, source descriptions, feedback and reports' packet counts, which are skipped. So are payload types, contributing sources and header extensions: a track has one clock rate.
+- Key presses (RFC 4733) that are held for over 5 s. One begins a fresh segment or, if audio is sent beside it, causes false dropouts.
+- Payload types 64 to 95. With its marker bit set, such a packet is taken for RTCP at either port (RFC 5761), and so is marked lost.
 - Loss before a segment's first packet or after its last, which leaves no gap to see.
 - Telling loss on the way to this server from loss on the way to the recorder.
 
@@ -68,10 +70,10 @@ Each proof is about one step of a packet's way, and holds for every input to tha
 | Rule | Proved | Where the proof stops, and tests take over |
 |-|-|-|
 | 1. Wraps | A counter is read as the sender's true count, if that's within half a cycle of the latest. So a stream gives its next packet the true place, if the timestamp is within 5 s of schedule, and that packet opens no gap | A stream with a packet in doubt, with a gap still open a whole cycle back, or whose timestamp has gone back to before the end of a lost gap |
-| 2. The window | A stream recognizes a packet that it's awaiting, if its timestamp is between its neighbors' and both counters are within half a cycle. It never gives up on a packet before its window has passed, after it has believed it, while it's in doubt, or twice. In its first window, it recognizes up to 100 packets that the first overtook, if they're on schedule and of 1 ms or more | That `--window` reaches each track, that the sockets are emptied in time, that a packet is given to the right stream, and that a doubted one is counted in the end |
+| 2. The window | A stream recognizes a packet that it's awaiting, if its timestamp is between its neighbors' and both counters are within half a cycle. It never gives up on a packet before its window has passed, after it has believed it, while it's in doubt, or twice. With nothing in doubt, a window opens no sooner than the packet that skips ahead. In its first window, it recognizes up to 100 packets that the first overtook, if they're on schedule and of 1 ms or more | That `--window` reaches each track, that the sockets are emptied in time, that a packet is given to the right stream, when a window opens if a packet is in doubt, and that a doubted one is counted in the end |
 | 3. Dropouts | Every packet between a stream's first and its last has come, is awaited or was given up on. Each gap that's given up on gets one marker, with its count and first sequence number. Only a shutdown ends a segment with a gap still open. An outage of under 32,767 packets, of 1 ms or more each, is recognized on rule 1's terms | A marker's times, and a segment's totals |
-| 4. Restarts | A packet extends a stream only if it's within 5 s of schedule, and skips at most 100 packets plus one for each millisecond. A new segment is placed by its own packets alone, and a report that it turns down doesn't move it | That the other packets go on to make a new segment, counters that go back, and which reports are turned down |
-| 5. Wall clocks | A constant error changes neither offset nor drift. Whatever a report's wall time is, it moves the track earlier by at most 0.1% of the time since the last, unless the report really came sooner. Nor does it put the track later than the last 11 reports do by more than that, unless it tells of a stall and comes about that much later | That the right offsets are kept from one report to the next, that stalls are followed, which packet vouches for a slow report, and the values of drift and jumps |
+| 4. Restarts | A packet extends a stream only if it's within 5 s of schedule, and skips at most 100 packets plus one for each millisecond. A new segment is placed by its own packets alone, and a report that it turns down doesn't move it. The first report that it's offered leaves it within 100 ms of where its packets put it | That the other packets go on to make a new segment, counters that go back, which reports are turned down, and how far a later one from before the restart can move it |
+| 5. Wall clocks | A constant error changes neither offset nor drift. Whatever a report's wall time is, it moves the track earlier by at most 0.1% of the time since the last, unless the report really came sooner. Nor does it put the track later than the last 11 reports do by more than that, unless it tells of a stall and comes about that much later. A slow report never moves the newest packet, if that overtook it, to after the packet came | That the right offsets are kept from one report to the next, that stalls are followed, that a report and a packet are given the right media times, and the values of drift and jumps |
 | 6. Strays | No datagram makes the RTP or RTCP parser panic. With nothing else in doubt, a packet that skips others and comes over half a window early is only set aside | All other strays, and what becomes of one that's set aside. Outside the parsers, arithmetic and indexes are checked at run time |
 | 7. Saving | A marker joins the backlog or, if that's full, is counted in an `overflow` marker. Lines that are taken from the backlog are added to the file, or kept to be tried again before any more are taken | That every marker reaches the backlog, that saves are retried and logged, and the exit code |
 

@@ -27,7 +27,8 @@ pub type Segment {
 
 pub fn Segment.begin(take stream: Stream, ssrc: u32, edit journal: Journal) -> Segment {
   // It's placed by its own packets alone.
-  claim result.alignment is none and result.offset == (old stream).arrival_offset()
+  claim result.alignment is none and result.surprise is none
+  claim result.offset == (old stream).arrival_offset()
 
   journal.segment_count += 1
   offset = stream.arrival_offset()
