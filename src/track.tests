@@ -370,6 +370,26 @@ test "audio that stalled is moved by the next report, even one that's slow or le
   expect offsets(show.play()) == [0, 0.3]
 }
 
+test "a report during a mute doesn't keep the next one from moving the audio" {
+  resumed = Sender { start: 3s, clock: ann.clock + 3s }
+  var show = Show {}
+  show.send(ann, 0, 100)
+  show.send(resumed, 100, 550)
+  show.send(resumed, 555, 700)
+  show.report(ann, 50)
+  show.report_with_error(99, 2.02s, delay: 2.02s)  // It's sent at 4 s, with a true wall time.
+  for index in [200, 350] { show.report(resumed, index) }
+  expect outline(show.play()) == [
+    "1 starts at 0",
+    "1 has offset 0",
+    "1 has offset 0",
+    "1 has offset 3",
+    "1 has offset 3",
+    "1 lost 5 at 14",
+    "1 ends at 17: shutdown",
+  ]
+}
+
 test "every report that comes before a segment begins is kept for it" {
   var show = Show { window: 10s }
   show.send(ann, 0, 1000)
