@@ -390,6 +390,56 @@ test "a report during a mute doesn't keep the next one from moving the audio" {
   ]
 }
 
+type MuteMillis = Int where 200 <= it <= 4900
+type Tenths = Int where 0 <= it <= 10
+type MuteReports = List<(Tenths, Delay)> where it.size <= 3
+
+// The media clock stops after packet 99. Its reports meanwhile give that packet's start or its end.
+test "whatever reports a mute has, the first one after it puts the audio where it was spoken" (
+  mute_ms: MuteMillis,
+  during: MuteReports,
+  gives_end: Bool,
+) {
+  (mute, stopped_at) = (1ms * mute_ms, if gives_end { 100 } else { 99 })
+  resumed = Sender { start: mute, clock: ann.clock + mute }
+  var show = Show {}
+  show.send(ann, 0, 100)
+  show.send(resumed, 100, 400)
+  show.report(ann, 50)
+  for (tenths, delay) in during {
+    show.report_with_error(stopped_at, mute * tenths / 10, mute * tenths / 10 + 1ms * delay)
+  }
+
+  for index in [200, 350] { show.report(resumed, index) }
+  expect offsets(show.play()).last_items(2) == [marker.seconds(mute), marker.seconds(mute)]
+}
+
+test "a segment's first report may be from a mute too" (
+  mute_ms: MuteMillis,
+  tenths: Tenths,
+  delay: Delay,
+) {
+  mute = 1ms * mute_ms
+  resumed = Sender { start: mute, clock: ann.clock + mute }
+  var show = Show {}
+  show.send(ann, 0, 100)
+  show.send(resumed, 100, 400)
+  show.report_with_error(99, mute * tenths / 11, min(mute * tenths / 11 + 1ms * delay, mute))
+  for index in [200, 350] { show.report(resumed, index) }
+  expect offsets(show.play()) == [0, marker.seconds(mute), marker.seconds(mute)]
+}
+
+test "a slow report from before a silence moves nothing, even if the wall clock is that far out" {
+  (is_first, error) = (each(false, true), each(0s, 2s))
+  var show = Show {}
+  show.send(ann, 0, 100)
+  show.send(Sender { sequence: ann.sequence - 150 }, 250, 600)
+  if not is_first { show.report(ann, 50) }
+  show.report_with_error(99, error, delay: 2s)
+  for index in [300, 550] { show.report_with_error(index, error, delay: 0s) }
+  expect offsets(show.play()) == List.filled(if is_first { 3 } else { 4 }, Seconds(0))
+}
+
 test "every report that comes before a segment begins is kept for it" {
   var show = Show { window: 10s }
   show.send(ann, 0, 1000)
