@@ -16,8 +16,9 @@ const max_wobble = 50ms
 const min_drift_span = 4s
 
 // One sender report: its media time in the segment, its wall time, and when it came, or would have
-// come if it had been as quick as a packet that overtook it.
-pub data Reading { media: Duration, wall_time: Moment, arrival: Duration }
+// come if it had been as quick as a packet that overtook it. `leeway` is how much later it really
+// came, if no packet can say whether it was slow or the audio had stalled.
+pub data Reading { media: Duration, wall_time: Moment, arrival: Duration, leeway: Duration = 0s }
 
 // Returns how much more audio there is than wall time between two readings.
 fn gain(from: Reading, to: Reading) -> Duration {
@@ -44,8 +45,8 @@ pub fn Alignment.new(reading: Reading, fallback: Duration? = none) -> Alignment 
 pub type Outcome = stale | steady | jumped(by: Duration)
 
 // The offsets of the 11 reports that the next is weighed with.
-spec fn Alignment.kept_offsets(self) -> [Duration] {
-  own = @latest.arrival - @latest.media
+spec fn Alignment.kept_offsets(self, next: Reading) -> [Duration] {
+  own = @latest.arrival - @latest.media + @unseen_stall(next)
   offsets = @earlier + [max(own, @fallback else own)]
   if offsets.size > 11 { offsets[1..] } else { offsets }
 }
@@ -58,7 +59,8 @@ spec fn Alignment.is_in_range(self, reading: Reading) -> Bool {
     and is_modest(reading.arrival)
     and is_modest(reading.wall_time - @latest.wall_time)
     and is_modest(@latest.arrival)
-    and every kept in @kept_offsets() { is_modest(kept) }
+    and is_modest(@latest.leeway)
+    and every kept in @kept_offsets(reading) { is_modest(kept) }
 }
 
 pub spec fn is_modest(time: Duration) -> Bool { -(1 << 55) <= time.micros() <= 1 << 55 }
@@ -67,9 +69,9 @@ pub spec fn is_modest(time: Duration) -> Bool { -(1 << 55) <= time.micros() <= 1
 spec fn Alignment.is_borne_out(self, reading: Reading) -> Bool {
   stall = @stall - ((reading.media - @latest.media) - (reading.wall_time - @latest.wall_time))
   seen = reading.arrival - reading.media
-  max(stall, @stall) > 0s and any kept in @kept_offsets() + [@latest.arrival - @latest.media] {
-    (seen - kept - stall).abs() <= 50ms
-  }
+  own = @latest.arrival - @latest.media + @unseen_stall(reading)
+  max(stall, @stall) > 0s
+    and any kept in @kept_offsets(reading) + [own] { (seen - kept - stall).abs() <= 50ms }
 }
 
 pub fn Alignment.add(edit self, reading: Reading) -> Outcome {
@@ -85,7 +87,7 @@ pub fn Alignment.add(edit self, reading: Reading) -> Outcome {
   // Nor does it move the audio later than a report that's still kept would put it, by more than
   // that, unless it says that the audio stalled and the audio is seen to come that much later.
   claim if result is not :stale and was.is_in_range(reading) and not was.is_borne_out(reading) {
-    every kept in was.kept_offsets() { @offset() <= kept + most_drift }
+    every kept in was.kept_offsets(reading) { @offset() <= kept + most_drift }
   }
 
   // No drift from before a jump is counted after it.
@@ -100,18 +102,29 @@ pub fn Alignment.add(edit self, reading: Reading) -> Outcome {
 
   // A reading that agrees with neither of its neighbors may be a stray, so it can't be the
   // quickest.
-  own = @latest.offset()
+  own = @latest.offset() + @unseen_stall(reading)
   @earlier.push(if is_jump { max(own, @fallback else own) } else { own })
   if @earlier.size >= max_recent { _ = @earlier.remove(0) }
 
   if step.abs() <= max_drift { @shift(-step) } else { @stall -= step }
-  @settle_stall(reading.offset())
+  @settle_stall(reading)
 
   @latest = reading
   @fallback = if is_jump { offset_before } else { none }
   if not is_jump { return :steady }
   @baseline = reading
   :jumped(step)
+}
+
+// A first report may be from a mute, with no earlier one to show how long that had lasted. Returns
+// as much of its leeway as the next report bears out.
+fn Alignment.unseen_stall(self, next: Reading) -> Duration {
+  // No other report is changed, and that one never counts as later than it really came.
+  claim 0s <= result <= if @earlier.is_empty() { max(@latest.leeway, 0s) } else { 0s }
+
+  if not @earlier.is_empty() { return 0s }
+  unexplained = next.offset() - @latest.offset() + min(gain(@latest, next), 0s)
+  max(min(unexplained, @latest.leeway), 0s)
 }
 
 fn Alignment.shift(edit self, by: Duration) {
@@ -122,13 +135,17 @@ fn Alignment.shift(edit self, by: Duration) {
 
 // A wall clock that's set forward looks like audio that stalled, but only a stall makes the audio
 // come that much later. If it's later still, the network is slow, and the next reading decides.
+// It also decides if the audio may be that late, but hasn't resumed yet.
 // Audio that skips ahead needs no such test, since its own readings are then the quickest.
-fn Alignment.settle_stall(edit self, seen: Duration) {
-  late = seen - (@earlier.min() else seen)
+fn Alignment.settle_stall(edit self, reading: Reading) {
+  late = reading.offset() - (@earlier.min() else reading.offset())
   margin = min(max_wobble, @stall / 2)
-  if @stall > 0s and late > @stall + margin { return }
-  if @stall > 0s and late >= @stall - margin { @shift(@stall) }
-  @stall = 0s
+  if @stall > 0s and @stall - margin <= late <= @stall + margin {
+    @shift(@stall)
+    @stall = 0s
+  } else if @stall < 0s or late + reading.leeway < @stall - margin {
+    @stall = 0s
+  }
 }
 
 // Returns what to add to a media time to get its place on the timeline. The least of the recent
@@ -153,6 +170,7 @@ pub fn Alignment.drift_ppm(self) -> Ppm? {
 spec fn differs_only_in_wall_time(a: Reading, b: Reading, error: Int) -> Bool {
   a.media == b.media
     and a.arrival == b.arrival
+    and a.leeway == b.leeway
     and a.wall_time.micros() + error == b.wall_time.micros()
 }
 

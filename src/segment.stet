@@ -73,7 +73,11 @@ pub fn Segment.align(
   }
 
   media = @stream.report_time(report.timestamp, arrival) else return false
-  reading = Reading { media, wall_time: report.wall_time, arrival: @soonest(media, arrival) }
+  soonest = @soonest(media, arrival)
+
+  // A report from a mute may have the last packet's timestamp, and still have been sent long after.
+  leeway = if @stream.is_newest(media) { arrival - soonest } else { 0s }
+  reading = Reading { media, wall_time: report.wall_time, arrival: soonest, leeway }
 
   // A report from before a restart can fit by chance, so a surprising one needs another after it.
   earlier = replace(edit @surprise, if @is_surprised_by(reading) { media } else { none })

@@ -86,6 +86,9 @@ pub fn Stream.offset_since(self, media: Duration) -> Duration? {
   if highest >= media { @advanced - highest } else { none }
 }
 
+// Whether the highest packet begins at this media time.
+pub fn Stream.is_newest(self, media: Duration) -> Bool { @media_time(@reorder.last.ticks) == media }
+
 fn Stream.is_on_schedule(self, ticks: Int, now: Duration) -> Bool {
   (@time_of(ticks - @reorder.last.ticks) - (now - @advanced)).abs() <= max_skew
 }
