@@ -272,6 +272,39 @@ test "a disk that hangs doesn't hold up a track" {
   })
 }
 
+test "a save that hangs is logged once it has waited 10 s, and again when it succeeds" {
+  with_server(() => {
+    since = checkpoint()
+    set_disk_fault(:stalled("markers.jsonl"))
+
+    // The first save begins by 0.32 s, when the segment has been announced.
+    for index in 0..765 {
+      if index != 5 { send("ann", Sender {}.packet(index)) }
+      if index == 505 { expect since.log_lines().is_empty() }
+      if index == 525 { expect since.log_lines().size == 1 }
+    }
+
+    expect since.log_lines().size == 1 and since.was_logged("can't save markers")
+    set_disk_fault(:ok)
+    wait(1s)
+    expect since.log_lines().size == 2 and since.was_logged("saving markers again")
+    send_sigterm()
+    expect since.log_lines().size == 2 and since.exit_codes() == [0]
+    expect saved_markers() is [:session(_), :segment_start(_), :dropout(_), :segment_end(_)]
+  })
+}
+
+test "a shutdown that gives up on a hung save says so, and exits with 1" {
+  with_server(() => {
+    since = checkpoint()
+    set_disk_fault(:stalled("markers.jsonl"))
+    for index in [0, 1, 3] { send("ann", Sender {}.packet(index)) }
+    wait(12s)
+    send_sigterm()
+    expect since.was_logged("markers weren't saved") and since.exit_codes() == [1]
+  })
+}
+
 test "markers that can't be saved by the shutdown make it fail" {
   with_server(() => {
     since = checkpoint()
