@@ -2,8 +2,8 @@
 import json
 import tasks
 import server/scenarios {
-  checkpoint, main_host, power_loss, read_file, run_command, send_sigterm, set_disk_fault, start,
-  start_command, udp_connect_to, wait, write_bytes,
+  DiskFault, checkpoint, main_host, power_loss, read_file, run_command, send_sigterm,
+  set_disk_fault, start, start_command, udp_connect_to, wait, write_bytes, write_file,
 }
 import ./marker { Marker, Seconds }
 import ./packets
@@ -302,6 +302,50 @@ test "a shutdown that gives up on a hung save says so, and exits with 1" {
     wait(12s)
     send_sigterm()
     expect since.was_logged("markers weren't saved") and since.exit_codes() == [1]
+  })
+}
+
+test "however the disk fails and the server stops, every marker is saved or I'm told" {
+  fault = each(DiskFault.full, :error, :stalled("markers.jsonl"))
+  (lasts, recovers) = (each(0s, 5s, 11s), each(false, true))
+  is_socket_failure = each(false, true)
+  with_server(() => {
+    for index in [0, 1, 3] { send("ann", Sender {}.packet(index)) }
+    for index in [0, 1] { send("bo", packets.media(7, u16(index), 160 * u32(index))) }
+    if each(false, true) { wait(1s) }  // Then there's nothing to save until the server stops.
+
+    since = checkpoint()
+    set_disk_fault(fault, optional: true)
+    wait(lasts)
+    if recovers { set_disk_fault(:ok) }
+    if is_socket_failure {
+      Udp.receive_now.answer_next(:closed)
+      wait(30s)
+    } else {
+      send_sigterm()
+    }
+
+    expect since.exit_codes() == [if recovers and not is_socket_failure { 0 } else { 1 }]
+    expect since.was_logged("markers weren't saved") == not recovers
+    if recovers {
+      expect since.was_logged("can't save markers") == since.was_logged("saving markers again")
+    }
+
+    // There's the session, two starts and ends, and a dropout.
+    if recovers and not is_socket_failure { expect saved_markers().size == 6 }
+  })
+}
+
+test "a disk that hangs as the server starts is reported too" {
+  scenarios.run(main, autostart: false, () => {
+    since = checkpoint()
+    write_file("markers.jsonl", "")
+    set_disk_fault(:stalled("markers.jsonl"))
+    server = start_command(command_line)
+    wait(11s)
+    expect since.was_logged("can't save markers")
+    server.signal(each(:term, :int, :hup))
+    expect server.wait_for_exit(29s) == 1 and since.was_logged("markers weren't saved")
   })
 }
 
