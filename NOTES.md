@@ -18,7 +18,7 @@
 4. A source that restarts, with a new identifier or unrelated counters, begins a fresh segment, and old timing never places its audio.
 5. A guest whose wall clock is wrong, or is corrected during the show, still lines up with the others.
 6. A stray or malformed datagram never stops the server or breaks up a guest's track.
-7. While the server runs, no marker is dropped without my being told.
+7. No marker is dropped without my being told, and I'm told when my markers aren't being saved.
 
 ## Other rules
 - A segment needs two packets that are believed, and is announced one window after its first. A lone packet leaves no marker.
@@ -38,5 +38,5 @@
 - At a shutdown, a segment ends before any packets whose window is still open.
 - A track follows up to 256 identifiers. Beyond that, the oldest that hasn't sent two packets which go together makes way for a new one. Once 128 have sent two, a source is dropped after 5 s and a window of silence.
 - Datagrams that are malformed or crowded out are counted in the log, at most every 10 s.
-- Markers are saved ten times a second, and a failed save is retried each second. A disk that hangs holds up no track, but is waited for with no line in the log, and a shutdown gives up on it after 30 s. A crash loses the markers that weren't saved.
+- Markers are saved ten times a second, and a failed save is retried each second. A disk that hangs holds up no track. The log gets one line when saves begin to fail or one has waited 10 s, and another when one succeeds. A shutdown gives up on a hung disk after 25 s, which is before most service managers kill it. Then, or if its last save fails, it logs `markers weren't saved`. A crash loses the markers that weren't saved.
 - A new marker file can be read only by the user who runs the server.

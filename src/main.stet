@@ -22,7 +22,14 @@ claim never uses reorder.Reorder.take_lost except [segment.Segment.mark_dropouts
 const tick = 20ms
 
 const log_interval = 10s
+
+// A shutdown gives up on the disk soon enough to say so before its signal, or a service manager,
+// kills the server.
+const last_save_limit = 25s
 const shutdown_limit = 30s
+
+// This is woken when a signal comes or a socket fails.
+const stopping = tasks.Notify.new()
 
 // The shared timeline. It follows the steady clock, so setting the server's date doesn't move it.
 type Timeline { began: MonotonicTime }
@@ -79,10 +86,50 @@ fn serve(options: Options, inlets: [Inlet], timeline: Timeline) -> Bool {
     watch(name, Settings { clock_rate, window: options.window }, inlets[index], timeline)
   }) catch e {
     Log.line("stopping: {e}")
+    stopping.wake_all()
     return false
   }
 
   true
+}
+
+// Runs a session, from its first marker to its last. Returns the exit code.
+fn run_session(options: Options, inlets: [Inlet]) -> u8 {
+  var writer = marker_file.Writer.new(options.out.path())
+  timeline = Timeline { began: Clock.monotonic() }
+  Unsaved.add(:session(Session { started: Clock.now(), window: seconds(options.window) }))
+  writer.save()
+
+  Console.line("ready")
+  (_, stopped_cleanly) =
+    tasks.race(() => writer.keep_saving(), () => serve(options, inlets, timeline))
+  writer.save()
+  if stopped_cleanly { 0 } else { 1 }
+}
+
+fn run_until_signal(options: Options, inlets: [Inlet]) -> u8 {
+  (exit_code, _) = sockets.until_signal([:term, :int, :hup], shutdown_limit, () => {
+    tasks.cancel_when(() => run_session(options, inlets), announce_stop) catch e {
+      Log.line("markers weren't saved: {e}")
+      1
+    }
+  })
+
+  exit_code
+}
+
+// Passes on the signal's cancel to `give_up_on_hung_disk`, which has to outlast it.
+fn announce_stop() {
+  _ = tasks.sleep(forever)
+  stopping.wake_all()
+}
+
+// A write can't be canceled, so only ending the program gets past one that hangs.
+fn give_up_on_hung_disk() {
+  if stopping.wait() is :woke and tasks.sleep(last_save_limit) is :woke {
+    Log.line("markers weren't saved: the disk still hung {last_save_limit} into the shutdown")
+    tasks.quit(1)
+  }
 }
 
 // The exit code is 2 for a bad command line, and 1 if a port or the marker file can't be used.
@@ -92,17 +139,6 @@ fn main() -> u8 {
   _serving = serving.begin()
   inlets = options.tracks.map(((_, port, _)) => inlet.open(options.host, port))
   with Unsaved = marker_file.Backlog.new() {
-    var writer = marker_file.Writer.new(options.out.path())
-    timeline = Timeline { began: Clock.monotonic() }
-    Unsaved.add(:session(Session { started: Clock.now(), window: seconds(options.window) }))
-    writer.save()
-
-    (stopped_cleanly, _) = sockets.until_signal([:term, :int, :hup], shutdown_limit, () => {
-      Console.line("ready")
-      tasks.race(() => writer.keep_saving(), () => serve(options, inlets, timeline)).1
-    })
-
-    writer.save()
-    if stopped_cleanly { 0 } else { 1 }
+    tasks.cancel_when(() => run_until_signal(options, inlets), give_up_on_hung_disk)
   }
 }

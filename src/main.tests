@@ -277,11 +277,14 @@ test "a save that hangs is logged once it has waited 10 s, and again when it suc
     since = checkpoint()
     set_disk_fault(:stalled("markers.jsonl"))
 
-    // The first save begins by 0.32 s, when the segment has been announced.
-    for index in 0..765 {
+    // The first save begins 0.2 s to 0.33 s from now, once the segment has been announced.
+    began = Clock.monotonic()
+    var index = 0
+    while Clock.monotonic() - began < 15.3s {
       if index != 5 { send("ann", Sender {}.packet(index)) }
-      if index == 505 { expect since.log_lines().is_empty() }
-      if index == 525 { expect since.log_lines().size == 1 }
+      index += 1
+      if Clock.monotonic() - began < 10.2s { expect since.log_lines().is_empty() }
+      if Clock.monotonic() - began > 10.4s { expect since.log_lines().size == 1 }
     }
 
     expect since.log_lines().size == 1 and since.was_logged("can't save markers")

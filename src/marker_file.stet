@@ -9,6 +9,9 @@ const save_interval = 100ms
 const retry_interval = 1s
 const lock_limit = 10s
 
+// A save that has waited this long is logged.
+const patience = 10s
+
 // This is about 400,000 markers.
 const max_backlog_bytes = 64 << 20
 
@@ -47,8 +50,9 @@ pub fn Backlog.take_lines(edit self) -> Text {
   replace(edit @lines, "")
 }
 
-// `batch` is kept after a failed save, to be tried again.
-pub type Writer { path: Path, batch: Text = "" }
+// `batch` is kept after a failed save, to be tried again. `is_failing` is whether the log's last
+// word is that markers can't be saved.
+pub type Writer { path: Path, batch: Text = "", is_failing: Bool = false }
 
 pub fn Writer.new(path: Path) -> Writer { Writer { path } }
 
@@ -77,23 +81,33 @@ fn Writer.save_batch(edit self) {
 
   // A write has no time limit, since one that was abandoned might still land, and be repeated.
   tasks.uncanceled(forever, () => {
-    cores.without_blocking(() => io.append_lines(@path, @batch, wait: lock_limit))
+    tasks.cancel_when_with(
+      edit @is_failing,
+      () => cores.without_blocking(() => io.append_lines(@path, @batch, wait: lock_limit)),
+      is_failing => report_hang(edit is_failing),
+    )
   })
 
   @batch.clear()
+  if replace(edit @is_failing, false) { Log.line("saving markers again") }
+}
+
+// Runs beside a write. It doesn't return until it's canceled, since that would cancel the write.
+fn report_hang(edit is_failing: Bool) {
+  if not is_failing and tasks.sleep(patience) is :woke {
+    Log.line("can't save markers, and will keep trying: a save has waited {patience}")
+    is_failing = true
+  }
+
+  _ = tasks.sleep(forever)
 }
 
 // Saves markers as they come, until the task is canceled.
 pub fn Writer.keep_saving(edit self) {
-  var is_failing = false
-  while tasks.sleep(if is_failing { retry_interval } else { save_interval }) is :woke {
+  while tasks.sleep(if @is_failing { retry_interval } else { save_interval }) is :woke {
     @save() catch e {
-      if not is_failing { Log.line("can't save markers, and will keep trying: {e}") }
-      is_failing = true
-      continue
+      if not @is_failing { Log.line("can't save markers, and will keep trying: {e}") }
+      @is_failing = true
     }
-
-    if is_failing { Log.line("saving markers again") }
-    is_failing = false
   }
 }
