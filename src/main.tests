@@ -1,5 +1,7 @@
 // These tests run the real main on a simulated network, disk and clock.
 import json
+import net
+import sim
 import tasks
 import server/scenarios {
   DiskFault, checkpoint, main_host, power_loss, read_file, run_command, send_sigterm,
@@ -195,6 +197,57 @@ test "nor is one that waits behind many others, at either port" {
     send_sigterm()
     expect saved_dropouts().is_empty()
     expect saved_markers().last() is some(:segment_end(end)) and end.received == 5
+  })
+}
+
+shared port Hold = Countdown { set, is_due }
+
+type Countdown { left: Int = 0 }
+
+fn Countdown.set(edit self, count: Int) { @left = count }
+
+fn Countdown.is_due(edit self) -> Bool {
+  @left -= 1
+  @left == 0
+}
+
+// Holds the server up for 1 s, once it has found a socket empty as often as Hold says.
+type HeldUp {}
+
+HeldUp is Udp {
+  forward listen,
+    connect,
+    connect_public,
+    write,
+    write_all,
+    send,
+    send_public,
+    receive,
+    reply,
+    reply_all,
+    close
+
+  fn receive_now(self, socket: net.Socket, edit into: List<u8>, max_bytes: Int) -> Udp.receive_now {
+    outcome = Udp.receive_now(socket, edit into, max_bytes)
+    if outcome is :empty and Hold.is_due() { Sim.delay(1000) }
+    outcome
+  }
+}
+
+test "nor is one that comes while it's held up just after emptying a socket"
+    with Hold = Countdown {} {
+  arguments = "--track ann 8090 48000 --out markers.jsonl".words().list()
+  scenarios.run(() => with Udp = HeldUp {} { main() }, settings: arguments, () => {
+    udp_connect_to("ann", 8090)
+    for index in 0..100 { send("ann", Sender {}.packet(index)) }
+    for index in [101, 102] { send("ann", Sender {}.packet(index)) }
+    Hold.set(each(1, 2))
+    wait(50ms)
+    send("ann", Sender {}.packet(100))
+    wait(3s)
+    send_sigterm()
+    expect saved_dropouts().is_empty()
+    expect saved_markers().last() is some(:segment_end(end)) and end.received == 103
   })
 }
 
