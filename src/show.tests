@@ -76,4 +76,4 @@ pub fn outline(markers: [Marker]) -> List<Text> {
   })
 }
 
-fn brief(time: marker.Seconds) -> Text { time.text().without_trailing_zeros() }
+pub fn brief(time: marker.Seconds) -> Text { time.text().without_trailing_zeros() }
