@@ -104,3 +104,122 @@ test "a delay that ends begins a segment too" {
     "2 ends at 14 with 300 and 0 lost: shutdown",
   ]
 }
+
+// For a while, packets take one way across the network. It drops the first few, and the others
+// come no further apart than they were sent. So a way that's quicker overtakes the one before.
+type PacketCount = Int where 0 <= it <= 400
+type DelayMillis = Int where 0 <= it <= 20_000
+type ApartMillis = Int where 0 <= it <= 20
+data Way { dropped: PacketCount, carried: PacketCount, delay: DelayMillis, apart: ApartMillis }
+type Ways = List<Way> where it.size <= 5
+
+// Returns when each packet comes. The first 20 lead all the others, and the last 20 end the show.
+fn arrival_times(first_delay: Duration, ways: [Way]) -> List<Duration?> {
+  var times = List<Duration?>()
+  for index in 0..20 + first_delay / 20ms { times.push(20ms * index + first_delay) }
+  for way in ways {
+    times.grow_by(way.dropped, none)
+    opens = 20ms * times.size + 1ms * way.delay
+    for index in 0..way.carried {
+      times.push(max(20ms * times.size, opens + 1ms * way.apart * index))
+    }
+  }
+
+  delay = 1ms * (ways.last()?.delay else 0)
+  for _ in 0..20 { times.push(20ms * times.size + delay) }
+  times
+}
+
+// Returns how many dropouts each packet is in.
+fn times_marked(markers: [Marker], sender: Sender, count: Int) -> List<Int> {
+  var marked = List.filled(count, 0)
+  for marker in markers {
+    :dropout(gap) = marker else continue
+    for step in 0..gap.packets { marked[Int(gap.sequence -% sender.sequence) + step] += 1 }
+  }
+
+  marked
+}
+
+// Returns whether each packet came, and no more than a window after any later one.
+fn are_in_time(times: [Duration?], window: Duration) -> List<Bool> {
+  var in_time = List.filled(times.size, false), opened = 24h
+  for index, time in reverse times {
+    at = time else continue
+    in_time[index] = at - opened <= window
+    opened = min(opened, at)
+  }
+
+  in_time
+}
+
+test "whatever happens to the delay, each packet counts once, and none that's in time is lost" (
+  first_delay: DelayMillis,
+  ways: Ways,
+  wrap: PacketCount,
+) {
+  sender = Sender { sequence: u16.wrap(-3 * wrap), timestamp: u32.wrap(-2000 * wrap) }
+  times = arrival_times(1ms * first_delay, ways)
+  var show = Show { window: each(200ms, 10s) }
+  for index, time in times {
+    if time is some(at) { show.add(at, sender.packet(index)) }
+  }
+
+  markers = show.play(linger: 11s)
+  (marked, in_time) = (times_marked(markers, sender, times.size), are_in_time(times, show.window))
+  for index, time in times {
+    expect marked[index] <= if in_time[index] { 0 } else { 1 }
+    if time is none { expect marked[index] == 1 }
+  }
+
+  // Each segment takes up where the last left off, and has just its own packets' dropouts.
+  var first = 0, lost = 0, next = 0
+  for marker in markers {
+    match marker {
+      :segment_start(start) => {
+        (first, lost) = (Int(start.sequence -% sender.sequence), 0)
+        expect first == next
+      }
+      :dropout(gap) => {
+        expect gap.media == Seconds(0.02) * (Int(gap.sequence -% sender.sequence) - first)
+        lost += gap.packets
+      }
+      :segment_end(end) => {
+        next = first + end.received + end.lost
+        expect end.media == Seconds(0.02) * (next - first)
+        expect end.lost == lost and lost == marked[first..next].sum()
+      }
+      else => panic("no other marker is due")
+    }
+  }
+
+  expect next == times.size
+}
+
+type StallMillis = Int where 5001 <= it <= 20_000
+
+// After packet 99, the network drops some packets, stalls, and then works through its backlog.
+test "a stall keeps its segment's place just if it's over in time" (
+  stall_ms: StallMillis,
+  dropped: PacketCount,
+  apart_ms: ApartMillis,
+) {
+  (first_late, count) = (100 + dropped, 1600 + dropped)
+  began = 20ms * first_late + 1ms * stall_ms
+  var show = Show {}, is_back = false, place = began
+  show.send(ann, 0, 100)
+  for index in first_late..count {
+    at = max(20ms * index, began + 1ms * apart_ms * (index - first_late))
+    show.add(at, ann.packet(index))
+    if at - 20ms * index <= 5s and at - began <= 10s { is_back = true }
+    if at - began <= show.window { place = min(place, at - 20ms * (index - first_late)) }
+  }
+
+  starts = show.play().filter_map(marker => {
+    :segment_start(start) = marker else return none
+    (start.sequence - 1000, start.at)
+  })
+
+  expect starts[0] == (0, 0)
+  expect starts[1..] == if is_back { [] } else { [(u16(first_late), marker.seconds(place))] }
+}
