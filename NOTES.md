@@ -13,8 +13,8 @@
 
 ## Rules that must always hold
 1. A counter that wraps around to zero never looks like a gap.
-2. A packet that arrives out of order within the waiting window is never marked lost.
-3. Every packet that goes missing inside a segment is in exactly one dropout marker.
+2. A packet that arrives out of order within the waiting window is never marked lost, whatever happens to the guest's delay.
+3. Every packet that goes missing inside a segment, or while a guest's counters carry on, is in exactly one dropout marker.
 4. A source that restarts, with a new identifier or unrelated counters, begins a fresh segment, and old timing never places its audio.
 5. A guest whose wall clock is wrong, or is corrected during the show, still lines up with the others.
 6. A stray or malformed datagram never stops the server or breaks up a guest's track.

@@ -23,6 +23,7 @@ pub type Segment {
   alignment: Alignment? = none,
   surprise: Duration? = none,  // the last report's media time, if that report was surprising
   lost: Int = 0,
+  unmarked: List<Gap> = [],  // the lost gaps that wait for a change in delay to be decided
 }
 
 pub fn Segment.begin(take stream: Stream, ssrc: u32, edit journal: Journal) -> Segment {
@@ -30,22 +31,42 @@ pub fn Segment.begin(take stream: Stream, ssrc: u32, edit journal: Journal) -> S
   claim result.alignment is none and result.surprise is none
   claim result.offset == (old stream).arrival_offset()
 
-  journal.segment_count += 1
   offset = stream.arrival_offset()
+  announce(stream, offset, ssrc, edit journal)
+}
+
+// Ends the segment at its stream's oldest change in delay, and returns the one that follows it.
+pub fn Segment.split(take self, ssrc: u32, edit journal: Journal) -> Segment {
+  proved require @stream.undecided_since() is not none
+
+  // No report from before the change places the audio after it.
+  claim result.alignment is none and result.surprise is none
+
+  @mark_end(:restart, edit journal)
+  Segment { stream, unmarked, .. } = take self
+  var rest = stream
+  offset = rest.begin_afresh()
+  Segment { ..announce(rest, offset, ssrc, edit journal), unmarked }
+}
+
+fn announce(take stream: Stream, offset: Duration, ssrc: u32, edit journal: Journal) -> Segment {
+  journal.segment_count += 1
   journal.markers.push(:segment_start(SegmentStart {
     track: journal.track,
     segment: journal.segment_count,
     at: seconds(offset),
     ssrc,
     clock_rate: stream.settings.clock_rate,
-    sequence: u16.wrap(stream.reorder.first.position),
-    timestamp: u32.wrap(stream.reorder.first.ticks),
+    sequence: u16.wrap(stream.start().position),
+    timestamp: u32.wrap(stream.start().ticks),
   }))
 
   Segment { stream, number: journal.segment_count, offset }
 }
 
 pub fn Segment.add(edit self, point: Point, now: Duration) { _ = @stream.receive(point, now) }
+
+pub fn Segment.take_recovery(edit self) -> Bool { @stream.take_recovery() }
 
 // Writes an alignment marker, unless the report is stale. Returns false if it isn't this segment's,
 // or may not be.
@@ -130,22 +151,45 @@ spec fn marks(marker: Marker, gap: Gap, segment: Int) -> Bool {
     and dropout.packets == gap.after.position - gap.before.position - 1
 }
 
-// Writes a dropout marker for each gap whose window has passed.
+// Gives up on each gap whose window has passed, and marks it as soon as its segment is known.
 pub fn Segment.mark_dropouts(edit self, now: Duration, edit journal: Journal) {
-  // Each gap that's no longer awaited gets one marker, which names just its packets.
-  spec awaited = (old @stream).reorder.gaps
+  // Each gap that's no longer awaited is held, or gets one marker, which names just its packets.
+  spec open = old @unmarked + (old @stream).reorder.gaps
   spec written = (old journal).markers.size
   claim (old journal.markers).is_prefix_of(journal.markers)
-  claim journal.markers.size - written == awaited.size - @stream.reorder.gaps.size
-  claim @stream.reorder.gaps == awaited[journal.markers.size - written..]
+  claim @unmarked + @stream.reorder.gaps == open[journal.markers.size - written..]
   claim every i in written..journal.markers.size {
-    marks(journal.markers[i], awaited[i - written], @number)
+    marks(journal.markers[i], open[i - written], @number)
   }
 
+  claim if @stream.undecided_since() is none { @unmarked.is_empty() }
   claim @stream.advanced == old @stream.advanced and @stream.settings == old @stream.settings
   claim if now - @stream.advanced > @stream.settings.window { @stream.reorder.gaps.is_empty() }
 
-  for gap in @stream.take_lost(now) {
+  @unmarked.append(@stream.take_lost(now))
+  @mark_held(none, edit journal)
+}
+
+// Marks the lost gaps that are known to be this segment's, or just those that were lost by a time.
+pub fn Segment.mark_held(edit self, lost_by: Duration?, edit journal: Journal) {
+  spec held = old @unmarked
+  spec written = (old journal).markers.size
+  claim (old journal.markers).is_prefix_of(journal.markers)
+  claim journal.markers.size - written == held.size - @unmarked.size
+  claim @unmarked == held[journal.markers.size - written..]
+  claim every i in written..journal.markers.size {
+    marks(journal.markers[i], held[i - written], @number)
+  }
+
+  claim if lost_by is none and @unmarked.first() is some(gap) { @stream.is_undecided(gap) }
+  claim identical(self, Segment { ..old self, unmarked: @unmarked, lost: @lost })
+
+  count = @unmarked.find_where(gap => {
+    @stream.is_undecided(gap)
+      or (lost_by is some(time) and time - gap.opened <= @stream.settings.window)
+  }) else @unmarked.size
+
+  for gap in @unmarked[..count] {
     (from, to) = @stream.missing_audio(gap)
     @lost += gap.size()
     journal.markers.push(:dropout(Dropout {
@@ -158,6 +202,8 @@ pub fn Segment.mark_dropouts(edit self, now: Duration, edit journal: Journal) {
       sequence: u16.wrap(gap.before.position + 1),
     }))
   }
+
+  @unmarked.remove_range(0, count)
 }
 
 // If packets are still awaited, as at a shutdown, the segment ends before them, since nobody can
@@ -166,6 +212,15 @@ pub fn Segment.end(take self, reason: EndReason, edit journal: Journal) {
   // Only a shutdown can cut a window short, or leave a missing packet unmarked.
   proved require reason == :shutdown or @stream.reorder.gaps.is_empty()
 
+  // Nothing that waits for a change to be decided is left behind.
+  proved require @stream.undecided_since() is none
+
+  @mark_end(reason, edit journal)
+  prove @unmarked.is_empty()
+}
+
+fn Segment.mark_end(edit self, reason: EndReason, edit journal: Journal) {
+  @mark_held(none, edit journal)
   media = @stream.settled_time()
   journal.markers.push(:segment_end(SegmentEnd {
     track: journal.track,
@@ -173,7 +228,7 @@ pub fn Segment.end(take self, reason: EndReason, edit journal: Journal) {
     at: seconds(@offset + media),
     media: seconds(media),
     reason,
-    received: @stream.received,
+    received: @stream.settled_count(),
     lost: @lost,
   }))
 }

@@ -11,6 +11,9 @@ import ./stream { Fit, Settings, Stream, max_skew }
 const max_candidates = 4
 const max_early_reports = 8
 
+// While a change in delay is undecided, reports wait for it. Only a flood sends this many.
+const max_held_reports = 1024
+
 data Packet { header: Header, arrival: Duration }
 
 // It keeps its packets, in case they turn out to be the segment's after all.
@@ -57,8 +60,8 @@ pub fn Source.is_confirmed(self) -> Bool {
   @segment is not none or @candidates.any(candidate => candidate.stream.received >= 2)
 }
 
-// A packet goes to the stream that it's closest to. After a long stall, the backlog begins a
-// candidate and then catches up with the old schedule, so the later packets fit both.
+// A packet goes to the stream that it's closest to. A stall's backlog that begins with duplicates
+// begins a candidate, so the later packets fit both.
 pub fn Source.receive(edit self, header: Header, now: Duration) {
   closest = @closest_candidate(header, now)
   if edit @segment is some(segment) and segment.stream.fit(header, now) is some(fit) {
@@ -97,9 +100,29 @@ pub fn Source.receive_report(
   now: Duration,
   edit journal: Journal,
 ) {
-  if edit @segment is some(segment) and segment.align(report, now, edit journal) { return }
-  if @early_reports.size >= max_early_reports { _ = @early_reports.remove(0) }
+  if edit @segment is some(segment) {
+    catch_up(edit segment, edit @early_reports, edit journal)
+    if segment.align(report, now, edit journal) { return }
+  }
+
   @early_reports.push(EarlyReport { report, arrival: now })
+  limit = if @undecided_since() is none { max_early_reports } else { max_held_reports }
+  if @early_reports.size > limit { @early_reports.remove_range(0, @early_reports.size - limit) }
+}
+
+fn Source.undecided_since(self) -> Duration? { @segment?.stream.undecided_since() }
+
+// If a stall has just ended, gives the segment the reports that waited for that.
+fn catch_up(edit segment: Segment, edit reports: List<EarlyReport>, edit journal: Journal) {
+  if segment.take_recovery() { offer(edit segment, edit reports, edit journal) }
+}
+
+// A report can move the audio, so each is taken in its turn among the dropouts that were held.
+fn offer(edit segment: Segment, edit reports: List<EarlyReport>, edit journal: Journal) {
+  reports.retain(early => {
+    segment.mark_held(early.arrival, edit journal)
+    not segment.align(early.report, early.arrival, edit journal)
+  })
 }
 
 pub fn Source.receive_goodbye(edit self, now: Duration) { @goodbye = now }
@@ -113,6 +136,13 @@ pub fn Source.advance(edit self, now: Duration, silence_limit: Duration, edit jo
     invariant @is_up_to_date(now) and @settings == old @settings
 
     @take_over(@candidates.remove(index).stream, edit journal)
+    @mark_dropouts(now, edit journal)
+  }
+
+  while @segment is some(segment) and segment.stream.needs_fresh_place(now) {
+    invariant @is_up_to_date(now) and @settings == old @settings
+
+    @split_segment(edit journal)
     @mark_dropouts(now, edit journal)
   }
 
@@ -130,7 +160,8 @@ fn Source.drop_strays(edit self, now: Duration, silence_limit: Duration) {
   }
 
   @candidates.retain(candidate => now - candidate.stream.advanced <= silence_limit)
-  @early_reports.retain(early => now - early.arrival <= max_skew + 2 * @settings.window)
+  since = @undecided_since() else now
+  @early_reports.retain(early => since - early.arrival <= max_skew + 2 * @settings.window)
 }
 
 fn Source.take_over(edit self, take stream: Stream, edit journal: Journal) {
@@ -144,7 +175,17 @@ fn Source.take_over(edit self, take stream: Stream, edit journal: Journal) {
   }
 
   var segment = Segment.begin(stream, @ssrc, edit journal)
-  @early_reports.retain(early => not segment.align(early.report, early.arrival, edit journal))
+  offer(edit segment, edit @early_reports, edit journal)
+  @segment = segment
+}
+
+// Begins a fresh segment at the oldest change in delay.
+fn Source.split_segment(edit self, edit journal: Journal) {
+  proved require @undecided_since() is not none
+
+  earlier = @segment.take() else return
+  var segment = earlier.split(@ssrc, edit journal)
+  offer(edit segment, edit @early_reports, edit journal)
   @segment = segment
 }
 
@@ -168,6 +209,7 @@ fn Source.mark_dropouts(edit self, now: Duration, edit journal: Journal) {
 
   edit segment = @segment else return
   @candidates.retain(candidate => not reclaim(edit segment, candidate.packets))
+  catch_up(edit segment, edit @early_reports, edit journal)
   segment.mark_dropouts(now, edit journal)
 }
 
@@ -199,6 +241,8 @@ fn belong_to(stream: Stream, packets: [Packet]) -> Bool {
 pub fn Source.end_segment(edit self, reason: EndReason, edit journal: Journal) {
   proved require reason == :shutdown or @is_settled()
 
+  // Late packets have no more time to get back on schedule.
+  while @undecided_since() is not none { @split_segment(edit journal) }
   if @segment.take() is some(segment) { segment.end(reason, edit journal) }
 }
 

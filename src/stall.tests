@@ -1,5 +1,6 @@
 // A guest whose counters carry on across a change of over 5 s in their delay.
 import ./marker { Marker, Seconds }
+import ./packets
 import ./show { Sender, Show, brief }
 
 const ann = Sender {}
@@ -103,6 +104,75 @@ test "a delay that ends begins a segment too" {
     "2 starts at 8 with 400",
     "2 ends at 14 with 300 and 0 lost: shutdown",
   ]
+}
+
+test "a goodbye or a shutdown doesn't wait to see whether late packets catch up" {
+  (says_goodbye, linger) = each((true, 1s), (false, 1s), (false, 0s))
+  var show = Show {}
+  show.send(ann, 0, 100)
+  show.send(ann, 110, 150, delay: 6s)
+  show.send(ann, 155, 200, delay: 6s)
+  if says_goodbye { show.add(10s, packets.goodbye(ann.ssrc)) }
+  expect details(show.play(linger)) == [
+    "1 starts at 0 with 0",
+    "1 lost 10 from 100 at 2 for 0.2",
+    "1 ends at 2.2 with 100 and 10 lost: restart",
+    "2 starts at 8.2 with 110",
+    "2 lost 5 from 150 at 9 for 0.1",
+    "2 ends at 10 with 85 and 5 lost: {if says_goodbye { "goodbye" } else { "shutdown" }}",
+  ]
+}
+
+test "a shutdown in the window across a change ends the earlier segment before the awaited packets" {
+  var show = Show {}
+  show.send(ann, 0, 100)
+  show.send(ann, 110, 115, delay: 6s)
+  expect details(show.play(linger: 0s))[1..] == [
+    "1 ends at 2 with 100 and 0 lost: restart",
+    "2 starts at 8.2 with 110",
+    "2 ends at 8.3 with 5 and 0 lost: shutdown",
+  ]
+}
+
+test "packets have just 10 s to get back on schedule, even after a loss" {
+  (back, segments) = each((900, 1), (901, 3))
+  var show = Show {}
+  show.send(ann, 0, 100)
+  show.send(ann, 100, 500, delay: 6s)
+  show.send(ann, back, 1000)
+  markers = show.play()
+  expect markers.count(marker => marker is :segment_start(_)) == segments
+  expect times_marked(markers, ann, 1000).sum() == back - 500
+}
+
+test "a second stall before the first is over is part of it" {
+  var show = Show {}
+  show.send(ann, 0, 100)
+  show.send(ann, 100, 120, delay: 6s)
+  show.release(130, 750, 15s)
+  show.send(ann, 750, 800)
+  expect details(show.play())[1..]
+    == ["1 lost 10 from 120 at 2.4 for 0.2", "1 ends at 16 with 790 and 10 lost: shutdown"]
+}
+
+test "a stall is over even if the guest paused in it" {
+  resumed = Sender { sequence: ann.sequence - 350 }
+  var show = Show {}
+  show.send(ann, 0, 100)
+  show.release(100, 150, 9s, apart: 10ms)
+  show.send(resumed, 505, 600)
+  expect details(show.play())[1..]
+    == ["1 lost 5 from 150 at 3 for 7.1", "1 ends at 12 with 245 and 5 lost: shutdown"]
+}
+
+test "a lone stray that carries on changes no marker, however far off its time it is" {
+  (index, at) = each((100, 9s), (105, 9s), (400, 1s), (20_000, 1s))
+  var show = Show {}
+  show.send(ann, 0, 100)
+  show.send(Sender { sequence: ann.sequence - 400 }, 500, 1000)
+  expected = show.play()
+  show.add(at, ann.packet(index))
+  expect show.play() == expected
 }
 
 // For a while, packets take one way across the network. It drops the first few, and the others

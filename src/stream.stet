@@ -2,9 +2,12 @@
 //
 // A sequence number alone can't tell a long dropout from a restart. But in a dropout the timestamp
 // keeps pace with both the sequence number and the server's clock, and after a restart it doesn't.
+// If it keeps pace with the sequence number alone, the delay has changed (see delay.stet).
 //
 // A stray may fit too. If one that's ahead were believed, the packets up to it would be given up on
 // before they had been sent. So a surprising packet is kept in doubt until another bears it out.
+part delay
+
 import ./counters { extend_sequence, extend_sequence_up_to, extend_timestamp }
 import ./options { ClockRate, Window }
 import ./reorder { Gap, Point, Reorder, find_gap, is_in }
@@ -38,12 +41,16 @@ data Arrival { point: Point, at: Duration }
 pub type Stream {
   pub readonly settings: Settings,
   pub readonly reorder: Reorder,
-  pub readonly received: Int = 1,
+  pub readonly received: Int = 1,   // how many packets have come, from `start` on
   pub readonly advanced: Duration,  // when the highest packet came
   quickest: Arrival,                // the packet that the network delayed least
   packet_ticks: Int? = none,        // the shortest step from one packet to the next
+  latest_ticks: Int? = none,        // the latest such step
   given_up: List<Gap> = [],         // the lost gaps that a sequence number can still name
   doubted: List<Arrival> = [],      // the surprising packets, in order
+  changes: List<Change> = [],       // the changes in delay that are undecided, in order
+  has_recovered: Bool = false,      // whether a stall has just ended
+  fresh_start: Point? = none,       // the first packet after the last change that was no stall
 }
   // A packet that's in doubt lies beyond every gap, so it can't be marked lost meanwhile.
   claim every arrival in @doubted { arrival.point.position > @reorder.last.position }
@@ -74,16 +81,29 @@ fn Stream.time_of(self, ticks: Int) -> Duration {
   1s * (ticks / rate) + 1us * (ticks % rate * 1_000_000 / rate)
 }
 
+// Returns the packet that the stream's audio is counted from.
+pub fn Stream.start(self) -> Point { @fresh_start else @reorder.first }
+
+fn Stream.highest(self) -> Arrival { Arrival { point: @reorder.last, at: @advanced } }
+
 // Returns how far into the stream's audio a timestamp is.
-pub fn Stream.media_time(self, ticks: Int) -> Duration { @time_of(ticks - @reorder.first.ticks) }
+pub fn Stream.media_time(self, ticks: Int) -> Duration { @time_of(ticks - @start().ticks) }
 
 // Returns where the stream's audio begins on the timeline, going only by when its packets came.
-pub fn Stream.arrival_offset(self) -> Duration { @quickest.at - @media_time(@quickest.point.ticks) }
+pub fn Stream.arrival_offset(self) -> Duration { @offset_by(@quickest) }
 
 // The same, going only by the highest packet. Returns none if that's from before this media time.
 pub fn Stream.offset_since(self, media: Duration) -> Duration? {
   highest = @media_time(@reorder.last.ticks)
   if highest >= media { @advanced - highest } else { none }
+}
+
+fn Stream.offset_by(self, arrival: Arrival) -> Duration {
+  arrival.at - @media_time(arrival.point.ticks)
+}
+
+fn Stream.quicker(self, one: Arrival, other: Arrival) -> Arrival {
+  if @offset_by(other) < @offset_by(one) { other } else { one }
 }
 
 // Whether the highest packet begins at this media time.
@@ -194,8 +214,8 @@ pub fn Stream.fit(self, header: Header, now: Duration) -> Fit? {
   // as a last resort, since a sender that restarts with the same counters sends those again.
   if @gave_up_on(behind) { return Fit { point: behind, distance: sequence_range } }
 
-  if not @is_related(header, now) { return none }
   point = @nearest_point(header)
+  if not @is_related(header, now) and not @is_sequel(Arrival { point, at: now }) { return none }
   if point.position < first.position and not @may_begin_at(point, now) { return none }
   Fit {
     point,
@@ -216,10 +236,14 @@ fn Stream.nearest_point(self, header: Header) -> Point {
   }
 }
 
-// Returns the media time of a report's timestamp, or none if it isn't from this stream's clock.
+// Returns the media time of a report's timestamp, or none if it isn't from this stream's clock, or
+// is from beyond a change that's undecided.
 pub fn Stream.report_time(self, timestamp: u32, arrival: Duration) -> Duration? {
   ticks = extend_timestamp(timestamp, @reorder.last.ticks)
-  if @is_on_schedule(ticks, arrival) { @media_time(ticks) } else { none }
+  if @changes.first() is some(change) and ticks >= change.first.ticks { return none }
+  highest = @changes.first()?.before else @highest()
+  report = Arrival { point: Point { ..highest.point, ticks }, at: arrival }
+  if @lead(highest, report).abs() <= max_skew { @media_time(ticks) } else { none }
 }
 
 fn Stream.awaits(self, point: Point) -> Bool {
@@ -305,7 +329,10 @@ fn Stream.lead(self, from: Arrival, to: Arrival) -> Duration {
 
 // Whether a packet that's beyond the highest is just what the sender would be sending now.
 fn Stream.is_expected(self, arrival: Arrival) -> Bool {
-  highest = Arrival { point: @reorder.last, at: @advanced }
+  // It takes two packets to show a change in delay.
+  if not @is_on_schedule(arrival.point.ticks, max(arrival.at, @advanced)) { return false }
+
+  highest = @highest()
   packets = arrival.point.position - highest.point.position
   step = arrival.point.ticks - highest.point.ticks
   is_steady = @packet_ticks is some(ticks) and step == packets * ticks
@@ -360,18 +387,20 @@ fn Stream.add(edit self, point: Point, now: Duration) -> Bool {
   proved require point.position <= @reorder.last.position
     or (@doubted.is_empty() and now >= @advanced)
 
-  last = @reorder.last
+  previous = @highest()
   if not @reorder.add(point, now) { return false }
 
-  @received += 1
-  if point.position > last.position { @advanced = now }
-  if now - @media_time(point.ticks) < @arrival_offset() { @quickest = Arrival { point, at: now } }
-
-  step = point.ticks - last.ticks
-  if point.position == last.position + 1 and step > 0 {
-    @packet_ticks = min(step, @packet_ticks else step)
+  packets = point.position - previous.point.position
+  if packets > 0 {
+    @advanced = now
+    @follow_delay(previous)
   }
 
+  @count(Arrival { point, at: now })
+
+  step = (point.ticks - previous.point.ticks) / packets
+  if step > 0 and (packets > 0 or @latest_ticks is none) { @latest_ticks = step }
+  if step > 0 and packets == 1 { @packet_ticks = min(step, @packet_ticks else step) }
   true
 }
 
@@ -399,7 +428,25 @@ pub fn Stream.missing_audio(self, gap: Gap) -> (Duration, Duration) {
   (@media_time(gap.before.ticks + heard), @media_time(gap.before.ticks + span))
 }
 
-// Returns the media time up to which every packet has either come or been given up on.
+// Returns the media time up to which every packet has either come or been given up on. It stops at
+// a change that's undecided.
 pub fn Stream.settled_time(self) -> Duration {
-  @media_time(@reorder.settled().ticks + (@packet_ticks else 0))
+  awaited = @reorder.gaps.first_where(gap => {
+    gap.before.position >= @start().position and not @is_undecided(gap)
+  })
+
+  var last = awaited?.before else @reorder.last
+  if awaited is none and @changes.first() is some(change) {
+    // The packets that were lost across the change belong with those before it.
+    if change.first.position > change.last_before.position + 1 {
+      return @media_time(change.first.ticks)
+    }
+
+    last = change.last_before
+  }
+
+  @media_time(last.ticks + (@packet_ticks else 0))
 }
+
+// Returns how many packets have come, up to any such change.
+pub fn Stream.settled_count(self) -> Int { @changes.first()?.received_before else @received }

@@ -72,9 +72,32 @@ test "unrelated counters don't fit" {
     (1500, 9_000_000, 10s),     // The timestamp alone jumps ahead,
     (1500, 0, 10s),             // or back.
     (1000, 480_000, 10s),       // They begin again where they first did.
-    (1500, 960_000, 70s),       // They stood still for a minute.
+    (1550, 970_000, 70s),       // After a minute, the timestamp is short of those packets.
+    (1500, 3_840_000, 60s),     // It's further on than they, or the time, can account for.
   )
   expect stream.fit(header(sequence, ticks), now) is none
+}
+
+test "counters that carry on fit at any time" {
+  stream = steady(500)  // Its highest packet is 499, and came at 9.98 s.
+  (packets, ticks, now, carries_on) = each(
+    (1, 960, 70s, true),
+    (50, 50 * 960, 70s, true),
+    (50, 50 * 960 - 1, 70s, false),
+    (50, 48_000 * 30, 70s, true),  // There was a pause as well.
+    (32_767, 32_767 * 960, 10s, true),
+    (32_767, 32_767 * 960 + 1, 10s, false),
+    (32_768, 32_768 * 960, 10s, false),
+  )
+  point = Point { position: 499 + packets, ticks: 499 * 960 + ticks }
+  expect stream.fit(header(point.position, point.ticks), now)?.point
+    == if carries_on { point } else { none }
+}
+
+test "so do the counters of a guest whose packets have become longer" {
+  var stream = steady(10)
+  stream.hear(10, 960 * 12, 240ms)
+  expect stream.fit(header(210, 960 * 612), 300ms) is not none
 }
 
 test "a restart's packet isn't taken for an awaited one, or for one from before the start" {

@@ -151,12 +151,7 @@ test "the backlog after a stall is never marked lost" {
   var show = Show {}
   show.send(ann, 0, 50)
   for index in 50..1000 { show.add(max(20ms * index, 1s + stall), ann.packet(index)) }
-  expect outline(show.play())
-    == if stall <= 5s {
-      ["1 starts at 0", "1 ends at 20: shutdown"]
-    } else {
-      ["1 starts at 0", "1 ends at 1: restart", "2 starts at 1", "2 ends at 20: shutdown"]
-    }
+  expect outline(show.play()) == ["1 starts at 0", "1 ends at 20: shutdown"]
 }
 
 test "after a stall that overflowed a queue, only the packets that never came are marked" {
