@@ -24,6 +24,10 @@ data Change {
   placing: Arrival,      // the quickest in the first window, which would place a fresh segment
 }
 
+// What became of the last change. Until a time, a report about the audio from a point on may have
+// waited in the same queue as the packets, and so be any amount late.
+data Verdict { was_stall: Bool, from: Point, until: Duration }
+
 // Whether a packet that's beyond the highest is the guest's, however far off schedule it is.
 fn Stream.is_sequel(self, arrival: Arrival) -> Bool {
   if arrival.point.position <= @reorder.last.position or @changes.size >= max_changes {
@@ -60,12 +64,27 @@ fn Stream.ends_stall(self, change: Change, arrival: Arrival) -> Bool {
 
 // Notes a change that a new highest packet begins, or forgets the ones that it shows to be a stall.
 fn Stream.follow_delay(edit self, previous: Arrival) {
-  claim identical(self, Stream { ..old self, changes: @changes, has_recovered: @has_recovered })
+  claim identical(self, Stream {
+    ..old self,
+    changes: @changes,
+    verdict: @verdict,
+    has_recovered: @has_recovered,
+  })
 
   arrival = @highest()
   lead = @lead(previous, arrival)
   if @changes.find_where(change => @ends_stall(change, arrival)) is some(index) {
-    if index == 0 { @has_recovered = true }
+    if index == 0 {
+      stall = @changes[0]
+      @verdict = Verdict {
+        was_stall: true,
+        from: stall.before.point,
+        until: stall.began + max_stall,
+      }
+
+      @has_recovered = true
+    }
+
     @changes.truncate(index)
   } else if lead.abs() > max_skew {
     @changes.push(Change {
@@ -126,6 +145,19 @@ pub fn Stream.is_undecided(self, gap: Gap) -> Bool {
   @changes.first() is some(change) and gap.before.position >= change.first.position
 }
 
+// Whether a report came while the delay was still changing, and fits the audio since it began to.
+fn Stream.came_with_change(self, report: Arrival) -> Bool {
+  verdict = @verdict else return false
+  report.at <= verdict.until
+    and @time_of(verdict.from.ticks - report.point.ticks) <= max_skew
+    and @lead(@quickest, report) <= max_skew
+}
+
+// Whether what came at this time may have been held up by a stall that's now over.
+pub fn Stream.was_stalled_at(self, time: Duration) -> Bool {
+  @verdict is some(verdict) and verdict.was_stall and time <= verdict.until
+}
+
 // Returns whether a stall has ended since the last call.
 pub fn Stream.take_recovery(edit self) -> Bool { replace(edit @has_recovered, false) }
 
@@ -144,6 +176,7 @@ pub fn Stream.begin_afresh(edit self) -> Duration {
 
   change = @changes.remove(0)
   @fresh_start = change.first
+  @verdict = Verdict { was_stall: false, from: change.first, until: @advanced }
   @quickest = change.quickest
   @received -= change.received_before
   for edit later in @changes { later.received_before -= change.received_before }

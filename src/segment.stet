@@ -94,11 +94,7 @@ pub fn Segment.align(
   }
 
   media = @stream.report_time(report.timestamp, arrival) else return false
-  soonest = @soonest(media, arrival)
-
-  // A report from a mute may have the last packet's timestamp, and still have been sent long after.
-  leeway = if @stream.is_newest(media) { arrival - soonest } else { 0s }
-  reading = Reading { media, wall_time: report.wall_time, arrival: soonest, leeway }
+  reading = @reading(media, report.wall_time, arrival)
 
   // A report from before a restart can fit by chance, so a surprising one needs another after it.
   earlier = replace(edit @surprise, if @is_surprised_by(reading) { media } else { none })
@@ -128,6 +124,21 @@ pub fn Segment.align(
 
   @alignment = alignment
   true
+}
+
+fn Segment.reading(self, media: Duration, wall_time: Moment, arrival: Duration) -> Reading {
+  // However long the network held a report, the segment keeps its place. If an earlier report shows
+  // that the audio stalled as well, a later one can bear that out.
+  if @stream.was_stalled_at(arrival) {
+    placed = min(arrival, media + @offset)
+    leeway = if @alignment is none { 0s } else { arrival - placed }
+    return Reading { media, wall_time, arrival: placed, leeway }
+  }
+
+  // A report from a mute may have the last packet's timestamp, and still have been sent long after.
+  soonest = @soonest(media, arrival)
+  leeway = if @stream.is_newest(media) { arrival - soonest } else { 0s }
+  Reading { media, wall_time, arrival: soonest, leeway }
 }
 
 // Returns when a report would have come, had it been as quick as a packet that overtook it. That

@@ -267,29 +267,87 @@ test "whatever happens to the delay, each packet counts once, and none that's in
 }
 
 type StallMillis = Int where 5001 <= it <= 20_000
+type ReportsApart = Int where 25 <= it <= 250
 
 // After packet 99, the network drops some packets, stalls, and then works through its backlog.
-test "a stall keeps its segment's place just if it's over in time" (
+// Reports wait in the same queue.
+test "a stall keeps its segment's place just if it's over in time, and no report is dropped" (
   stall_ms: StallMillis,
   dropped: PacketCount,
   apart_ms: ApartMillis,
+  reports_apart: ReportsApart,
 ) {
   (first_late, count) = (100 + dropped, 1600 + dropped)
   began = 20ms * first_late + 1ms * stall_ms
-  var show = Show {}, is_back = false, place = began
+  var show = Show {}, is_back = false, place = began, reports = 0
   show.send(ann, 0, 100)
   for index in first_late..count {
     at = max(20ms * index, began + 1ms * apart_ms * (index - first_late))
+    if (index - first_late) % reports_apart == 0 and at - began <= 10s {
+      show.add(at, ann.report(index))
+      reports += 1
+    }
+
     show.add(at, ann.packet(index))
     if at - 20ms * index <= 5s and at - began <= 10s { is_back = true }
     if at - began <= show.window { place = min(place, at - 20ms * (index - first_late)) }
   }
 
-  starts = show.play().filter_map(marker => {
+  markers = show.play()
+  starts = markers.filter_map(marker => {
     :segment_start(start) = marker else return none
     (start.sequence - 1000, start.at)
   })
 
   expect starts[0] == (0, 0)
   expect starts[1..] == if is_back { [] } else { [(u16(first_late), marker.seconds(place))] }
+
+  expect markers.count(marker => marker is :alignment(_)) == reports
+  for marker in markers {
+    :alignment(aligned) = marker else continue
+    expect aligned.segment == starts.size and (aligned.offset == 0 or not is_back)
+  }
+}
+
+test "a report on a quicker way than a stall's packets is kept, and so is one from before a change" {
+  var stalled = Show {}, quickened = Show {}
+  stalled.send(ann, 0, 100)
+  stalled.release(100, 800, 9s, apart: 10ms)
+  stalled.report(ann, 500)
+  expect details(stalled.play())[1] == "1 has offset 0 for 10"
+
+  quickened.send(ann, 0, 100, delay: 6s)
+  quickened.send(ann, 400, 700)
+  quickened.report(ann, 99, delay: 6.1s)
+  expect details(quickened.play())[1] == "1 has offset 6 for 1.98"
+}
+
+test "a report in a stall's backlog doesn't hide a mute" {
+  resumed = Sender { start: 1s, clock: ann.clock + 1s }
+  var show = Show {}
+  show.send(ann, 0, 100)
+  show.report(ann, 50)
+  show.add(10s, resumed.report(150))
+  show.release(100, 450, 10s)
+  show.send(resumed, 450, 1200)
+  show.report(resumed, 1000)
+  expect details(show.play())[2..4] == ["1 has offset 0 for 3", "1 has offset 1 for 20"]
+}
+
+test "held dropouts are placed by the reports that had come by then" {
+  resumed = Sender { start: 1s, clock: ann.clock + 1s }
+  var show = Show {}
+  show.send(ann, 0, 100)
+  show.send(ann, 100, 150, delay: 6s)
+  show.send(ann, 151, 200, delay: 6s)
+  show.report(ann, 110, delay: 6s)
+  show.send(resumed, 200, 300, delay: 6s)
+  show.report(resumed, 250, delay: 6s)
+  show.send(resumed, 301, 800, delay: 6s)
+  expect details(show.play())[3..7] == [
+    "2 has offset 8 for 0.2",
+    "2 lost 1 from 150 at 9 for 0.02",
+    "2 has offset 9 for 3",
+    "2 lost 1 from 300 at 13 for 0.02",
+  ]
 }

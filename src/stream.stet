@@ -49,8 +49,9 @@ pub type Stream {
   given_up: List<Gap> = [],         // the lost gaps that a sequence number can still name
   doubted: List<Arrival> = [],      // the surprising packets, in order
   changes: List<Change> = [],       // the changes in delay that are undecided, in order
-  has_recovered: Bool = false,      // whether a stall has just ended
-  fresh_start: Point? = none,       // the first packet after the last change that was no stall
+  verdict: Verdict? = none,
+  has_recovered: Bool = false,  // whether a stall has just ended
+  fresh_start: Point? = none,   // the first packet after the last change that was no stall
 }
   // A packet that's in doubt lies beyond every gap, so it can't be marked lost meanwhile.
   claim every arrival in @doubted { arrival.point.position > @reorder.last.position }
@@ -243,7 +244,8 @@ pub fn Stream.report_time(self, timestamp: u32, arrival: Duration) -> Duration? 
   if @changes.first() is some(change) and ticks >= change.first.ticks { return none }
   highest = @changes.first()?.before else @highest()
   report = Arrival { point: Point { ..highest.point, ticks }, at: arrival }
-  if @lead(highest, report).abs() <= max_skew { @media_time(ticks) } else { none }
+  if @lead(highest, report).abs() > max_skew and not @came_with_change(report) { return none }
+  @media_time(ticks)
 }
 
 fn Stream.awaits(self, point: Point) -> Bool {
