@@ -351,3 +351,28 @@ test "held dropouts are placed by the reports that had come by then" {
     "2 lost 1 from 300 at 13 for 0.02",
   ]
 }
+
+// Ann pauses for this long before packet 200, while a quicker way overtakes her slow one.
+test "packets that a pause kept from carrying on aren't marked lost once the slow way is past it" {
+  (pause, quick_pause) = (each(100ms, 1s), each(0s, 1s))
+  resumed = Sender { timestamp: ann.timestamp + u32(48 * pause.ms()), start: pause }
+  last = Sender {
+    timestamp: resumed.timestamp + u32(48 * quick_pause.ms()),
+    start: pause + quick_pause,
+  }
+
+  var show = Show {}
+  show.send(ann, 0, 200, delay: 6s)
+  show.send(resumed, 200, 400, delay: 6s)
+  show.send(resumed, 400, 600)
+  show.send(last, 600, 1000)
+  expect times_marked(show.play(), ann, 1000)[400..].sum() == 0
+}
+
+test "nor is a packet that overtook the first by over 5 s" {
+  var show = Show {}
+  show.send(ann, 0, 300, delay: 6s)
+  show.send(ann, 300, 301)
+  show.send(ann, 301, 400, delay: 6s)
+  expect details(show.play())[1..] == ["1 ends at 14 with 400 and 0 lost: shutdown"]
+}
