@@ -376,3 +376,43 @@ test "nor is a packet that overtook the first by over 5 s" {
   show.send(ann, 301, 400, delay: 6s)
   expect details(show.play())[1..] == ["1 ends at 14 with 400 and 0 lost: shutdown"]
 }
+
+fn expect_none_lost_in_time(show: Show, times: [Duration?]) {
+  marked = times_marked(show.play(), ann, times.size)
+  for index, is_in_time in are_in_time(times, show.window) {
+    expect not is_in_time or marked[index] == 0
+  }
+}
+
+test "none that's in time is lost, even if a quicker way is in use from the start" (
+  first_delay: DelayMillis,
+  ways: Ways,
+  skipped: PacketCount,
+) {
+  var times = arrival_times(1ms * first_delay, ways), show = Show {}
+  for index, edit time in times {
+    if index < skipped { time = none }
+    if time is some(at) { show.add(at, ann.packet(index)) }
+  }
+
+  expect_none_lost_in_time(show, times)
+}
+
+type PauseMillis = Int where 0 <= it <= 2000
+type Pauses = List<(PacketCount, PauseMillis)> where it.size <= 6
+
+test "nor if the guest pauses around a change, whether or not the counters then carry on" (
+  first_delay: DelayMillis,
+  way: Way,
+  pauses: Pauses,
+) {
+  var times = arrival_times(1ms * first_delay, [Way { ..way, apart: 20 }]), show = Show {}
+  for index, edit time in times {
+    paused = 1ms * pauses.sum(((at, length)) => if 3 * at < index { length } else { 0 })
+    time = time.map(at => at + paused)
+    sender = Sender { timestamp: ann.timestamp + u32(48 * paused.ms()) }
+    if time is some(at) { show.add(at, sender.packet(index)) }
+  }
+
+  expect_none_lost_in_time(show, times)
+}
