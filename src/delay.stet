@@ -43,6 +43,11 @@ fn Stream.is_sequel(self, arrival: Arrival) -> Bool {
       ))
 }
 
+// The same, for a header.
+pub fn Stream.goes_on_with(self, header: Header, arrival: Duration) -> Bool {
+  @is_sequel(Arrival { point: @nearest_point(header), at: arrival })
+}
+
 // Whether the timestamp has moved by just the packets' length, or by more, but no more than the
 // time that has passed. No header gives a length, so the latest and the shortest are both tried.
 fn Stream.carries_on(self, from: Arrival, to: Arrival) -> Bool {

@@ -2,6 +2,7 @@
 //
 // A packet that's unrelated to the segment may be a restart, or may be a stray. So it begins a
 // candidate, which only takes over if another packet follows it and the old segment has gone quiet.
+import ./bypassed { Bypassed }
 import ./marker { EndReason }
 import ./rtcp { SenderReport }
 import ./rtp { Header }
@@ -23,6 +24,10 @@ fn Candidate.add(edit self, header: Header, fit: Fit, now: Duration) {
   if @stream.receive(fit.point, now) { @packets.push(Packet { header, arrival: now }) }
 }
 
+fn Candidate.set_aside(self, edit bypassed: Bypassed) {
+  for packet in @packets { bypassed.add_packet(packet.header, packet.arrival) }
+}
+
 // A report that no segment has taken. A sender's first often comes before its first packet.
 data EarlyReport { report: SenderReport, arrival: Duration }
 
@@ -32,6 +37,7 @@ pub type Source {
   pub readonly settings: Settings,
   segment: Segment? = none,
   candidates: List<Candidate> = [],
+  bypassed: Bypassed = Bypassed.new(),
   early_reports: List<EarlyReport> = [],
   goodbye: Duration? = none,  // when the sender said that it was leaving
 }
@@ -74,7 +80,7 @@ pub fn Source.receive(edit self, header: Header, now: Duration) {
       and @candidates.find_min_by(candidate => candidate.stream.received) is some(weakest) {
     // A packet that's only late doesn't push out one that overtook it.
     if @candidates[weakest].stream.is_related(header, now) { return }
-    _ = @candidates.remove(weakest)
+    @candidates.remove(weakest).set_aside(edit @bypassed)
   }
 
   @candidates.push(Candidate {
@@ -156,9 +162,14 @@ pub fn Source.advance(edit self, now: Duration, silence_limit: Duration, edit jo
 // A candidate was a stray if the old segment went on for a whole window after it began.
 fn Source.drop_strays(edit self, now: Duration, silence_limit: Duration) {
   if @segment?.stream.advanced is some(advanced) {
-    @candidates.retain(candidate => advanced - candidate.stream.reorder.began <= @settings.window)
+    @candidates.retain(candidate => {
+      is_stray = advanced - candidate.stream.reorder.began > @settings.window
+      if is_stray { candidate.set_aside(edit @bypassed) }
+      not is_stray
+    })
   }
 
+  @bypassed.forget_before(now - silence_limit)
   @candidates.retain(candidate => now - candidate.stream.advanced <= silence_limit)
   since = @undecided_since() else now
   @early_reports.retain(early => since - early.arrival <= max_skew + 2 * @settings.window)
@@ -184,6 +195,7 @@ fn Source.split_segment(edit self, edit journal: Journal) {
   proved require @undecided_since() is not none
 
   earlier = @segment.take() else return
+  @bypassed.add_segment(earlier)
   var segment = earlier.split(@ssrc, edit journal)
   offer(edit segment, edit @early_reports, edit journal)
   @segment = segment
@@ -208,20 +220,22 @@ fn Source.mark_dropouts(edit self, now: Duration, edit journal: Journal) {
   claim @is_up_to_date(now)
 
   edit segment = @segment else return
-  @candidates.retain(candidate => not reclaim(edit segment, candidate.packets))
+  @candidates.retain(candidate => not reclaim(edit segment, candidate.packets, edit @bypassed))
+  @bypassed.fill_gaps(edit segment)
   catch_up(edit segment, edit @early_reports, edit journal)
   segment.mark_dropouts(now, edit journal)
 }
 
 // Gives the segment a candidate's packets if they're its own, and returns whether they were.
-fn reclaim(edit segment: Segment, packets: [Packet]) -> Bool {
+fn reclaim(edit segment: Segment, packets: [Packet], edit bypassed: Bypassed) -> Bool {
   if not belong_to(segment.stream, packets) { return false }
   for packet in packets {
-    fit = segment.stream.fit(packet.header, packet.arrival) else continue
-
     // The segment's start has been announced, so it can't move.
-    if fit.point.position > segment.stream.reorder.first.position {
+    if segment.stream.fit(packet.header, packet.arrival) is some(fit)
+        and fit.point.position > segment.stream.reorder.first.position {
       segment.add(fit.point, packet.arrival)
+    } else {
+      bypassed.add_packet(packet.header, packet.arrival)
     }
   }
 
@@ -231,6 +245,9 @@ fn reclaim(edit segment: Segment, packets: [Packet]) -> Bool {
 fn belong_to(stream: Stream, packets: [Packet]) -> Bool {
   // Packets that come out of order as a source begins can be too far apart to make one stream.
   if stream.is_related(packets[0].header, packets[0].arrival) { return true }
+
+  // Packets can also overtake a stream before it has shown how long its own are.
+  if stream.goes_on_with(packets[0].header, packets[0].arrival) { return true }
 
   // A stall's backlog can be too late to fit the segment, and be followed by live packets that do.
   // What's new in it then lies in the segment's gap, and mustn't be marked lost.
@@ -243,7 +260,9 @@ pub fn Source.end_segment(edit self, reason: EndReason, edit journal: Journal) {
 
   // Late packets have no more time to get back on schedule.
   while @undecided_since() is not none { @split_segment(edit journal) }
-  if @segment.take() is some(segment) { segment.end(reason, edit journal) }
+  segment = @segment.take() else return
+  if reason == :restart { @bypassed.add_segment(segment) }
+  segment.end(reason, edit journal)
 }
 
 // A candidate waits one window, so that its first packet is known. The old segment has to be quiet

@@ -377,42 +377,93 @@ test "nor is a packet that overtook the first by over 5 s" {
   expect details(show.play())[1..] == ["1 ends at 14 with 400 and 0 lost: shutdown"]
 }
 
-fn expect_none_lost_in_time(show: Show, times: [Duration?]) {
-  marked = times_marked(show.play(), ann, times.size)
-  for index, is_in_time in are_in_time(times, show.window) {
-    expect not is_in_time or marked[index] == 0
-  }
-}
-
-test "none that's in time is lost, even if a quicker way is in use from the start" (
-  first_delay: DelayMillis,
-  ways: Ways,
-  skipped: PacketCount,
-) {
-  var times = arrival_times(1ms * first_delay, ways), show = Show {}
-  for index, edit time in times {
-    if index < skipped { time = none }
-    if time is some(at) { show.add(at, ann.packet(index)) }
-  }
-
-  expect_none_lost_in_time(show, times)
-}
-
 type PauseMillis = Int where 0 <= it <= 2000
 type Pauses = List<(PacketCount, PauseMillis)> where it.size <= 6
 
-test "nor if the guest pauses around a change, whether or not the counters then carry on" (
-  first_delay: DelayMillis,
-  way: Way,
-  pauses: Pauses,
-) {
-  var times = arrival_times(1ms * first_delay, [Way { ..way, apart: 20 }]), show = Show {}
+// Each pause comes after packet 3n, for the n that it gives. The first packets never come, so
+// a quicker way may be in use from the start. Returns the markers, and which packets were in time.
+fn play_mixed(
+  first_delay: Int,
+  ways: [Way],
+  pauses: [(PacketCount, PauseMillis)],
+  skipped: Int,
+) -> (List<Marker>, List<Bool>) {
+  var times = arrival_times(1ms * first_delay, ways), show = Show {}
   for index, edit time in times {
     paused = 1ms * pauses.sum(((at, length)) => if 3 * at < index { length } else { 0 })
-    time = time.map(at => at + paused)
+    time = if index < skipped { none } else { time.map(at => at + paused) }
     sender = Sender { timestamp: ann.timestamp + u32(48 * paused.ms()) }
     if time is some(at) { show.add(at, sender.packet(index)) }
   }
 
-  expect_none_lost_in_time(show, times)
+  (show.play(), are_in_time(times, show.window))
+}
+
+fn is_any_lost(markers: [Marker], in_time: [Bool]) -> Bool {
+  marked = times_marked(markers, ann, in_time.size)
+  for index, is_in_time in in_time {
+    if is_in_time and marked[index] > 0 { return true }
+  }
+
+  false
+}
+
+// Returns the markers up to the first segment that begins among an earlier one's packets. That's
+// just what a restart with the same counters looks like, which the ticket leaves as a limit.
+fn until_counters_repeat(markers: [Marker]) -> [Marker] {
+  var first = 0, covered = List<(Int, Int)>()
+  for index, marker in markers {
+    if marker is :segment_end(end) { covered.push((first, first + end.received + end.lost)) }
+    :segment_start(start) = marker else continue
+    first = start.sequence
+    if covered.any(((from, to)) => from <= first < to) { return markers[..index] }
+  }
+
+  markers
+}
+
+test "whether or not the counters carry on, no packet that's in time is lost" (
+  first_delay: DelayMillis,
+  ways: Ways,
+  pauses: Pauses,
+  skipped: PacketCount,
+) {
+  (markers, in_time) = play_mixed(first_delay, ways, pauses, skipped)
+  expect not is_any_lost(until_counters_repeat(markers), in_time)
+}
+
+fn way(
+  carried: PacketCount,
+  delay: DelayMillis,
+  apart: ApartMillis = 0,
+  dropped: PacketCount = 0,
+) -> Way {
+  Way { dropped, carried, delay, apart }
+}
+
+test "nor in these shows, whose ways take turns at being the segment" {
+  (markers, in_time) = match each(0..8) {
+    0 => play_mixed(5001, [way(2, 0), way(0, 181)], [], 20)
+    1 => play_mixed(5001, [way(1, 0), way(0, 1)], [(91, 25), (11, 1)], 0)
+    2 => play_mixed(0, [way(1, 5001), way(1, 0), way(123, 4840, 1), way(0, 0)], [], 20)
+    3 => play_mixed(0, [way(2, 5001), way(2, 0), way(1, 0, dropped: 4), way(0, 5002)], [], 20)
+    4 => play_mixed(5300, [way(228, 5052, 3), way(0, 0)], [(96, 292)], 0)
+    5 => play_mixed(5001, [way(99, 2021), way(2, 420), way(0, 0)], [], 122)
+    6 => play_mixed(10_067, [way(13, 5066, 11), way(245, 0), way(0, 5067)], [(95, 181)], 0)
+    else => play_mixed(10_262, [way(117, 5261, 4), way(0, 0, dropped: 137)], [(98, 181)], 0)
+  }
+
+  expect not is_any_lost(markers, in_time)
+}
+
+test "a restart with the same counters keeps its dropouts, even where the old run had packets" {
+  (length, says_goodbye) = each((100, true), (500, false))
+  again = Sender { start: 20ms * length + 1s }
+  var show = Show {}
+  show.send(ann, 0, length)
+  if says_goodbye { show.add(20ms * length, packets.goodbye(ann.ssrc)) }
+  show.send(again, 0, 50)
+  show.send(again, 60, length - 5)
+  show.send(again, length + 5, length + 50)
+  expect times_marked(show.play(), ann, length + 50).sum() == 20
 }

@@ -36,19 +36,19 @@ const sequence_range = 1 << 16
 
 pub data Settings { clock_rate: ClockRate, window: Window }
 
-data Arrival { point: Point, at: Duration }
+pub data Arrival { point: Point, at: Duration }
 
 pub type Stream {
   pub readonly settings: Settings,
   pub readonly reorder: Reorder,
-  pub readonly received: Int = 1,   // how many packets have come, from `start` on
-  pub readonly advanced: Duration,  // when the highest packet came
-  quickest: Arrival,                // the packet that the network delayed least
-  packet_ticks: Int? = none,        // the shortest step from one packet to the next
-  latest_ticks: Int? = none,        // the latest such step
-  given_up: List<Gap> = [],         // the lost gaps that a sequence number can still name
-  doubted: List<Arrival> = [],      // the surprising packets, in order
-  changes: List<Change> = [],       // the changes in delay that are undecided, in order
+  pub readonly received: Int = 1,            // how many packets have come, from `start` on
+  pub readonly advanced: Duration,           // when the highest packet came
+  quickest: Arrival,                         // the packet that the network delayed least
+  packet_ticks: Int? = none,                 // the shortest step from one packet to the next
+  latest_ticks: Int? = none,                 // the latest such step
+  given_up: List<Gap> = [],                  // the lost gaps that a sequence number can still name
+  pub readonly doubted: List<Arrival> = [],  // the surprising packets, in order
+  changes: List<Change> = [],                // the changes in delay that are undecided, in order
   verdict: Verdict? = none,
   has_recovered: Bool = false,  // whether a stall has just ended
   fresh_start: Point? = none,   // the first packet after the last change that was no stall
@@ -85,6 +85,9 @@ fn Stream.time_of(self, ticks: Int) -> Duration {
 // Returns the packet that the stream's audio is counted from.
 pub fn Stream.start(self) -> Point { @fresh_start else @reorder.first }
 
+// Returns the highest packet, or the highest before a change in delay that's undecided.
+pub fn Stream.end(self) -> Point { @changes.first()?.last_before else @reorder.last }
+
 fn Stream.highest(self) -> Arrival { Arrival { point: @reorder.last, at: @advanced } }
 
 // Returns how far into the stream's audio a timestamp is.
@@ -110,7 +113,7 @@ fn Stream.quicker(self, one: Arrival, other: Arrival) -> Arrival {
 // Whether the highest packet begins at this media time.
 pub fn Stream.is_newest(self, media: Duration) -> Bool { @media_time(@reorder.last.ticks) == media }
 
-fn Stream.is_on_schedule(self, ticks: Int, now: Duration) -> Bool {
+pub fn Stream.is_on_schedule(self, ticks: Int, now: Duration) -> Bool {
   (@time_of(ticks - @reorder.last.ticks) - (now - @advanced)).abs() <= max_skew
 }
 
@@ -252,6 +255,20 @@ fn Stream.awaits(self, point: Point) -> Bool {
   gap = @reorder.gap_at(point.position) else return false
   @time_of(gap.before.ticks - point.ticks) <= max_skew
     and @time_of(point.ticks - gap.after.ticks) <= max_skew
+}
+
+// Returns another stream's point as this one would count it.
+pub fn Stream.locate(self, other: Point) -> Point {
+  Point {
+    position: extend_sequence(u16.wrap(other.position), @reorder.last.position),
+    ticks: extend_timestamp(u32.wrap(other.ticks), @reorder.last.ticks),
+  }
+}
+
+// Whether a packet is awaited, and its timestamp is between its neighbors'.
+pub fn Stream.has_gap_for(self, point: Point) -> Bool {
+  @reorder.gap_at(point.position) is some(gap)
+    and gap.before.ticks <= point.ticks <= gap.after.ticks
 }
 
 fn Stream.gave_up_on(self, point: Point) -> Bool {
@@ -437,14 +454,12 @@ pub fn Stream.settled_time(self) -> Duration {
     gap.before.position >= @start().position and not @is_undecided(gap)
   })
 
-  var last = awaited?.before else @reorder.last
-  if awaited is none and @changes.first() is some(change) {
-    // The packets that were lost across the change belong with those before it.
-    if change.first.position > change.last_before.position + 1 {
-      return @media_time(change.first.ticks)
-    }
-
-    last = change.last_before
+  // The packets that were lost across the change belong with those before it.
+  last = awaited?.before else @end()
+  if awaited is none
+      and @changes.first()?.first is some(next)
+      and next.position > last.position + 1 {
+    return @media_time(next.ticks)
   }
 
   @media_time(last.ticks + (@packet_ticks else 0))
