@@ -52,13 +52,14 @@ pub fn Stream.goes_on_with(self, header: Header, arrival: Duration) -> Bool {
 // time that has passed. No header gives a length, so the latest and the shortest are both tried.
 fn Stream.carries_on(self, from: Arrival, to: Arrival) -> Bool {
   latest = @latest_ticks else return false
-  shortest = min(latest, @packet_ticks else latest)
+  shortest = @packet_ticks else latest
   packets = to.point.position - from.point.position
   step = to.point.ticks - from.point.ticks
   0 < packets < sequence_range / 2
+    and step < timestamp_range / 2
     and (step == packets * latest
       or step == packets * shortest
-      or (step > packets * shortest and @lead(from, to) <= 0s))
+      or (step > packets * min(latest, shortest) and @time_of(step) <= to.at - from.at))
 }
 
 fn Stream.ends_stall(self, change: Change, arrival: Arrival) -> Bool {

@@ -15,7 +15,7 @@ import ./segment
 import ./stream { Settings }
 import ./track { Ignored, Track }
 
-// A packet is only ever given up on where its marker is written.
+// A packet is only ever given up on where its marker is written, or held for its segment.
 claim never uses reorder.Reorder.take_lost except [segment.Segment.mark_dropouts]
 
 // The longest that a track goes without looking at the time.

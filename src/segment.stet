@@ -36,11 +36,25 @@ pub fn Segment.begin(take stream: Stream, ssrc: u32, edit journal: Journal) -> S
 }
 
 // Ends the segment at its stream's oldest change in delay, and returns the one that follows it.
-pub fn Segment.split(take self, ssrc: u32, edit journal: Journal) -> Segment {
+pub fn Segment.split(
+  take self,
+  ssrc: u32,
+  is_shutdown: ProofOnly<Bool>,
+  edit journal: Journal,
+) -> Segment {
   proved require @stream.undecided_since() is not none
+
+  // Only a shutdown can cut a window short here too.
+  proved require is_shutdown or every gap in @stream.reorder.gaps { @stream.is_undecided(gap) }
 
   // No report from before the change places the audio after it.
   claim result.alignment is none and result.surprise is none
+
+  // The next segment awaits the same packets, and holds every lost gap that wasn't marked here.
+  claim identical(result.stream.reorder, (old self).stream.reorder)
+  claim every gap in (old self).unmarked {
+    if (old self).stream.is_undecided(gap) { result.unmarked.has(gap) }
+  }
 
   @mark_end(:restart, edit journal)
   Segment { stream, unmarked, .. } = take self
@@ -227,10 +241,12 @@ pub fn Segment.end(take self, reason: EndReason, edit journal: Journal) {
   proved require @stream.undecided_since() is none
 
   @mark_end(reason, edit journal)
-  prove @unmarked.is_empty()
 }
 
 fn Segment.mark_end(edit self, reason: EndReason, edit journal: Journal) {
+  // A segment's last dropouts are marked before its end.
+  claim if @stream.undecided_since() is none { @unmarked.is_empty() }
+
   @mark_held(none, edit journal)
   media = @stream.settled_time()
   journal.markers.push(:segment_end(SegmentEnd {

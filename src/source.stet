@@ -148,7 +148,7 @@ pub fn Source.advance(edit self, now: Duration, silence_limit: Duration, edit jo
   while @segment is some(segment) and segment.stream.needs_fresh_place(now) {
     invariant @is_up_to_date(now) and @settings == old @settings
 
-    @split_segment(edit journal)
+    @split_segment(proof_only(false), edit journal)
     @mark_dropouts(now, edit journal)
   }
 
@@ -191,12 +191,16 @@ fn Source.take_over(edit self, take stream: Stream, edit journal: Journal) {
 }
 
 // Begins a fresh segment at the oldest change in delay.
-fn Source.split_segment(edit self, edit journal: Journal) {
-  proved require @undecided_since() is not none
+fn Source.split_segment(edit self, is_shutdown: ProofOnly<Bool>, edit journal: Journal) {
+  proved require @segment is some(segment)
+    and segment.stream.undecided_since() is not none
+    and (is_shutdown
+      or every gap in segment.stream.reorder.gaps { segment.stream.is_undecided(gap) })
+  claim if (old self).is_settled() { @is_settled() }
 
   earlier = @segment.take() else return
   @bypassed.add_segment(earlier)
-  var segment = earlier.split(@ssrc, edit journal)
+  var segment = earlier.split(@ssrc, is_shutdown, edit journal)
   offer(edit segment, edit @early_reports, edit journal)
   @segment = segment
 }
@@ -205,6 +209,7 @@ fn Source.split_segment(edit self, edit journal: Journal) {
 // packets are still coming a window later, the sender hasn't left.
 fn Source.act_on_goodbye(edit self, now: Duration, edit journal: Journal) {
   proved require @is_up_to_date(now)
+  claim @is_up_to_date(now)
 
   said = @goodbye else return
   advanced = @segment?.stream.advanced else said
@@ -257,9 +262,15 @@ fn belong_to(stream: Stream, packets: [Packet]) -> Bool {
 
 pub fn Source.end_segment(edit self, reason: EndReason, edit journal: Journal) {
   proved require reason == :shutdown or @is_settled()
+  claim @segment is none
 
   // Late packets have no more time to get back on schedule.
-  while @undecided_since() is not none { @split_segment(edit journal) }
+  while @undecided_since() is not none {
+    invariant (reason == :shutdown or @is_settled()) and @settings == old @settings
+
+    @split_segment(proof_only(reason == :shutdown), edit journal)
+  }
+
   segment = @segment.take() else return
   if reason == :restart { @bypassed.add_segment(segment) }
   segment.end(reason, edit journal)

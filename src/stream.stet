@@ -33,10 +33,14 @@ const max_pair_lead = 1s
 const max_doubted = 16
 
 const sequence_range = 1 << 16
+const timestamp_range = 1 << 32
 
 pub data Settings { clock_rate: ClockRate, window: Window }
 
 pub data Arrival { point: Point, at: Duration }
+
+// A packet's length, in ticks.
+type Length = Int where it > 0
 
 pub type Stream {
   pub readonly settings: Settings,
@@ -44,8 +48,8 @@ pub type Stream {
   pub readonly received: Int = 1,            // how many packets have come, from `start` on
   pub readonly advanced: Duration,           // when the highest packet came
   quickest: Arrival,                         // the packet that the network delayed least
-  packet_ticks: Int? = none,                 // the shortest step from one packet to the next
-  latest_ticks: Int? = none,                 // the latest such step
+  packet_ticks: Length? = none,              // the shortest step from one packet to the next
+  latest_ticks: Length? = none,              // the latest such step
   given_up: List<Gap> = [],                  // the lost gaps that a sequence number can still name
   pub readonly doubted: List<Arrival> = [],  // the surprising packets, in order
   changes: List<Change> = [],                // the changes in delay that are undecided, in order
@@ -147,6 +151,24 @@ spec fn Stream.keeps_time(self, point: Point, now: Duration) -> Bool {
   -5_000_000 <= @lead_micros(point, now) <= 5_000_000
 }
 
+// Whether the counters carry on, if packets have this length.
+spec fn Stream.follows_on(self, from: Arrival, point: Point, now: Duration, length: Int) -> Bool {
+  packets = point.position - from.point.position
+  step = point.ticks - from.point.ticks
+  0 < packets < 32_768
+    and step < 1 << 31
+    and (step == packets * length
+      or (step > packets * length
+        and @micros_between(from.point, point) <= (now - from.at).micros()))
+}
+
+// The same, for a length that the stream has seen.
+spec fn Stream.may_follow_on(self, from: Arrival, point: Point, now: Duration) -> Bool {
+  @latest_ticks is some(latest)
+    and (@follows_on(from, point, now, latest)
+      or @follows_on(from, point, now, @packet_ticks else latest))
+}
+
 // Whether no gap could be mistaken for the place of a packet that's beyond the highest.
 spec fn Stream.is_clear_of_gaps(self, point: Point) -> Bool {
   (every gap in @reorder.gaps { point.position - gap.before.position <= 1 << 16 })
@@ -175,12 +197,26 @@ pub fn Stream.fit(self, header: Header, now: Duration) -> Fit? {
     }
   }
 
-  // A restart isn't taken for an outage: a packet only extends the stream if it keeps time, and
-  // skips no more than 100 packets and one for each millisecond.
+  // Nor is a change in delay: a packet whose counters carry on is given its true place, whenever it
+  // comes.
+  claim every point: Point {
+    if is_written_as(point, header, @reorder.last)
+        and @may_follow_on(@highest(), point, now)
+        and @changes.size < 64
+        and @is_clear_of_gaps(point) {
+      result is some(fit) and fit.point == point
+    }
+  }
+
+  // A restart isn't taken for an outage: a packet only extends the stream if its counters carry on,
+  // or if it keeps time and skips no more than 100 packets and one for each millisecond. While a
+  // change is undecided, the time that it keeps may be the old schedule's.
   claim if result is some(fit) and fit.point.position > @reorder.last.position {
-    @keeps_time(fit.point, now)
-      and 1000 * (fit.point.position - @reorder.last.position - 100)
-        <= max(@micros_between(@reorder.last, fit.point), 0)
+    @may_follow_on(@highest(), fit.point, now)
+      or (any doubted in @doubted { @may_follow_on(doubted, fit.point, now) })
+      or (1000 * (fit.point.position - @reorder.last.position - 100)
+          <= max(@micros_between(@reorder.last, fit.point), 0)
+        and (@keeps_time(fit.point, now) or not @changes.is_empty()))
   }
 
   // Within the first window, a packet that the first overtook is given its true place too.
