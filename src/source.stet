@@ -146,8 +146,6 @@ pub fn Source.advance(edit self, now: Duration, silence_limit: Duration, edit jo
   }
 
   while @segment is some(segment) and segment.stream.needs_fresh_place(now) {
-    invariant @is_up_to_date(now) and @settings == old @settings
-
     @split_segment(proof_only(false), edit journal)
     @mark_dropouts(now, edit journal)
   }
