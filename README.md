@@ -14,7 +14,7 @@ A UDP server for podcast producers. It watches copies of remote guests' RTP and 
 | `--window TIME` | How long to wait for a packet that's out of order: 200ms by default, and up to 10s |
 | `--host HOST` | The address to listen on: 127.0.0.1 by default. Senders aren't authenticated, so use a network that you trust |
 
-It prints `ready` once it's listening. Ctrl-C, SIGTERM or closing its terminal stops it, after one last window. A second Ctrl-C stops it at once, without the last markers. The exit code is 2 for a bad option, and 1 if a port can't be used or the markers can't be saved.
+It prints `ready` once it's listening. Ctrl-C, SIGTERM or closing its terminal stops it, after one last window. A second Ctrl-C stops it at once, without the last markers. The exit code is 2 for a bad option, and 1 if a port can't be used or the markers can't be saved. The log says when saves fail or one has waited 10 s, and again when they work. A shutdown that can't save, or has waited 25 s for the disk, logs `markers weren't saved`.
 
 To try it, play a guest who loses five packets just as the sequence number wraps, and then look at markers.jsonl:
 
@@ -41,7 +41,7 @@ A segment's markers all have `track`, `segment` (1, 2, … in each track) and `a
 | Type | When | Other fields |
 |-|-|-|
 | `session` | The server starts. The timeline and the segment numbers begin again | `started` (UTC), `window` |
-| `segment_start` | A source is first heard, or restarts | `ssrc`, `clock_rate`, and its first packet's `sequence` and `timestamp` |
+| `segment_start` | A source is first heard, restarts, or has a lasting change in delay | `ssrc`, `clock_rate`, and its first packet's `sequence` and `timestamp` |
 | `alignment` | A sender report comes | `media`, `offset`, `drift`, `drift_ppm`, `jump`, `sender_time` |
 | `dropout` | Packets have missed their window | `media`, `duration`, `packets`, and the first missing `sequence` |
 | `segment_end` | Its `reason` is `goodbye`, `restart`, `silence` or `shutdown` | `media`, and the packets `received` and `lost` |
@@ -51,6 +51,12 @@ A segment's markers all have `track`, `segment` (1, 2, … in each track) and `a
 - **`drift`** is how much the audio has gained on the guest's wall clock since the first report, and **`drift_ppm`** is its rate, given once the reports span 4 s. Above zero, the track runs fast and comes out too long.
 - **`jump`** appears when the audio and the wall clock part by over 50 ms (and 0.1%) between two reports. If `offset` moved too, the track slipped. If it didn't, the guest's clock was reset, or the report was too slow to tell and a later one will. Drift is measured afresh from there. A jump in every report suggests a wrong `RATE`.
 
+A guest's counters *carry on* if the identifier is the same, the sequence number goes forward by under 32,768, and the timestamp goes forward by just those packets' length, or by more but no more than the time that passed. When they carry on across a change of over 5 s in delay:
+
+- If late packets are back within 5 s of the old schedule within 10 s, it was a stall. The segment goes on, and keeps its place. Markers may wait those 10 s.
+- Otherwise, or if a goodbye or a shutdown comes first, the segment ends as a `restart`, and a fresh one is placed by its own packets.
+- Either way, the window applies across the change. A dropout between two segments belongs to the earlier, which ends after it.
+
 Markers are written when they become certain, so sort them by `at`. After a crash, skip any line that isn't whole JSON.
 
 ## What's left out
@@ -58,9 +64,12 @@ Markers are written when they become certain, so sort them by `at`. After a cras
 - Encryption. SRTP's headers are in the clear, so its dropouts are marked, but SRTCP can't be read and gives no alignment.
 - Retransmission and error correction (RFC 4588, RFC 5109). A packet that was repaired that way is still marked lost, and a repair stream shows up as a segment of its own.
 - Receiver reports, source descriptions, feedback and reports' packet counts, which are skipped. So are payload types, contributing sources and header extensions: a track has one clock rate.
+- Telling a long stall from a sender that froze. Packets that stay over 5 s late for over 10 s begin a fresh segment, which is placed late if only the network was at fault. When they catch up all at once, that begins another.
+- Restarts that keep their identifier and have counters that aren't random. With the very same counters within 5 s, the new packets pass for duplicates, so their losses go unmarked and the audio is early until a report. With a timestamp that keeps time, a new sequence number can pass for a dropout with too many `packets`. With a timestamp within 5 s, a report that leads the new packets can move the old segment's end. The other way around, packets that are over 5 s late and go back into a segment can pass for such a restart, and some that the segment had can then be marked lost.
+- Outages of over 32,767 packets, which need packets under 10 ms. One may begin a fresh segment in place of a dropout, or have its `packets` count short by whole cycles of 65,536.
 - Key presses (RFC 4733) that are held for over 5 s. One begins a fresh segment or, if audio is sent beside it, causes false dropouts.
 - Payload types 64 to 95. With its marker bit set, such a packet is taken for RTCP at either port (RFC 5761), and so is marked lost.
-- Loss before a segment's first packet or after its last, which leaves no gap to see.
+- Loss before a segment's first packet or after its last, which leaves no gap to see, unless the counters carry on from one segment to the next and the first hasn't ended yet.
 - Telling loss on the way to this server from loss on the way to the recorder.
 
 ## What's proved, and what's tested
@@ -70,17 +79,17 @@ Each proof is about one step of a packet's way, and holds for every input to tha
 | Rule | Proved | Where the proof stops, and tests take over |
 |-|-|-|
 | 1. Wraps | A counter is read as the sender's true count, if that's within half a cycle of the latest. So a stream gives its next packet the true place, if the timestamp is within 5 s of schedule, and that packet opens no gap | A stream with a packet in doubt, with a gap still open a whole cycle back, or whose timestamp has gone back to before the end of a lost gap |
-| 2. The window | A stream recognizes a packet that it's awaiting, if its timestamp is between its neighbors' and both counters are within half a cycle. It never gives up on a packet before its window has passed, after it has believed it, while it's in doubt, or twice. With nothing in doubt, a window opens no sooner than the packet that skips ahead. In its first window, it recognizes up to 100 packets that the first overtook, if they're on schedule and of 1 ms or more | That `--window` reaches each track, that the sockets are emptied in time, that a packet is given to the right stream, when a window opens if a packet is in doubt, and that a doubted one is counted in the end |
-| 3. Dropouts | Every packet between a stream's first and its last has come, is awaited or was given up on. Each gap that's given up on gets one marker, with its count and first sequence number. Only a shutdown ends a segment with a gap still open. An outage of under 32,767 packets, of 1 ms or more each, is recognized on rule 1's terms | A marker's times, and a segment's totals |
-| 4. Restarts | A packet extends a stream only if it's within 5 s of schedule, and skips at most 100 packets plus one for each millisecond. A new segment is placed by its own packets alone, and a report that it turns down doesn't move it. The first report that it's offered leaves it within 100 ms of where its packets put it | That the other packets go on to make a new segment, counters that go back, which reports are turned down, and how far a later one from before the restart can move it |
-| 5. Wall clocks | A constant error changes neither offset nor drift. Whatever a report's wall time is, it moves the track earlier by at most 0.1% of the time since the last, unless the report really came sooner. Nor does it put the track later than the last 11 reports do by more than that, unless it tells of a stall and comes about that much later. A slow report never moves the newest packet, if that overtook it, to after the packet came | That the right offsets are kept from one report to the next, that stalls are followed, that a report and a packet are given the right media times, and the values of drift and jumps |
+| 2. The window | A stream recognizes a packet that it's awaiting, if its timestamp is between its neighbors' and both counters are within half a cycle. It never gives up on a packet before its window has passed, after it has believed it, while it's in doubt, or twice. With nothing in doubt, a window opens no sooner than the packet that skips ahead. In its first window, it recognizes up to 100 packets that the first overtook, if they're on schedule and of 1 ms or more | That `--window` reaches each track, that the sockets are emptied in time, that a packet is given to the right stream, or remembered if it wasn't, when a window opens if a packet is in doubt, and that a doubted one is counted in the end |
+| 3. Dropouts | Every packet between a stream's first and its last has come, is awaited or was given up on, and a stream goes on through a change in delay. Each gap that's given up on gets one marker, with its count and first sequence number, or is held while such a change is undecided. Only a shutdown ends a segment with a gap still open before its end. An outage of under 32,767 packets, of 1 ms or more each, is recognized on rule 1's terms. So is a packet whose counters carry on, whenever it comes, if fewer than 64 changes are undecided | A marker's times and segment, a segment's totals, which packet lengths a stream has seen, and whether a change was a stall |
+| 4. Restarts | A packet extends a stream only if its counters carry on from the highest or from one in doubt, or if it skips at most 100 packets plus one for each millisecond and, with no change in delay undecided, is within 5 s of schedule. A restart's segment is placed by its own packets alone. No new segment keeps an earlier one's reports, and one that it turns down doesn't move it. The first report that it's offered leaves it within 100 ms of where its packets put it | That the other packets go on to make a new segment, the place of one after a change in delay, counters that go back, which reports are turned down, and how far a later one from before the restart can move it |
+| 5. Wall clocks | A constant error changes neither offset nor drift. Whatever a report's wall time is, it moves the track earlier by at most 0.1% of the time since the last, unless the report really came sooner. Nor does it put the track later than the last 11 reports do by more than that, unless it tells of a stall and comes about that much later. There a segment's first report may count as late as it really came, since it may be from a mute. A slow report never moves the newest packet, if that overtook it, to after the packet came | That the right offsets are kept from one report to the next, that stalls are followed, that a report and a packet are given the right media times, and the values of drift and jumps |
 | 6. Strays | No datagram makes the RTP or RTCP parser panic. With nothing else in doubt, a packet that skips others and comes over half a window early is only set aside | All other strays, and what becomes of one that's set aside. Outside the parsers, arithmetic and indexes are checked at run time |
-| 7. Saving | A marker joins the backlog or, if that's full, is counted in an `overflow` marker. Lines that are taken from the backlog are added to the file, or kept to be tried again before any more are taken | That every marker reaches the backlog, that saves are retried and logged, and the exit code |
+| 7. Saving | A marker joins the backlog or, if that's full, is counted in an `overflow` marker. Lines that are taken from the backlog are added to the file, or kept to be tried again before any more are taken | That every marker reaches the backlog, that saves are retried, that failed and hung ones are logged, and the exit code |
 
-Reading the right fields from a header is only tested. The tests use generated networks and senders, a simulated machine, and real sockets. Nothing checks that a turn reads the time before it empties the sockets, which matters only if the server is held up between those two lines.
+Reading the right fields from a header is only tested. The tests use generated networks and senders, a simulated machine, and real sockets.
 
-By hand, 200 guests at 50 packets a second took a tenth of a core and 4 MB. A flood of 200,000 packets a second at one track cost another track no packets.
+By hand, 200 guests at 50 packets a second took a tenth of a core and 5 MB. A flood of 200,000 packets a second at one track cost another track no packets.
 
 ## The code
 
-A datagram goes through these files in src/: `inlet` (sockets), `track`, `rtp` or `rtcp`, `source` (restarts), `segment` (markers), `stream` (strays) and `counters` (wraps), and `reorder` (the window) or `alignment`. `marker` is the format, and `marker_file` saves it.
+A datagram goes through these files in src/: `inlet` (sockets), `track`, `rtp` or `rtcp`, `source` (restarts) and `bypassed` (packets that no segment has), `segment` (markers), `stream` (strays) with `delay` (stalls) and `counters` (wraps), and `reorder` (the window) or `alignment`. `marker` is the format, and `marker_file` saves it.

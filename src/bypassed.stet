@@ -11,7 +11,8 @@ import ./stream { Stream }
 // This is 20 s of a guest's packets.
 const max_runs = 1024
 
-// The packets from `first` to `last`, which came at `at`.
+// The packets from `first` to `last`, which came at `at`. It's related once its counters have
+// turned out to belong with a segment's.
 data Run { first: Point, last: Point, at: Duration, is_related: Bool = false }
 
 // The runs are in the order that they were added.

@@ -2,8 +2,7 @@
 //
 // A stream goes on through such a change if its counters carry on, so one window covers both sides
 // of it. What's left to decide is where the later audio belongs. If it soon catches up, the network
-// had stalled, and it keeps its place. If not, the sender may have frozen, and it needs a fresh
-// one.
+// had stalled, and it keeps its place. If not, the sender may have frozen, so it gets a fresh one.
 part of stream
 
 // How long late packets have to get back on schedule.
@@ -14,9 +13,9 @@ const max_changes = 64
 
 // A change that hasn't been decided yet.
 data Change {
-  before: Arrival,  // the highest packet until then, which gives the old schedule
-  began: Duration,  // when the first packet after it came
-  is_late: Bool,
+  before: Arrival,       // the highest packet until then, which gives the old schedule
+  began: Duration,       // when the first packet after it came
+  is_late: Bool,         // whether the delay grew
   received_before: Int,  // how many packets below `first` have come
   last_before: Point,    // the highest of those
   first: Point,          // the lowest packet on the new schedule
@@ -37,10 +36,9 @@ fn Stream.is_sequel(self, arrival: Arrival) -> Bool {
   // A pause among the packets that a queue held or dropped can hide the link with the highest.
   @carries_on(@highest(), arrival)
     or @doubted.any(doubted => @carries_on(doubted, arrival))
-    or (@is_in_step(arrival.point)
-      and @changes.any(
-        change => @ends_stall(change, arrival) or @carries_on(change.before, arrival)
-      ))
+    or (@is_in_step(arrival.point) and @changes.any(change => {
+      @ends_stall(change, arrival) or @carries_on(change.before, arrival)
+    }))
 }
 
 // The same, for a header.
