@@ -169,7 +169,7 @@ pub fn Stream.take_recovery(edit self) -> Bool { replace(edit @has_recovered, fa
 pub fn Stream.needs_fresh_place(self, now: Duration) -> Bool {
   change = @changes.first() else return false
   now - change.began > (if change.is_late { max_stall } else { @settings.window })
-    and @reorder.gaps.all(gap => @is_undecided(gap))
+    and @reorder.settled().position >= change.first.position
     // A packet that was back in time may be waiting for a neighbor to bear it out.
     and not @doubted.any(back => @ends_stall(change, back) and now - back.at <= @settings.window)
 }

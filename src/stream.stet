@@ -45,17 +45,17 @@ type Length = Int where it > 0
 pub type Stream {
   pub readonly settings: Settings,
   pub readonly reorder: Reorder,
-  pub readonly received: Int = 1,            // how many packets have come, from `start` on
-  pub readonly advanced: Duration,           // when the highest packet came
-  quickest: Arrival,                         // the packet that the network delayed least
-  packet_ticks: Length? = none,              // the shortest step from one packet to the next
-  latest_ticks: Length? = none,              // the latest such step
-  given_up: List<Gap> = [],                  // the lost gaps that a sequence number can still name
+  pub readonly received: Int = 1,  // how many packets have come, from `start` on
+  pub readonly advanced: Duration,  // when the highest packet came
+  quickest: Arrival,  // the packet that the network delayed least
+  packet_ticks: Length? = none,  // the shortest step from one packet to the next
+  latest_ticks: Length? = none,  // the latest step, for each packet that it spans
+  given_up: List<Gap> = [],  // the lost gaps that a sequence number can still name
   pub readonly doubted: List<Arrival> = [],  // the surprising packets, in order
-  changes: List<Change> = [],                // the changes in delay that are undecided, in order
-  verdict: Verdict? = none,
+  changes: List<Change> = [],  // the changes in delay that are undecided, in order
+  verdict: Verdict? = none,  // what became of the last one
   has_recovered: Bool = false,  // whether a stall has just ended
-  fresh_start: Point? = none,   // the first packet after the last change that was no stall
+  fresh_start: Point? = none,  // the first packet after the last change that was no stall
 }
   // A packet that's in doubt lies beyond every gap, so it can't be marked lost meanwhile.
   claim every arrival in @doubted { arrival.point.position > @reorder.last.position }
