@@ -1,16 +1,19 @@
 # Notes
 
 ## Open questions
-- Should counters that carry on reach back to a segment that has already ended (rule 3)? They don't. If a goodbye overtakes a stall's backlog by over a window, or a stall lasts five minutes, the end has been written, and a loss just after it goes unmarked. Marking it would take a dropout after its segment's end, or holding every end back.
+- Should a skipped segment number count as markers that are known to be missing (rule 10)? It doesn't, so a segment with no marker at all gets no label, and its time may be called `away`. The server only loses a whole segment that way beside an overflow or an unreadable line, which do get labels, so it takes a file that was cut down by hand.
 
 ## Rules that must always hold
 1. A counter that wraps around to zero never looks like a gap.
 2. A packet that arrives out of order within the waiting window is never marked lost, whatever happens to the guest's delay.
-3. Every packet that goes missing inside a segment, or while a guest's counters carry on, is in exactly one dropout marker.
+3. Every packet that goes missing inside a segment, or while a guest's counters carry on from a segment that hasn't ended, is in exactly one dropout marker. A segment that has ended stays ended.
 4. A source that restarts, with a new identifier or unrelated counters, begins a fresh segment, and old timing never places its audio.
 5. A guest whose wall clock is wrong, or is corrected during the show, still lines up with the others.
 6. A stray or malformed datagram never stops the server or breaks up a guest's track.
 7. No marker is dropped without my being told, and I'm told when my markers aren't being saved.
+8. Every packet in the chosen markers' dropouts is counted in exactly one label.
+9. Clips and slips cover a segment's audio once, from first anchor to last, and put every anchor within 20 ms of its `at`.
+10. Labels never look complete when markers are known to be missing.
 
 ## Other rules
 - A packet's window opens when a later packet arrives.
@@ -41,3 +44,11 @@
 - Datagrams that are malformed or crowded out are counted in the log, at most every 10 s.
 - Markers are saved ten times a second, and a failed save is retried each second. A disk that hangs holds up no track. The log gets one line when saves begin to fail or one has waited 10 s, and another when one succeeds. A shutdown gives up on a hung disk after 25 s, which is before most service managers kill it. Then, or if its last save fails, it logs `markers weren't saved`. A crash loses the markers that weren't saved.
 - A new marker file can be read only by the user who runs the server.
+- Labels are sorted by their exact times, so two whose starts print alike may not be in order of their ends. A number that rounds to zero has no minus sign.
+- A line isn't a whole marker if it's blank, lacks a field, or has what no server writes: an unknown `type`, a negative count or duration, or a time with over six decimals or beyond 36,000 years.
+- A segment is also incomplete if its end counts more lost packets than its dropouts do, and the session has no overflow or unreadable line to account for that.
+- A segment that lacks its start still takes only alignments after `media` 0. One with a single anchor has no clip, and covers just that instant. One with none covers nothing.
+- Of several starts for one segment, the earliest counts, and of several ends, the furthest. Alignments with the same `media` are taken in order of `at`, and audio at that instant goes with the first.
+- Segments that touch leave no hole, even with `--min 0s`.
+- The audio between dropouts is counted from the furthest that the earlier ones reach. The first of a segment's brief losses is the first in its audio, even if a slip puts another before it.
+- `--guest` takes a name as it is in the markers, and looks only in the chosen session.

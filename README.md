@@ -70,6 +70,7 @@ Markers are written when they become certain, so sort them by `at`. After a cras
 - Key presses (RFC 4733) that are held for over 5 s. One begins a fresh segment or, if audio is sent beside it, causes false dropouts.
 - Payload types 64 to 95. With its marker bit set, such a packet is taken for RTCP at either port (RFC 5761), and so is marked lost.
 - Loss before a segment's first packet or after its last, which leaves no gap to see, unless the counters carry on from one segment to the next and the first hasn't ended yet.
+- Reaching back to a segment that has ended, which stays ended. If a goodbye overtakes a stall's backlog by over a window, or a stall lasts five minutes, the end has been written, and a loss just after it goes unmarked.
 - Telling loss on the way to this server from loss on the way to the recorder.
 
 ## What's proved, and what's tested
