@@ -61,6 +61,8 @@ fn Stream.carries_on(self, from: Arrival, to: Arrival) -> Bool {
 }
 
 fn Stream.ends_stall(self, change: Change, arrival: Arrival) -> Bool {
+  claim if result { @may_be_back(change, arrival.point, arrival.at) }
+
   change.is_late
     and arrival.at - change.began <= max_stall
     and @lead(change.before, arrival).abs() <= max_skew

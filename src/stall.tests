@@ -165,6 +165,27 @@ test "a stall is over even if the guest paused in it" {
     == ["1 lost 5 from 150 at 3 for 7.1", "1 ends at 12 with 245 and 5 lost: shutdown"]
 }
 
+test "an unrelated timestamp is a restart, even while a change in delay is undecided" {
+  timestamp: u32 = each(
+    4_285_967_296,
+    9_000_000,
+    50_000 + 48_000 * 16,  // This is just over 5 s ahead of the old schedule,
+    4_294_917_296,         // and this is just over 5 s behind the new one.
+  )
+  var show = Show {}
+  show.send(ann, 0, 100)
+  show.send(ann, 100, 200, delay: 6s)
+  show.send(Sender { sequence: 1210, timestamp, start: 10.5s }, 0, 200)
+  expect details(show.play()) == [
+    "1 starts at 0 with 0",
+    "1 ends at 2 with 100 and 0 lost: restart",
+    "2 starts at 8 with 100",
+    "2 ends at 10 with 100 and 0 lost: restart",
+    "3 starts at 10.5 with 210",
+    "3 ends at 14.5 with 200 and 0 lost: shutdown",
+  ]
+}
+
 test "a lone stray that carries on changes no marker, however far off its time it is" {
   (index, at) = each((100, 9s), (105, 9s), (400, 1s), (20_000, 1s))
   var show = Show {}

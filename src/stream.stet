@@ -8,6 +8,7 @@
 // before they had been sent. So a surprising packet is kept in doubt until another bears it out.
 part delay
 
+import ./alignment { is_modest }
 import ./counters { extend_sequence, extend_sequence_up_to, extend_timestamp }
 import ./options { ClockRate, Window }
 import ./reorder { Gap, Point, Reorder, find_gap, is_in }
@@ -76,10 +77,13 @@ pub fn Stream.new(settings: Settings, header: Header, now: Duration) -> Stream {
 
 // Whole seconds are split off first, so that no count of ticks can overflow.
 fn Stream.time_of(self, ticks: Int) -> Duration {
-  // It's exact, but for rounding toward zero.
-  claim if 0 <= ticks <= 1 << 32 { result.micros() == ticks * 1_000_000 / @settings.clock_rate }
-  claim if -(1 << 32) <= ticks <= 0 {
-    -result.micros() == -ticks * 1_000_000 / @settings.clock_rate
+  // It's exact, but for rounding toward zero, unless it's too long for a Duration.
+  claim if ticks >= 0 {
+    result.micros() == min(ticks * 1_000_000 / @settings.clock_rate, 1 << 60)
+  }
+
+  claim if ticks <= 0 {
+    -result.micros() == min(-ticks * 1_000_000 / @settings.clock_rate, 1 << 60)
   }
 
   rate = @settings.clock_rate
@@ -169,6 +173,16 @@ spec fn Stream.may_follow_on(self, from: Arrival, point: Point, now: Duration) -
       or @follows_on(from, point, now, @packet_ticks else latest))
 }
 
+// Whether a late stream is back on its old schedule in time. That's left open if the schedule is
+// over a thousand years old.
+spec fn Stream.may_be_back(self, change: Change, point: Point, now: Duration) -> Bool {
+  waited = now - change.before.at
+  lead = @micros_between(change.before.point, point) - waited.micros()
+  change.is_late
+    and now - change.began <= 10s
+    and (-5_000_000 <= lead <= 5_000_000 or not is_modest(waited))
+}
+
 // Whether no gap could be mistaken for the place of a packet that's beyond the highest.
 spec fn Stream.is_clear_of_gaps(self, point: Point) -> Bool {
   (every gap in @reorder.gaps { point.position - gap.before.position <= 1 << 16 })
@@ -210,13 +224,15 @@ pub fn Stream.fit(self, header: Header, now: Duration) -> Fit? {
 
   // A restart isn't taken for an outage: a packet only extends the stream if its counters carry on,
   // or if it keeps time and skips no more than 100 packets and one for each millisecond. While a
-  // change is undecided, the time that it keeps may be the old schedule's.
+  // change is undecided, it may go with the packets from before that instead.
   claim if result is some(fit) and fit.point.position > @reorder.last.position {
     @may_follow_on(@highest(), fit.point, now)
       or (any doubted in @doubted { @may_follow_on(doubted, fit.point, now) })
       or (1000 * (fit.point.position - @reorder.last.position - 100)
           <= max(@micros_between(@reorder.last, fit.point), 0)
-        and (@keeps_time(fit.point, now) or not @changes.is_empty()))
+        and (@keeps_time(fit.point, now) or any change in @changes {
+          @may_be_back(change, fit.point, now) or @may_follow_on(change.before, fit.point, now)
+        }))
   }
 
   // Within the first window, a packet that the first overtook is given its true place too.
