@@ -29,7 +29,11 @@ pub fn Part.dropout(self, media: Seconds, at: Seconds, duration: Seconds, packet
 }
 
 pub fn Part.end(self, media: Seconds, at: Seconds, lost: Int = 0) -> Text {
-  @line("segment_end", at, "\"media\":{media},\"reason\":\"goodbye\",\"received\":9,\"lost\":{lost}")
+  @line(
+    "segment_end",
+    at,
+    "\"media\":{media},\"reason\":\"goodbye\",\"received\":9,\"lost\":{lost}",
+  )
 }
 
 // Returns a start and an end, with no drift between them.

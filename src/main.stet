@@ -1,15 +1,19 @@
 // drift-logger --track NAME PORT RATE... --out FILE [--window TIME] [--host HOST]
+// drift-logger --labels FILE [--session N] [--guest NAME]
 //
 // Each track has a task, which gives its RTP and RTCP packets to a Track. Another saves markers.
 import cli
+import net
 import serving
 import sockets
 import system
 import tasks
 import ./inlet { Inlet }
+import ./label_command { print_labels }
+import ./labels { Choices }
 import ./marker { Session, seconds }
 import ./marker_file { Unsaved }
-import ./options { Options }
+import ./options { Options, default_window }
 import ./reorder
 import ./segment
 import ./stream { Settings }
@@ -81,9 +85,10 @@ fn log_ignored(name: Str, ignored: Ignored) {
 
 // Watches every track until the server is told to stop. Returns false if a socket failed first.
 fn serve(options: Options, inlets: [Inlet], timeline: Timeline) -> Bool {
+  window = options.window else default_window
   tasks.each_index(inlets.size, index => {
     (name, _, clock_rate) = options.tracks[index]
-    watch(name, Settings { clock_rate, window: options.window }, inlets[index], timeline)
+    watch(name, Settings { clock_rate, window }, inlets[index], timeline)
   }) catch e {
     Log.line("stopping: {e}")
     stopping.wake_all()
@@ -95,9 +100,11 @@ fn serve(options: Options, inlets: [Inlet], timeline: Timeline) -> Bool {
 
 // Runs a session, from its first marker to its last. Returns the exit code.
 fn run_session(options: Options, inlets: [Inlet]) -> u8 {
-  var writer = marker_file.Writer.new(options.out.path())
+  out = options.out else panic("the server's options include --out")
+  window = options.window else default_window
+  var writer = marker_file.Writer.new(out.path())
   timeline = Timeline { began: Clock.monotonic() }
-  Unsaved.add(:session(Session { started: Clock.now(), window: seconds(options.window) }))
+  Unsaved.add(:session(Session { started: Clock.now(), window: seconds(window) }))
   writer.save()
 
   Console.line("ready")
@@ -136,8 +143,13 @@ fn give_up_on_hung_disk() {
 fn main() -> u8 {
   system.private_file_modes()
   options = cli.read<Options>("drift-logger") catch e { return cli.report(e) }
+  if options.labels is some(file) {
+    return print_labels(file.path(), options.session, Choices { guest: options.guest })
+  }
+
   _serving = serving.begin()
-  inlets = options.tracks.map(((_, port, _)) => inlet.open(options.host, port))
+  host: net.Host = options.host else "127.0.0.1"
+  inlets = options.tracks.map(((_, port, _)) => inlet.open(host, port))
   with Unsaved = marker_file.Backlog.new() {
     tasks.cancel_when(() => run_until_signal(options, inlets), give_up_on_hung_disk)
   }

@@ -4,9 +4,10 @@ import net
 import sim
 import tasks
 import server/scenarios {
-  DiskFault, checkpoint, main_host, power_loss, read_file, run_command, send_sigterm,
+  CommandResult, DiskFault, checkpoint, main_host, power_loss, read_file, run_command, send_sigterm,
   set_disk_fault, start, start_command, udp_connect_to, wait, write_bytes, write_file,
 }
+import ./lines
 import ./marker { Marker, Seconds }
 import ./packets
 import ./show { Sender }
@@ -435,5 +436,61 @@ test "tracks can't share a port" {
   scenarios.run(main, autostart: false, () => {
     result = run_command("--track ann 5004 8000 --track bo 5005 8000 --out markers.jsonl")
     expect result.exit_code == 1 and result.stderr.contains("5005")
+  })
+}
+
+fn write_markers(file: [Text]) { write_file("show.jsonl", file.join("\n")) }
+
+fn expect_labels(options: Str, labels: [Str]) {
+  stdout = labels.map(label => label.replace("→", "\t") + "\n").join("")
+  expect run_command("--labels show.jsonl {options}") == CommandResult { stdout }
+}
+
+fn expect_refusal(arguments: Str, exit_code: Int, complaint: Str) {
+  result = run_command(arguments)
+  expect result.exit_code == exit_code and result.stdout == "" and result.stderr.contains(complaint)
+}
+
+test "a session with no markers has no labels, and a file with no session is refused" {
+  scenarios.run(main, autostart: false, () => {
+    expect_refusal("--labels show.jsonl", 1, "no such file")
+    expect read_file("show.jsonl") is none
+
+    write_markers(each([], lines.ann.runs(0, 1)))
+    expect_refusal("--labels show.jsonl {each("", "--session 2", "--guest cy")}", 1, "no session")
+
+    write_markers([lines.session])
+    expect_labels("", [])
+  })
+}
+
+test "--session and --guest choose among those that are there" {
+  scenarios.run(main, autostart: false, () => {
+    bo = lines.Part { track: "bo" }
+    write_markers([lines.session, lines.ann.start(1), bo.start(1), lines.session, bo.start(1), "?"])
+    expect_labels("--session 1 --guest ann", ["0.000000→0.000000→ann: segment 1 is incomplete"])
+    expect_labels(each("", "--session 2"), [
+      "0.000000→0.000000→bo: segment 1 is incomplete",
+      "0.000000→0.000000→unreadable lines: 1",
+    ])
+
+    expect_refusal("--labels show.jsonl --session 3", 2, "the last is 2")
+    expect_refusal("--labels show.jsonl --guest ann", 2, "no guest named ann")
+  })
+}
+
+test "the options for labels don't mix with the server's, even at their defaults" {
+  scenarios.run(main, autostart: false, () => {
+    write_markers([lines.session])
+    option = each("--track ann 5004 8000", "--out out.jsonl", "--window 200ms", "--host 127.0.0.1")
+    expect_refusal("--labels show.jsonl {option}", 2, "--labels can't be used with")
+    expect_refusal(
+      "{each("", command_line)} {each("--session 1", "--guest ann")}",
+      2,
+      "need --labels",
+    )
+    expect_refusal("--labels show.jsonl --session 0", 2, "must be 1 or more")
+    expect_refusal("--track ann 5004 8000", 2, "--out is needed")
+    expect read_file("out.jsonl") is none and read_file("markers.jsonl") is none
   })
 }

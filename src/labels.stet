@@ -1,0 +1,52 @@
+// Turns a session's markers into the lines of an Audacity label track.
+import ./marker { Seconds }
+import ./recording { Recording, SegmentRecord }
+
+pub data Label { start: Int, end: Int, text: Text }
+
+pub fn Label.line(self) -> Text { "{Seconds.units(@start)}\t{Seconds.units(@end)}\t{@text}\n" }
+
+// Which labels are wanted.
+pub data Choices { guest: Text? = none }
+
+// Returns the labels in the order that they're printed.
+pub fn labels_of(recording: Recording, choices: Choices) -> List<Label> {
+  var labels = List<Label>()
+  if recording.dropped > 0 { labels.push(warning("markers dropped: {recording.dropped}")) }
+  if recording.unreadable > 0 {
+    labels.push(warning("unreadable lines: {recording.unreadable}"))
+  }
+
+  is_damaged = not labels.is_empty()
+  for guest, segments in recording.guests {
+    if choices.guest is some(wanted) and wanted != guest { continue }
+    name = printable(guest)
+    for number, segment in segments {
+      if is_incomplete(segment, is_damaged) {
+        labels.push(warning("{name}: segment {number} is incomplete"))
+      }
+    }
+  }
+
+  labels.sort_by(label => (label.start, label.end, label.text[..]))
+  labels
+}
+
+fn warning(take text: Text) -> Label { Label { start: 0, end: 0, text } }
+
+// An end also shows when dropouts are missing, which is told here if no other label explains it.
+fn is_incomplete(segment: SegmentRecord, is_damaged: Bool) -> Bool {
+  segment.start is none
+    or segment.end is none
+    or (not is_damaged and segment.dropouts.sum(loss => i128(loss.packets)) < segment.lost)
+}
+
+// A tab or a line break in a name would break up its label.
+fn printable(name: Str) -> Text {
+  var text = ""
+  for char in name.chars {
+    text.push_char(if Int(char) is 0..=0x1f | 0x7f..=0x9f { ' ' } else { char })
+  }
+
+  text
+}
