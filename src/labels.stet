@@ -1,5 +1,6 @@
 // Turns a session's markers into the lines of an Audacity label track.
 import ./marker { Seconds }
+import ./placing { Kind, Stretch, offset_change, pieces_of }
 import ./recording { Recording, SegmentRecord }
 
 pub data Label { start: Int, end: Int, text: Text }
@@ -22,14 +23,47 @@ pub fn labels_of(recording: Recording, choices: Choices) -> List<Label> {
     if choices.guest is some(wanted) and wanted != guest { continue }
     name = printable(guest)
     for number, segment in segments {
-      if is_incomplete(segment, is_damaged) {
-        labels.push(warning("{name}: segment {number} is incomplete"))
+      title = "{name}: segment {number}"
+      if is_incomplete(segment, is_damaged) { labels.push(warning("{title} is incomplete")) }
+
+      anchors = segment.anchors()
+      for piece in pieces_of(anchors) {
+        stretch = Stretch { first: anchors[piece.from], last: anchors[piece.to] }
+        labels.push(piece_label(title, piece.kind, stretch))
       }
     }
   }
 
   labels.sort_by(label => (label.start, label.end, label.text[..]))
   labels
+}
+
+fn spanning(one: Int, other: Int, take text: Text) -> Label {
+  Label { start: min(one, other), end: max(one, other), text }
+}
+
+fn piece_label(title: Str, kind: Kind, stretch: Stretch) -> Label {
+  Stretch { first, last } = stretch
+  detail = match kind {
+    :clip => "speed {decimal(stretch.audio(), stretch.length(), 6)}"
+    :slip => {
+      change = in_seconds(offset_change(first, last))
+      "slipped {if change.starts_with("-") { "" } else { "+" }}{change} s"
+    }
+  }
+
+  audio = "audio {in_seconds(first.media)} to {in_seconds(last.media)}"
+  spanning(first.at, last.at, "{title}, {audio}, {detail}")
+}
+
+fn in_seconds(micros: i128) -> Text { decimal(micros, 1_000_000, 3) }
+
+// Returns a ratio to this many places, with a tie going to the even digit.
+fn decimal(numerator: i128, denominator: Int, places: Int) -> Text {
+  scale = 10.pow(places)
+  units = (numerator * scale).div_round(denominator, :half_even) else panic("a clip has a length")
+  sign = if units < 0 { "-" } else { "" }
+  "{sign}{units.abs() / scale}.{Int(units.abs() % scale).zero_pad(places)}"
 }
 
 fn warning(take text: Text) -> Label { Label { start: 0, end: 0, text } }
