@@ -1,14 +1,15 @@
 // Turns a session's markers into the lines of an Audacity label track.
 import ./marker { Seconds }
+import ./options { default_min }
 import ./placing { Kind, Stretch, offset_change, pieces_of }
-import ./recording { Recording, SegmentRecord }
+import ./recording { Anchor, Recording, SegmentRecord }
 
 pub data Label { start: Int, end: Int, text: Text }
 
 pub fn Label.line(self) -> Text { "{Seconds.units(@start)}\t{Seconds.units(@end)}\t{@text}\n" }
 
 // Which labels are wanted.
-pub data Choices { guest: Text? = none }
+pub data Choices { guest: Text? = none, min: Duration = default_min }
 
 // Returns the labels in the order that they're printed.
 pub fn labels_of(recording: Recording, choices: Choices) -> List<Label> {
@@ -22,6 +23,7 @@ pub fn labels_of(recording: Recording, choices: Choices) -> List<Label> {
   for guest, segments in recording.guests {
     if choices.guest is some(wanted) and wanted != guest { continue }
     name = printable(guest)
+    var covered = List<(Int, Int)>()
     for number, segment in segments {
       title = "{name}: segment {number}"
       if is_incomplete(segment, is_damaged) { labels.push(warning("{title} is incomplete")) }
@@ -31,11 +33,36 @@ pub fn labels_of(recording: Recording, choices: Choices) -> List<Label> {
         stretch = Stretch { first: anchors[piece.from], last: anchors[piece.to] }
         labels.push(piece_label(title, piece.kind, stretch))
       }
+
+      if extent(anchors) is some(span) { covered.push(span) }
+    }
+
+    for (from, to) in holes(covered) {
+      if to - from >= choices.min.micros() { labels.push(spanning(from, to, "{name}: away")) }
     }
   }
 
   labels.sort_by(label => (label.start, label.end, label.text[..]))
   labels
+}
+
+// Returns the part of the timeline that a segment covers, or none if it has no anchor.
+fn extent(anchors: [Anchor]) -> (Int, Int)? {
+  places = anchors.map(anchor => anchor.at)
+  (try places.min(), try places.max())
+}
+
+// Returns what lies between some spans, which may overlap, and is in none of them.
+fn holes(spans: [(Int, Int)]) -> List<(Int, Int)> {
+  in_order = spans.sorted()
+  (first, _) = in_order.first() else return []
+  var found = List<(Int, Int)>(), reached = first
+  for (from, to) in in_order {
+    if from > reached { found.push((reached, from)) }
+    reached = max(reached, to)
+  }
+
+  found
 }
 
 fn spanning(one: Int, other: Int, take text: Text) -> Label {

@@ -95,3 +95,21 @@ test "a tie is rounded to the even digit" {
   expect printed(anchored([(0, 0), (2.000001, 2)]))[0].ends_with("speed 1.000000")
   expect printed(anchored([(0, 0), (2.000003, 2)]))[0].ends_with("speed 1.000002")
 }
+
+fn absences(markers: [Text], choices: Choices = Choices {}) -> List<Text> {
+  printed(markers, choices).filter(line => line.ends_with("away"))
+}
+
+test "a guest is away for 100 ms or more, and never between segments that touch" {
+  second = Part { segment: 2 }
+  expect absences(ann.runs(2.1, 3) + second.runs(1, 2)) == ["2.000000→2.100000→ann: away"]
+  expect absences(ann.runs(2.099999, 3) + second.runs(1, 2)).is_empty()
+  expect absences(ann.runs(2, 3) + second.runs(1, 2), Choices { min: 0s }).is_empty()
+}
+
+test "a segment covers from its least place to its greatest, however few anchors it has" {
+  markers = anchored([(0, 5), (1, 3), (2, 9), (3, 6)])
+    + [Part { segment: 2 }.start(1), Part { segment: 3 }.end(4, 12)]
+    + [Part { segment: 4 }.dropout(1, 10, 0.2, 10)]
+  expect absences(markers) == ["1.000000→3.000000→ann: away", "9.000000→12.000000→ann: away"]
+}

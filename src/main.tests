@@ -485,12 +485,38 @@ test "the options for labels don't mix with the server's, even at their defaults
     option = each("--track ann 5004 8000", "--out out.jsonl", "--window 200ms", "--host 127.0.0.1")
     expect_refusal("--labels show.jsonl {option}", 2, "--labels can't be used with")
     expect_refusal(
-      "{each("", command_line)} {each("--session 1", "--guest ann")}",
+      "{each("", command_line)} {each("--session 1", "--guest ann", "--min 100ms")}",
       2,
       "need --labels",
     )
     expect_refusal("--labels show.jsonl --session 0", 2, "must be 1 or more")
+    expect_refusal("--labels show.jsonl --min -1ms", 2, "has to be a length of time")
     expect_refusal("--track ann 5004 8000", 2, "--out is needed")
     expect read_file("out.jsonl") is none and read_file("markers.jsonl") is none
+  })
+}
+
+test "a hole between a guest's segments is labeled, if it's as long as --min" {
+  scenarios.run(main, autostart: false, () => {
+    var file = [lines.session] + lines.Part { track: "bo" }.runs(3, 7)
+    spans: List<(Seconds, Seconds)> = [(0, 2), (8, 20), (9, 10), (20.05, 25.05)]
+    for index, (from, to) in spans {
+      file.append(lines.Part { segment: index + 1 }.runs(from, to))
+    }
+
+    write_markers(file)
+
+    labels: List<Str> = [
+      "0.000000→2.000000→ann: segment 1, audio 0.000 to 2.000, speed 1.000000",
+      "2.000000→8.000000→ann: away",
+      "3.000000→7.000000→bo: segment 1, audio 0.000 to 4.000, speed 1.000000",
+      "8.000000→20.000000→ann: segment 2, audio 0.000 to 12.000, speed 1.000000",
+      "9.000000→10.000000→ann: segment 3, audio 0.000 to 1.000, speed 1.000000",
+      "20.050000→25.050000→ann: segment 4, audio 0.000 to 5.000, speed 1.000000",
+    ]
+    expect_labels(each("", "--min 51ms"), labels)
+    expect_labels("--min 50ms", labels[..5] + ["20.000000→20.050000→ann: away"] + labels[5..])
+    expect_labels("--guest ann", labels[..2] + labels[3..])
+    expect_refusal("--labels show.jsonl --guest cy", 2, "no guest named cy")
   })
 }
