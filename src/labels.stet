@@ -1,15 +1,23 @@
 // Turns a session's markers into the lines of an Audacity label track.
-import ./marker { Seconds }
-import ./options { default_min }
-import ./placing { Kind, Stretch, offset_change, pieces_of }
+import ./losses { Burst, losses_of }
+import ./options { default_join, default_min }
+import ./place { Place }
+import ./placing { Kind, Piece, Stretch, offset_change, pieces_of, place_of }
 import ./recording { Anchor, Recording, SegmentRecord }
 
-pub data Label { start: Int, end: Int, text: Text }
+pub data Label { start: Place, end: Place, text: Text }
 
-pub fn Label.line(self) -> Text { "{Seconds.units(@start)}\t{Seconds.units(@end)}\t{@text}\n" }
+pub fn Label.line(self) -> Text { "{@start.rounded()}\t{@end.rounded()}\t{@text}\n" }
+
+fn Label.is_before(self, other: Label) -> Bool {
+  by_start = @start.compare(other.start)
+  if by_start != 0 { return by_start < 0 }
+  by_end = @end.compare(other.end)
+  if by_end != 0 { by_end < 0 } else { @text < other.text }
+}
 
 // Which labels are wanted.
-pub data Choices { guest: Text? = none, min: Duration = default_min }
+pub data Choices { guest: Text? = none, join: Duration = default_join, min: Duration = default_min }
 
 // Returns the labels in the order that they're printed.
 pub fn labels_of(recording: Recording, choices: Choices) -> List<Label> {
@@ -22,28 +30,49 @@ pub fn labels_of(recording: Recording, choices: Choices) -> List<Label> {
   is_damaged = not labels.is_empty()
   for guest, segments in recording.guests {
     if choices.guest is some(wanted) and wanted != guest { continue }
-    name = printable(guest)
-    var covered = List<(Int, Int)>()
-    for number, segment in segments {
-      title = "{name}: segment {number}"
-      if is_incomplete(segment, is_damaged) { labels.push(warning("{title} is incomplete")) }
+    add_guest(printable(guest), segments, choices, is_damaged, edit labels)
+  }
 
-      anchors = segment.anchors()
-      for piece in pieces_of(anchors) {
-        stretch = Stretch { first: anchors[piece.from], last: anchors[piece.to] }
-        labels.push(piece_label(title, piece.kind, stretch))
-      }
+  labels.sort_with((one, other) => one.is_before(other))
+  labels
+}
 
-      if extent(anchors) is some(span) { covered.push(span) }
+fn add_guest(
+  name: Str,
+  segments: Map<Int, SegmentRecord>,
+  choices: Choices,
+  is_damaged: Bool,
+  edit labels: List<Label>,
+) {
+  var covered = List<(Int, Int)>()
+  for number, segment in segments {
+    title = "{name}: segment {number}"
+    if is_incomplete(segment, is_damaged) { labels.push(warning("{title} is incomplete")) }
+
+    anchors = segment.anchors()
+    if extent(anchors) is some(span) { covered.push(span) }
+
+    pieces = pieces_of(anchors)
+    for piece in pieces {
+      stretch = Stretch { first: anchors[piece.from], last: anchors[piece.to] }
+      labels.push(piece_label(title, piece.kind, stretch))
     }
 
-    for (from, to) in holes(covered) {
-      if to - from >= choices.min.micros() { labels.push(spanning(from, to, "{name}: away")) }
+    losses = losses_of(segment.dropouts, choices.join, choices.min)
+    for burst in losses.long {
+      labels.push(loss_label("{name}: lost", burst, anchors, pieces))
+    }
+
+    if losses.brief is some(burst) {
+      label = loss_label("{title}, brief losses", burst, anchors, pieces)
+      labels.push(Label { ..label, end: label.start })
     }
   }
 
-  labels.sort_by(label => (label.start, label.end, label.text[..]))
-  labels
+  for (from, to) in holes(covered) {
+    if to - from < choices.min.micros() { continue }
+    labels.push(spanning(Place(from), Place(to), "{name}: away"))
+  }
 }
 
 // Returns the part of the timeline that a segment covers, or none if it has no anchor.
@@ -65,8 +94,18 @@ fn holes(spans: [(Int, Int)]) -> List<(Int, Int)> {
   found
 }
 
-fn spanning(one: Int, other: Int, take text: Text) -> Label {
-  Label { start: min(one, other), end: max(one, other), text }
+fn spanning(one: Place, other: Place, take text: Text) -> Label {
+  (start, end) = if one.compare(other) <= 0 { (one, other) } else { (other, one) }
+  Label { start, end, text }
+}
+
+fn loss_label(title: Str, burst: Burst, anchors: [Anchor], pieces: [Piece]) -> Label {
+  Burst { first, furthest, duration, packets } = burst
+  spanning(
+    place_of(anchors, pieces, first.media) else Place(first.at),
+    place_of(anchors, pieces, furthest.end()) else Place(furthest.at + furthest.duration),
+    "{title} {in_seconds(duration)} s, packets {packets}",
+  )
 }
 
 fn piece_label(title: Str, kind: Kind, stretch: Stretch) -> Label {
@@ -80,7 +119,7 @@ fn piece_label(title: Str, kind: Kind, stretch: Stretch) -> Label {
   }
 
   audio = "audio {in_seconds(first.media)} to {in_seconds(last.media)}"
-  spanning(first.at, last.at, "{title}, {audio}, {detail}")
+  spanning(Place(first.at), Place(last.at), "{title}, {audio}, {detail}")
 }
 
 fn in_seconds(micros: i128) -> Text { decimal(micros, 1_000_000, 3) }
@@ -93,7 +132,7 @@ fn decimal(numerator: i128, denominator: Int, places: Int) -> Text {
   "{sign}{units.abs() / scale}.{Int(units.abs() % scale).zero_pad(places)}"
 }
 
-fn warning(take text: Text) -> Label { Label { start: 0, end: 0, text } }
+fn warning(take text: Text) -> Label { Label { start: Place(0), end: Place(0), text } }
 
 // An end also shows when dropouts are missing, which is told here if no other label explains it.
 fn is_incomplete(segment: SegmentRecord, is_damaged: Bool) -> Bool {

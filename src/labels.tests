@@ -113,3 +113,80 @@ test "a segment covers from its least place to its greatest, however few anchors
     + [Part { segment: 4 }.dropout(1, 10, 0.2, 10)]
   expect absences(markers) == ["1.000000→3.000000→ann: away", "9.000000→12.000000→ann: away"]
 }
+
+test "a corrected wall clock doesn't cut a clip, and a loss is stretched with it" {
+  markers = [
+    ann.start(2),
+    ann.alignment(300.03, 302.01, jump: 3600),
+    ann.dropout(450.045, 452.01, 0.2, 10),
+    ann.end(600.06, 602, lost: 10),
+  ]
+  expect printed(markers) == [
+    "2.000000→602.000000→ann: segment 1, audio 0.000 to 600.060, speed 1.000100",
+    "452.000000→452.199980→ann: lost 0.200 s, packets 10",
+  ]
+}
+
+test "a loss is stretched with a slip too, whatever order the markers are in" {
+  var left = anchored([(0, 0), (1, 1), (5, 8), (7, 10), (6, 9)]) + [ann.dropout(3, 3, 0.1, 5)]
+  var markers = List<Text>()
+  while not left.is_empty() { markers.push(left.remove(each(0..left.size))) }
+  expect printed(markers) == [
+    "0.000000→1.000000→ann: segment 1, audio 0.000 to 1.000, speed 1.000000",
+    "1.000000→8.000000→ann: segment 1, audio 1.000 to 5.000, slipped +3.000 s",
+    "4.500000→4.675000→ann: lost 0.100 s, packets 5",
+    "8.000000→9.000000→ann: segment 1, audio 5.000 to 6.000, speed 1.000000",
+  ]
+}
+
+fn loss_lines(markers: [Text], choices: Choices = Choices {}) -> List<Text> {
+  printed(markers, choices).filter(line => line.contains("packets"))
+}
+
+test "each end of a loss is placed by itself, and the lesser comes first" {
+  (media, times) = each(
+    (Seconds(-0.1), "50.000000→10.100000"),  // It begins before the first anchor,
+    (0, "10.000000→10.200000"),
+    (1.9, "11.900000→11.900000"),
+    (3, "11.000000→10.800000"),  // is in a slip that goes back,
+    (3.8, "10.200000→10.000000"),
+    (3.9, "10.100000→50.200000"),  // or ends after the last.
+  )
+  (one, some(other)) = times.cut_text("→") else panic("there are two times")
+  expect loss_lines(anchored([(0, 10), (2, 12), (4, 10)]) + [ann.dropout(media, 50, 0.2, 10)])
+    == ["{min(one, other)}→{max(one, other)}→ann: lost 0.200 s, packets 10"]
+}
+
+test "a dropout that lies within another doesn't cut their label short" {
+  markers = [ann.dropout(1, 1, 5, 250), ann.dropout(2, 2, 0.02, 1), ann.dropout(6.5, 6.5, 0, 1)]
+  expect loss_lines(markers[..2]) == ["1.000000→6.000000→ann: lost 5.020 s, packets 251"]
+  expect loss_lines(markers) == ["1.000000→6.500000→ann: lost 5.020 s, packets 252"]
+}
+
+test "dropouts of different segments never share a label" {
+  markers = [ann, Part { segment: 2 }, bo].map(part => part.dropout(1, 1, 0.06, 3))
+  expect loss_lines(markers) == [
+    "1.000000→1.000000→ann: segment 1, brief losses 0.060 s, packets 3",
+    "1.000000→1.000000→ann: segment 2, brief losses 0.060 s, packets 3",
+    "1.000000→1.000000→bo: segment 1, brief losses 0.060 s, packets 3",
+  ]
+}
+
+test "a place is sorted exactly, and then rounded to the even microsecond" {
+  markers =
+    anchored([(0, 0), (4, 2)]) + [ann.dropout(0.000001, 0, 0.200002, 10), bo.dropout(0, 0, 1, 50)]
+  expect loss_lines(markers) == [
+    "0.000000→1.000000→bo: lost 1.000 s, packets 50",
+    "0.000000→0.100002→ann: lost 0.200 s, packets 10",
+  ]
+}
+
+test "the largest numbers that a marker can have are exact" {
+  most = Seconds.units(1 << 60)
+  markers = anchored([(0, -most), (most, most)])
+    + List.filled(9, ann.dropout(1, most, most, Int.max_value()))
+  expect printed(markers) == [
+    "-1152921504606.846976→1152921504606.846976→ann: segment 1, audio 0.000 to 1152921504606.847, slipped +1152921504606.847 s",
+    "-1152921504604.846976→2305843009213.693952→ann: lost 10376293541461.623 s, packets 83010348331692982263",
+  ]
+}

@@ -1,5 +1,5 @@
 // drift-logger --track NAME PORT RATE... --out FILE [--window TIME] [--host HOST]
-// drift-logger --labels FILE [--session N] [--guest NAME] [--min TIME]
+// drift-logger --labels FILE [--session N] [--guest NAME] [--join TIME] [--min TIME]
 //
 // Each track has a task, which gives its RTP and RTCP packets to a Track. Another saves markers.
 import cli
@@ -13,7 +13,7 @@ import ./label_command { print_labels }
 import ./labels { Choices }
 import ./marker { Session, seconds }
 import ./marker_file { Unsaved }
-import ./options { Options, default_min, default_window }
+import ./options { Options, default_join, default_min, default_window }
 import ./reorder
 import ./segment
 import ./stream { Settings }
@@ -144,7 +144,12 @@ fn main() -> u8 {
   system.private_file_modes()
   options = cli.read<Options>("drift-logger") catch e { return cli.report(e) }
   if options.labels is some(file) {
-    choices = Choices { guest: options.guest, min: options.min else default_min }
+    choices = Choices {
+      guest: options.guest,
+      join: options.join else default_join,
+      min: options.min else default_min,
+    }
+
     return print_labels(file.path(), options.session, choices)
   }
 

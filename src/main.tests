@@ -485,12 +485,16 @@ test "the options for labels don't mix with the server's, even at their defaults
     option = each("--track ann 5004 8000", "--out out.jsonl", "--window 200ms", "--host 127.0.0.1")
     expect_refusal("--labels show.jsonl {option}", 2, "--labels can't be used with")
     expect_refusal(
-      "{each("", command_line)} {each("--session 1", "--guest ann", "--min 100ms")}",
+      "{each("", command_line)} {each("--session 1", "--guest ann", "--join 500ms", "--min 100ms")}",
       2,
       "need --labels",
     )
     expect_refusal("--labels show.jsonl --session 0", 2, "must be 1 or more")
-    expect_refusal("--labels show.jsonl --min -1ms", 2, "has to be a length of time")
+    expect_refusal(
+      "--labels show.jsonl {each("--join", "--min")} -1ms",
+      2,
+      "has to be a length of time",
+    )
     expect_refusal("--track ann 5004 8000", 2, "--out is needed")
     expect read_file("out.jsonl") is none and read_file("markers.jsonl") is none
   })
@@ -518,5 +522,59 @@ test "a hole between a guest's segments is labeled, if it's as long as --min" {
     expect_labels("--min 50ms", labels[..5] + ["20.000000→20.050000→ann: away"] + labels[5..])
     expect_labels("--guest ann", labels[..2] + labels[3..])
     expect_refusal("--labels show.jsonl --guest cy", 2, "no guest named cy")
+  })
+}
+
+test "dropouts share labels as --join and --min say" {
+  scenarios.run(main, autostart: false, () => {
+    dropouts: List<(Seconds, Int)> = [(10, 3), (10.56, 2), (20, 1), (30, 4)]
+    write_markers(
+      [lines.session, lines.ann.start(0), lines.ann.end(60, 60, lost: 10)]
+        + dropouts.map(((at, count)) => lines.ann.dropout(at, at, Seconds(0.02) * count, count))
+    )
+
+    clip = "0.000000→60.000000→ann: segment 1, audio 0.000 to 60.000, speed 1.000000"
+    expect_labels("", [
+      clip,
+      "10.000000→10.600000→ann: lost 0.100 s, packets 5",
+      "20.000000→20.000000→ann: segment 1, brief losses 0.100 s, packets 5",
+    ])
+
+    expect_labels("--join 0s --min 0s", [
+      clip,
+      "10.000000→10.060000→ann: lost 0.060 s, packets 3",
+      "10.560000→10.600000→ann: lost 0.040 s, packets 2",
+      "20.000000→20.020000→ann: lost 0.020 s, packets 1",
+      "30.000000→30.080000→ann: lost 0.080 s, packets 4",
+    ])
+
+    expect_labels(each("--join 499.999ms", "--min 100.001ms"), [
+      clip,
+      "10.000000→10.000000→ann: segment 1, brief losses 0.200 s, packets 10",
+    ])
+  })
+}
+
+test "a session that crashed keeps its labels, and its damage stays out of the next one's" {
+  scenarios.run(main, autostart: false, () => {
+    crashed = [
+      lines.session,
+      lines.ann.start(1),
+      lines.ann.alignment(5, 6),
+      lines.ann.dropout(7, 8, 0.2, 10),
+      lines.overflow(12),
+      lines.ann.end(9, 10)[..40],
+      lines.session,
+    ]
+    write_markers(crashed + lines.ann.runs(3, 7))
+    expect_labels("", ["3.000000→7.000000→ann: segment 1, audio 0.000 to 4.000, speed 1.000000"])
+    expect_refusal("--labels show.jsonl --session 3", 2, "no such session")
+    expect_labels("--session 1", [
+      "0.000000→0.000000→ann: segment 1 is incomplete",
+      "0.000000→0.000000→markers dropped: 12",
+      "0.000000→0.000000→unreadable lines: 1",
+      "1.000000→6.000000→ann: segment 1, audio 0.000 to 5.000, speed 1.000000",
+      "8.000000→8.200000→ann: lost 0.200 s, packets 10",
+    ])
   })
 }

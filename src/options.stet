@@ -10,6 +10,7 @@ type SessionNumber = Int where it >= 1, "must be 1 or more"
 
 // The defaults are applied later, so that an option that doesn't belong can be told from none.
 pub const default_window: Window = 200ms
+pub const default_join = 500ms
 pub const default_min = 100ms
 
 // Writes alignment and dropout markers for remote guests' RTP tracks, or turns them into labels.
@@ -22,13 +23,14 @@ pub data Options {
   labels: cli.File?,  // a marker file to print as an Audacity label track, in place of serving
   session: SessionNumber?,  // the session to label, counting from 1 (the last by default)
   guest: Text?,  // the only track to label
+  join: Duration?,  // the most audio between dropouts that share a label (500ms by default)
   min: Duration?,  // the shortest loss or absence to get its own label (100ms by default)
 }
   where @labels is none
       or (@tracks.is_empty() and @out is none and @window is none and @host is none),
     "--labels can't be used with --track, --out, --window or --host",
-    @labels is not none or (@session is none and @guest is none and @min is none),
-    "--session, --guest and --min need --labels",
+    @labels is not none or (@session is none and @guest is none and @join is none and @min is none),
+    "--session, --guest, --join and --min need --labels",
     @labels is not none or @out is not none, "--out is needed",
     @labels is not none or not @tracks.is_empty(), "give at least one --track",
     has_distinct_names(@tracks), "each track needs a name of its own"

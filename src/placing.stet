@@ -1,4 +1,5 @@
 // Divides a segment's audio into clips, which are stretched evenly, and the slips between them.
+import ./place { Place }
 import ./recording { Anchor }
 
 // In microseconds, neighbors' offsets may differ by this much, and by a thousandth of their audio.
@@ -52,6 +53,16 @@ fn add_clips(anchors: [Anchor], first: Int, last: Int, edit pieces: List<Piece>)
       _ = ends.pop()
     }
   }
+}
+
+// Returns where the first piece that has this audio puts it, or none if it's outside them all.
+pub fn place_of(anchors: [Anchor], pieces: [Piece], media: Int) -> Place? {
+  piece = try pieces.get(pieces.partition_point(piece => anchors[piece.to].media < media))
+  stretch = Stretch { first: anchors[piece.from], last: anchors[piece.to] }
+  into = media - stretch.first.media
+  if into < 0 { return none }
+  if into == 0 { return Place(stretch.first.at) }
+  Place.beyond(stretch.first.at, i128(into) * stretch.length(), stretch.audio())
 }
 
 // Audio that's stretched evenly from one anchor to another.

@@ -13,6 +13,8 @@ pub data Anchor { media: Micros, at: Micros }
 
 pub data Loss { media: Micros, at: Micros, duration: Length, packets: Count }
 
+pub fn Loss.end(self) -> Int { @media + @duration }
+
 // What a segment's markers say. `lost` is how many packets its end counts as lost.
 pub data SegmentRecord {
   start: Anchor? = none,

@@ -1,0 +1,44 @@
+// Gathers a segment's dropouts into the bursts that get a label each.
+import ./recording { Loss }
+
+// Dropouts that share a label. It begins with `first`, and ends with `furthest`.
+pub data Burst { first: Loss, furthest: Loss, duration: i128, packets: i128 }
+
+// `brief` is the first burst that's too short for a label, with the totals of all such bursts.
+pub data Losses { long: List<Burst> = [], brief: Burst? = none }
+
+pub fn losses_of(dropouts: [Loss], join: Duration, min: Duration) -> Losses {
+  var losses = Losses {}
+  for burst in bursts_of(dropouts.sorted_by(loss => (loss.media, loss.duration, loss.at)), join) {
+    if burst.duration >= min.micros() {
+      losses.long.push(burst)
+    } else if edit losses.brief is some(brief) {
+      brief.duration += burst.duration
+      brief.packets += burst.packets
+    } else {
+      losses.brief = burst
+    }
+  }
+
+  losses
+}
+
+fn bursts_of(in_order: [Loss], join: Duration) -> List<Burst> {
+  var bursts = List<Burst>()
+  for loss in in_order {
+    if edit bursts.last() is some(burst) and loss.media - burst.furthest.end() <= join.micros() {
+      burst.duration += loss.duration
+      burst.packets += loss.packets
+      if loss.end() > burst.furthest.end() { burst.furthest = loss }
+    } else {
+      bursts.push(Burst {
+        first: loss,
+        furthest: loss,
+        duration: loss.duration,
+        packets: loss.packets,
+      })
+    }
+  }
+
+  bursts
+}
