@@ -578,3 +578,26 @@ test "a session that crashed keeps its labels, and its damage stays out of the n
     ])
   })
 }
+
+test "labels can be made while a server is writing, and don't disturb it" {
+  with_server(() => {
+    for index in 0..100 {
+      if not 50 <= index < 60 { send("ann", Sender {}.packet(index)) } else { wait(20ms) }
+    }
+
+    before = read_file("markers.jsonl")
+    [incomplete, lost] = label_texts("markers.jsonl") else panic("expected two labels")
+    expect incomplete == "ann: segment 1 is incomplete" and lost == "ann: lost 0.200 s, packets 10"
+    expect read_file("markers.jsonl") == before
+
+    send_sigterm()
+    expect label_texts("markers.jsonl")
+      == ["ann: segment 1, audio 0.000 to 2.000, speed 1.000000", lost]
+  })
+}
+
+fn label_texts(path: Str) -> List<Text> {
+  result = run_command("--labels {path}")
+  expect result.exit_code == 0 and result.stderr == ""
+  result.stdout.lines().map(line => Text(line.split('\t').get(2) else panic("it has three fields")))
+}
