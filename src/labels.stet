@@ -2,8 +2,9 @@
 import ./losses { Burst, losses_of }
 import ./options { default_join, default_min }
 import ./place { Place }
-import ./placing { Kind, Piece, Stretch, offset_change, pieces_of, place_of }
+import ./placing { Kind, Piece, offset_change, pieces_of, place_of }
 import ./recording { Anchor, Recording, SegmentRecord }
+import ./stretch { Stretch }
 
 pub data Label { start: Place, end: Place, text: Text }
 

@@ -1,6 +1,8 @@
 // Divides a segment's audio into clips, which are stretched evenly, and the slips between them.
+import ./hulls { Hulls }
 import ./place { Place }
 import ./recording { Anchor }
+import ./stretch { Stretch }
 
 // In microseconds, neighbors' offsets may differ by this much, and by a thousandth of their audio.
 const max_step = 50_000
@@ -23,6 +25,10 @@ fn is_slip(earlier: Anchor, later: Anchor) -> Bool {
     or 1000 * (i128(offset_change(earlier, later)).abs() - max_step) > later.media - earlier.media
 }
 
+fn is_out(stretch: Stretch, anchor: Anchor) -> Bool {
+  stretch.error(anchor).abs() > i128(max_error) * stretch.audio()
+}
+
 // Returns the clips and slips in order. The anchors have to be in order of `media`.
 pub fn pieces_of(anchors: [Anchor]) -> List<Piece> {
   var pieces = List<Piece>(), run_start = 0
@@ -41,11 +47,12 @@ pub fn pieces_of(anchors: [Anchor]) -> List<Piece> {
 fn add_clips(anchors: [Anchor], first: Int, last: Int, edit pieces: List<Piece>) {
   if last <= first { return }
 
+  hulls = Hulls.new(anchors, first, last)
   var from = first, ends: List<Int> = [last]
   while ends.last() is some(to) {
     stretch = Stretch { first: anchors[from], last: anchors[to] }
-    worst = from + (anchors[from..to].find_max_by(anchor => stretch.error(anchor).abs()) else 0)
-    if stretch.is_out(anchors[worst]) {
+    worst = hulls.worst(anchors, from, to)
+    if is_out(stretch, anchors[worst]) {
       ends.push(worst)
     } else {
       pieces.push(Piece { kind: :clip, from, to })
@@ -63,19 +70,4 @@ pub fn place_of(anchors: [Anchor], pieces: [Piece], media: Int) -> Place? {
   if into < 0 { return none }
   if into == 0 { return Place(stretch.first.at) }
   Place.beyond(stretch.first.at, i128(into) * stretch.length(), stretch.audio())
-}
-
-// Audio that's stretched evenly from one anchor to another.
-pub data Stretch { first: Anchor, last: Anchor }
-
-pub fn Stretch.audio(self) -> Int { @last.media - @first.media }
-pub fn Stretch.length(self) -> Int { @last.at - @first.at }
-
-// Returns how much too early it puts an anchor. That's multiplied by `audio`, so that it's exact.
-fn Stretch.error(self, anchor: Anchor) -> i128 {
-  i128(anchor.at - @first.at) * @audio() - i128(anchor.media - @first.media) * @length()
-}
-
-fn Stretch.is_out(self, anchor: Anchor) -> Bool {
-  @error(anchor).abs() > i128(max_error) * @audio()
 }
