@@ -18,8 +18,15 @@ pub type Hulls {
   earlier: List<Int> = [],
   halves: List<Hulls> = [],
 }
+  claim are_within(@later, @from, @to) and are_within(@earlier, @from, @to)
+
+spec fn are_within(indexes: [Int], from: Int, to: Int) -> Bool {
+  every index in indexes { from <= index < to }
+}
 
 pub fn Hulls.new(anchors: [Anchor], from: Int, to: Int) -> Hulls {
+  decreases to - from
+
   if to - from <= max_scanned { return Hulls { from, to } }
 
   middle = (from + to) / 2
@@ -28,12 +35,15 @@ pub fn Hulls.new(anchors: [Anchor], from: Int, to: Int) -> Hulls {
     to,
     later: side_of(anchors, from, to, 1),
     earlier: side_of(anchors, from, to, -1),
+    // allow(deep-input): Each level is half the size of the last.
     halves: [Hulls.new(anchors, from, middle), Hulls.new(anchors, middle, to)],
   }
 }
 
 // Returns the corners whose errors have this sign, in the stretch between their neighbors.
 fn side_of(anchors: [Anchor], from: Int, to: Int, sign: Int) -> List<Int> {
+  claim are_within(result, from, to)
+
   var corners = List<Int>()
   for index in from..to {
     while corners.last_items(2) is [before, corner] {
@@ -50,6 +60,8 @@ fn side_of(anchors: [Anchor], from: Int, to: Int, sign: Int) -> List<Int> {
 
 // Returns the first corner of a side that's as far out that way as any.
 fn peak_of(anchors: [Anchor], corners: [Int], stretch: Stretch, sign: Int) -> Int {
+  claim corners.has(result)
+
   var low = 0, high = corners.size - 1
   while low < high {
     middle = (low + high) / 2
@@ -62,6 +74,8 @@ fn peak_of(anchors: [Anchor], corners: [Int], stretch: Stretch, sign: Int) -> In
 
 // Returns the anchor that a clip from one to another puts furthest out, or the earliest of those.
 pub fn Hulls.worst(self, anchors: [Anchor], from: Int, to: Int) -> Int {
+  claim from <= result < to
+
   stretch = Stretch { first: anchors[from], last: anchors[to] }
   var suspects = List<Int>()
   @add_suspects(anchors, stretch, from, to, edit suspects)
@@ -77,6 +91,8 @@ fn Hulls.add_suspects(
   to: Int,
   edit suspects: List<Int>,
 ) {
+  claim if are_within(old suspects, from, to) { are_within(suspects, from, to) }
+
   if to <= @from or @to <= from { return }
 
   if @halves.is_empty() {

@@ -22,6 +22,12 @@ pub data Choices { guest: Text? = none, join: Duration = default_join, min: Dura
 
 // Returns the labels in the order that they're printed.
 pub fn labels_of(recording: Recording, choices: Choices) -> List<Label> {
+  // A session's damage is always told, whatever is chosen.
+  claim if recording.dropped > 0 { result.has(warning("markers dropped: {recording.dropped}")) }
+  claim if recording.unreadable > 0 {
+    result.has(warning("unreadable lines: {recording.unreadable}"))
+  }
+
   var labels = List<Label>()
   if recording.dropped > 0 { labels.push(warning("markers dropped: {recording.dropped}")) }
   if recording.unreadable > 0 {
@@ -45,10 +51,16 @@ fn add_guest(
   is_damaged: Bool,
   edit labels: List<Label>,
 ) {
+  // It takes no label away, and tells of each segment that lacks its start or its end.
+  claim (old labels).is_prefix_of(labels)
+  claim every number, segment in segments {
+    if segment.start is none or segment.end is none { labels.has(incomplete_label(name, number)) }
+  }
+
   var covered = List<(Int, Int)>()
   for number, segment in segments {
     title = "{name}: segment {number}"
-    if is_incomplete(segment, is_damaged) { labels.push(warning("{title} is incomplete")) }
+    if is_incomplete(segment, is_damaged) { labels.push(incomplete_label(name, number)) }
 
     anchors = segment.anchors()
     if extent(anchors) is some(span) { covered.push(span) }
@@ -74,6 +86,10 @@ fn add_guest(
     if to - from < choices.min.micros() { continue }
     labels.push(spanning(Place(from), Place(to), "{name}: away"))
   }
+}
+
+fn incomplete_label(name: Str, number: Int) -> Label {
+  warning("{name}: segment {number} is incomplete")
 }
 
 // Returns the part of the timeline that a segment covers, or none if it has no anchor.

@@ -7,9 +7,23 @@ pub data Burst { first: Loss, furthest: Loss, duration: i128, packets: i128 }
 // `brief` is the first burst that's too short for a label, with the totals of all such bursts.
 pub data Losses { long: List<Burst> = [], brief: Burst? = none }
 
+spec fn Losses.packets(self) -> Int { @long.sum(burst => burst.packets) + (@brief?.packets else 0) }
+
+spec fn Losses.duration(self) -> Int {
+  @long.sum(burst => burst.duration) + (@brief?.duration else 0)
+}
+
 pub fn losses_of(dropouts: [Loss], join: Duration, min: Duration) -> Losses {
+  // No packet is left out or counted twice, and nor is any of the lost time.
+  claim result.packets() == dropouts.sum(loss => loss.packets)
+  claim result.duration() == dropouts.sum(loss => loss.duration)
+
+  bursts = bursts_of(dropouts.sorted_by(loss => (loss.media, loss.duration, loss.at)), join)
   var losses = Losses {}
-  for burst in bursts_of(dropouts.sorted_by(loss => (loss.media, loss.duration, loss.at)), join) {
+  for index, burst in bursts {
+    invariant losses.packets() == bursts[..index].sum(done => done.packets)
+    invariant losses.duration() == bursts[..index].sum(done => done.duration)
+
     if burst.duration >= min.micros() {
       losses.long.push(burst)
     } else if edit losses.brief is some(brief) {
@@ -24,6 +38,9 @@ pub fn losses_of(dropouts: [Loss], join: Duration, min: Duration) -> Losses {
 }
 
 fn bursts_of(in_order: [Loss], join: Duration) -> List<Burst> {
+  claim result.sum(burst => burst.packets) == in_order.sum(loss => loss.packets)
+  claim result.sum(burst => burst.duration) == in_order.sum(loss => loss.duration)
+
   var bursts = List<Burst>()
   for loss in in_order {
     if edit bursts.last() is some(burst) and loss.media - burst.furthest.end() <= join.micros() {

@@ -1,7 +1,7 @@
 // Divides a segment's audio into clips, which are stretched evenly, and the slips between them.
 import ./hulls { Hulls }
 import ./place { Place }
-import ./recording { Anchor }
+import ./recording { Anchor, is_in_order }
 import ./stretch { Stretch }
 
 // In microseconds, neighbors' offsets may differ by this much, and by a thousandth of their audio.
@@ -26,13 +26,53 @@ fn is_slip(earlier: Anchor, later: Anchor) -> Bool {
 }
 
 fn is_out(stretch: Stretch, anchor: Anchor) -> Bool {
+  claim result == not is_close(stretch.first, stretch.last, anchor)
+
   stretch.error(anchor).abs() > i128(max_error) * stretch.audio()
 }
 
-// Returns the clips and slips in order. The anchors have to be in order of `media`.
+// The claims spell out their limits and their arithmetic, so that they share no slip with the code.
+spec fn has_slip(earlier: Anchor, later: Anchor) -> Bool {
+  audio = later.media - earlier.media
+  later.at <= earlier.at or 1000 * (later.at - earlier.at - audio).abs() > 50_000_000 + audio
+}
+
+// Whether the audio from `first` to `last`, stretched evenly, puts an anchor within 20 ms.
+spec fn is_close(first: Anchor, last: Anchor, anchor: Anchor) -> Bool {
+  audio = last.media - first.media
+  placed = first.at * audio + (anchor.media - first.media) * (last.at - first.at)
+  (placed - anchor.at * audio).abs() <= 20_000 * audio
+}
+
+spec fn is_sound(anchors: [Anchor], piece: Piece) -> Bool {
+  Piece { kind, from, to } = piece
+  0 <= from < to < anchors.size
+    and (kind == :clip or to == from + 1)
+    and (every i in from..to { has_slip(anchors[i], anchors[i + 1]) == (kind == :slip) })
+    and every i in from..=to { is_close(anchors[from], anchors[to], anchors[i]) }
+}
+
+// Whether each piece takes up where the last left off, from the first anchor to this one.
+spec fn reach(pieces: [Piece], end: Int) -> Bool {
+  (pieces.first()?.from else 0) == 0
+    and (pieces.last()?.to else 0) == end
+    and every i in 1..pieces.size { pieces[i].from == pieces[i - 1].to }
+}
+
+// Returns the clips and slips in order.
 pub fn pieces_of(anchors: [Anchor]) -> List<Piece> {
+  proved require is_in_order(anchors)
+
+  // They cover the audio once, no clip has a slip in it, and every anchor is within 20 ms.
+  claim reach(result, max(anchors.size - 1, 0))
+  claim every piece in result { is_sound(anchors, piece) }
+
   var pieces = List<Piece>(), run_start = 0
   for index in 1..anchors.size {
+    invariant 0 <= run_start < index and reach(pieces, run_start)
+    invariant every piece in pieces { is_sound(anchors, piece) }
+    invariant every i in run_start..index - 1 { not has_slip(anchors[i], anchors[i + 1]) }
+
     if not is_slip(anchors[index - 1], anchors[index]) { continue }
     add_clips(anchors, run_start, index - 1, edit pieces)
     pieces.push(Piece { kind: :slip, from: index - 1, to: index })
@@ -45,16 +85,31 @@ pub fn pieces_of(anchors: [Anchor]) -> List<Piece> {
 
 // Cuts a run that has no slip into clips. `ends` has the cuts that are still ahead, nearest last.
 fn add_clips(anchors: [Anchor], first: Int, last: Int, edit pieces: List<Piece>) {
+  proved require is_in_order(anchors) and 0 <= first and last < anchors.size
+  proved require every i in first..last { not has_slip(anchors[i], anchors[i + 1]) }
+  proved require reach(pieces, first) and every piece in pieces { is_sound(anchors, piece) }
+  claim reach(pieces, max(first, last)) and every piece in pieces { is_sound(anchors, piece) }
+
   if last <= first { return }
 
   hulls = Hulls.new(anchors, first, last)
   var from = first, ends: List<Int> = [last]
   while ends.last() is some(to) {
+    invariant first <= from and (ends.first() else from) == last
+    invariant every i in 0..ends.size { from < ends[i] <= last }
+    invariant every i in 0..ends.size {
+      every j in 0..i { ends[i] < ends[j] }
+    }
+
+    invariant reach(pieces, from) and every piece in pieces { is_sound(anchors, piece) }
+
     stretch = Stretch { first: anchors[from], last: anchors[to] }
     worst = hulls.worst(anchors, from, to)
     if is_out(stretch, anchors[worst]) {
       ends.push(worst)
     } else {
+      // The search isn't proved, so each finished clip is checked, which takes one pass in all.
+      if anchors[from..to].any(anchor => is_out(stretch, anchor)) { panic("a cut was missed") }
       pieces.push(Piece { kind: :clip, from, to })
       from = to
       _ = ends.pop()

@@ -17,21 +17,29 @@ pub fn Loss.end(self) -> Int { @media + @duration }
 
 // What a segment's markers say. `lost` is how many packets its end counts as lost.
 pub data SegmentRecord {
-  start: Anchor? = none,
+  start: Micros? = none,  // its `at`
   end: Anchor? = none,
   alignments: List<Anchor> = [],
   dropouts: List<Loss> = [],
   lost: Count = 0,
 }
 
+pub spec fn is_in_order(anchors: [Anchor]) -> Bool {
+  every later in 0..anchors.size {
+    every earlier in 0..later { anchors[earlier].media <= anchors[later].media }
+  }
+}
+
 // Returns the start, the end and the alignments strictly between, in order of `media`.
 pub fn SegmentRecord.anchors(self) -> List<Anchor> {
+  claim is_in_order(result)
+
   var anchors = @alignments.filter(anchor => {
     anchor.media > 0 and (@end is none or (@end is some(end) and anchor.media < end.media))
   })
 
   anchors.sort_by(anchor => (anchor.media, anchor.at))
-  if @start is some(start) { anchors.insert(0, start) }
+  if @start is some(at) { anchors.insert(0, Anchor { media: 0, at }) }
 
   // A timestamp that went back can put the end before the start.
   if @end is some(end) {
@@ -57,10 +65,9 @@ fn Recording.add(edit self, marker: Marker) -> Bool {
   match marker {
     :session(_) => {}
     :segment_start(start) => {
-      anchor = anchor_of(0, start.at) else return false
+      at = Micros.of(start.at.units) else return false
       edit segment = @segment(start.track, start.segment)
-      if segment.start is some(other) and other.at < anchor.at { return true }
-      segment.start = anchor
+      segment.start = min(at, segment.start else at)
     }
     :alignment(aligned) => {
       anchor = anchor_of(aligned.media, aligned.at) else return false
