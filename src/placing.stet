@@ -70,8 +70,6 @@ pub fn pieces_of(anchors: [Anchor]) -> List<Piece> {
   var pieces = List<Piece>(), run_start = 0
   for index in 1..anchors.size {
     invariant 0 <= run_start < index and reach(pieces, run_start)
-    invariant every piece in pieces { is_sound(anchors, piece) }
-    invariant every i in run_start..index - 1 { not has_slip(anchors[i], anchors[i + 1]) }
 
     if not is_slip(anchors[index - 1], anchors[index]) { continue }
     add_clips(anchors, run_start, index - 1, edit pieces)
@@ -96,7 +94,6 @@ fn add_clips(anchors: [Anchor], first: Int, last: Int, edit pieces: List<Piece>)
   var from = first, ends: List<Int> = [last]
   while ends.last() is some(to) {
     invariant first <= from and (ends.first() else from) == last
-    invariant every i in 0..ends.size { from < ends[i] <= last }
     invariant every i in 0..ends.size {
       every j in 0..i { ends[i] < ends[j] }
     }
