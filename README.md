@@ -1,6 +1,6 @@
 # Remote Track Drift Logger
 
-A UDP server for podcast producers. It watches copies of remote guests' RTP and RTCP packets (RFC 3550), and writes markers that say where each track sits on a shared timeline, how it drifts, and where it dropped out. It never decodes audio, and never sends anything.
+A UDP server for podcast producers. It watches copies of remote guests' RTP and RTCP packets (RFC 3550), and writes markers that say where each track sits on a shared timeline, how it drifts, and where it dropped out. It never decodes audio, and never sends anything. It can also turn its markers into labels for an editor.
 
 ## Running it
 
@@ -59,6 +59,36 @@ A guest's counters *carry on* if the identifier is the same, the sequence number
 
 Markers are written when they become certain, so sort them by `at`. After a crash, skip any line that isn't whole JSON.
 
+## Labels for an editor
+
+    tmp/main --labels markers.jsonl > labels.txt
+
+This prints an Audacity label track, for File > Import > Labels. It opens no port, changes nothing, and works while a server is writing.
+
+| Option | Meaning |
+|-|-|
+| `--session N` | Which of the file's sessions, counting from 1: the last by default |
+| `--guest NAME` | Keep only that track |
+| `--join TIME` | A segment's dropouts share a label if there's at most this much audio between them: 500ms by default |
+| `--min TIME` | The shortest loss or absence to get a label of its own: 100ms by default |
+
+Each line has a start, an end and a text, with tabs between, and they're sorted in that order. Times are on the shared timeline. Numbers are rounded only as they're printed, with ties to even, and control characters in names become spaces.
+
+A segment's *anchors* are its start, its end and its alignments strictly between. Each puts its `media` at its `at`.
+
+| Label | Meaning |
+|-|-|
+| `ann: segment 1, audio 0.000 to 600.060, speed 1.000100` | A *clip*. Stretch that audio evenly to fill the label, which is to play it at that speed, and every anchor is within 20 ms. Anchors that can't all be that close are cut into clips at the worst one |
+| `ann: segment 1, audio 1.000 to 5.000, slipped +3.000 s` | A *slip*. Between two anchors, `at` didn't go forward, or the offset moved by over 50 ms and 0.1% of the audio. The markers don't say where in between, so **a place inside a slip is a guess** |
+| `ann: lost 0.200 s, packets 10` | Dropouts, with their totals. Each end goes where its clip or slip, stretched evenly, puts that audio. Outside those, the marker's own place stands |
+| `ann: segment 1, brief losses 0.100 s, packets 5` | The sum of the segment's losses that are under `--min`, where the first would begin |
+| `ann: away` | A hole between the guest's segments |
+| `ann: segment 1 is incomplete` | The segment lacks its start or its end, as it does after a crash or while it's still going on. This and the next two are at 0 |
+| `markers dropped: 12` | The total of the session's overflows, whatever `--guest` is |
+| `unreadable lines: 1` | How many of the session's lines aren't whole markers, whatever `--guest` is. Lines before the first session are ignored |
+
+The exit code is 1 if the file can't be read or has no session, and 2 for a bad option, a mix with the server's options, or a session or guest that isn't there. Either way, it says why and prints no labels. It's also 1 if the labels can't be written.
+
 ## What's left out
 
 - Encryption. SRTP's headers are in the clear, so its dropouts are marked, but SRTCP can't be read and gives no alignment.
@@ -75,22 +105,27 @@ Markers are written when they become certain, so sort them by `at`. After a cras
 
 ## What's proved, and what's tested
 
-Each proof is about one step of a packet's way, and holds for every input to that step. The rules are those in NOTES.md.
+Each proof is about one step of a packet's or a marker's way, and holds for every input to that step. The rules are those in NOTES.md.
 
 | Rule | Proved | Where the proof stops, and tests take over |
 |-|-|-|
 | 1. Wraps | A counter is read as the sender's true count, if that's within half a cycle of the latest. So a stream gives its next packet the true place, if the timestamp is within 5 s of schedule, and that packet opens no gap | A stream with a packet in doubt, with a gap still open a whole cycle back, or whose timestamp has gone back to before the end of a lost gap |
 | 2. The window | A stream recognizes a packet that it's awaiting, if its timestamp is between its neighbors' and both counters are within half a cycle. It never gives up on a packet before its window has passed, after it has believed it, while it's in doubt, or twice. With nothing in doubt, a window opens no sooner than the packet that skips ahead. In its first window, it recognizes up to 100 packets that the first overtook, if they're on schedule and of 1 ms or more | That `--window` reaches each track, that the sockets are emptied in time, that a packet is given to the right stream, or remembered if it wasn't, when a window opens if a packet is in doubt, and that a doubted one is counted in the end |
 | 3. Dropouts | Every packet between a stream's first and its last has come, is awaited or was given up on, and a stream goes on through a change in delay. Each gap that's given up on gets one marker, with its count and first sequence number, or is held while such a change is undecided. Only a shutdown ends a segment with a gap still open before its end. An outage of under 32,767 packets, of 1 ms or more each, is recognized on rule 1's terms. So is a packet whose counters carry on, whenever it comes, if fewer than 64 changes are undecided | A marker's times and segment, a segment's totals, which packet lengths a stream has seen, and whether a change was a stall |
-| 4. Restarts | A packet extends a stream only if its counters carry on from the highest or from one in doubt, or if it skips at most 100 packets plus one for each millisecond and, with no change in delay undecided, is within 5 s of schedule. A restart's segment is placed by its own packets alone. No new segment keeps an earlier one's reports, and one that it turns down doesn't move it. The first report that it's offered leaves it within 100 ms of where its packets put it | That the other packets go on to make a new segment, the place of one after a change in delay, counters that go back, which reports are turned down, and how far a later one from before the restart can move it |
+| 4. Restarts | A packet extends a stream only if its counters carry on from the highest or from one in doubt, or if it skips at most 100 packets plus one for each millisecond and is within 5 s of schedule. While a change in delay is undecided, such a packet may instead carry on from before the change, or be within 5 s of the old schedule in a stall's 10 s. A restart's segment is placed by its own packets alone. No new segment keeps an earlier one's reports, and one that it turns down doesn't move it. The first report that it's offered leaves it within 100 ms of where its packets put it | That the other packets go on to make a new segment, the place of one after a change in delay, counters that go back, which reports are turned down, and how far a later one from before the restart can move it |
 | 5. Wall clocks | A constant error changes neither offset nor drift. Whatever a report's wall time is, it moves the track earlier by at most 0.1% of the time since the last, unless the report really came sooner. Nor does it put the track later than the last 11 reports do by more than that, unless it tells of a stall and comes about that much later. There a segment's first report may count as late as it really came, since it may be from a mute. A slow report never moves the newest packet, if that overtook it, to after the packet came | That the right offsets are kept from one report to the next, that stalls are followed, that a report and a packet are given the right media times, and the values of drift and jumps |
 | 6. Strays | No datagram makes the RTP or RTCP parser panic. With nothing else in doubt, a packet that skips others and comes over half a window early is only set aside | All other strays, and what becomes of one that's set aside. Outside the parsers, arithmetic and indexes are checked at run time |
 | 7. Saving | A marker joins the backlog or, if that's full, is counted in an `overflow` marker. Lines that are taken from the backlog are added to the file, or kept to be tried again before any more are taken | That every marker reaches the backlog, that saves are retried, that failed and hung ones are logged, and the exit code |
+| 8. Lost packets in labels | A segment's joined and brief losses add up to just the packets and the duration of its dropouts | That every dropout is read into its segment, that each total is printed once, which dropouts share a label, and where it goes |
+| 9. Clips and slips | A segment's anchors are in order of `media`. Its clips and slips follow on from the first anchor to the last, with a slip just where the rule puts one. That a clip puts each anchor within 20 ms is checked on every call | Which markers are anchors, that a cut is needed and is at the worst anchor, and the times and text that are printed |
+| 10. Damage | If a session's overflows or unreadable lines were counted, its labels give the count, whatever is chosen. Labeling a guest tells of each segment that lacks its start or end | The counting, that each chosen guest is labeled, an end that counts packets which no dropout has, and the printing |
 
-Reading the right fields from a header is only tested. The tests use generated networks and senders, a simulated machine, and real sockets.
+Reading the right fields from a header is only tested. The tests use generated networks and senders, a simulated machine, and real sockets. Labels are compared with a slow model, and their order, their rounding and `away` are only tested.
 
-By hand, 200 guests at 50 packets a second took a tenth of a core and 5 MB. A flood of 200,000 packets a second at one track cost another track no packets.
+By hand, 200 guests at 50 packets a second took a tenth of a core and 5 MB. A flood of 200,000 packets a second at one track cost another track no packets. Labeling a million markers took 1 to 5 s, and up to 400 MB.
 
 ## The code
 
 A datagram goes through these files in src/: `inlet` (sockets), `track`, `rtp` or `rtcp`, `source` (restarts) and `bypassed` (packets that no segment has), `segment` (markers), `stream` (strays) with `delay` (stalls) and `counters` (wraps), and `reorder` (the window) or `alignment`. `marker` is the format, and `marker_file` saves it.
+
+For labels, `label_command` gives the file's lines to `recording` (one session's segments). `labels` words and sorts what it gets from `losses` (joining) and `placing` (clips and slips), which uses `stretch`, `hulls` (the worst anchor) and `place` (exact times).
