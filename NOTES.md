@@ -1,7 +1,8 @@
 # Notes
 
 ## Open questions
-- Should a skipped segment number count as markers that are known to be missing (rule 10)? It doesn't, so a segment with no marker at all gets no label, and its time may be called `away`. The server only loses a whole segment that way beside an overflow or an unreadable line, which do get labels, so it takes a file that was cut down by hand.
+- Should `--from` drop `segment N is incomplete` if what's known of that segment was over by then, as in a sound check? The ticket says that anything which was over gets no label, but rule 10 outranks that, and the missing markers might have reached into the recording. So the label stays.
+- Should `--from` keep a `lost` label whose ends are both over, if a slip that goes backward puts some of the audio between them in the recording? It doesn't: a loss, brief or not, is judged by the two ends that its label would have.
 
 ## Rules that must always hold
 1. A counter that wraps around to zero never looks like a gap.
@@ -11,9 +12,11 @@
 5. A guest whose wall clock is wrong, or is corrected during the show, still lines up with the others.
 6. A stray or malformed datagram never stops the server or breaks up a guest's track.
 7. No marker is dropped without my being told, and I'm told when my markers aren't being saved.
-8. Every packet in the chosen markers' dropouts is counted in exactly one label.
-9. Clips and slips cover a segment's audio once, from first anchor to last, and put every anchor within 20 ms of its `at`.
+8. Every packet in the chosen markers' dropouts is counted in exactly one label, unless its loss began before `--from` and was over by then.
+9. Clips and slips cover a segment's audio once, from first anchor to last, and put every anchor within 20 ms of its `at`. `--from` leaves out only the audio that they put before it.
 10. Labels never look complete when markers are known to be missing.
+11. With `--from`, no label has a time below zero.
+12. The audio in my recording is placed exactly `--from` earlier than it is without that option.
 
 ## Other rules
 - A packet's window opens when a later packet arrives.
@@ -52,3 +55,9 @@
 - Segments that touch leave no hole, even with `--min 0s`.
 - The audio between dropouts is counted from the furthest that the earlier ones reach. The first of a segment's brief losses is the first in its audio, even if a slip puts another before it.
 - `--guest` takes a name as it is in the markers, and looks only in the chosen session.
+- With `--from`, the labels that tell of missing markers all stay, at 0.
+- With `--from`, `brief losses` sums only those that weren't over by then, each one whole. It goes where the first of those would begin, or at 0 if that one is under way.
+- Dropouts are joined before `--from` is applied, so a loss that's under way counts its dropouts that were already over.
+- Something that has no length, and is just at `--from`, didn't begin before it, so it's labeled at 0.
+- `--from 0s` cuts off what's before zero, which no `--from` leaves in.
+- `--from` is taken off a time before it's rounded, so a time that's halfway between two microseconds may round the other way than without it.

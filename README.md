@@ -101,6 +101,7 @@ The exit code is 1 if the file can't be read or has no session, and 2 for a bad 
 - Payload types 64 to 95. With its marker bit set, such a packet is taken for RTCP at either port (RFC 5761), and so is marked lost.
 - Loss before a segment's first packet or after its last, which leaves no gap to see, unless the counters carry on from one segment to the next and the first hasn't ended yet.
 - Reaching back to a segment that has ended, which stays ended. If a goodbye overtakes a stall's backlog by over a window, or a stall lasts five minutes, the end has been written, and a loss just after it goes unmarked.
+- A label for a skipped segment number. A segment with no marker at all gets none, and its time may be called `away`. The server only loses a whole segment beside an overflow or an unreadable line, which do get labels, so it takes a file that was cut down by hand for that to go untold.
 - Telling loss on the way to this server from loss on the way to the recorder.
 
 ## What's proved, and what's tested
