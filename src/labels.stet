@@ -1,7 +1,7 @@
 // Turns a session's markers into the lines of an Audacity label track.
 import ./losses { Burst, losses_of }
 import ./options { default_join, default_min }
-import ./place { Place }
+import ./place { Place, is_over }
 import ./placing { Kind, Piece, offset_change, pieces_of, place_of }
 import ./recording { Anchor, Recording, SegmentRecord }
 import ./stretch { Stretch }
@@ -18,7 +18,12 @@ fn Label.is_before(self, other: Label) -> Bool {
 }
 
 // Which labels are wanted.
-pub data Choices { guest: Text? = none, join: Duration = default_join, min: Duration = default_min }
+pub data Choices {
+  guest: Text? = none,
+  join: Duration = default_join,
+  min: Duration = default_min,
+  from: Duration? = none,  // where the recording begins. Unlike 0s, none keeps times below zero.
+}
 
 // Returns the labels in the order that they're printed.
 pub fn labels_of(recording: Recording, choices: Choices) -> List<Label> {
@@ -68,7 +73,8 @@ fn add_guest(
     pieces = pieces_of(anchors)
     for piece in pieces {
       stretch = Stretch { first: anchors[piece.from], last: anchors[piece.to] }
-      labels.push(piece_label(title, piece.kind, stretch))
+      if is_over(Place(stretch.first.at), Place(stretch.last.at), choices.from) { continue }
+      labels.push(piece_label(title, piece.kind, stretch, choices.from))
     }
 
     losses = losses_of(segment.dropouts, choices.join, choices.min)
@@ -82,9 +88,10 @@ fn add_guest(
     }
   }
 
-  for (from, to) in holes(covered) {
-    if to - from < choices.min.micros() { continue }
-    labels.push(spanning(Place(from), Place(to), "{name}: away"))
+  for (left, back) in holes(covered) {
+    if back - left < choices.min.micros() { continue }
+    if is_over(Place(left), Place(back), choices.from) { continue }
+    labels.push(spanning(Place(left), Place(back), choices.from, "{name}: away"))
   }
 }
 
@@ -111,9 +118,9 @@ fn holes(spans: [(Int, Int)]) -> List<(Int, Int)> {
   found
 }
 
-fn spanning(one: Place, other: Place, take text: Text) -> Label {
+fn spanning(one: Place, other: Place, from: Duration?, take text: Text) -> Label {
   (start, end) = if one.compare(other) <= 0 { (one, other) } else { (other, one) }
-  Label { start, end, text }
+  Label { start: start.since(from), end: end.since(from), text }
 }
 
 fn loss_label(title: Str, burst: Burst, anchors: [Anchor], pieces: [Piece]) -> Label {
@@ -121,11 +128,12 @@ fn loss_label(title: Str, burst: Burst, anchors: [Anchor], pieces: [Piece]) -> L
   spanning(
     place_of(anchors, pieces, first.media) else Place(first.at),
     place_of(anchors, pieces, furthest.end()) else Place(furthest.at + furthest.duration),
+    none,
     "{title} {in_seconds(duration)} s, packets {packets}",
   )
 }
 
-fn piece_label(title: Str, kind: Kind, stretch: Stretch) -> Label {
+fn piece_label(title: Str, kind: Kind, stretch: Stretch, from: Duration?) -> Label {
   Stretch { first, last } = stretch
   detail = match kind {
     :clip => "speed {decimal(stretch.audio(), stretch.length(), 6)}"
@@ -135,16 +143,34 @@ fn piece_label(title: Str, kind: Kind, stretch: Stretch) -> Label {
     }
   }
 
-  audio = "audio {in_seconds(first.media)} to {in_seconds(last.media)}"
-  spanning(Place(first.at), Place(last.at), "{title}, {audio}, {detail}")
+  audio = "audio {audio_edge(stretch, first, from)} to {audio_edge(stretch, last, from)}"
+  spanning(Place(first.at), Place(last.at), from, "{title}, {audio}, {detail}")
+}
+
+// Returns the audio at one end of a stretch that isn't over, or at the cut if that end is before
+// the recording. In a slip that goes backward, it's the last of the audio that's cut off.
+fn audio_edge(stretch: Stretch, end: Anchor, from: Duration?) -> Text {
+  if from is some(time) and end.at < time.micros() {
+    return with_point(nearest(stretch.media_at(time.micros()), i128(stretch.length()) * 1000), 3)
+  }
+
+  in_seconds(end.media)
 }
 
 fn in_seconds(micros: i128) -> Text { decimal(micros, 1_000_000, 3) }
 
-// Returns a ratio to this many places, with a tie going to the even digit.
+// Returns a ratio to this many places.
 fn decimal(numerator: i128, denominator: Int, places: Int) -> Text {
+  with_point(nearest(numerator * 10.pow(places), denominator), places)
+}
+
+fn nearest(numerator: i128, denominator: i128) -> i128 {
+  numerator.div_round(denominator, :half_even) else panic("a clip or a cut slip has a length")
+}
+
+// Returns a count of thousandths, say, as a number with three places.
+fn with_point(units: i128, places: Int) -> Text {
   scale = 10.pow(places)
-  units = (numerator * scale).div_round(denominator, :half_even) else panic("a clip has a length")
   sign = if units < 0 { "-" } else { "" }
   "{sign}{units.abs() / scale}.{Int(units.abs() % scale).zero_pad(places)}"
 }

@@ -190,3 +190,59 @@ test "the largest numbers that a marker can have are exact" {
     "-1152921504604.846976→2305843009213.693952→ann: lost 10376293541461.623 s, packets 83010348331692982263",
   ]
 }
+
+test "only --from cuts off what's before zero" {
+  markers = ann.runs(-1, 2)
+  expect printed(markers)
+    == ["-1.000000→2.000000→ann: segment 1, audio 0.000 to 3.000, speed 1.000000"]
+  expect printed(markers, Choices { from: 0s })
+    == ["0.000000→2.000000→ann: segment 1, audio 1.000 to 3.000, speed 1.000000"]
+}
+
+test "a slip with no length is kept whole if it's just at --from" {
+  markers = anchored([(0, 1), (2, 1)])
+  expect printed(markers, Choices { from: 1s })
+    == ["0.000000→0.000000→ann: segment 1, audio 0.000 to 2.000, slipped -2.000 s"]
+  expect printed(markers, Choices { from: 1s + 1us }).is_empty()
+}
+
+test "a slip that goes backward is over at its greater place" {
+  markers = anchored([(0, 10), (2, 6)])
+  expect printed(markers, Choices { from: 9s })
+    == ["0.000000→1.000000→ann: segment 1, audio 0.000 to 0.500, slipped -6.000 s"]
+  expect printed(markers, Choices { from: 10s }).is_empty()
+}
+
+test "the audio at a cut is rounded once, to the even digit" {
+  // A microsecond of this slip has a tenth of one of audio.
+  markers = anchored([(0, 0), (1, 10)])
+  (from, audio) = each((5ms, "0.000"), (5001us, "0.001"), (14_999us, "0.001"), (15ms, "0.002"))
+  expect printed(markers, Choices { from })[0].ends_with("{audio} to 1.000, slipped +9.000 s")
+}
+
+test "--min judges an absence by the whole, however little is left" {
+  markers = ann.runs(1, 2) + Part { segment: 2 }.runs(2.1, 3)
+  expect absences(markers, Choices { from: 2100ms - 1us }) == ["0.000000→0.000001→ann: away"]
+  expect absences(markers, Choices { from: 2100ms }).is_empty()
+}
+
+test "missing markers are told at 0, wherever the recording begins" {
+  markers = [ann.start(1), bo.end(1, 2), overflow(3), "?"]
+  expect printed(markers, Choices { from: each(0s, 1.5s, 1h) }) == [
+    "0.000000→0.000000→ann: segment 1 is incomplete",
+    "0.000000→0.000000→bo: segment 1 is incomplete",
+    "0.000000→0.000000→markers dropped: 3",
+    "0.000000→0.000000→unreadable lines: 1",
+  ]
+}
+
+test "the largest numbers are exact at a cut too" {
+  most = Seconds.units(1 << 60)
+  (forward, backward) = (anchored([(0, -most), (most, most)]), anchored([(0, most), (most, -most)]))
+  choices = Choices { from: 1us * ((1 << 60) - 2_000_000) }
+  expect printed(forward, choices) == [
+    "0.000000→2.000000→ann: segment 1, audio 1152921504605.847 to 1152921504606.847, slipped +1152921504606.847 s",
+  ]
+  expect printed(backward, choices)
+    == ["0.000000→2.000000→ann: segment 1, audio 0.000 to 1.000, slipped -3458764513820.541 s"]
+}

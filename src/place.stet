@@ -23,6 +23,19 @@ pub fn Place.compare(self, other: Place) -> i128 {
   i128(@part) * other.parts - i128(other.part) * @parts
 }
 
+// Returns it as it's counted from a time, if there is one. Any place before that time is at zero.
+pub fn Place.since(self, from: Duration?) -> Place {
+  time = from else return self
+  if @micros < time.micros() { Place(0) } else { Place { ..self, micros: @micros - time.micros() } }
+}
+
+// Whether what lies between two places, in either order, began before a time and was over by then.
+pub fn is_over(one: Place, other: Place, from: Duration?) -> Bool {
+  time = Place((from else return false).micros())
+  (by_one, by_other) = (one.compare(time), other.compare(time))
+  min(by_one, by_other) < 0 and max(by_one, by_other) <= 0
+}
+
 pub fn Place.rounded(self) -> Seconds {
   Seconds.units(Int((i128(@micros) * @parts + @part).div_round(@parts, :half_even) else never))
 }

@@ -10,3 +10,8 @@ pub fn Stretch.length(self) -> Int { @last.at - @first.at }
 pub fn Stretch.error(self, anchor: Anchor) -> i128 {
   i128(anchor.at - @first.at) * @audio() - i128(anchor.media - @first.media) * @length()
 }
+
+// Returns the audio that it puts at a place. That's multiplied by `length`, so that it's exact.
+pub fn Stretch.media_at(self, at: Int) -> i128 {
+  i128(@first.media) * @length() + i128(at - @first.at) * @audio()
+}
