@@ -1,4 +1,4 @@
-// Compares the labels with a slow model that's written from the ticket's words.
+// Compares the labels with a slow model that's written from the tickets' words.
 import random
 import ./labels { Choices, labels_of }
 import ./lines { Part, session }
@@ -9,6 +9,7 @@ import ./recording { SessionPicker }
 type Short = Int where 0 <= it <= 30
 type Wobble = Int where -7 <= it <= 7
 type Instant = Int where -10 <= it <= 300
+type Begins = Int where 0 <= it <= 300
 type Steps = List<(Short, Wobble)> where it.size <= 12  // the audio and the change in offset
 data Gap { media: Instant, at: Instant, duration: Short, packets: Short }
 type Gaps = List<Gap> where it.size <= 6
@@ -78,6 +79,16 @@ fn plain_row(a: Int, b: Int, take text: Text) -> Row {
   row(Ratio { over: a }, Ratio { over: b }, text)
 }
 
+// Returns a row as it's counted from the recording's start, or none if it was over by then.
+fn Row.counted(self, begins: Int?) -> Row? {
+  time = begins else return self
+  start = Ratio { ..@start, over: @start.over - time * @start.under }
+  end = Ratio { ..@end, over: @end.over - time * @end.under }
+  if start.over >= 0 { return row(start, end, @text) }
+  if end.over <= 0 { return none }
+  row(Ratio { over: 0 }, end, @text)
+}
+
 type Millis = Decimal(3)
 
 fn shown(hundredths: Int) -> Millis { Millis(0.01) * hundredths }
@@ -120,9 +131,21 @@ fn placed(anchors: [(Int, Int)], media: Int, own: Int) -> Ratio {
   Ratio { over: own }
 }
 
-fn segment_rows(drawn: Drawn, number: Int, join: Int, least: Int) -> List<Row> {
+// Words the audio that a piece puts at the recording's start or later.
+fn recorded_audio(a: (Int, Int), b: (Int, Int), begins: Int?) -> Text {
+  (early, late) = if a.1 < b.1 { (a, b) } else { (b, a) }
+  if begins is some(time) and early.1 < time < late.1 {
+    over = early.0 * (late.1 - time) + late.0 * (time - early.1)
+    cut = Millis.from_ratio(over, 100 * (late.1 - early.1), :half_even) else never
+    return "{min(cut, shown(late.0))} to {max(cut, shown(late.0))}"
+  }
+
+  "{shown(a.0)} to {shown(b.0)}"
+}
+
+fn segment_rows(drawn: Drawn, number: Int, join: Int, least: Int, begins: Int?) -> List<Row> {
   (anchors, title) = (drawn.anchors(), "{drawn.name()}: segment {number}")
-  var rows = divide(anchors).map(piece => {
+  var rows = divide(anchors).filter_map(piece => {
     (a, b) = (piece[0], piece[piece.size - 1])
     detail = if piece.size == 2 and slips(a, b) {
       "slipped {if moved(a, b) < 0 { "-" } else { "+" }}{shown(moved(a, b).abs())} s"
@@ -130,7 +153,7 @@ fn segment_rows(drawn: Drawn, number: Int, join: Int, least: Int) -> List<Row> {
       "speed {Ratio { over: 100 * (b.0 - a.0), under: b.1 - a.1 }.text()}"
     }
 
-    plain_row(a.1, b.1, "{title}, audio {shown(a.0)} to {shown(b.0)}, {detail}")
+    plain_row(a.1, b.1, "{title}, audio {recorded_audio(a, b, begins)}, {detail}").counted(begins)
   })
 
   if not (drawn.has_start and drawn.has_end) and not drawn.markers(number).is_empty() {
@@ -149,11 +172,12 @@ fn segment_rows(drawn: Drawn, number: Int, join: Int, least: Int) -> List<Row> {
     last = group.max_by(gap => gap.media + gap.duration) else panic("no group is empty")
     from = placed(anchors, group[0].media, group[0].at)
     to = placed(anchors, last.media + last.duration, last.at + last.duration)
+    lost = row(from, to, "{drawn.name()}: lost {totals(group)}").counted(begins) else continue
     if group.sum(gap => gap.duration) >= least {
-      rows.push(row(from, to, "{drawn.name()}: lost {totals(group)}"))
+      rows.push(lost)
     } else {
       brief.extend(group)
-      if brief_at is none { brief_at = lesser(from, to) }
+      if brief_at is none { brief_at = lost.start }
     }
   }
 
@@ -189,13 +213,17 @@ test "the labels are the model's, in any order of the markers" (
   segments: Segments,
   join: Short,
   least: Short,
+  from: Begins,
   seed: u32,
 ) {
+  begins: Int? = each(none, from)
   var markers = List<Text>()
-  var rows = away_rows("ann", segments, least) + away_rows("bo", segments, least)
+  var rows = (away_rows("ann", segments, least) + away_rows("bo", segments, least)).filter_map(
+    away => away.counted(begins)
+  )
   for index, drawn in segments {
     markers.append(drawn.markers(index + 1))
-    rows.append(segment_rows(drawn, index + 1, join, least))
+    rows.append(segment_rows(drawn, index + 1, join, least, begins))
   }
 
   var rng = random.new(seed), picker = SessionPicker.new(none)
@@ -204,7 +232,7 @@ test "the labels are the model's, in any order of the markers" (
   recording = picker.recording else panic("there's a session")
 
   rows.sort_by(row => (row.start.value(), row.end.value(), row.text[..]))
-  expect labels_of(recording, Choices { join: 10ms * join, min: 10ms * least })
-      .map(label => label.line())
+  choices = Choices { join: 10ms * join, min: 10ms * least, from: begins.map(time => 10ms * time) }
+  expect labels_of(recording, choices).map(label => label.line())
     == rows.map(row => "{row.start.text()}\t{row.end.text()}\t{row.text}\n")
 }

@@ -77,13 +77,17 @@ fn add_guest(
       labels.push(piece_label(title, piece.kind, stretch, choices.from))
     }
 
-    losses = losses_of(segment.dropouts, choices.join, choices.min)
+    losses = losses_of(segment.dropouts, choices.join, choices.min, burst => {
+      (one, other) = ends_of(burst, anchors, pieces)
+      is_over(one, other, choices.from)
+    })
+
     for burst in losses.long {
-      labels.push(loss_label("{name}: lost", burst, anchors, pieces))
+      labels.push(loss_label("{name}: lost", burst, anchors, pieces, choices.from))
     }
 
     if losses.brief is some(burst) {
-      label = loss_label("{title}, brief losses", burst, anchors, pieces)
+      label = loss_label("{title}, brief losses", burst, anchors, pieces, choices.from)
       labels.push(Label { ..label, end: label.start })
     }
   }
@@ -123,14 +127,24 @@ fn spanning(one: Place, other: Place, from: Duration?, take text: Text) -> Label
   Label { start: start.since(from), end: end.since(from), text }
 }
 
-fn loss_label(title: Str, burst: Burst, anchors: [Anchor], pieces: [Piece]) -> Label {
-  Burst { first, furthest, duration, packets } = burst
-  spanning(
+// Returns where a burst's first and last audio go. A slip may put the last before the first.
+fn ends_of(burst: Burst, anchors: [Anchor], pieces: [Piece]) -> (Place, Place) {
+  Burst { first, furthest, .. } = burst
+  (
     place_of(anchors, pieces, first.media) else Place(first.at),
     place_of(anchors, pieces, furthest.end()) else Place(furthest.at + furthest.duration),
-    none,
-    "{title} {in_seconds(duration)} s, packets {packets}",
   )
+}
+
+fn loss_label(
+  title: Str,
+  burst: Burst,
+  anchors: [Anchor],
+  pieces: [Piece],
+  from: Duration?,
+) -> Label {
+  (one, other) = ends_of(burst, anchors, pieces)
+  spanning(one, other, from, "{title} {in_seconds(burst.duration)} s, packets {burst.packets}")
 }
 
 fn piece_label(title: Str, kind: Kind, stretch: Stretch, from: Duration?) -> Label {

@@ -246,3 +246,33 @@ test "the largest numbers are exact at a cut too" {
   expect printed(backward, choices)
     == ["0.000000→2.000000→ann: segment 1, audio 0.000 to 1.000, slipped -3458764513820.541 s"]
 }
+
+test "a brief loss in the sound check isn't counted, and doesn't hide those in the recording" {
+  markers = ann.runs(0, 60)
+    + [ann.dropout(10, 10, 0.02, 1), ann.dropout(20, 20, 0.04, 2), ann.dropout(30, 30, 0.08, 4)]
+  (from, label) = each(
+    (10s, "0.000000→0.000000→ann: segment 1, brief losses 0.140 s, packets 7"),
+    (10.02s, "9.980000→9.980000→ann: segment 1, brief losses 0.120 s, packets 6"),
+    (20.03s, "0.000000→0.000000→ann: segment 1, brief losses 0.120 s, packets 6"),
+    (20.04s, "9.960000→9.960000→ann: segment 1, brief losses 0.080 s, packets 4"),
+  )
+  expect loss_lines(markers, Choices { from }) == [label]
+  expect loss_lines(markers, Choices { from: 30.08s }).is_empty()
+}
+
+test "a brief loss that a slip puts before the recording is left out, even if it's later audio" {
+  markers = anchored([(0, 0), (10, 10), (12, 6), (22, 16)])
+    + [ann.dropout(9, 9, 0.02, 1), ann.dropout(13, 7, 0.04, 2), ann.dropout(20, 14, 0.08, 4)]
+  expect loss_lines(markers, Choices { from: 8s })
+    == ["1.000000→1.000000→ann: segment 1, brief losses 0.100 s, packets 5"]
+}
+
+test "a loss is under way if half a microsecond is left, and is moved before it's rounded" {
+  // It ends at 1.1000005.
+  markers = anchored([(0, 0), (4, 2)]) + [ann.dropout(2, 1, 0.200001, 10)]
+  expect loss_lines(markers, Choices { from: 1.1s })
+    == ["0.000000→0.000000→ann: lost 0.200 s, packets 10"]
+  expect loss_lines(markers, Choices { from: 1.1s - 1us })
+    == ["0.000000→0.000002→ann: lost 0.200 s, packets 10"]
+  expect loss_lines(markers, Choices { from: 1.1s + 1us }).is_empty()
+}

@@ -13,12 +13,19 @@ spec fn Losses.duration(self) -> Int {
   @long.sum(burst => burst.duration) + (@brief?.duration else 0)
 }
 
-pub fn losses_of(dropouts: [Loss], join: Duration, min: Duration) -> Losses {
-  // No packet is left out or counted twice, and nor is any of the lost time.
-  claim result.packets() == dropouts.sum(loss => loss.packets)
-  claim result.duration() == dropouts.sum(loss => loss.duration)
+// A burst that's over is left out before the brief ones are summed, so it takes none of them along.
+pub fn losses_of(
+  dropouts: [Loss],
+  join: Duration,
+  min: Duration,
+  is_over: fn(Burst) -> Bool,
+) -> Losses {
+  // No other packet is left out or counted twice, and nor is any of the lost time.
+  spec over = bursts_of(dropouts, join).filter(is_over)
+  claim result.packets() + over.sum(burst => burst.packets) == dropouts.sum(loss => loss.packets)
+  claim result.duration() + over.sum(burst => burst.duration) == dropouts.sum(loss => loss.duration)
 
-  bursts = bursts_of(dropouts.sorted_by(loss => (loss.media, loss.duration, loss.at)), join)
+  bursts = bursts_of(dropouts, join).filter(burst => not is_over(burst))
   var losses = Losses {}
   for index, burst in bursts {
     invariant losses.packets() == bursts[..index].sum(done => done.packets)
@@ -37,12 +44,12 @@ pub fn losses_of(dropouts: [Loss], join: Duration, min: Duration) -> Losses {
   losses
 }
 
-fn bursts_of(in_order: [Loss], join: Duration) -> List<Burst> {
-  claim result.sum(burst => burst.packets) == in_order.sum(loss => loss.packets)
-  claim result.sum(burst => burst.duration) == in_order.sum(loss => loss.duration)
+fn bursts_of(dropouts: [Loss], join: Duration) -> List<Burst> {
+  claim result.sum(burst => burst.packets) == dropouts.sum(loss => loss.packets)
+  claim result.sum(burst => burst.duration) == dropouts.sum(loss => loss.duration)
 
   var bursts = List<Burst>()
-  for loss in in_order {
+  for loss in dropouts.sorted_by(loss => (loss.media, loss.duration, loss.at)) {
     if edit bursts.last() is some(burst) and loss.media - burst.furthest.end() <= join.micros() {
       burst.duration += loss.duration
       burst.packets += loss.packets
