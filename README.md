@@ -71,8 +71,9 @@ This prints an Audacity label track, for File > Import > Labels. It opens no por
 | `--guest NAME` | Keep only that track |
 | `--join TIME` | A segment's dropouts share a label if there's at most this much audio between them: 500ms by default |
 | `--min TIME` | The shortest loss or absence to get a label of its own: 100ms by default |
+| `--from TIME` | The place on the timeline where your recording begins, such as `5m2s`, or `0s`. Labels then count from there |
 
-Each line has a start, an end and a text, with tabs between, and they're sorted in that order. Times are on the shared timeline. Numbers are rounded only as they're printed, with ties to even, and control characters in names become spaces.
+Each line has a start, an end and a text, with tabs between, and they're sorted in that order. Times are on the shared timeline, less any `--from`. Numbers are rounded only as they're printed, with ties to even, and control characters in names become spaces.
 
 A segment's *anchors* are its start, its end and its alignments strictly between. Each puts its `media` at its `at`.
 
@@ -86,6 +87,15 @@ A segment's *anchors* are its start, its end and its alignments strictly between
 | `ann: segment 1 is incomplete` | The segment lacks its start or its end, as it does after a crash or while it's still going on. This and the next two are at 0 |
 | `markers dropped: 12` | The total of the session's overflows, whatever `--guest` is |
 | `unreadable lines: 1` | How many of the session's lines aren't whole markers, whatever `--guest` is. Lines before the first session are ignored |
+
+With `--from`, no time is below zero:
+
+- Whatever began before that time and was over by then gets no label, and isn't counted in `brief losses`.
+- A clip or slip that's under way is cut there. It gives only the audio that's left, with the `speed` or slip of the whole.
+- A loss or an absence that's under way begins at 0, and a loss keeps its totals. `--min` judges each by the whole.
+- The three labels that tell of missing markers stay at 0, even for a segment from before your recording.
+
+A `--from` after the session's end isn't an error, and nor is a `--guest` who had left by then.
 
 The exit code is 1 if the file can't be read or has no session, and 2 for a bad option, a mix with the server's options, or a session or guest that isn't there. Either way, it says why and prints no labels. It's also 1 if the labels can't be written.
 

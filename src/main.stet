@@ -1,5 +1,5 @@
 // drift-logger --track NAME PORT RATE... --out FILE [--window TIME] [--host HOST]
-// drift-logger --labels FILE [--session N] [--guest NAME] [--join TIME] [--min TIME]
+// drift-logger --labels FILE [--session N] [--guest NAME] [--join TIME] [--min TIME] [--from TIME]
 //
 // Each track has a task, which gives its RTP and RTCP packets to a Track. Another saves markers.
 import cli
@@ -148,6 +148,7 @@ fn main() -> u8 {
       guest: options.guest,
       join: options.join else default_join,
       min: options.min else default_min,
+      from: options.from,
     }
 
     return print_labels(file.path(), options.session, choices)

@@ -579,6 +579,134 @@ test "a session that crashed keeps its labels, and its damage stays out of the n
   })
 }
 
+fn write_drifting_show() {
+  write_markers([
+    lines.session,
+    lines.ann.start(2),
+    lines.ann.dropout(100.01, 102, 0.2, 10),
+    lines.ann.dropout(450.045, 452, 0.2, 10),
+    lines.ann.end(600.06, 602, lost: 20),
+  ])
+}
+
+test "--from moves the labels, cuts a clip that's under way and drops a loss that's over" {
+  scenarios.run(main, autostart: false, () => {
+    write_drifting_show()
+    expect_labels("--from 1.5s", [
+      "0.500000→600.500000→ann: segment 1, audio 0.000 to 600.060, speed 1.000100",
+      "100.500000→100.699980→ann: lost 0.200 s, packets 10",
+      "450.500000→450.699980→ann: lost 0.200 s, packets 10",
+    ])
+
+    expect_labels("--from 5m2s", [
+      "0.000000→300.000000→ann: segment 1, audio 300.030 to 600.060, speed 1.000100",
+      "150.000000→150.199980→ann: lost 0.200 s, packets 10",
+    ])
+  })
+}
+
+test "--from cuts a slip, which still says how far the whole slipped" {
+  scenarios.run(main, autostart: false, () => {
+    ann = lines.ann
+    write_markers([
+      lines.session,
+      ann.start(0),
+      ann.alignment(1, 1),
+      ann.alignment(5, 8),
+      ann.end(6, 9),
+    ])
+    expect_labels("--from 4.5s", [
+      "0.000000→3.500000→ann: segment 1, audio 3.000 to 5.000, slipped +3.000 s",
+      "3.500000→4.500000→ann: segment 1, audio 5.000 to 6.000, speed 1.000000",
+    ])
+
+    expect_labels("--from 8s", [
+      "0.000000→1.000000→ann: segment 1, audio 5.000 to 6.000, speed 1.000000",
+    ])
+  })
+}
+
+test "--from keeps the first part of a slip that goes backward, and sorts by the new times" {
+  scenarios.run(main, autostart: false, () => {
+    ann = lines.ann
+    write_markers([
+      lines.session,
+      ann.start(0),
+      ann.alignment(10, 10),
+      ann.alignment(12, 6),
+      ann.end(22, 16),
+    ])
+    expect_labels("--from 8s", [
+      "0.000000→2.000000→ann: segment 1, audio 10.000 to 11.000, slipped -6.000 s",
+      "0.000000→2.000000→ann: segment 1, audio 8.000 to 10.000, speed 1.000000",
+      "0.000000→8.000000→ann: segment 1, audio 14.000 to 22.000, speed 1.000000",
+    ])
+  })
+}
+
+test "a loss that's under way at --from keeps its totals" {
+  scenarios.run(main, autostart: false, () => {
+    write_markers([
+      lines.session,
+      lines.ann.start(0),
+      lines.ann.dropout(10, 10, 0.06, 3),
+      lines.ann.dropout(10.56, 10.56, 0.04, 2),
+      lines.ann.end(60, 60, lost: 5),
+    ])
+
+    expect_labels("--from 10.5s", [
+      "0.000000→0.100000→ann: lost 0.100 s, packets 5",
+      "0.000000→49.500000→ann: segment 1, audio 10.500 to 60.000, speed 1.000000",
+    ])
+
+    expect_labels("--from 10.6s", [
+      "0.000000→49.400000→ann: segment 1, audio 10.600 to 60.000, speed 1.000000",
+    ])
+  })
+}
+
+test "--from may be in an absence, after a guest has left, or after the session" {
+  scenarios.run(main, autostart: false, () => {
+    write_markers(
+      [lines.session]
+        + lines.ann.runs(0, 2)
+        + lines.Part { segment: 2 }.runs(8, 20)
+        + lines.Part { track: "bo" }.runs(3, 7)
+    )
+
+    expect_labels("--from 7.95s", [
+      "0.000000→0.050000→ann: away",
+      "0.050000→12.050000→ann: segment 2, audio 0.000 to 12.000, speed 1.000000",
+    ])
+
+    expect_labels(each("--from 7.95s --guest bo", "--from 1h"), [])
+  })
+}
+
+test "--from takes a time of zero or more, and needs --labels" {
+  scenarios.run(main, autostart: false, () => {
+    write_drifting_show()
+    expect_labels(each("", "--from 0s"), [
+      "2.000000→602.000000→ann: segment 1, audio 0.000 to 600.060, speed 1.000100",
+      "102.000000→102.199980→ann: lost 0.200 s, packets 10",
+      "452.000000→452.199980→ann: lost 0.200 s, packets 10",
+    ])
+
+    expect_refusal(
+      "--labels show.jsonl --from {each("-1s", "noon")}",
+      2,
+      "--from has to be a length of time",
+    )
+    expect_refusal(
+      "--from {each("1s", "0s")} --track ann 5004 48000 --out markers.jsonl",
+      2,
+      "--from need --labels",
+    )
+    expect read_file("markers.jsonl") is none
+    expect run_command("--help").stdout.contains("--from TIME")
+  })
+}
+
 test "labels can be made while a server is writing, and don't disturb it" {
   with_server(() => {
     for index in 0..100 {

@@ -25,12 +25,14 @@ pub data Options {
   guest: Text?,  // the only track to label
   join: Duration?,  // the most audio between dropouts that share a label (500ms by default)
   min: Duration?,  // the shortest loss or absence to get its own label (100ms by default)
+  from: Duration?,  // where on the session's timeline your recording begins, to count labels from
 }
   where @labels is none
       or (@tracks.is_empty() and @out is none and @window is none and @host is none),
     "--labels can't be used with --track, --out, --window or --host",
-    @labels is not none or (@session is none and @guest is none and @join is none and @min is none),
-    "--session, --guest, --join and --min need --labels",
+    @labels is not none
+      or (@session is none and @guest is none and @join is none and @min is none and @from is none),
+    "--session, --guest, --join, --min and --from need --labels",
     @labels is not none or @out is not none, "--out is needed",
     @labels is not none or not @tracks.is_empty(), "give at least one --track",
     has_distinct_names(@tracks), "each track needs a name of its own"

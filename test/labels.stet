@@ -35,7 +35,11 @@ fn check(program: system.Setting, shape: Str, label_count: Int, marker_at: fn(In
   for index in reverse 1..=marker_count { file.add(marker_at(index)) }
   io.save("markers.jsonl", file, durable: false)
 
-  command = exec.any_program(program, ["--labels", "markers.jsonl"])
+  count_labels(program, shape, [], label_count)
+}
+
+fn count_labels(program: system.Setting, shape: Str, options: List<Text>, label_count: Int) {
+  command = exec.any_program(program, ["--labels", "markers.jsonl"] + options)
   labels = exec.output(command, timeout: time_limit, max_output_bytes: 256 << 20)
   if labels.count("\n") != label_count { panic("{shape} gave {labels.count("\n")} labels") }
 }
@@ -46,6 +50,9 @@ fn main() {
   check(program, "dropouts among clips", marker_count, index => {
     if index % 2 == 0 { zigzag(index / 2) } else { dropout(Seconds(1) * (index / 2)) }
   })
+
+  // The same file's later half has a cut clip, 249,999 more, 249,999 losses and the warning.
+  count_labels(program, "the later half of those", ["--from", "250000.5s"], marker_count / 2)
 
   check(program, "lone anchors", 2 * marker_count - 1, index => {
     alignment(index, 1, Seconds(1) * index)
