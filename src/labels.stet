@@ -25,6 +25,12 @@ pub data Choices {
   from: Duration? = none,  // where the recording begins. Unlike 0s, none keeps times below zero.
 }
 
+spec fn has_no_negative_time(labels: [Label]) -> Bool {
+  every label in labels {
+    not label.start.is_negative() and not label.end.is_negative()
+  }
+}
+
 // Returns the labels in the order that they're printed.
 pub fn labels_of(recording: Recording, choices: Choices) -> List<Label> {
   // A session's damage is always told, whatever is chosen.
@@ -32,6 +38,9 @@ pub fn labels_of(recording: Recording, choices: Choices) -> List<Label> {
   claim if recording.unreadable > 0 {
     result.has(warning("unreadable lines: {recording.unreadable}"))
   }
+
+  // Nothing is labeled before the recording begins.
+  claim choices.from is none or has_no_negative_time(result)
 
   var labels = List<Label>()
   if recording.dropped > 0 { labels.push(warning("markers dropped: {recording.dropped}")) }
@@ -60,6 +69,10 @@ fn add_guest(
   claim (old labels).is_prefix_of(labels)
   claim every number, segment in segments {
     if segment.start is none or segment.end is none { labels.has(incomplete_label(name, number)) }
+  }
+
+  claim if choices.from is not none and has_no_negative_time(old labels) {
+    has_no_negative_time(labels)
   }
 
   var covered = List<(Int, Int)>()

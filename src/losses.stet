@@ -25,12 +25,15 @@ pub fn losses_of(
   claim result.packets() + over.sum(burst => burst.packets) == dropouts.sum(loss => loss.packets)
   claim result.duration() + over.sum(burst => burst.duration) == dropouts.sum(loss => loss.duration)
 
-  bursts = bursts_of(dropouts, join).filter(burst => not is_over(burst))
+  bursts = bursts_of(dropouts, join)
   var losses = Losses {}
   for index, burst in bursts {
-    invariant losses.packets() == bursts[..index].sum(done => done.packets)
-    invariant losses.duration() == bursts[..index].sum(done => done.duration)
+    invariant losses.packets() + bursts[..index].filter(is_over).sum(done => done.packets)
+      == bursts[..index].sum(done => done.packets)
+    invariant losses.duration() + bursts[..index].filter(is_over).sum(done => done.duration)
+      == bursts[..index].sum(done => done.duration)
 
+    if is_over(burst) { continue }
     if burst.duration >= min.micros() {
       losses.long.push(burst)
     } else if edit losses.brief is some(brief) {

@@ -13,5 +13,7 @@ pub fn Stretch.error(self, anchor: Anchor) -> i128 {
 
 // Returns the audio that it puts at a place. That's multiplied by `length`, so that it's exact.
 pub fn Stretch.media_at(self, at: Int) -> i128 {
+  claim result == @first.media * (@last.at - at) + @last.media * (at - @first.at)
+
   i128(@first.media) * @length() + i128(at - @first.at) * @audio()
 }
