@@ -127,9 +127,11 @@ Each proof is about one step of a packet's or a marker's way, and holds for ever
 | 5. Wall clocks | A constant error changes neither offset nor drift. Whatever a report's wall time is, it moves the track earlier by at most 0.1% of the time since the last, unless the report really came sooner. Nor does it put the track later than the last 11 reports do by more than that, unless it tells of a stall and comes about that much later. There a segment's first report may count as late as it really came, since it may be from a mute. A slow report never moves the newest packet, if that overtook it, to after the packet came | That the right offsets are kept from one report to the next, that stalls are followed, that a report and a packet are given the right media times, and the values of drift and jumps |
 | 6. Strays | No datagram makes the RTP or RTCP parser panic. With nothing else in doubt, a packet that skips others and comes over half a window early is only set aside | All other strays, and what becomes of one that's set aside. Outside the parsers, arithmetic and indexes are checked at run time |
 | 7. Saving | A marker joins the backlog or, if that's full, is counted in an `overflow` marker. Lines that are taken from the backlog are added to the file, or kept to be tried again before any more are taken | That every marker reaches the backlog, that saves are retried, that failed and hung ones are logged, and the exit code |
-| 8. Lost packets in labels | A segment's joined and brief losses add up to just the packets and the duration of its dropouts | That every dropout is read into its segment, that each total is printed once, which dropouts share a label, and where it goes |
-| 9. Clips and slips | A segment's anchors are in order of `media`. Its clips and slips follow on from the first anchor to the last, with a slip just where the rule puts one. That a clip puts each anchor within 20 ms is checked on every call | Which markers are anchors, that a cut is needed and is at the worst anchor, and the times and text that are printed |
+| 8. Lost packets in labels | A segment's joined and brief losses add up to just the packets and the duration of its dropouts, apart from the losses that are judged to be over | That each loss is judged by its own places and `--from`, that every dropout is read into its segment, that each total is printed once, which dropouts share a label, and where it goes |
+| 9. Clips and slips | A segment's anchors are in order of `media`. Its clips and slips follow on from the first anchor to the last, with a slip just where the rule puts one. That a clip puts each anchor within 20 ms is checked on every call | Which markers are anchors, that a cut is needed and is at the worst anchor, which ones `--from` drops or cuts, and the times and text that are printed |
 | 10. Damage | If a session's overflows or unreadable lines were counted, its labels give the count, whatever is chosen. Labeling a guest tells of each segment that lacks its start or end | The counting, that each chosen guest is labeled, an end that counts packets which no dropout has, and the printing |
+| 11. No time below zero | With `--from`, no label starts or ends below zero, and rounding takes no time below it | That the option reaches the labels, and the printing |
+| 12. Exactly earlier | Counting a place from a time makes it exactly that much earlier, or 0 if it was before. Two places are judged to be over just if one is before that time and neither is after it. Before it's scaled and rounded, the audio at a cut is just what an even stretch puts there | That each label uses those steps on the right places, which end of its audio is cut, and the rounding |
 
 Reading the right fields from a header is only tested. The tests use generated networks and senders, a simulated machine, and real sockets. Labels are compared with a slow model, and their order, their rounding and `away` are only tested.
 
@@ -139,4 +141,4 @@ By hand, 200 guests at 50 packets a second took a tenth of a core and 5 MB. A fl
 
 A datagram goes through these files in src/: `inlet` (sockets), `track`, `rtp` or `rtcp`, `source` (restarts) and `bypassed` (packets that no segment has), `segment` (markers), `stream` (strays) with `delay` (stalls) and `counters` (wraps), and `reorder` (the window) or `alignment`. `marker` is the format, and `marker_file` saves it.
 
-For labels, `label_command` gives the file's lines to `recording` (one session's segments). `labels` words and sorts what it gets from `losses` (joining) and `placing` (clips and slips), which uses `stretch`, `hulls` (the worst anchor) and `place` (exact times).
+For labels, `label_command` gives the file's lines to `recording` (one session's segments). `labels` words and sorts what it gets from `losses` (joining) and `placing` (clips and slips), which uses `stretch`, `hulls` (the worst anchor) and `place` (exact times, and counting them from `--from`).
