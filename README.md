@@ -116,24 +116,32 @@ The exit code is 1 if the file can't be read or has no session, and 2 for a bad 
 
 ## What's proved, and what's tested
 
-Each proof is about one step of a packet's or a marker's way, and holds for every input to that step. The rules are those in NOTES.md.
+The rules are those in NOTES.md. Each proof covers one step that a packet or a marker goes through, so no rule is proved from end to end. These gaps are shared:
 
-| Rule | Proved | Where the proof stops, and tests take over |
+- **Choosing the segment.** The proofs about packets hold within one segment, and those that carry on from it. That a packet goes to the right one, and when a silence or a goodbye ends one, are only tested. So it isn't proved that a packet which one segment received is never marked lost by another.
+- **A marker's times.** There are proofs of how far a report can move `offset`, but none that a marker's `at`, `media` or `duration` is right. The proofs about labels take the markers as they find them.
+- **Reading and printing.** It's only tested that headers, options and marker files are read rightly, and that labels are worded, sorted, rounded and printed rightly.
+
+REVIEWS.md has known bugs in these gaps.
+
+Below, a packet is *on schedule* if its timestamp is within 5 s of where the server's clock puts it. One that surprises the server is *in doubt* until another bears it out. A change of over 5 s in delay is *undecided* until it's known whether it was a stall.
+
+| Rule | Proved | Only tested |
 |-|-|-|
-| 1. Wraps | A counter is read as the sender's true count, if that's within half a cycle of the latest. So a stream gives its next packet the true place, if the timestamp is within 5 s of schedule, and that packet opens no gap | A stream with a packet in doubt, with a gap still open a whole cycle back, or whose timestamp has gone back to before the end of a lost gap |
-| 2. The window | A stream recognizes a packet that it's awaiting, if its timestamp is between its neighbors' and both counters are within half a cycle. It never gives up on a packet before its window has passed, after it has believed it, while it's in doubt, or twice. With nothing in doubt, a window opens no sooner than the packet that skips ahead. In its first window, it recognizes up to 100 packets that the first overtook, if they're on schedule and of 1 ms or more | That `--window` reaches each track, that the sockets are emptied in time, that a packet is given to the right stream, or remembered if it wasn't, when a window opens if a packet is in doubt, and that a doubted one is counted in the end |
-| 3. Dropouts | Every packet between a stream's first and its last has come, is awaited or was given up on, and a stream goes on through a change in delay. Each gap that's given up on gets one marker, with its count and first sequence number, or is held while such a change is undecided. Only a shutdown ends a segment with a gap still open before its end. An outage of under 32,767 packets, of 1 ms or more each, is recognized on rule 1's terms. So is a packet whose counters carry on, whenever it comes, if fewer than 64 changes are undecided | A marker's times and segment, a segment's totals, which packet lengths a stream has seen, and whether a change was a stall |
-| 4. Restarts | A packet extends a stream only if its counters carry on from the highest or from one in doubt, or if it skips at most 100 packets plus one for each millisecond and is within 5 s of schedule. While a change in delay is undecided, such a packet may instead carry on from before the change, or be within 5 s of the old schedule in a stall's 10 s. A restart's segment is placed by its own packets alone. No new segment keeps an earlier one's reports, and one that it turns down doesn't move it. The first report that it's offered leaves it within 100 ms of where its packets put it | That the other packets go on to make a new segment, the place of one after a change in delay, counters that go back, which reports are turned down, and how far a later one from before the restart can move it |
-| 5. Wall clocks | A constant error changes neither offset nor drift. Whatever a report's wall time is, it moves the track earlier by at most 0.1% of the time since the last, unless the report really came sooner. Nor does it put the track later than the last 11 reports do by more than that, unless it tells of a stall and comes about that much later. There a segment's first report may count as late as it really came, since it may be from a mute. A slow report never moves the newest packet, if that overtook it, to after the packet came | That the right offsets are kept from one report to the next, that stalls are followed, that a report and a packet are given the right media times, and the values of drift and jumps |
-| 6. Strays | No datagram makes the RTP or RTCP parser panic. With nothing else in doubt, a packet that skips others and comes over half a window early is only set aside | All other strays, and what becomes of one that's set aside. Outside the parsers, arithmetic and indexes are checked at run time |
-| 7. Saving | A marker joins the backlog or, if that's full, is counted in an `overflow` marker. Lines that are taken from the backlog are added to the file, or kept to be tried again before any more are taken | That every marker reaches the backlog, that saves are retried, that failed and hung ones are logged, and the exit code |
-| 8. Lost packets in labels | A segment's joined and brief losses add up to just the packets and the duration of its dropouts, apart from the losses that are judged to be over | That each loss is judged by its own places and `--from`, that every dropout is read into its segment, that each total is printed once, which dropouts share a label, and where it goes |
-| 9. Clips and slips | A segment's anchors are in order of `media`. Its clips and slips follow on from the first anchor to the last, with a slip just where the rule puts one. That a clip puts each anchor within 20 ms is checked on every call | Which markers are anchors, that a cut is needed and is at the worst anchor, which ones `--from` drops or cuts, and the times and text that are printed |
-| 10. Damage | If a session's overflows or unreadable lines were counted, its labels give the count, whatever is chosen. Labeling a guest tells of each segment that lacks its start or end | The counting, that each chosen guest is labeled, an end that counts packets which no dropout has, and the printing |
-| 11. No time below zero | With `--from`, no label starts or ends below zero, and rounding takes no time below it | That the option reaches the labels, and the printing |
-| 12. Exactly earlier | Counting a place from a time makes it exactly that much earlier, or 0 if it was before. Two places are judged to be over just if one is before that time and neither is after it. Before it's scaled and rounded, the audio at a cut is just what an even stretch puts there | That each label uses those steps on the right places, which end of its audio is cut, and the rounding |
+| 1. A wrap isn't a gap | A counter is read as the sender's true count, if that's within half a cycle of the latest. So the next packet, if it's on schedule, gets its true place and opens no gap | Wraps while a packet is in doubt, while one from a whole cycle back is still awaited, or after the timestamp has gone back to before a dropout's end |
+| 2. A packet within its window isn't lost | A packet is never given up on before its window has passed, after it was accepted, while it's in doubt, or twice. An awaited packet is recognized if its timestamp is between its neighbors', and both counters are within half a cycle. With nothing in doubt, its window opens no sooner than a later packet comes. In a segment's first window, up to 100 packets that the first overtook are recognized, if they're on schedule and last 1 ms or more | That the sockets are emptied in time, when a window opens if a packet is in doubt, and that a packet in doubt is counted in the end |
+| 3. Each missing packet is marked once | Every packet between the first and the last has come, is awaited or was given up on, even across a change in delay. Each gap that's given up on gets one marker, with its count and first sequence number, or waits for an undecided change. Only a shutdown ends a segment while one of its packets is awaited. Until a segment ends, a packet is recognized if it's on schedule after an outage of under 32,767 packets of 1 ms or more. So is one whose counters carry on, however late, if under 64 changes are undecided. Both have rule 1's exceptions | That such a packet is then accepted, a segment's totals, how long its packets are, and whether a change was a stall |
+| 4. A restart begins afresh | A packet extends a segment only if its counters carry on, or if it's on schedule and skips at most 100 packets plus one for each millisecond. While a change is undecided, that may be judged from before the change. A restart's segment is placed by its own packets, and inherits no report that an earlier one used. A report that it turns down doesn't move it, and the first that it's offered leaves it within 100 ms of where its packets put it | That the other packets make a new segment, counters that go back, where a segment goes after a change in delay, which reports are turned down, and how far a second report from before the restart can move it |
+| 5. A wrong wall clock does no harm | A constant error changes neither `offset` nor `drift`. Whatever a report's wall time is, it lowers `offset` by at most 0.1% of the time since the last report, unless it really came sooner. Nor does it put `offset` more than that above what the last 11 reports give, unless it tells of a stall and comes about that much later. (A segment's first report may be from a mute, so it may count as late as it came.) A report that the newest packet is seen to have overtaken can't move that packet to after it came | That the right offsets are kept from one report to the next, that stalls are followed, seeing that a report was overtaken, and the values of `drift` and `jump` |
+| 6. Strays do no harm | No datagram crashes the RTP or RTCP parser. With nothing else in doubt, a packet that skips others and is over half a window early is only put in doubt | All other strays, what becomes of one in doubt, and that no other code crashes |
+| 7. No marker is dropped untold | A marker that's queued for saving is kept or, if the queue is full, counted in an `overflow` marker. Lines that leave the queue are added to the file, or kept to be tried again before any others | That every marker is queued, that saves are retried, that failed and hung ones are logged, and the exit code |
+| 8. Labels count each lost packet once | A segment's joined and brief losses add up to just the packets and the duration of its dropouts, less those that are left out as over by `--from` | Which are left out, which dropouts share a label, and that each total gets one label, in the right place |
+| 9. Clips and slips cover the audio | They follow on from a segment's first anchor to its last, in order of `media`, with a slip just where the rule puts one. That a clip puts each anchor within 20 ms is checked on every call | Which markers are anchors, that a clip is cut only when it must be and at the worst anchor, and which ones `--from` drops or cuts |
+| 10. Labels tell of missing markers | Any overflows or unreadable lines that were counted get their label, whatever the options. So does each segment that lacks its start or end, if its guest is labeled | The counting, that each chosen guest is labeled, and an end that counts packets which no dropout has |
+| 11. No time is below zero with `--from` | No label starts or ends below zero, even once it's rounded | Nothing but the shared gaps |
+| 12. `--from` moves the audio exactly | Taking `--from` off a place moves it by exactly that much, or to 0 if it was earlier. Something counts as over just if one of its ends is before `--from` and neither is after. Before rounding, the audio at a cut is what an even stretch puts there | That each label goes through those steps with the right places, and which end of its audio is cut |
 
-Reading the right fields from a header is only tested. The tests use generated networks and senders, a simulated machine, and real sockets. Labels are compared with a slow model, and their order, their rounding and `away` are only tested.
+The tests use generated networks and senders, a simulated machine, and real sockets. Labels are compared with a slow model, and `away` is only tested.
 
 By hand, 200 guests at 50 packets a second took a tenth of a core and 5 MB. A flood of 200,000 packets a second at one track cost another track no packets. Labeling a million markers took 1 to 5 s, and up to 400 MB.
 
