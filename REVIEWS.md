@@ -52,3 +52,55 @@ README.md or NOTES.md names or implies each of these. I tried them, and they cou
 - **Other kinds of packet.** A key that's held for 7 s gives an `away`. A repair stream gets a clip of its own, and what it repaired is still lost. So is a packet of payload type 77 with its marker bit set.
 - **`--from` can hide a loss in the recording** (NOTES.md's second question). On the anchors of the ticket's case 3, a dropout of audio 7.5 to 12.5 gets no label with `--from 8s`, though audio 8 to 11 is labeled as in the recording.
 - **Moving the marker file during a show** isn't logged. Later markers go to a new file with no session, which `--labels` refuses.
+
+## 2027-01-06, at 4320e2a
+
+The code is as it was for the review above. I read it all, and looked mostly at where audio is placed when two things go wrong close together. I played about 30 shows to the built server over UDP, among them overlapping restarts, a crowd of identifiers, empty and 65,507-byte datagrams, a wrong `RATE` and `--window 0s`. I also tried odd hosts, times and outputs, names that aren't UTF-8, a port in use and `nohup`, and found nothing wrong with those options.
+
+A copy of `Track` with a simulated clock got 7,260 shows with jitter and drifting clocks. Each had up to two of: a freeze, a skip in the timestamp, a corrected wall clock, a silence, an outage, a stall and a restart. None panicked. In 60, four or more alignments were over 100 ms from the true time after the trouble was over. Of those, 38 had a freeze and a correction, which NOTES.md allows for, and the other 22 had a freeze with a skip or a long stall, as bugs 2 and 3 do. I didn't follow up each one. Lost packets added up in every show, except some in which a restart followed an outage. Three shows of three hours each were placed rightly throughout.
+
+### Bugs
+
+Each was seen on the built program, with default options. Packets, reports and times are as in the review above. After a freeze, later packets and reports are sent that much later, with the true wall time.
+
+**1. If the delay changes by 60 ms at a freeze, most of a minute of audio is placed seconds early.**
+- Input: packets 0 to 3999, of which 2100 to 2109 are lost. The sender freezes for 3 s after packet 739. Everything takes 100 ms to come before the freeze, and 40 ms after it, as it might when a phone changes network.
+- Right: the first report after the freeze gives an `offset` of about 4.04, and the loss is at about 46.04. NOTES.md says that stalled audio is moved by the first report that comes about that much later. This one tells of 3 s, and comes 2.94 s later, as does every packet. README.md gives two reasons for a `jump` that leaves `offset` alone, a reset clock and a slow report, and neither applies. If the delay stays at 100 ms, that report does move the audio.
+- Seen: `jump` is -3, but `offset` stays at 1.1 for 11 reports. The labels have one clip, `audio 0.000 to 65.000, speed 1.000000`, whose last 50 s are 2.94 s early. The loss is at 43.1, and `slipped +2.940 s` is at audio 65 to 70, where nothing happened.
+- A delay that goes from 100 ms to 160 ms does the same, though README.md's slow report may be read to excuse that.
+
+**2. A freeze before the first report is missed for over a minute, if that report is caught in a stall.**
+- Input: packets 0 to 4249, of which 2100 to 2109 are lost. There's no report before packet 0. The sender freezes for 2 s after packet 99. All that's sent from 7 s to 14 s comes at 14 s, in order.
+- Right: `offset` is 3.0 from the report at 28 s, and the loss is at 45.0. NOTES.md says that if the audio stalled too, the next report after the stall's 10 s moves it. It does just that if there's a report before packet 0.
+- Seen: `offset` is 1.0 until the report at 83 s, and no marker has a `jump`. One clip has audio 0 to 75, the loss is at 43.0, and `slipped +2.000 s` is at audio 75 to 80.
+
+**3. A freeze that comes one report after a skip in the timestamp is only partly followed.**
+- Input: packets 0 to 4249, of which 2100 to 2109 are lost. Add 1 s to every timestamp from packet 600 on, in reports too. The sender freezes for 3 s after packet 899. The delay is steady, and the wall clock is true.
+- Right: the report at 24 s has `media` 21 and `at` 24.0, and the loss is at 46.0. It tells of 3 s and comes just 3 s later, so bug 1's rule applies. A freeze after packet 1099 is followed at once.
+- Seen: it has `jump` -3 and `at` 22.0. The labels say `slipped +1.000 s`, put audio 21 to 71 and the loss 2 s early, and then have a false `slipped +2.000 s`.
+
+**4. A restart loses its first seconds, and their dropouts, if the old run's last packets are still coming.**
+- Input: packets 0 to 449 come on time, and 450 to 499 come 80 ms apart from 10 s, so the last is 3 s late. At 11 s ann restarts with the same identifier, sequence number 30000 and timestamp 1,000,000,000. The new run's packets 0 to 749 come on time, except that 50 to 74 are lost.
+- Right: segment 2 starts at 11.0 with sequence number 30000, and has 15 s of audio and a dropout of 25 packets at 12.0. It gives just that if the identifier is new. NOTES.md says that such a restart waits for the old counters to go quiet, but not that its audio is left out meanwhile.
+- Seen: segment 2 starts at 13.94 with sequence number 30147, and has `lost` 0. The labels say `away` from 11.0 to 13.94, while 122 of her packets came on time, and then put `audio 0.000` at 13.94. An editor who began her new recording there would have all of it 2.94 s late.
+
+**5. After a restart with the same counters, one loss can hide the later ones.**
+- Input: ann is already sending when the server starts, so it gets her packets 500 to 1499 from 1 s. At 33 s she restarts with the same identifier and counters, and sends 0 to 1499. Of those, 495 to 504, 800 to 849 and 1200 to 1299 are lost.
+- Right: segment 2 has three dropouts, with 160 packets in all (rule 3). It does if the first loss is 485 to 494. README.md's limit is for the same counters within 5 s, and these come 42 s later. The review above lists such restarts as a gap, but this case is outside that limit.
+- Seen: one dropout of 5 packets, and `received` 1495 where 1340 came. The losses of 1 s and 2 s get no marker or label.
+
+**6. A stranger's 1,024 datagrams shut a guest out for five minutes.**
+- Input: 256 identifiers begin 20 ms apart, from 1 s. Each sends packets 0 and 1, a goodbye at 40 ms, and at 100 ms a packet with sequence number 30000 and timestamp 1,000,000,000. Then it's silent. ann talks from 30 s to 320 s.
+- Right: her segment starts at 30.0, as it does without each one's last packet. NOTES.md says that a source either makes way for a new one or, in a crowd, is dropped after 5 s and a window of silence. Rule 6 applies too.
+- Seen: it starts at 301.12, and her first 271 s are labeled `away`. The log does count the packets that were ignored.
+
+### Gaps for the owner to decide
+
+README.md or NOTES.md names or implies each of these, and the review above doesn't have them. I saw each on the built program. The likeliest are first.
+
+- **A freeze after the last report.** The sender freezes for 4 s, talks for 4.6 s and says goodbye. That audio, its loss and the end are all 4 s early, in a clip of `speed 1.000000` with no slip.
+- **A report that runs ahead in a mute.** If its timestamp counts the mute, but the packets then resume where they stopped, the next 3 s of audio and a loss in them are 4 s early. They're inside a clip, and the slip is labeled after them.
+- **Late first packets, with no reports.** If the first is 2 s late and they catch up within a second, the whole segment stays 1.39 s late.
+- **A crash can leave labels that look complete.** With `--window 10s`, a server that was killed 8 s after a guest's return left no marker of it. No marker ends a session, so `--labels` gives no warning.
+- **A wrong `RATE` isn't logged.** With 8000 for 48000, a show of 20 s began with a clip of 60 s at `speed 1.000000`, and a loss of 2 s was labeled as 12 s.
+- **The server's own loss is put down to the guest.** A server that was suspended for 60 s, as by Ctrl-Z, gave `lost 9.620 s, packets 481` and logged nothing. 10 s did no harm.
