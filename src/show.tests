@@ -1,6 +1,9 @@
 // Plays a made-up show to a track, for the tests.
-import ./marker { Dropout, Marker, SegmentStart }
+import ./labels { Choices, labels_of }
+import ./lines
+import ./marker { Aligned, Dropout, Marker, SegmentStart }
 import ./packets
+import ./recording { SessionPicker }
 import ./stream { Settings }
 import ./track { Track }
 
@@ -29,6 +32,11 @@ pub fn Sender.report(self, index: Int) -> List<u8> {
   packets.sender_report(@ssrc, @clock + @packet_time * index, @timestamp_of(index))
 }
 
+// Returns the sender as it goes on once its media clock has stood still for a time.
+pub fn Sender.after_freeze(self, time: Duration) -> Sender {
+  Sender { ..self, start: @start + time, clock: @clock + time }
+}
+
 pub data Show { arrivals: List<(Duration, List<u8>)> = [], window: Duration = window }
 
 pub fn Show.add(edit self, at: Duration, take datagram: List<u8>) { @arrivals.push((at, datagram)) }
@@ -42,6 +50,14 @@ pub fn Show.send(edit self, sender: Sender, from: Int, to: Int, delay: Duration 
 
 pub fn Show.report(edit self, sender: Sender, index: Int, delay: Duration = 0s) {
   @add(sender.start + sender.packet_time * index + delay, sender.report(index))
+}
+
+// The same as `send`, with a report just before every 250th packet.
+pub fn Show.talk(edit self, sender: Sender, from: Int, to: Int, delay: Duration = 0s) {
+  for index in from..to {
+    if index % 250 == 0 { @report(sender, index, delay) }
+    @send(sender, index, index + 1, delay)
+  }
 }
 
 // Returns the markers, once the track has been stopped `linger` after the last arrival. The track
@@ -77,3 +93,18 @@ pub fn outline(markers: [Marker]) -> List<Text> {
 }
 
 pub fn brief(time: marker.Seconds) -> Text { time.text().without_trailing_zeros() }
+
+pub fn alignments(markers: [Marker]) -> List<Aligned> {
+  markers.filter_map(marker => if marker is :alignment(aligned) { aligned } else { none })
+}
+
+// Returns the labels that an editor would get.
+pub fn labeled(markers: [Marker]) -> List<Text> {
+  var picker = SessionPicker.new(none)
+  picker.add_line(lines.session)
+  for marker in markers { picker.add_line(marker.line()) }
+  recording = picker.recording else panic("there's a session")
+  labels_of(recording, Choices {}).map(label => {
+    "{brief(label.start.rounded())} to {brief(label.end.rounded())} {label.text}"
+  })
+}
