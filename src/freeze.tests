@@ -1,5 +1,5 @@
 // A guest whose audio freezes for a few seconds, while their wall clock goes on.
-import ./marker { seconds }
+import ./marker { Seconds, seconds }
 import ./show { Sender, Show, alignments, brief, labeled, outline }
 
 const ann = Sender { start: 1s }
@@ -32,4 +32,51 @@ test "a corrected wall clock isn't a freeze because the delay grows a little" {
   markers = show.play()
   expect alignments(markers).all(aligned => aligned.offset == 1.1)
   expect outline(markers).has("1 lost 10 at 43.1")
+}
+
+// With its change in delay, a longer freeze may be over 5 s, which begins a fresh segment.
+type FreezeMillis = Int where 60 <= it <= 3900
+type Percent = Int where -100 <= it <= 100
+
+// How far the delay may change at a freeze, in the ticket's words.
+fn leeway_at(freeze: Duration) -> Duration {
+  if freeze < 100ms { freeze / 2 } else if freeze < 200ms { 50ms } else { freeze / 4 }
+}
+
+// Returns the offsets after a freeze. Until then, everything takes 1 s to come, so the offset is 2.
+fn offsets_after(freeze: Duration, change: Duration) -> List<Seconds> {
+  var show = Show {}
+  show.talk(ann, 0, 490, 1s)
+  show.talk(ann.after_freeze(freeze), 490, 3300, 1s + change)
+  alignments(show.play())[2..].map(aligned => aligned.offset)
+}
+
+test "audio moves by its freeze, and never to after its report, if the delay is about the same" (
+  freeze_ms: FreezeMillis,
+  percent: Percent,
+) {
+  freeze = 1ms * freeze_ms
+  change = leeway_at(freeze) * percent / 100
+  moved = seconds(2s + freeze + min(change, 0s))
+  expect offsets_after(freeze, change) == List.filled(11, moved) + [seconds(2s + freeze + change)]
+}
+
+test "a larger change in delay takes 12 reports" (freeze_ms: FreezeMillis) {
+  freeze = 1ms * freeze_ms
+  change = (leeway_at(freeze) + 1ms) * each(-1, 1)
+  expect offsets_after(freeze, change)
+    == List.filled(11, Seconds(2)) + [seconds(2s + freeze + change)]
+}
+
+test "a slow report whose packets are on time is no freeze, whatever its wall clock says" (
+  error_ms: FreezeMillis,
+  percent: Percent,
+) {
+  error = 1ms * error_ms
+  var show = Show {}
+  show.talk(ann, 0, 500)
+  show.send(ann, 500, 750)
+  delay = error + leeway_at(error) * percent / 100
+  show.report(Sender { ..ann, clock: ann.clock + error }, 500, delay)
+  expect alignments(show.play()).map(aligned => aligned.offset) == [1, 1, 1]
 }
