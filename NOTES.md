@@ -38,9 +38,9 @@
 - A goodbye ends its segment after a quiet window, and is forgotten if packets keep coming, even late ones. Two packets that come after that begin another, even if they're only late.
 - A report is ignored if it has no wall time, is no newer than the last, or is over 5 s from its segment's schedule and didn't come with a change in delay.
 - A report that comes within 10 s of a stall's first late packet can't move the segment later. If the audio stalled too, the next report after that does.
-- A correction within 0.1% of the time between reports passes for drift, and can move the track that much for 12 reports. A forward one passes for stalled audio if the report and the packets are all late by about that much, until the next quick report.
+- A correction within 0.1% of the time between reports passes for drift, and can move the track that much for 12 reports.
 - A correction that's too small to be a jump doesn't move `offset`, but is counted in `drift`.
-- Audio that stalls is moved by the first report that comes about that much later. A report from a mute that has the last packet's timestamp leaves that to the next one. If the wall clock was corrected in the same interval, that takes 12 reports.
+- Audio that stalls is moved by the first report that comes about that much later than the quickest of the last 11. A report from a mute that has the last packet's timestamp leaves that to the next one. If the wall clock was corrected in the same interval, that takes 12 reports.
 - A report is surprising if it puts the audio over 100 ms earlier than any packet and the current offset do, or is a segment's first and puts it over 100 ms later. It's ignored unless the report before it was surprising too. A stray report that causes no surprise shows a jump, and can misplace the segment until the next true one.
 - At a shutdown, a segment ends before any packets whose window is still open.
 - A track follows up to 256 identifiers. Beyond that, the oldest that hasn't sent two packets which go together makes way for a new one. Once 128 have sent two, a source is dropped after 5 s and a window of silence.

@@ -65,13 +65,15 @@ spec fn Alignment.is_in_range(self, reading: Reading) -> Bool {
 
 pub spec fn is_modest(time: Duration) -> Bool { -(1 << 55) <= time.micros() <= 1 << 55 }
 
-// Whether the wall clock is ahead of the audio, by within 50 ms of how late the audio has become.
+// Whether the wall clock is ahead of the audio, and the audio has become that late, to within a
+// quarter or 50 ms.
 spec fn Alignment.is_borne_out(self, reading: Reading) -> Bool {
   stall = @stall - ((reading.media - @latest.media) - (reading.wall_time - @latest.wall_time))
   seen = reading.arrival - reading.media
   own = @latest.arrival - @latest.media + @unseen_stall(reading)
-  max(stall, @stall) > 0s
-    and any kept in @kept_offsets(reading) + [own] { (seen - kept - stall).abs() <= 50ms }
+  max(stall, @stall) > 0s and any kept in @kept_offsets(reading) + [own] {
+    (seen - kept - stall).abs() <= max(50ms, stall / 4)
+  }
 }
 
 pub fn Alignment.add(edit self, reading: Reading) -> Outcome {
@@ -133,13 +135,16 @@ fn Alignment.shift(edit self, by: Duration) {
   for edit offset in @earlier { offset += by }
 }
 
+// Returns how far the delay may change at a stall, either way, and still bear the stall out.
+fn margin_for(stall: Duration) -> Duration { max(stall / 4, min(max_wobble, stall / 2)) }
+
 // A wall clock that's set forward looks like audio that stalled, but only a stall makes the audio
-// come that much later. If it's later still, the network is slow, and the next reading decides.
-// It also decides if the audio may be that late, but hasn't resumed yet.
+// come about that much later. If it's later still, the network is slow, and the next reading
+// decides. It also decides if the audio may be that late, but hasn't resumed yet.
 // Audio that skips ahead needs no such test, since its own readings are then the quickest.
 fn Alignment.settle_stall(edit self, reading: Reading) {
   late = reading.offset() - (@earlier.min() else reading.offset())
-  margin = min(max_wobble, @stall / 2)
+  margin = margin_for(@stall)
   if @stall > 0s and @stall - margin <= late <= @stall + margin {
     @shift(@stall)
     @stall = 0s
