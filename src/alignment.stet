@@ -66,13 +66,13 @@ spec fn Alignment.is_in_range(self, reading: Reading) -> Bool {
 pub spec fn is_modest(time: Duration) -> Bool { -(1 << 55) <= time.micros() <= 1 << 55 }
 
 // Whether the wall clock is ahead of the audio, and the audio has become that late, to within a
-// quarter or 50 ms.
+// quarter or 50 ms. A step that passes for drift isn't taken off the stall before it's quartered.
 spec fn Alignment.is_borne_out(self, reading: Reading) -> Bool {
   stall = @stall - ((reading.media - @latest.media) - (reading.wall_time - @latest.wall_time))
   seen = reading.arrival - reading.media
   own = @latest.arrival - @latest.media + @unseen_stall(reading)
   max(stall, @stall) > 0s and any kept in @kept_offsets(reading) + [own] {
-    (seen - kept - stall).abs() <= max(50ms, stall / 4)
+    (seen - kept - stall).abs() <= max(50ms, max(stall, @stall) / 4)
   }
 }
 
