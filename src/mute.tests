@@ -1,0 +1,81 @@
+// A guest who stops sending audio for a while, but goes on sending reports.
+import ./marker { Marker, Seconds }
+import ./packets
+import ./show { Sender, Show, alignments, labeled, outline }
+
+const ann = Sender { start: 1s }
+
+// Ann talks until 15.8 s, and loses ten packets at 15 s.
+fn before_mute() -> Show {
+  var show = Show {}
+  show.talk(ann, 0, 700)
+  show.talk(ann, 710, 740)
+  show
+}
+
+// Returns Ann as she'd go on at this time, if her media clock had stopped with her audio.
+fn going_on_at(time: Duration) -> Sender { ann.after_freeze(time - 15.8s) }
+
+const labels_before: List<Text> = [
+  "1 to 15.8 ann: segment 1, audio 0.000 to 14.800, speed 1.000000",
+  "15 to 15.2 ann: lost 0.200 s, packets 10",
+]
+
+test "reports from a mute leave the end in place, if the media clock has stopped" {
+  var show = before_mute()
+  for time in [20s, 25s, 30s] { show.report(going_on_at(time), 740) }
+  show.add(31s, packets.goodbye(ann.ssrc))
+
+  markers = show.play()
+  expect markers.last() is some(:segment_end(end)) and end.media == 14.8 and end.at == 15.8
+  expect labeled(markers) == labels_before
+  expect alignments(markers).map(aligned => aligned.media) == [0, 5, 10, 14.8]
+}
+
+test "so they do if the guest comes back in a fresh segment" {
+  var show = before_mute()
+  for time in [20s, 25s, 30s] { show.report(going_on_at(time), 740) }
+  show.talk(going_on_at(35.8s), 740, 1740)
+  expect labeled(show.play())
+    == labels_before + [
+      "15.8 to 35.8 ann: away",
+      "35.8 to 55.8 ann: segment 2, audio 0.000 to 20.000, speed 1.000000",
+    ]
+}
+
+test "a mute inside a segment moves only the audio after it" {
+  var show = before_mute()
+  show.report(going_on_at(20s), 740)
+  show.talk(going_on_at(20.4s), 740, 1500)
+
+  markers = show.play()
+  expect alignments(markers).any(aligned => aligned.media == 15 and aligned.offset == 5.6)
+  expect labeled(markers)
+    == labels_before + [
+      "15.8 to 20.6 ann: segment 1, audio 14.800 to 15.000, slipped +4.600 s",
+      "20.6 to 35.6 ann: segment 1, audio 15.000 to 30.000, speed 1.000000",
+    ]
+}
+
+// Ann's media clock keeps running, this much too fast, and she reports every 5 s from 20 s.
+fn Show.run_on(edit self, last: Duration, delay: Duration, ppm: Int) {
+  for step in 0..=(last - 20s) / 5s {
+    sent = 20s + 5s * step
+    media = sent - 1s + (sent - 15.8s) * ppm / 1_000_000
+    timestamp = ann.timestamp + u32(media.micros() * 48 / 1000)
+    @add(sent + delay, packets.sender_report(ann.ssrc, ann.clock + (sent - 1s), timestamp))
+  }
+}
+
+test "reports from a mute leave the end in place, if they're slow or the media clock drifts" {
+  (last, delay, ppm, leaves) =
+    each((95s, 2s, 0, 98s), (290s, 0s, -300, 291s), (290s, 0s, 300, 291s))
+  var show = before_mute()
+  show.run_on(last, delay, ppm)
+  show.add(leaves, packets.goodbye(ann.ssrc))
+
+  markers = show.play()
+  expect outline(markers).last() == "1 ends at 15.8: goodbye"
+  expect labeled(markers) == labels_before
+  expect alignments(markers).size == last / 5s
+}
