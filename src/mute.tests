@@ -79,3 +79,86 @@ test "reports from a mute leave the end in place, if they're slow or the media c
   expect labeled(markers) == labels_before
   expect alignments(markers).size == last / 5s
 }
+
+// What a report from a mute says of the media clock. One that runs may be off by some milliseconds.
+type Error = Int where -300 <= it <= 300
+type MediaClock = at_last_packet | at_end | running(Error)
+
+type Percent = Int where 0 <= it <= 100
+type DelayMillis = Int where 0 <= it <= 3000
+type WallMillis = Int where -4000 <= it <= 4000
+data Muted { when: Percent, delay: DelayMillis, clock: MediaClock, wall_error: WallMillis }
+type MutedReports = List<Muted> where it.size <= 15
+
+// Ann talks until 4 s, with a loss at 3.5 s. It all takes 150 ms to come, so a report can be
+// quicker.
+fn short_talk(window: Duration) -> Show {
+  var show = Show { window }
+  show.talk(ann, 0, 125, 150ms)
+  show.talk(ann, 135, 150, 150ms)
+  show
+}
+
+// It's sent from 4.4 s on, and by the time given.
+fn Muted.sent(self, by: Duration) -> Duration { 4.4s + (by - 4.4s) * @when / 100 }
+
+fn Show.report_muted(edit self, report: Muted, by: Duration) {
+  sent = report.sent(by)
+  media = match report.clock {
+    :at_last_packet => 2.98s
+    :at_end => 3s
+    :running(error) => sent - 1s + 1ms * error
+  }
+
+  wall_time = ann.clock + (sent - 1s) + 1ms * report.wall_error
+  datagram = packets.sender_report(ann.ssrc, wall_time, ann.timestamp + u32(48 * media.ms()))
+  @add(sent + 1ms * report.delay, datagram)
+}
+
+test "whatever a last mute's reports say, they change no label and no other marker" (
+  reports: MutedReports,
+  says_goodbye: Bool,
+) {
+  var show = short_talk(each(200ms, 10s))
+  if says_goodbye { show.add(20s, packets.goodbye(ann.ssrc)) }
+  expected = show.play(linger: 11s)
+  by = each(8s, 16s)
+  for report in reports { show.report_muted(report, by) }
+
+  markers = show.play(linger: 11s)
+  expect markers.filter(marker => marker is not :alignment(_))
+    == expected.filter(marker => marker is not :alignment(_))
+  expect labeled(markers) == labeled(expected)
+}
+
+// Returns where the loss's marker and its label put it.
+fn places_of_loss(markers: [Marker]) -> (Seconds?, Text?) {
+  (
+    markers.filter_map(marker => if marker is :dropout(gap) { gap.at } else { none }).first(),
+    labeled(markers).first_where(label => label.contains("lost")),
+  )
+}
+
+test "whatever a mute's reports say, the audio before it stays put when the guest goes on" (
+  reports: MutedReports,
+  has_clock_stopped: Bool,
+) {
+  var show = short_talk(each(200ms, 10s))
+  show.report(ann.after_freeze(300ms), 150, 150ms)
+  for report in reports {
+    // These can't be told from a report that's sent as she goes on, and NOTES.md says so.
+    is_at_end = (report.sent(7.5s) + 1ms * report.delay - 8.15s).abs() <= 30ms
+      or (report.wall_error > 0 and report.delay > 0)
+    if not is_at_end { show.report_muted(report, 7.5s) }
+  }
+
+  // She goes on at 8 s.
+  if has_clock_stopped {
+    show.talk(ann.after_freeze(4s), 150, 800, 150ms)
+  } else {
+    show.talk(Sender { ..ann, sequence: ann.sequence - 200 }, 350, 800, 150ms)
+  }
+
+  expect places_of_loss(show.play(linger: 11s))
+    == (Seconds(3.65), "3.65 to 3.85 ann: lost 0.200 s, packets 10")
+}
