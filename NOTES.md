@@ -17,6 +17,7 @@
 10. Labels never look complete when markers are known to be missing.
 11. With `--from`, no label has a time below zero.
 12. The audio in my recording is placed exactly `--from` earlier than it is without that option.
+13. What happens during a mute never moves the audio before it.
 
 ## Other rules
 - A packet's window opens when a later packet arrives.
@@ -41,6 +42,9 @@
 - A correction within 0.1% of the time between reports passes for drift, and can move the track that much for 12 reports.
 - A correction that's too small to be a jump doesn't move `offset`, but is counted in `drift`.
 - Audio that stalls is moved by the first report that comes about that much later than the quickest of the last 11. A report from a mute that has the last packet's timestamp leaves that to the next one. If the wall clock was corrected in the same interval, that takes 12 reports.
+- A mute is a pause of over 100 ms in the packets, or in their timestamps, that lost packets don't account for. A report that's within a packet's length and 10 ms of either end, as one that's sent with a goodbye may be, isn't from the mute. Nor is a slow one whose wall time puts it at the mute's end.
+- A report that's ahead of its audio waits for it, for up to 1 s after it's due, and is otherwise taken to be from a mute. Over 1,024 don't wait.
+- A mute's first marker gives the `offset` of the audio before it, and its later ones follow only drift. If the guest goes on, the mute's reports place the new audio until the next report, but no later than its packets came.
 - A report is surprising if it puts the audio over 100 ms earlier than any packet and the current offset do, or is a segment's first and puts it over 100 ms later. It's ignored unless the report before it was surprising too. A stray report that causes no surprise shows a jump, and can misplace the segment until the next true one.
 - At a shutdown, a segment ends before any packets whose window is still open.
 - A track follows up to 256 identifiers. Beyond that, the oldest that hasn't sent two packets which go together makes way for a new one. Once 128 have sent two, a source is dropped after 5 s and a window of silence.

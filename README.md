@@ -49,9 +49,11 @@ A segment's markers all have `track`, `segment` (1, 2, … in each track) and `a
 
 - **`offset`** is `at` minus `media`: where to put the segment's start so that this instant lines up. The quickest of the last 12 reports ties the audio to the timeline, where a report counts as no slower than a packet that overtook it, and a guest's wall clock only measures the drift between them. So the clock may be set wrong, or corrected, but the guest's one-way network delay stays in the offset. `sender_time` is what their clock said, in case you trust it. Until the first report, a segment is placed by when its first packets came. A report that's at odds with the packets by over 100 ms may be from before a restart, so it takes a second one to move the segment.
 - **`drift`** is how much the audio has gained on the guest's wall clock since the first report, and **`drift_ppm`** is its rate, given once the reports span 4 s. Above zero, the track runs fast and comes out too long.
-- **`jump`** appears when the audio and the wall clock part by over 50 ms (and 0.1%) between two reports. If `offset` moved too, the track slipped. If it didn't, the guest's clock was reset, or the delay changed too much to tell and a later report will. Drift is measured afresh from there. A jump in every report suggests a wrong `RATE`.
+- **`jump`** appears when the audio and the wall clock part by over 50 ms (and 0.1%) between two reports. If `offset` moved too, the track slipped. If it didn't, the guest was muted, their clock was reset, or the delay changed too much to tell and a later report will. Drift is measured afresh from there. A jump in every report suggests a wrong `RATE`.
 
 A *freeze* stops a guest's audio while their wall clock goes on. A report that tells of one is believed if it comes about that much later, which is within a quarter of the freeze, either way. For a freeze of under 200 ms, it's within 50 ms or half the freeze, whichever is less. The audio then moves by the freeze, but never to after the report came. A slow report whose packets are on time moves nothing.
+
+In a *mute*, a guest sends reports but no audio. Those reports get markers, up to a second late, but leave the earlier audio, its losses and the segment's end in place.
 
 A guest's counters *carry on* if the identifier is the same, the sequence number goes forward by under 32,768, and the timestamp goes forward by just those packets' length, or by more but no more than the time that passed. When they carry on across a change of over 5 s in delay:
 
@@ -108,6 +110,7 @@ The exit code is 1 if the file can't be read or has no session, and 2 for a bad 
 - Receiver reports, source descriptions, feedback and reports' packet counts, which are skipped. So are payload types, contributing sources and header extensions: a track has one clock rate.
 - Telling a long stall from a sender that froze. Packets that stay over 5 s late for over 10 s begin a fresh segment, which is placed late if only the network was at fault. When they catch up all at once, that begins another.
 - Telling a freeze from a corrected wall clock, if the delay changes too. A freeze with a larger change in delay than is allowed above takes 12 reports to follow. A forward correction that comes with a like slowdown passes for a freeze, until the next quick report.
+- A freeze that only a mute's reports tell of. The audio between the freeze and the mute stays early.
 - Restarts that keep their identifier and have counters that aren't random. With the very same counters within 5 s, the new packets pass for duplicates, so their losses go unmarked and the audio is early until a report. With a timestamp that keeps time, a new sequence number can pass for a dropout with too many `packets`. With a timestamp within 5 s, a report that leads the new packets can move the old segment's end. The other way around, packets that are over 5 s late and go back into a segment can pass for such a restart, and some that the segment had can then be marked lost.
 - Outages of over 32,767 packets, which need packets under 10 ms. One may begin a fresh segment in place of a dropout, or have its `packets` count short by whole cycles of 65,536.
 - Key presses (RFC 4733) that are held for over 5 s. One begins a fresh segment or, if audio is sent beside it, causes false dropouts.
@@ -150,6 +153,6 @@ By hand, 200 guests at 50 packets a second took a tenth of a core and 5 MB. A fl
 
 ## The code
 
-A datagram goes through these files in src/: `inlet` (sockets), `track`, `rtp` or `rtcp`, `source` (restarts) and `bypassed` (packets that no segment has), `segment` (markers), `stream` (strays) with `delay` (stalls) and `counters` (wraps), and `reorder` (the window) or `alignment`. `marker` is the format, and `marker_file` saves it.
+A datagram goes through these files in src/: `inlet` (sockets), `track`, `rtp` or `rtcp`, `source` (restarts) and `bypassed` (packets that no segment has), `segment` (markers), `stream` (strays) with `delay` (stalls), `silence` (mutes) and `counters` (wraps), and `reorder` (the window) or `alignment` and `placement` (which audio a report moves). `marker` is the format, and `marker_file` saves it.
 
 For labels, `label_command` gives the file's lines to `recording` (one session's segments). `labels` words and sorts what it gets from `losses` (joining) and `placing` (clips and slips), which uses `stretch`, `hulls` (the worst anchor) and `place` (exact times, and counting them from `--from`).

@@ -2,6 +2,8 @@
 import ./marker { Marker, Seconds }
 import ./packets
 import ./show { Sender, Show, alignments, labeled, outline }
+import ./stream { Settings }
+import ./track { Track }
 
 const ann = Sender { start: 1s }
 
@@ -161,4 +163,76 @@ test "whatever a mute's reports say, the audio before it stays put when the gues
 
   expect places_of_loss(show.play(linger: 11s))
     == (Seconds(3.65), "3.65 to 3.85 ann: lost 0.200 s, packets 10")
+}
+
+test "a mute's report is known for one, even if it's slower or quicker than the packets around it" {
+  (packet_delay, report_delay) = each((0s, 600ms), (4.3s, 0s))
+  var show = Show {}
+  for (from, to) in [(0, 700), (710, 740)] { show.send(ann, from, to, packet_delay) }
+  for index in [0, 250, 500] { show.report(ann, index) }
+  show.report(going_on_at(20s), 740, report_delay)
+  show.send(going_on_at(20.4s), 740, 800, packet_delay)
+  expect labeled(show.play()).has("15 to 15.2 ann: lost 0.200 s, packets 10")
+}
+
+test "a mute's reports still place the audio after it, until the next report" {
+  var show = before_mute()
+  show.report(going_on_at(20s), 740)
+  for (from, to) in [(740, 744), (746, 750)] { show.send(going_on_at(20.4s), from, to) }
+  expect outline(show.play()).last_items(2) == ["1 lost 2 at 20.08", "1 ends at 20.2: shutdown"]
+}
+
+test "a mute's slow reports or drift leave no slip when the guest goes on" {
+  (last, delay, ppm) = each((95s, 2s, 0), (290s, 0s, -300), (290s, 0s, 300))
+  var show = before_mute()
+  show.run_on(last, delay, ppm)
+
+  // She goes on 3 s after her last report, and her next may be slow too.
+  start = last + 3s
+  media = start - 1s + (start - 15.8s) * ppm / 1_000_000
+  timestamp = ann.timestamp + u32(media.micros() * 48 / 1000)
+  again = Sender { sequence: 1740, timestamp, start, clock: ann.clock + (start - 1s) }
+  show.send(again, 0, 400)
+  if each(false, true) { show.report(again, 100, delay) }
+
+  markers = show.play()
+  expect not labeled(markers).any(label => label.contains("slipped"))
+  expect markers.last() is some(:segment_end(end))
+    and (end.at - marker.seconds(start + 8s)).abs() <= 0.003
+}
+
+test "a report isn't from a mute because its packets were lost, or it's the last thing sent" {
+  resumed = ann.after_freeze(3s)
+  var show = Show {}
+  show.talk(ann, 0, 600)
+  show.send(resumed, 600, 740)
+  match each(0..3) {
+    0 => show.send(resumed, 770, 800)
+    1 => show.send(resumed, 740, 750)
+    else => show.send(resumed, 740, 751)
+  }
+
+  show.report(resumed, 750)
+  expect alignments(show.play()).last()?.offset == 4
+}
+
+test "a loss across a change in delay doesn't let a mute's report move the end" {
+  var show = before_mute()
+  show.report(going_on_at(20s), 740)
+  show.send(going_on_at(35.8s), 750, 1500)
+  expect outline(show.play()).has("1 ends at 16: restart")
+}
+
+test "a mute's marker waits 1 s for audio, or less if a flood of others is behind it" {
+  var track = Track.new("ann", Settings { clock_rate: 48_000, window: 200ms })
+  for index in 0..50 { track.receive(ann.packet(index), 1s + 20ms * index) }
+  track.receive(ann.report(0), 2s)
+  _ = track.advance(2s)
+
+  for ticks in 0..1030 {
+    track.receive(Sender { ..ann, timestamp: ann.timestamp + u32(ticks) }.report(100), 3s)
+  }
+
+  expect track.advance(4s).size == 6
+  expect track.advance(4.03s).size == 1024
 }

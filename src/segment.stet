@@ -2,12 +2,16 @@
 // segment's timing is kept here, so none of it can outlive the segment.
 import ./alignment { Alignment, Reading, is_modest }
 import ./marker { Aligned, Dropout, EndReason, Marker, Seconds, SegmentEnd, SegmentStart, seconds }
+import ./placement { Placement }
 import ./reorder { Gap, Point }
 import ./rtcp { SenderReport }
-import ./stream { Stream }
+import ./stream { Sighting, Stream }
 
 // How far from its own packets a report can place a segment, and still cause no surprise.
 const max_surprise = 100ms
+
+// Only a flood has this many reports waiting for their audio.
+const max_waiting = 1024
 
 // Collects one track's markers, and numbers its segments.
 pub type Journal { pub readonly track: Text, segment_count: Int = 0, markers: List<Marker> = [] }
@@ -16,12 +20,17 @@ pub fn Journal.new(track: Str) -> Journal { Journal { track } }
 
 pub fn Journal.take_markers(edit self) -> List<Marker> { replace(edit @markers, []) }
 
+// A report whose marker waits until it's known whether the guest was muted.
+data Waiting { report: Sighting, marker: Aligned }
+
 pub type Segment {
   pub readonly stream: Stream,
   number: Int,
-  offset: Duration,  // Adding this to a media time gives its place on the timeline.
+  offset: Duration,  // Adding this to the last report's media time gives its place, as it tells it.
+  placement: Placement,
   alignment: Alignment? = none,
   surprise: Duration? = none,  // the last report's media time, if that report was surprising
+  waiting: Deque<Waiting> = Deque(),
   lost: Int = 0,
   unmarked: List<Gap> = [],  // the lost gaps that wait for a change in delay to be decided
 }
@@ -30,6 +39,7 @@ pub fn Segment.begin(take stream: Stream, ssrc: u32, edit journal: Journal) -> S
   // It's placed by its own packets alone.
   claim result.alignment is none and result.surprise is none
   claim result.offset == (old stream).arrival_offset()
+    and result.placement == Placement.new(result.offset)
 
   offset = stream.arrival_offset()
   announce(stream, offset, ssrc, edit journal)
@@ -75,15 +85,15 @@ fn announce(take stream: Stream, offset: Duration, ssrc: u32, edit journal: Jour
     timestamp: u32.wrap(stream.start().ticks),
   }))
 
-  Segment { stream, number: journal.segment_count, offset }
+  Segment { stream, number: journal.segment_count, offset, placement: Placement.new(offset) }
 }
 
 pub fn Segment.add(edit self, point: Point, now: Duration) { _ = @stream.receive(point, now) }
 
 pub fn Segment.take_recovery(edit self) -> Bool { @stream.take_recovery() }
 
-// Writes an alignment marker, unless the report is stale. Returns false if it isn't this segment's,
-// or may not be.
+// Gives a report an alignment marker, now or soon, unless it's stale. Returns false if it isn't
+// this segment's, or may not be.
 pub fn Segment.align(
   edit self,
   report: SenderReport,
@@ -124,7 +134,7 @@ pub fn Segment.align(
   }
 
   @offset = alignment.offset()
-  journal.markers.push(:alignment(Aligned {
+  marker = Aligned {
     track: journal.track,
     segment: @number,
     at: seconds(@offset + media),
@@ -134,10 +144,43 @@ pub fn Segment.align(
     drift_ppm: alignment.drift_ppm(),
     jump,
     sender_time: report.wall_time,
-  }))
+  }
 
   @alignment = alignment
+  @waiting.push_back(Waiting { report: Sighting { media, arrival, offset: @offset }, marker })
+  @mark_reports(arrival, edit journal)
   true
+}
+
+// Writes the alignment markers that need wait no longer, or all of them if no time is given.
+pub fn Segment.mark_reports(edit self, now: Duration?, edit journal: Journal) {
+  claim identical(self, Segment { ..old self, placement: @placement, waiting: @waiting })
+
+  while @waiting.first()?.report is some(report) {
+    if now is some(time) and @waiting.size <= max_waiting and @stream.may_bear_out(report, time) {
+      break
+    }
+
+    match @stream.doing_at(report) {
+      :talking => @placement.add_talking(report)
+      :muted(mute) => @placement.add_muted(report, mute)
+    }
+
+    Waiting { marker, .. } = @waiting.pop_front() else never
+    offset = @placement.marked
+    journal.markers.push(:alignment(Aligned {
+      ..marker,
+      at: seconds(offset + report.media),
+      offset: seconds(offset),
+    }))
+  }
+
+  oldest = @unmarked.first()?.before else @stream.reorder.settled()
+  @placement.forget_before(@stream.media_time(min(oldest.ticks, @stream.end().ticks)))
+}
+
+fn Segment.offset_at(self, media: Duration) -> Duration {
+  @placement.offset_at(media, @stream.end_offset())
 }
 
 fn Segment.reading(self, media: Duration, wall_time: Moment, arrival: Duration) -> Reading {
@@ -157,9 +200,10 @@ fn Segment.reading(self, media: Duration, wall_time: Moment, arrival: Duration) 
 
 // Returns when a report would have come, had it been as quick as a packet that overtook it. That
 // packet may be a stray, so it can hold the audio where it is, but can't move it earlier.
+// A mute's slow reports haven't moved the audio, so they don't count for where it is.
 fn Segment.soonest(self, media: Duration, arrival: Duration) -> Duration {
   by_packet = @stream.offset_since(media) else return arrival
-  min(arrival, media + max(by_packet, @offset))
+  min(arrival, media + max(by_packet, min(@offset, @placement.marked)))
 }
 
 // Whether it puts the audio much earlier than anything has, or is the first and puts it much later.
@@ -220,7 +264,7 @@ pub fn Segment.mark_held(edit self, lost_by: Duration?, edit journal: Journal) {
     journal.markers.push(:dropout(Dropout {
       track: journal.track,
       segment: @number,
-      at: seconds(@offset + from),
+      at: seconds(@offset_at(from) + from),
       media: seconds(from),
       duration: seconds(to - from),
       packets: gap.size(),
@@ -247,12 +291,16 @@ fn Segment.mark_end(edit self, reason: EndReason, edit journal: Journal) {
   // A segment's last dropouts are marked before its end.
   claim if @stream.undecided_since() is none { @unmarked.is_empty() }
 
+  @mark_reports(none, edit journal)
   @mark_held(none, edit journal)
   media = @stream.settled_time()
+
+  // Packets that were lost across a change in delay end the segment, but go with its last.
+  offset = @offset_at(min(media, @stream.media_time(@stream.end().ticks)))
   journal.markers.push(:segment_end(SegmentEnd {
     track: journal.track,
     segment: @number,
-    at: seconds(@offset + media),
+    at: seconds(offset + media),
     media: seconds(media),
     reason,
     received: @stream.settled_count(),

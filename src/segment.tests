@@ -41,6 +41,14 @@ test "alignment markers are written as README.md describes" {
     (41_008, 5s, 16s),
     (81_008, 70s, 20s),
   ] {
+    while segment.stream.advanced < arrival {
+      Point { position, ticks } = segment.stream.end()
+      segment.add(
+        Point { position: position + 1, ticks: ticks + 160 },
+        segment.stream.advanced + 20ms,
+      )
+    }
+
     report = SenderReport { ssrc: 7, wall_time: Moment.epoch() + wall, timestamp: u32(timestamp) }
     expect segment.align(report, arrival, edit journal)
   }

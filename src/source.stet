@@ -226,6 +226,7 @@ fn Source.mark_dropouts(edit self, now: Duration, edit journal: Journal) {
   @candidates.retain(candidate => not reclaim(edit segment, candidate.packets, edit @bypassed))
   @bypassed.fill_gaps(edit segment)
   catch_up(edit segment, edit @early_reports, edit journal)
+  segment.mark_reports(now, edit journal)
   segment.mark_dropouts(now, edit journal)
 }
 

@@ -6,7 +6,7 @@
 //
 // A stray may fit too. If one that's ahead were believed, the packets up to it would be given up on
 // before they had been sent. So a surprising packet is kept in doubt until another bears it out.
-part delay
+part delay, silence
 
 import ./alignment { is_modest }
 import ./counters { extend_sequence, extend_sequence_up_to, extend_timestamp }
@@ -57,6 +57,7 @@ pub type Stream {
   verdict: Verdict? = none,  // what became of the last one
   has_recovered: Bool = false,  // whether a stall has just ended
   fresh_start: Point? = none,  // the first packet after the last change that was no stall
+  silences: List<Silence> = [],  // the latest, in order
 }
   // A packet that's in doubt lies beyond every gap, so it can't be marked lost meanwhile.
   claim every arrival in @doubted { arrival.point.position > @reorder.last.position }
@@ -98,6 +99,8 @@ pub fn Stream.end(self) -> Point { @changes.first()?.last_before else @reorder.l
 
 fn Stream.highest(self) -> Arrival { Arrival { point: @reorder.last, at: @advanced } }
 
+fn Stream.end_arrival(self) -> Arrival { @changes.first()?.before else @highest() }
+
 // Returns how far into the stream's audio a timestamp is.
 pub fn Stream.media_time(self, ticks: Int) -> Duration { @time_of(ticks - @start().ticks) }
 
@@ -109,6 +112,9 @@ pub fn Stream.offset_since(self, media: Duration) -> Duration? {
   highest = @media_time(@reorder.last.ticks)
   if highest >= media { @advanced - highest } else { none }
 }
+
+// The same, going only by the highest packet before any change in delay that's undecided.
+pub fn Stream.end_offset(self) -> Duration { @offset_by(@end_arrival()) }
 
 fn Stream.offset_by(self, arrival: Arrival) -> Duration {
   arrival.at - @media_time(arrival.point.ticks)
@@ -297,7 +303,7 @@ fn Stream.nearest_point(self, header: Header) -> Point {
 pub fn Stream.report_time(self, timestamp: u32, arrival: Duration) -> Duration? {
   ticks = extend_timestamp(timestamp, @reorder.last.ticks)
   if @changes.first() is some(change) and ticks >= change.first.ticks { return none }
-  highest = @changes.first()?.before else @highest()
+  highest = @end_arrival()
   report = Arrival { point: Point { ..highest.point, ticks }, at: arrival }
   if @lead(highest, report).abs() > max_skew and not @came_with_change(report) { return none }
   @media_time(ticks)
@@ -465,6 +471,7 @@ fn Stream.add(edit self, point: Point, now: Duration) -> Bool {
   if packets > 0 {
     @advanced = now
     @follow_delay(previous)
+    @follow_silence(previous)
   }
 
   @count(Arrival { point, at: now })

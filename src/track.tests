@@ -485,11 +485,18 @@ test "a stray report misplaces a track by 100 ms at most, and only until the nex
 }
 
 test "reports that keep placing audio far from its packets are believed from the second on" {
+  var show = Show {}
+  show.send(ann, 0, 250, delay: 2s)
+  for index in [100, 150, 200] { show.report(ann, index) }
+  expect offsets(show.play()) == [0, 0]
+}
+
+test "if they're from a mute, they get their markers from the second on, and move nothing" {
   (packet_delay, report_delay) = each((2s, 0s), (0s, 2s))
   var show = Show {}
   show.send(ann, 0, 100, packet_delay)
   for index in [100, 150, 200] { show.report(ann, index, report_delay) }
-  expect offsets(show.play()) == [marker.seconds(report_delay), marker.seconds(report_delay)]
+  expect offsets(show.play()) == [marker.seconds(packet_delay), marker.seconds(packet_delay)]
 }
 
 test "old reports never place a restarted source, even if they come after the restart" {
