@@ -55,6 +55,33 @@ test "the server doesn't start if it can't write the file" {
   })
 }
 
+const late_guest = "--track bo 8092 8000 --out markers.jsonl"
+
+fn session_count() -> Int { saved_markers().count(marker => marker is :session(_)) }
+
+test "a second server can't use the marker file until the first has stopped or been killed" {
+  scenarios.run(main, autostart: false, () => {
+    first = start_command("--track ann 8090 48000 --out markers.jsonl")
+    wait(1s)
+    before = read_file("markers.jsonl")
+    second = start_command(late_guest)
+    expect second.wait_for_exit(1s) == 1
+    expect_refusal(late_guest, 1, "another server is using")
+    expect read_file("markers.jsonl") == before
+
+    udp_connect_to("ann", 8090)
+    for index in [0, 1, 3] { send("ann", Sender {}.packet(index)) }
+    wait(1s)
+    expect saved_dropouts() == [("ann", 1002, 1)] and label_texts("markers.jsonl").size == 2
+
+    first.signal(each(:term, :kill))
+    _ = first.wait_for_exit(5s)
+    _third = start_command(late_guest)
+    wait(1s)
+    expect session_count() == 2
+  })
+}
+
 fn saved_dropouts() -> List<(Text, u16, Int)> {
   saved_markers().filter_map(marker => {
     :dropout(gap) = marker else return none
