@@ -4,8 +4,9 @@ import net
 import sim
 import tasks
 import server/scenarios {
-  CommandResult, DiskFault, checkpoint, main_host, power_loss, read_file, run_command, send_sigterm,
-  set_disk_fault, start, start_command, udp_connect_to, wait, write_bytes, write_file,
+  CommandResult, DiskFault, HostProcess, checkpoint, main_host, power_loss, read_file, remove_file,
+  run_command, send_sigterm, set_disk_fault, start, start_command, udp_connect_to, wait,
+  write_bytes, write_file,
 }
 import ./lines
 import ./marker { Marker, Seconds }
@@ -79,6 +80,65 @@ test "a second server can't use the marker file until the first has stopped or b
     _third = start_command(late_guest)
     wait(1s)
     expect session_count() == 2
+  })
+}
+
+// Servers that are started together race for the file.
+type Crowd = Int where 1 <= it <= 3
+type Event = started(Crowd) | stopped | killed
+type Events = List<Event> where it.size <= 6
+
+test "however servers come and go, just one has the marker file, and only it adds a session" (
+  events: Events,
+) {
+  scenarios.run(main, autostart: false, () => {
+    var running = List<HostProcess>(), sessions = 0, port = 8090
+    for event in events {
+      if event is :started(count) {
+        if running.is_empty() { sessions += 1 }
+        for index in 0..count {
+          port += 2
+          name = if index % 2 == 0 { "markers.jsonl" } else { "./markers.jsonl" }
+          running.push(start_command("--track ann {port} 8000 --out {name}"))
+        }
+
+        wait(1s)
+        for server in running {
+          expect (server.exit_code(), server.stdout()) is (none, "ready\n") | (some(1), "")
+        }
+
+        running.retain(server => server.exit_code() is none)
+        expect running.size == 1 and session_count() == sessions
+      } else if running.pop() is some(server) {
+        server.signal(if event is :stopped { :term } else { :kill })
+        _ = server.wait_for_exit(5s)
+      }
+    }
+  })
+}
+
+test "a file that takes the place of one that was removed isn't shared either" {
+  is_first_sooner = each(true, false)
+  scenarios.run(main, autostart: false, () => {
+    first = start_command("--track ann 8090 48000 --out markers.jsonl")
+    wait(1s)
+    udp_connect_to("ann", 8090)
+    remove_file("markers.jsonl")
+    if is_first_sooner {
+      for index in [0, 1] { send("ann", Sender {}.packet(index)) }
+    }
+
+    wait(1s)
+
+    second = start_command(late_guest)
+    wait(1s)
+    for index in [100, 101] { send("ann", Sender {}.packet(index)) }
+    wait(1s)
+    if is_first_sooner {
+      expect second.exit_code() == 1 and session_count() == 0
+    } else {
+      expect saved_markers() is [:session(_)] and first.stderr().contains("another server is using")
+    }
   })
 }
 
