@@ -18,6 +18,7 @@
 11. With `--from`, no label has a time below zero.
 12. The audio in my recording is placed exactly `--from` earlier than it is without that option.
 13. What happens during a mute never moves the audio before it.
+14. Two running servers never share a marker file.
 
 ## Other rules
 - A packet's window opens when a later packet arrives.
@@ -50,6 +51,7 @@
 - A track follows up to 256 identifiers. Beyond that, the oldest that hasn't sent two packets which go together makes way for a new one. Once 128 have sent two, a source is dropped after 5 s and a window of silence.
 - Datagrams that are malformed or crowded out are counted in the log, at most every 10 s.
 - Markers are saved ten times a second, and a failed save is retried each second. A disk that hangs holds up no track. The log gets one line when saves begin to fail or one has waited 10 s, and another when one succeeds. A shutdown gives up on a hung disk after 25 s, which is before most service managers kill it. Then, or if its last save fails, it logs `markers weren't saved`. A crash loses the markers that weren't saved.
+- If the marker file is moved or removed, the next save holds the new one at its name. If another server got there first, that save fails like any other. A stream, such as /dev/null, isn't held.
 - A new marker file can be read only by the user who runs the server.
 - Labels are sorted by their exact times, so two whose starts print alike may not be in order of their ends. A number that rounds to zero has no minus sign.
 - A line isn't a whole marker if it's blank, lacks a field, or has what no server writes: an unknown `type`, a negative count or duration, or a time with over six decimals or beyond 36,000 years.

@@ -10,11 +10,11 @@ A UDP server for podcast producers. It watches copies of remote guests' RTP and 
 | Option | Meaning |
 |-|-|
 | `--track NAME PORT RATE` | A guest, the port that their packets are copied to, and their RTP clock rate in Hz (48000 for Opus). RTCP may come to that port or the next, so keep ports two apart |
-| `--out FILE` | The file to add markers to |
+| `--out FILE` | The file to add markers to. Only one server can use it at a time |
 | `--window TIME` | How long to wait for a packet that's out of order: 200ms by default, and up to 10s |
 | `--host HOST` | The address to listen on: 127.0.0.1 by default. Senders aren't authenticated, so use a network that you trust |
 
-It prints `ready` once it's listening. Ctrl-C, SIGTERM or closing its terminal stops it, after one last window. A second Ctrl-C stops it at once, without the last markers. The exit code is 2 for a bad option, and 1 if a port can't be used or the markers can't be saved. The log says when saves fail or one has waited 10 s, and again when they work. A shutdown that can't save, or has waited 25 s for the disk, logs `markers weren't saved`.
+It prints `ready` once it's listening. Ctrl-C, SIGTERM or closing its terminal stops it, after one last window. A second Ctrl-C stops it at once, without the last markers. The exit code is 2 for a bad option, and 1 if a port can't be used, another server has the marker file, or the markers can't be saved. The log says when saves fail or one has waited 10 s, and again when they work. A shutdown that can't save, or has waited 25 s for the disk, logs `markers weren't saved`.
 
 To try it, play a guest who loses five packets just as the sequence number wraps, and then look at markers.jsonl:
 
@@ -118,6 +118,7 @@ The exit code is 1 if the file can't be read or has no session, and 2 for a bad 
 - Loss before a segment's first packet or after its last, which leaves no gap to see, unless the counters carry on from one segment to the next and the first hasn't ended yet.
 - Reaching back to a segment that has ended, which stays ended. If a goodbye overtakes a stall's backlog by over a window, or a stall lasts five minutes, the end has been written, and a loss just after it goes unmarked.
 - A label for a skipped segment number. A segment with no marker at all gets none, and its time may be called `away`. The server only loses a whole segment beside an overflow or an unreadable line, which do get labels, so it takes a file that was cut down by hand for that to go untold.
+- A marker file on a Mac, or on a network disk such as NFS. There the lock that keeps out other servers may block the server's own saves too, and it then exits with 1 as it starts.
 - Telling loss on the way to this server from loss on the way to the recorder.
 
 ## What's proved, and what's tested
@@ -153,6 +154,6 @@ By hand, 200 guests at 50 packets a second took a tenth of a core and 5 MB. A fl
 
 ## The code
 
-A datagram goes through these files in src/: `inlet` (sockets), `track`, `rtp` or `rtcp`, `source` (restarts) and `bypassed` (packets that no segment has), `segment` (markers), `stream` (strays) with `delay` (stalls), `silence` (mutes) and `counters` (wraps), and `reorder` (the window) or `alignment` and `placement` (which audio a report moves). `marker` is the format, and `marker_file` saves it.
+A datagram goes through these files in src/: `inlet` (sockets), `track`, `rtp` or `rtcp`, `source` (restarts) and `bypassed` (packets that no segment has), `segment` (markers), `stream` (strays) with `delay` (stalls), `silence` (mutes) and `counters` (wraps), and `reorder` (the window) or `alignment` and `placement` (which audio a report moves). `marker` is the format, and `marker_file` saves it, while `file_hold` keeps other servers out.
 
 For labels, `label_command` gives the file's lines to `recording` (one session's segments). `labels` words and sorts what it gets from `losses` (joining) and `placing` (clips and slips), which uses `stretch`, `hulls` (the worst anchor) and `place` (exact times, and counting them from `--from`).

@@ -3,6 +3,7 @@
 //
 // Each track has a task, which gives its RTP and RTCP packets to a Track. Another saves markers.
 import cli
+import io
 import net
 import serving
 import sockets
@@ -21,6 +22,9 @@ import ./track { Ignored, Track }
 
 // A packet is only ever given up on where its marker is written, or held for its segment.
 claim never uses reorder.Reorder.take_lost except [segment.Segment.mark_dropouts]
+
+// Markers are only ever written where their file is held.
+claim never uses io.append_lines except [marker_file.append]
 
 // The longest that a track goes without looking at the time.
 const tick = 20ms

@@ -3,6 +3,7 @@
 import cores
 import io
 import tasks
+import ./file_hold { hold }
 import ./marker { Marker, Overflow }
 
 const save_interval = 100ms
@@ -51,8 +52,8 @@ pub fn Backlog.take_lines(edit self) -> Text {
 }
 
 // `batch` is kept after a failed save, to be tried again. `is_failing` is whether the log's last
-// word is that markers can't be saved.
-pub type Writer { path: Path, batch: Text = "", is_failing: Bool = false }
+// word is that markers can't be saved. `held` keeps other servers off the file.
+pub type Writer { path: Path, held: io.File? = none, batch: Text = "", is_failing: Bool = false }
 
 pub fn Writer.new(path: Path) -> Writer { Writer { path } }
 
@@ -80,16 +81,27 @@ fn Writer.save_batch(edit self) {
   if @batch.is_empty() { return }
 
   // A write has no time limit, since one that was abandoned might still land, and be repeated.
-  tasks.uncanceled(forever, () => {
+  newly_held = tasks.uncanceled(forever, () => {
     tasks.cancel_when_with(
       edit @is_failing,
-      () => cores.without_blocking(() => io.append_lines(@path, @batch, wait: lock_limit)),
+      () => cores.without_blocking(() => append(@path, @held, @batch)),
       is_failing => report_hang(edit is_failing),
     )
   })
 
+  if newly_held is not none { @held = newly_held }
   @batch.clear()
   if replace(edit @is_failing, false) { Log.line("saving markers again") }
+}
+
+// Returns the file if it had to be held afresh, as it does if the last was moved or removed.
+fn append(path: Path, held: io.File?, lines: Str) -> io.File? {
+  // Nothing is added to a file until this server holds it.
+  claim before io.append_lines(to, _, _, _) { hold(path: to) returned _ }
+
+  newly_held = hold(path, held)
+  io.append_lines(path, lines, wait: lock_limit)
+  newly_held
 }
 
 // Runs beside a write. It doesn't return until it's canceled, since that would cancel the write.

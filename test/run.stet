@@ -6,6 +6,7 @@ import io
 import json
 import net
 import settings
+import system
 import tasks
 
 const clock_rate = 48_000
@@ -70,23 +71,48 @@ fn summary(line: Str) -> Text {
   }
 }
 
-fn main() {
-  program = Env.get("PROGRAM") else panic("PROGRAM isn't set")
-  port = (settings.port("PORT") else panic("PORT isn't set")).number()
-  command = exec.any_program(program, [
+fn server_command(program: system.Setting, port: Int, out: Str) -> exec.Command {
+  exec.any_program(program, [
     "--track",
     "ann",
     "{port}",
     "{clock_rate}",
     "--out",
-    "markers.jsonl",
+    out,
     "--window",
     "2s",
   ])
+}
+
+fn start_server(program: system.Setting, port: Int) -> exec.Child {
+  command = server_command(program, port, "markers.jsonl")
   :started(server) = exec.start(command, exec.Start { output: :pipe, error: :inherit })
     else panic("the server didn't start")
   if Exec.stream(server, :output)?.next() is none { panic("the server didn't start") }
+  server
+}
 
+// A second server is refused by any of the file's names, until the first is killed.
+fn check_one_server(program: system.Setting, port: Int) {
+  first = start_server(program, port)
+  before = io.read_text("markers.jsonl")
+  file_details.make_symlink("markers.jsonl", "soft")
+  file_details.make_hard_link("markers.jsonl", "hard")
+  for name in ["markers.jsonl", "soft", "hard"] {
+    second = exec.run(server_command(program, port + 2, name), timeout: 20s)
+    is_refused = second.status is :exited(1) and second.error.contains("another server is using")
+    if not is_refused or not second.unchecked_output.is_empty() { panic("{name} wasn't refused") }
+  }
+
+  if io.read_text("markers.jsonl") != before { panic("a second server added to the file") }
+  _ = exec.stop(first, :kill, 20s)
+  _ = exec.stop(start_server(program, port + 2), :kill, 20s)
+}
+
+fn main() {
+  program = Env.get("PROGRAM") else panic("PROGRAM isn't set")
+  port = (settings.port("PORT") else panic("PORT isn't set")).number()
+  server = start_server(program, port)
   play_guest(port)
   _ = tasks.sleep(500ms)
   if exec.stop(server, :term, 20s) is not :exited(0) { panic("the server didn't stop cleanly") }
@@ -98,4 +124,6 @@ fn main() {
   ]
   if found != expected { panic("wrong markers: {found}") }
   if file_details.metadata("markers.jsonl", true)?.mode != 0o600 { panic("the file isn't private") }
+
+  check_one_server(program, port)
 }
