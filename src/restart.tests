@@ -45,3 +45,70 @@ test "two packets that the old run outlasts are strays, however it ends" {
   expect outline(show.play(linger: if reason == "silence" { 6m } else { 1s }))
     == ["1 starts at 1", "1 has offset 1", "1 has offset 1", "1 ends at 11: {reason}"]
 }
+
+// What happens to each half second of the new run, which begins with a report.
+type LateMillis = Int where 0 <= it <= 600
+type Trouble = fine | loses_one | delays_one(LateMillis) | freezes(LateMillis) | skips(LateMillis)
+type Troubles = List<Trouble> where it.size <= 12
+type OverlapMillis = Int where 0 <= it <= 5000
+
+fn Show.new_run(edit self, first: Sender, troubles: [Trouble]) {
+  var sender = first
+  for at, trouble in troubles {
+    (from, to) = (25 * at, 25 * at + 25)
+    @report(sender, from)
+    @send(sender, from, from + 10)
+    match trouble {
+      :freezes(ms) => sender = sender.after_freeze(1ms * ms)
+      :skips(ms) => sender.timestamp += u32(48 * ms)
+      else => {}
+    }
+
+    delay = if trouble is :delays_one(ms) { 1ms * ms } else { 0s }
+    if trouble is not :loses_one { @send(sender, from + 10, from + 11, delay) }
+    @send(sender, from + 11, to)
+  }
+
+  @talk(sender, 25 * troubles.size, 400)
+}
+
+// Returns a segment's markers but for its identifier, in no particular order.
+fn lines_of(markers: [Marker], segment: Int) -> List<Text> {
+  lines = markers.map(marker => marker.line().replace(`"ssrc":8`, `"ssrc":7`))
+  lines.filter(line => line.contains("\"segment\":{segment},")).sorted()
+}
+
+test "if the old run is over within 5 s, a restart gets just the markers of a new identifier" (
+  overlap: OverlapMillis,
+  troubles: Troubles,
+) {
+  var same = old_run(11s + 1ms * overlap)
+  same.window = each(200ms, 2s)
+  var other = copy same
+  same.new_run(again, troubles)
+  other.new_run(Sender { ..again, ssrc: 8 }, troubles)
+
+  markers = same.play(linger: 3s)
+  expect lines_of(markers, 2) == lines_of(other.play(linger: 3s), 2)
+  expect outline(markers).has("1 ends at 11: restart") and lines_of(markers, 3).is_empty()
+}
+
+type StrayCount = Int where 1 <= it <= 100
+type EarlierMillis = Int where 250 <= it <= 6000
+
+test "strays that a guest outlasts change no marker, even with another in the next silence" (
+  count: StrayCount,
+  earlier: EarlierMillis,
+  says_goodbye: Bool,
+) {
+  var show = Show {}
+  show.talk(ann, 0, 500)
+  if says_goodbye { show.add(11s, packets.goodbye(ann.ssrc)) }
+  expected = show.play(linger: 3s)
+
+  stray = Sender { ..again, start: 11s - 1ms * earlier - 20ms * count }
+  show.send(stray, 0, count)
+  next = (12s - stray.start) / 20ms
+  if each(false, true) { show.send(stray, next, next + 1) }
+  expect show.play(linger: 3s) == expected
+}
