@@ -28,10 +28,10 @@
 - No header gives a packet's length, so counters may carry on by the guest's latest or their shortest.
 - It takes two packets that agree to show a change of over 5 s in delay. A stall's 10 s count from the first of those, and the old schedule is that of the highest packet before them.
 - A packet that's awaited across such a change goes with the schedule that it's nearer to.
-- While a change is undecided, up to 1,024 reports wait for it. Once 64 changes are, counters no longer carry on. Only a flood reaches either.
+- Up to 1,024 reports wait for a change to be decided, or a segment to be announced. Once 64 changes are undecided, counters no longer carry on. Only a flood reaches either.
 - Counters that don't carry on are unrelated if the timestamp is over 5 s from where the server's clock puts it, or if the sequence number moves by more than 100 plus one for each millisecond of audio, or goes back while the timestamp goes on.
 - A source remembers its last 1,024 strays and ended segments for five minutes. If they turn out to have overtaken the guest's other packets, they count as received and aren't marked lost, even if an earlier segment counted them too.
-- A source that keeps its identifier, with unrelated counters, is only taken to have restarted once its old counters have been quiet for a window.
+- A source that keeps its identifier, with unrelated counters, is only taken to have restarted once its old counters have been quiet for a window. The new run needs two packets from the last window of the old or later, and one of them after the old run's last.
 - Duplicates that come over 5 s late, during a silence, are taken for a restart.
 - A new identifier doesn't end the old one's segment, since a port may carry both.
 - Five minutes without a packet end a segment. A shorter silence is a dropout only if sequence numbers were skipped.

@@ -61,6 +61,8 @@ A guest's counters *carry on* if the identifier is the same, the sequence number
 - Otherwise, or if a goodbye or a shutdown comes first, the segment ends as a `restart`, and a fresh one is placed by its own packets.
 - Either way, the window applies across the change. A dropout between two segments belongs to the earlier, which ends after it.
 
+A guest may restart with the same identifier while the old run's packets are still coming. If the last of those comes within 5 s of the new run's first, or a window if that's longer, the fresh segment starts with that first packet and has all its dropouts. Its markers wait until the old run has been quiet for a window.
+
 Markers are written when they become certain, so sort them by `at`. After a crash, skip any line that isn't whole JSON.
 
 ## Labels for an editor
@@ -112,6 +114,7 @@ The exit code is 1 if the file can't be read or has no session, and 2 for a bad 
 - Telling a freeze from a corrected wall clock, if the delay changes too. A freeze with a larger change in delay than is allowed above takes 12 reports to follow. A forward correction that comes with a like slowdown passes for a freeze, until the next quick report.
 - A freeze that only a mute's reports tell of. The audio between the freeze and the mute stays early.
 - Restarts that keep their identifier and have counters that aren't random. With the very same counters within 5 s, the new packets pass for duplicates, so their losses go unmarked and the audio is early until a report. With a timestamp that keeps time, a new sequence number can pass for a dropout with too many `packets`. With a timestamp within 5 s, a report that leads the new packets can move the old segment's end. The other way around, packets that are over 5 s late and go back into a segment can pass for such a restart, and some that the segment had can then be marked lost.
+- A restart with the same identifier, if the old run's packets go on for over 5 s. It loses its first seconds and their dropouts. One that's over before the old run's last packet is taken for strays.
 - Outages of over 32,767 packets, which need packets under 10 ms. One may begin a fresh segment in place of a dropout, or have its `packets` count short by whole cycles of 65,536.
 - Key presses (RFC 4733) that are held for over 5 s. One begins a fresh segment or, if audio is sent beside it, causes false dropouts.
 - Payload types 64 to 95. With its marker bit set, such a packet is taken for RTCP at either port (RFC 5761), and so is marked lost.

@@ -112,3 +112,14 @@ test "strays that a guest outlasts change no marker, even with another in the ne
   if each(false, true) { show.send(stray, next, next + 1) }
   expect show.play(linger: 3s) == expected
 }
+
+test "a restart keeps its first packet, and a report that leads it, for just 5 s" {
+  (overlap, sequence) = each((5s, 30_000), (5.01s, 30_251))
+  var show = old_run(11s + overlap)
+  show.report(again, -200)
+  show.send(again, 0, 400)
+
+  markers = show.play()
+  expect markers.any(marker => marker is :segment_start(start) and start.sequence == sequence)
+  expect outline(markers).has("2 has offset 11") == (overlap == 5s)
+}

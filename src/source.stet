@@ -12,16 +12,34 @@ import ./stream { Fit, Settings, Stream, max_skew }
 const max_candidates = 4
 const max_early_reports = 8
 
-// While a change in delay is undecided, reports wait for it. Only a flood sends this many.
+// How long an old run's packets may go on coming after a restart's first, if the window is shorter.
+const max_overlap = 5s
+
+// Reports wait for a change in delay to be decided, or a candidate to take over. Only a flood sends
+// this many.
 const max_held_reports = 1024
 
-data Packet { header: Header, arrival: Duration }
+// `checked` is when the source last looked for markers that were due, before the packet came.
+data Packet { header: Header, arrival: Duration, checked: Duration }
 
-// It keeps its packets, in case they turn out to be the segment's after all.
-data Candidate { stream: Stream, packets: List<Packet> }
+// It keeps its packets, in case they turn out to be the segment's after all. `outlasted` is when a
+// segment was last heard, if that was over a window after the candidate began.
+data Candidate { stream: Stream, packets: List<Packet>, outlasted: Duration? = none }
 
-fn Candidate.add(edit self, header: Header, fit: Fit, now: Duration) {
-  if @stream.receive(fit.point, now) { @packets.push(Packet { header, arrival: now }) }
+fn Candidate.add(edit self, packet: Packet, fit: Fit) {
+  if @stream.receive(fit.point, packet.arrival) { @packets.push(packet) }
+}
+
+// Whether it was still going as the segment went quiet. Packets from before then may be strays.
+fn Candidate.has_gone_on(self) -> Bool {
+  heard = @outlasted else return true
+  @stream.advanced >= heard
+    and @packets.last_items(2).all(packet => heard - packet.arrival <= @stream.settings.window)
+}
+
+// A stream waits one window before it's announced, so that its first packet is known.
+fn is_established(stream: Stream, now: Duration) -> Bool {
+  stream.received >= 2 and now - stream.reorder.began > stream.settings.window
 }
 
 fn Candidate.set_aside(self, edit bypassed: Bypassed) {
@@ -40,6 +58,7 @@ pub type Source {
   bypassed: Bypassed = Bypassed.new(),
   early_reports: List<EarlyReport> = [],
   goodbye: Duration? = none,  // when the sender said that it was leaving
+  checked: Duration = 0s,     // when it last looked for markers that were due
 }
   claim if @segment is some(segment) { segment.stream.settings == @settings }
   claim every candidate in @candidates { candidate.stream.settings == @settings }
@@ -62,8 +81,10 @@ pub fn Source.is_idle(self) -> Bool {
 }
 
 // Whether it has sent two packets that go together, which a lone stray hasn't.
-pub fn Source.is_confirmed(self) -> Bool {
-  @segment is not none or @candidates.any(candidate => candidate.stream.received >= 2)
+pub fn Source.is_confirmed(self) -> Bool { @segment is not none or @has_confirmed_candidate() }
+
+fn Source.has_confirmed_candidate(self) -> Bool {
+  @candidates.any(candidate => candidate.stream.received >= 2)
 }
 
 // A packet goes to the stream that it's closest to. A stall's backlog that begins with duplicates
@@ -75,7 +96,8 @@ pub fn Source.receive(edit self, header: Header, now: Duration) {
     if not is_outdone { return segment.add(fit.point, now) }
   }
 
-  if closest is some((index, fit)) { return @candidates[index].add(header, fit, now) }
+  packet = Packet { header, arrival: now, checked: @checked }
+  if closest is some((index, fit)) { return @candidates[index].add(packet, fit) }
   if @candidates.size >= max_candidates
       and @candidates.find_min_by(candidate => candidate.stream.received) is some(weakest) {
     // A packet that's only late doesn't push out one that overtook it.
@@ -83,10 +105,7 @@ pub fn Source.receive(edit self, header: Header, now: Duration) {
     @candidates.remove(weakest).set_aside(edit @bypassed)
   }
 
-  @candidates.push(Candidate {
-    stream: Stream.new(@settings, header, now),
-    packets: [Packet { header, arrival: now }],
-  })
+  @candidates.push(Candidate { stream: Stream.new(@settings, header, now), packets: [packet] })
 }
 
 fn Source.closest_candidate(self, header: Header, now: Duration) -> (Int, Fit)? {
@@ -112,7 +131,8 @@ pub fn Source.receive_report(
   }
 
   @early_reports.push(EarlyReport { report, arrival: now })
-  limit = if @undecided_since() is none { max_early_reports } else { max_held_reports }
+  is_held = @undecided_since() is not none or @has_confirmed_candidate()
+  limit = if is_held { max_held_reports } else { max_early_reports }
   if @early_reports.size > limit { @early_reports.remove_range(0, @early_reports.size - limit) }
 }
 
@@ -137,11 +157,12 @@ pub fn Source.receive_goodbye(edit self, now: Duration) { @goodbye = now }
 pub fn Source.advance(edit self, now: Duration, silence_limit: Duration, edit journal: Journal) {
   proved require silence_limit >= @settings.window
 
+  @checked = now
   @mark_dropouts(now, edit journal)
-  while @candidates.find_where(candidate => @may_take_over(candidate.stream, now)) is some(index) {
+  while @candidates.find_where(candidate => @may_take_over(candidate, now)) is some(index) {
     invariant @is_up_to_date(now) and @settings == old @settings
 
-    @take_over(@candidates.remove(index).stream, edit journal)
+    @take_over(@candidates.remove(index).packets, edit journal)
     @mark_dropouts(now, edit journal)
   }
 
@@ -157,11 +178,18 @@ pub fn Source.advance(edit self, now: Duration, silence_limit: Duration, edit jo
   }
 }
 
-// A candidate was a stray if the old segment went on for a whole window after it began.
+// A candidate was a stray if the old segment went on for too long after it began.
 fn Source.drop_strays(edit self, now: Duration, silence_limit: Duration) {
+  overlap = max(max_overlap, @settings.window)
   if @segment?.stream.advanced is some(advanced) {
+    for edit candidate in @candidates {
+      if advanced - candidate.stream.reorder.began > @settings.window {
+        candidate.outlasted = advanced
+      }
+    }
+
     @candidates.retain(candidate => {
-      is_stray = advanced - candidate.stream.reorder.began > @settings.window
+      is_stray = advanced - candidate.stream.reorder.began > overlap
       if is_stray { candidate.set_aside(edit @bypassed) }
       not is_stray
     })
@@ -169,23 +197,58 @@ fn Source.drop_strays(edit self, now: Duration, silence_limit: Duration) {
 
   @bypassed.forget_before(now - silence_limit)
   @candidates.retain(candidate => now - candidate.stream.advanced <= silence_limit)
-  since = @undecided_since() else now
+
+  // Reports are kept for longer while a candidate that could be announced waits for the segment.
+  waiting = @candidates.find_where(candidate => is_established(candidate.stream, now))
+  ready = waiting.map(index => @candidates[index].stream.reorder.began + @settings.window) else now
+  since = min(@undecided_since() else now, max(ready, now - overlap))
   @early_reports.retain(early => since - early.arrival <= max_skew + 2 * @settings.window)
 }
 
-fn Source.take_over(edit self, take stream: Stream, edit journal: Journal) {
-  proved require @is_settled() and stream.settings == @settings
+// Goes through a candidate's packets and reports again, at the times that they came. So its segment
+// gets the markers that it would have had with no old one to wait for.
+fn Source.take_over(edit self, packets: [Packet], edit journal: Journal) {
+  proved require @is_settled()
 
-  if @goodbye is some(said) and said <= stream.reorder.began {
+  if @goodbye is some(said) and said <= packets[0].arrival {
     @goodbye = none
     @end_segment(:goodbye, edit journal)
   } else {
     @end_segment(:restart, edit journal)
   }
 
-  var segment = Segment.begin(stream, @ssrc, edit journal)
-  offer(edit segment, edit @early_reports, edit journal)
-  @segment = segment
+  (stream, count) = first_stream(@settings, packets)
+  @segment = Segment.begin(stream, @ssrc, edit journal)
+
+  reports = replace(edit @early_reports, [])
+  var given = 0, checked = packets[0].checked
+  for packet in packets[count..] {
+    while reports.get(given) is some(early) and early.arrival < packet.arrival {
+      @receive_report(early.report, early.arrival, edit journal)
+      given += 1
+    }
+
+    if packet.checked != checked { @mark_dropouts(packet.checked, edit journal) }
+    checked = packet.checked
+    if edit @segment is some(segment) { give(edit segment, packet, edit @bypassed) }
+  }
+
+  for early in reports[given..] { @receive_report(early.report, early.arrival, edit journal) }
+}
+
+// Returns a candidate's stream as it was when it could first be announced, and how many packets
+// that took.
+fn first_stream(settings: Settings, packets: [Packet]) -> (Stream, Int) {
+  claim result.0.settings == settings
+
+  var stream = Stream.new(settings, packets[0].header, packets[0].arrival), count = 1
+  while packets.get(count) is some(packet) and not is_established(stream, packet.checked) {
+    fit = stream.fit(packet.header, packet.arrival) else panic("it fitted the first time")
+    _ = stream.receive(fit.point, packet.arrival)
+    count += 1
+  }
+
+  (stream, count)
 }
 
 // Begins a fresh segment at the oldest change in delay.
@@ -233,17 +296,18 @@ fn Source.mark_dropouts(edit self, now: Duration, edit journal: Journal) {
 // Gives the segment a candidate's packets if they're its own, and returns whether they were.
 fn reclaim(edit segment: Segment, packets: [Packet], edit bypassed: Bypassed) -> Bool {
   if not belong_to(segment.stream, packets) { return false }
-  for packet in packets {
-    // The segment's start has been announced, so it can't move.
-    if segment.stream.fit(packet.header, packet.arrival) is some(fit)
-        and fit.point.position > segment.stream.reorder.first.position {
-      segment.add(fit.point, packet.arrival)
-    } else {
-      bypassed.add_packet(packet.header, packet.arrival)
-    }
-  }
-
+  for packet in packets { give(edit segment, packet, edit bypassed) }
   true
+}
+
+fn give(edit segment: Segment, packet: Packet, edit bypassed: Bypassed) {
+  // The segment's start has been announced, so it can't move.
+  if segment.stream.fit(packet.header, packet.arrival) is some(fit)
+      and fit.point.position > segment.stream.reorder.first.position {
+    segment.add(fit.point, packet.arrival)
+  } else {
+    bypassed.add_packet(packet.header, packet.arrival)
+  }
 }
 
 fn belong_to(stream: Stream, packets: [Packet]) -> Bool {
@@ -275,11 +339,9 @@ pub fn Source.end_segment(edit self, reason: EndReason, edit journal: Journal) {
   segment.end(reason, edit journal)
 }
 
-// A candidate waits one window, so that its first packet is known. The old segment has to be quiet
-// for one too, so that it's awaiting nothing.
-fn Source.may_take_over(self, candidate: Stream, now: Duration) -> Bool {
-  window = @settings.window
-  if candidate.received < 2 or now - candidate.reorder.began <= window { return false }
-  segment = @segment else return true
-  now - segment.stream.advanced > window and candidate.advanced >= segment.stream.advanced
+// The old segment has to be quiet for a window, so that it's awaiting nothing.
+fn Source.may_take_over(self, candidate: Candidate, now: Duration) -> Bool {
+  if not is_established(candidate.stream, now) or not candidate.has_gone_on() { return false }
+  heard = @segment?.stream.advanced else return true
+  now - heard > @settings.window and candidate.stream.advanced >= heard
 }
