@@ -46,3 +46,67 @@ test "a later restart from the same counters still begins afresh" {
   expect lines.has("2 starts at {start.float_seconds()}")
   expect lines.has("2 lost 10 at {(start + 2s).float_seconds()}")
 }
+
+// How a run ends, and what comes after it.
+type Ending = leaves | comes_back | restarts | changes_identifier | speeds_up | goes_on
+type PauseMillis = Int where 0 <= it <= 7000
+
+// A copy is of one of the last datagrams of the first run, or of the first of the next.
+type Index = Int where 0 <= it <= 300
+type LateMillis = Int where 0 <= it <= 5000
+type Copies = List<(Index, LateMillis)> where it.size <= 8
+
+// Returns a show whose first run has a loss, and whose second has a silence.
+fn two_runs(ending: Ending, pause: Duration, sequence: u16) -> Show {
+  first = Sender { ..ann, sequence, start: 7s }
+  var show = Show {}
+  show.talk(first, 0, 200)
+  show.talk(first, 205, 251)
+  if ending is :leaves | :comes_back { show.add(12.02s, packets.goodbye(ann.ssrc)) }
+
+  later = first.after_freeze(pause)
+  next = match ending {
+    :leaves => return show
+    :comes_back => Sender { ..later, timestamp: first.timestamp + u32(48 * pause.ms()) }
+    :restarts => Sender { ..later, timestamp: 1_000_000_000 }
+    :changes_identifier => Sender { ..later, ssrc: 8 }
+    :speeds_up => Sender {
+      ..later,
+      sequence: sequence +% 700,
+      timestamp: first.timestamp + 672_000,
+    }
+    :goes_on => later
+  }
+
+  show.talk(next, 251, 300)
+  show.talk(next.after_freeze(2s), 300, 600)
+  show
+}
+
+test "a duplicate that comes within 5 s of its time changes no marker, however its segment ends" (
+  ending: Ending,
+  pause_ms: PauseMillis,
+  sequence: u16,
+  copies: Copies,
+) {
+  var show = two_runs(ending, 1ms * pause_ms, sequence)
+  expected = show.play(linger: 6s)
+
+  // A goodbye has nothing in it to tell its copy from a new one.
+  originals = show.arrivals.filter(arrival => arrival.1 != packets.goodbye(ann.ssrc))
+  for (index, late_ms) in copies {
+    // Its neighbor may be copied too, since it takes two packets to begin a segment.
+    for (at, datagram) in originals[min(index, originals.size - 1)..].first_items(1 + late_ms % 2) {
+      show.add(at + 1ms * late_ms, datagram)
+    }
+  }
+
+  expect show.play(linger: 6s) == expected
+}
+
+test "a packet that was marked lost isn't marked again because it turns up after a goodbye" {
+  var show = two_runs(:comes_back, 7s, 1000)
+  expected = show.play()
+  show.send(Sender { ..ann, start: 7s }, 200, each(201, 205), delay: 2s)
+  expect show.play() == expected
+}
