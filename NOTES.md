@@ -19,6 +19,7 @@
 12. The audio in my recording is placed exactly `--from` earlier than it is without that option.
 13. What happens during a mute never moves the audio before it.
 14. Two running servers never share a marker file.
+15. A duplicate that comes within 5 s of its time changes no marker.
 
 ## Other rules
 - A packet's window opens when a later packet arrives.
@@ -32,12 +33,14 @@
 - Counters that don't carry on are unrelated if the timestamp is over 5 s from where the server's clock puts it, or if the sequence number moves by more than 100 plus one for each millisecond of audio, or goes back while the timestamp goes on.
 - A source remembers its last 1,024 strays and ended segments for five minutes. If they turn out to have overtaken the guest's other packets, they count as received and aren't marked lost, even if an earlier segment counted them too.
 - A source that keeps its identifier, with unrelated counters, is only taken to have restarted once its old counters have been quiet for a window. The new run needs two packets from the last window of the old or later, and one of them after the old run's last.
+- A packet's time in a segment that has ended goes by that segment's last packet. One that the segment marked lost is ignored like a duplicate, and so is an exact copy of a report. A source remembers 64 such segments, and 64 reports. A copy of a goodbye counts as another goodbye.
+- A duplicate passes for a packet of a later restart from the same counters, if it's just the one that's due there.
 - Duplicates that come over 5 s late, during a silence, are taken for a restart.
 - A new identifier doesn't end the old one's segment, since a port may carry both.
 - Five minutes without a packet end a segment. A shorter silence is a dropout only if sequence numbers were skipped.
 - A packet that misses its window stays lost, and a duplicate is ignored. So is a packet from before a segment's first, once the segment has been announced.
 - A dropout next to silence that wasn't sent includes that silence, since no header says which side the missing packets were on.
-- A goodbye ends its segment after a quiet window, and is forgotten if packets keep coming, even late ones. Two packets that come after that begin another, even if they're only late.
+- A goodbye ends its segment after a quiet window, and is forgotten if packets keep coming, even late ones. Two new packets that come after that begin another, even if they're only late.
 - A report is ignored if it has no wall time, is no newer than the last, or is over 5 s from its segment's schedule and didn't come with a change in delay.
 - A report that comes within 10 s of a stall's first late packet can't move the segment later. If the audio stalled too, the next report after that does.
 - A correction within 0.1% of the time between reports passes for drift, and can move the track that much for 12 reports.

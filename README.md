@@ -63,6 +63,8 @@ A guest's counters *carry on* if the identifier is the same, the sequence number
 
 A guest may restart with the same identifier while the old run's packets are still coming. If the last of those comes within 5 s of the new run's first, or a window if that's longer, the fresh segment starts with that first packet and has all its dropouts. Its markers wait until the old run has been quiet for a window.
 
+A packet that a segment had, and that comes within 5 s of its time there, is a duplicate. It's ignored, even if the segment has ended.
+
 Markers are written when they become certain, so sort them by `at`. After a crash, skip any line that isn't whole JSON.
 
 ## Labels for an editor
@@ -157,6 +159,6 @@ By hand, 200 guests at 50 packets a second took a tenth of a core and 5 MB. A fl
 
 ## The code
 
-A datagram goes through these files in src/: `inlet` (sockets), `track`, `rtp` or `rtcp`, `source` (restarts) and `bypassed` (packets that no segment has), `segment` (markers), `stream` (strays) with `delay` (stalls), `silence` (mutes) and `counters` (wraps), and `reorder` (the window) or `alignment` and `placement` (which audio a report moves). `marker` is the format, and `marker_file` saves it, while `file_hold` keeps other servers out.
+A datagram goes through these files in src/: `inlet` (sockets), `track`, `rtp` or `rtcp`, `source` (restarts) with `duplicates` and `bypassed` (packets that no segment has), `segment` (markers), `stream` (strays) with `delay` (stalls), `silence` (mutes) and `counters` (wraps), and `reorder` (the window) or `alignment` and `placement` (which audio a report moves). `marker` is the format, and `marker_file` saves it, while `file_hold` keeps other servers out.
 
 For labels, `label_command` gives the file's lines to `recording` (one session's segments). `labels` words and sorts what it gets from `losses` (joining) and `placing` (clips and slips), which uses `stretch`, `hulls` (the worst anchor) and `place` (exact times, and counting them from `--from`).

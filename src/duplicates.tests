@@ -110,3 +110,27 @@ test "a packet that was marked lost isn't marked again because it turns up after
   show.send(Sender { ..ann, start: 7s }, 200, each(201, 205), delay: 2s)
   expect show.play() == expected
 }
+
+test "a restart from the same counters passes for duplicates for just 5 s" {
+  (start, second) = each((6s, "2 starts at 8"), (6s + 1us, "2 starts at 6.000001"))
+  var show = Show {}
+  show.send(ann, 0, 100)
+  show.add(3s, packets.goodbye(ann.ssrc))
+  show.send(Sender { start }, 0, 150)
+  expect outline(show.play())[2] == second
+}
+
+test "a later restart keeps a packet that jitter brings within 5 s, but takes no duplicate" {
+  again = Sender { start: 6.01s }
+  var show = Show {}
+  show.send(ann, 0, 200)
+  show.add(5s, packets.goodbye(ann.ssrc))
+  show.send(again, 0, 50)
+  show.send(again, 50, 51, delay: -15ms)
+  show.send(again, 51, 300)
+  expected = show.play()
+  expect totals(expected) == [(200, 0), (300, 0)]
+
+  show.send(ann, 190, 193, delay: 2s)
+  expect show.play() == expected
+}

@@ -3,6 +3,7 @@
 // A packet that's unrelated to the segment may be a restart, or may be a stray. So it begins a
 // candidate, which only takes over if another packet follows it and the old segment has gone quiet.
 import ./bypassed { Bypassed }
+import ./duplicates { Recent, Span }
 import ./marker { EndReason }
 import ./rtcp { SenderReport }
 import ./rtp { Header }
@@ -56,6 +57,7 @@ pub type Source {
   segment: Segment? = none,
   candidates: List<Candidate> = [],
   bypassed: Bypassed = Bypassed.new(),
+  recent: Recent = Recent.new(),
   early_reports: List<EarlyReport> = [],
   goodbye: Duration? = none,  // when the sender said that it was leaving
   checked: Duration = 0s,     // when it last looked for markers that were due
@@ -77,7 +79,7 @@ spec fn Source.is_up_to_date(self, now: Duration) -> Bool {
 pub fn Source.new(ssrc: u32, settings: Settings) -> Source { Source { ssrc, settings } }
 
 pub fn Source.is_idle(self) -> Bool {
-  @segment is none and @candidates.is_empty() and @early_reports.is_empty()
+  @segment is none and @candidates.is_empty() and @early_reports.is_empty() and @recent.is_empty()
 }
 
 // Whether it has sent two packets that go together, which a lone stray hasn't.
@@ -90,6 +92,8 @@ fn Source.has_confirmed_candidate(self) -> Bool {
 // A packet goes to the stream that it's closest to. A stall's backlog that begins with duplicates
 // begins a candidate, so the later packets fit both.
 pub fn Source.receive(edit self, header: Header, now: Duration) {
+  if @is_duplicate(header, now) { return }
+
   closest = @closest_candidate(header, now)
   if edit @segment is some(segment) and segment.stream.fit(header, now) is some(fit) {
     is_outdone = closest is some((_, other)) and other.distance < fit.distance
@@ -106,6 +110,23 @@ pub fn Source.receive(edit self, header: Header, now: Duration) {
   }
 
   @candidates.push(Candidate { stream: Stream.new(@settings, header, now), packets: [packet] })
+}
+
+// Whether it's from a segment that has ended, or from before a change in delay that may end one. A
+// later restart from the same counters keeps the packets that are due in it.
+fn Source.is_duplicate(self, header: Header, now: Duration) -> Bool {
+  var was_had = @recent.has_packet(header, now)
+  if @segment is some(segment) {
+    if @undecided_since() is not none and Span.of(segment.stream).has(header, now) {
+      was_had = true
+    }
+
+    if was_had and segment.stream.is_due(header, now) { return false }
+  }
+
+  was_had and not @candidates.any(candidate => {
+    candidate.stream.received >= 2 and candidate.stream.is_due(header, now)
+  })
 }
 
 fn Source.closest_candidate(self, header: Header, now: Duration) -> (Int, Fit)? {
@@ -125,6 +146,10 @@ pub fn Source.receive_report(
   now: Duration,
   edit journal: Journal,
 ) {
+  if @recent.add_report(report, now) { @use_report(report, now, edit journal) }
+}
+
+fn Source.use_report(edit self, report: SenderReport, now: Duration, edit journal: Journal) {
   if edit @segment is some(segment) {
     catch_up(edit segment, edit @early_reports, edit journal)
     if segment.align(report, now, edit journal) { return }
@@ -158,6 +183,7 @@ pub fn Source.advance(edit self, now: Duration, silence_limit: Duration, edit jo
   proved require silence_limit >= @settings.window
 
   @checked = now
+  @recent.advance(now)
   @mark_dropouts(now, edit journal)
   while @candidates.find_where(candidate => @may_take_over(candidate, now)) is some(index) {
     invariant @is_up_to_date(now) and @settings == old @settings
@@ -224,7 +250,7 @@ fn Source.take_over(edit self, packets: [Packet], edit journal: Journal) {
   var given = 0, checked = packets[0].checked
   for packet in packets[count..] {
     while reports.get(given) is some(early) and early.arrival < packet.arrival {
-      @receive_report(early.report, early.arrival, edit journal)
+      @use_report(early.report, early.arrival, edit journal)
       given += 1
     }
 
@@ -233,7 +259,7 @@ fn Source.take_over(edit self, packets: [Packet], edit journal: Journal) {
     if edit @segment is some(segment) { give(edit segment, packet, edit @bypassed) }
   }
 
-  for early in reports[given..] { @receive_report(early.report, early.arrival, edit journal) }
+  for early in reports[given..] { @use_report(early.report, early.arrival, edit journal) }
 }
 
 // Returns a candidate's stream as it was when it could first be announced, and how many packets
@@ -261,6 +287,7 @@ fn Source.split_segment(edit self, is_shutdown: ProofOnly<Bool>, edit journal: J
 
   earlier = @segment.take() else return
   @bypassed.add_segment(earlier)
+  @recent.add_segment(earlier.stream)
   var segment = earlier.split(@ssrc, is_shutdown, edit journal)
   offer(edit segment, edit @early_reports, edit journal)
   @segment = segment
@@ -336,6 +363,7 @@ pub fn Source.end_segment(edit self, reason: EndReason, edit journal: Journal) {
 
   segment = @segment.take() else return
   if reason == :restart { @bypassed.add_segment(segment) }
+  @recent.add_segment(segment.stream)
   segment.end(reason, edit journal)
 }
 

@@ -479,7 +479,7 @@ test "nor in these shows, whose ways take turns at being the segment" {
 
 test "a restart with the same counters keeps its dropouts, even where the old run had packets" {
   (length, says_goodbye) = each((100, true), (500, false))
-  again = Sender { start: 20ms * length + 1s }
+  again = Sender { start: max(20ms * length + 1s, 5.02s) }
   var show = Show {}
   show.send(ann, 0, length)
   if says_goodbye { show.add(20ms * length, packets.goodbye(ann.ssrc)) }

@@ -99,7 +99,8 @@ pub fn Stream.end(self) -> Point { @changes.first()?.last_before else @reorder.l
 
 fn Stream.highest(self) -> Arrival { Arrival { point: @reorder.last, at: @advanced } }
 
-fn Stream.end_arrival(self) -> Arrival { @changes.first()?.before else @highest() }
+// Returns the packet that gives the schedule up to there.
+pub fn Stream.end_arrival(self) -> Arrival { @changes.first()?.before else @highest() }
 
 // Returns how far into the stream's audio a timestamp is.
 pub fn Stream.media_time(self, ticks: Int) -> Duration { @time_of(ticks - @start().ticks) }
@@ -283,6 +284,13 @@ pub fn Stream.fit(self, header: Header, now: Duration) -> Fit? {
     point,
     distance: 1 + max(max(point.position - last.position, first.position - point.position), 0),
   }
+}
+
+// Whether a packet is awaited, or is just what the sender would be sending now.
+pub fn Stream.is_due(self, header: Header, now: Duration) -> Bool {
+  Fit { point, distance } = @fit(header, now) else return false
+  distance == 0
+    or (point.position > @reorder.last.position and @is_expected(Arrival { point, at: now }))
 }
 
 // Whether a packet's counters go with this stream's, even if it came too late to have a place.
