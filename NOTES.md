@@ -1,8 +1,8 @@
 # Notes
 
 ## Open questions
-- Should `--from` drop `segment N is incomplete` if what's known of that segment was over by then, as in a sound check? The ticket says that anything which was over gets no label, but rule 10 outranks that, and the missing markers might have reached into the recording. So the label stays.
-- Should `--from` keep a `lost` label whose ends are both over, if a slip that goes backward puts some of the audio between them in the recording? It doesn't: a loss, brief or not, is judged by the two ends that its label would have.
+- Should a restart with the same identifier get a segment if it's over before the old run's last packet comes? The ticket says that two such packets are strays, but not how many make a run. None does, as before, so that no burst of strays can break up a track.
+- Should a mute's report move the audio before it, if it's the first to tell of a freeze from before the mute? Rule 13 says never, so it doesn't, and the audio between that freeze and the mute stays early.
 
 ## Rules that must always hold
 1. A counter that wraps around to zero never looks like a gap.

@@ -100,6 +100,7 @@ With `--from`, no time is below zero:
 
 - Whatever began before that time and was over by then gets no label, and isn't counted in `brief losses`.
 - A clip or slip that's under way is cut there. It gives only the audio that's left, with the `speed` or slip of the whole.
+- A loss isn't over if a clip or slip puts any of the audio between its ends after that time. Both of its ends may then be at 0.
 - A loss or an absence that's under way begins at 0, and a loss keeps its totals. `--min` judges each by the whole.
 - The three labels that tell of missing markers stay at 0, even for a segment from before your recording.
 

@@ -131,6 +131,15 @@ fn placed(anchors: [(Int, Int)], media: Int, own: Int) -> Ratio {
   Ratio { over: own }
 }
 
+// Whether a clip or slip puts any of this audio after a time.
+fn any_after(anchors: [(Int, Int)], from: Int, to: Int, time: Int) -> Bool {
+  for media in from..=to {
+    if placed(anchors, media, time).value() > F64(time) { return true }
+  }
+
+  false
+}
+
 // Words the audio that a piece puts at the recording's start or later.
 fn recorded_audio(a: (Int, Int), b: (Int, Int), begins: Int?) -> Text {
   (early, late) = if a.1 < b.1 { (a, b) } else { (b, a) }
@@ -172,7 +181,11 @@ fn segment_rows(drawn: Drawn, number: Int, join: Int, least: Int, begins: Int?) 
     last = group.max_by(gap => gap.media + gap.duration) else panic("no group is empty")
     from = placed(anchors, group[0].media, group[0].at)
     to = placed(anchors, last.media + last.duration, last.at + last.duration)
-    lost = row(from, to, "{drawn.name()}: lost {totals(group)}").counted(begins) else continue
+    whole = row(from, to, "{drawn.name()}: lost {totals(group)}")
+    is_recorded =
+      begins is some(time) and any_after(anchors, group[0].media, last.media + last.duration, time)
+    if whole.counted(begins) is none and not is_recorded { continue }
+    lost = whole.counted(begins) else plain_row(0, 0, whole.text)
     if group.sum(gap => gap.duration) >= least {
       rows.push(lost)
     } else {

@@ -2,7 +2,7 @@
 import ./losses { Burst, losses_of }
 import ./options { default_join, default_min }
 import ./place { Place, is_over }
-import ./placing { Kind, Piece, offset_change, pieces_of, place_of }
+import ./placing { Kind, Piece, offset_change, pieces_of, place_of, turns_after }
 import ./recording { Anchor, Recording, SegmentRecord }
 import ./stretch { Stretch }
 
@@ -91,8 +91,7 @@ fn add_guest(
     }
 
     losses = losses_of(segment.dropouts, choices.join, choices.min, burst => {
-      (one, other) = ends_of(burst, anchors, pieces)
-      is_over(one, other, choices.from)
+      is_loss_over(burst, anchors, pieces, choices.from)
     })
 
     for burst in losses.long {
@@ -147,6 +146,14 @@ fn ends_of(burst: Burst, anchors: [Anchor], pieces: [Piece]) -> (Place, Place) {
     place_of(anchors, pieces, first.media) else Place(first.at),
     place_of(anchors, pieces, furthest.end()) else Place(furthest.at + furthest.duration),
   )
+}
+
+// A slip that goes backward can put both ends before the recording, and some of the rest in it.
+fn is_loss_over(burst: Burst, anchors: [Anchor], pieces: [Piece], from: Duration?) -> Bool {
+  time = from else return false
+  (one, other) = ends_of(burst, anchors, pieces)
+  is_over(one, other, time)
+    and not turns_after(anchors, pieces, burst.first.media, burst.furthest.end(), time)
 }
 
 fn loss_label(

@@ -276,3 +276,11 @@ test "a loss is under way if half a microsecond is left, and is moved before it'
     == ["0.000000→0.000002→ann: lost 0.200 s, packets 10"]
   expect loss_lines(markers, Choices { from: 1.1s + 1us }).is_empty()
 }
+
+test "where alignments share an instant, a loss has only the audio on its own side" {
+  markers = anchored([(0, 0), (5, 5), (5, 20), (6, 6), (7, 7)])
+  choices = Choices { from: 10s }
+  expect loss_lines(markers + [ann.dropout(4, 4, 1, 50)], choices).is_empty()
+  expect loss_lines(markers + [ann.dropout(5, 5, 1, 50)], choices)
+    == ["0.000000→0.000000→ann: lost 1.000 s, packets 50"]
+}

@@ -731,6 +731,35 @@ test "--from keeps the first part of a slip that goes backward, and sorts by the
   })
 }
 
+test "a loss isn't over by --from if a slip puts some of its audio after that" {
+  scenarios.run(main, autostart: false, () => {
+    ann = lines.ann
+    write_markers([
+      lines.session,
+      ann.start(0),
+      ann.alignment(10, 10),
+      ann.alignment(12, 6),
+      ann.dropout(7, 7, 6, 300),
+      ann.end(22, 16, lost: 300),
+    ])
+
+    pieces: List<Str> = [
+      "0.000000→2.000000→ann: segment 1, audio 10.000 to 11.000, slipped -6.000 s",
+      "0.000000→2.000000→ann: segment 1, audio 8.000 to 10.000, speed 1.000000",
+      "0.000000→8.000000→ann: segment 1, audio 14.000 to 22.000, speed 1.000000",
+    ]
+    expect_labels("--from 8s", ["0.000000→0.000000→ann: lost 6.000 s, packets 300"] + pieces)
+    expect_labels(
+      "--from 8s --min 7s",
+      ["0.000000→0.000000→ann: segment 1, brief losses 6.000 s, packets 300"] + pieces,
+    )
+
+    expect_labels("--from 10s", [
+      "0.000000→6.000000→ann: segment 1, audio 16.000 to 22.000, speed 1.000000",
+    ])
+  })
+}
+
 test "a loss that's under way at --from keeps its totals" {
   scenarios.run(main, autostart: false, () => {
     write_markers([

@@ -123,3 +123,16 @@ pub fn place_of(anchors: [Anchor], pieces: [Piece], media: Int) -> Place? {
   if into == 0 { return Place(stretch.first.at) }
   Place.beyond(stretch.first.at, i128(into) * stretch.length(), stretch.audio())
 }
+
+// Whether a piece begins or ends after `time`, within the audio between two media times. Pieces are
+// stretched evenly, so the latest of that audio is at such a turn, or at one of its own ends.
+pub fn turns_after(anchors: [Anchor], pieces: [Piece], from: Int, to: Int, time: Duration) -> Bool {
+  for piece in pieces[pieces.partition_point(piece => anchors[piece.to].media <= from)..] {
+    (first, last) = (anchors[piece.from], anchors[piece.to])
+    if first.media >= to { break }
+    if first.media >= from and first.at > time.micros() { return true }
+    if last.media <= to and last.at > time.micros() { return true }
+  }
+
+  false
+}
