@@ -53,7 +53,7 @@ A segment's markers all have `track`, `segment` (1, 2, … in each track) and `a
 
 A *freeze* stops a guest's audio while their wall clock goes on. A report that tells of one is believed if it comes about that much later, which is within a quarter of the freeze, either way. For a freeze of under 200 ms, it's within 50 ms or half the freeze, whichever is less. The audio then moves by the freeze, but never to after the report came. A slow report whose packets are on time moves nothing.
 
-In a *mute*, a guest sends reports but no audio. Those reports get markers, up to a second late, but leave the earlier audio, its losses and the segment's end in place.
+In a *mute*, a guest sends reports but no audio. Those reports get markers, up to a second late, but leave the earlier audio, its losses and the segment's end in place. If the guest goes on, a clip that spans the mute is still stretched evenly, within its 20 ms.
 
 A guest's counters *carry on* if the identifier is the same, the sequence number goes forward by under 32,768, and the timestamp goes forward by just those packets' length, or by more but no more than the time that passed. When they carry on across a change of over 5 s in delay:
 

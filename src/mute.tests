@@ -133,12 +133,17 @@ test "whatever a last mute's reports say, they change no label and no other mark
   expect labeled(markers) == labeled(expected)
 }
 
-// Returns where the loss's marker and its label put it.
-fn places_of_loss(markers: [Marker]) -> (Seconds?, Text?) {
-  (
-    markers.filter_map(marker => if marker is :dropout(gap) { gap.at } else { none }).first(),
-    labeled(markers).first_where(label => label.contains("lost")),
-  )
+// The audio before the mute is between two anchors with its own offset, and so is its loss. Labels
+// may still stretch it with later audio that has drifted, within a clip's 20 ms.
+fn expect_in_place(markers: [Marker]) {
+  expect outline(markers).has("1 lost 10 at 3.65")
+
+  [before, muted, ..] = alignments(markers) else panic("there's a marker from the mute")
+  expect before.offset == 1.15 and muted.offset == 1.15 and muted.media >= 2.98
+
+  label = labeled(markers).first_where(label => label.contains("lost")) else panic("it's labeled")
+  start = label.cut(' ').0.to_float() else panic("a label begins with its start")
+  expect (start - 3.65).abs() <= 0.02
 }
 
 test "whatever a mute's reports say, the audio before it stays put when the guest goes on" (
@@ -161,8 +166,17 @@ test "whatever a mute's reports say, the audio before it stays put when the gues
     show.talk(Sender { ..ann, sequence: ann.sequence - 200 }, 350, 800, 150ms)
   }
 
-  expect places_of_loss(show.play(linger: 11s))
-    == (Seconds(3.65), "3.65 to 3.85 ann: lost 0.200 s, packets 10")
+  expect_in_place(show.play(linger: 11s))
+}
+
+test "so it does if the mute's later markers follow a little drift" {
+  var show = short_talk(200ms)
+  for (when, error) in [(0, 0), (0, 1), (33, 0)] {
+    show.report_muted(Muted { when, delay: 0, clock: :running(error), wall_error: 0 }, 7.5s)
+  }
+
+  show.talk(Sender { ..ann, sequence: ann.sequence - 200 }, 350, 800, 150ms)
+  expect_in_place(show.play())
 }
 
 test "a mute's report is known for one, even if it's slower or quicker than the packets around it" {
