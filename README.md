@@ -132,7 +132,7 @@ The exit code is 1 if the file can't be read or has no session, and 2 for a bad 
 The rules are those in NOTES.md. Each proof covers one step that a packet or a marker goes through, so no rule is proved from end to end. These gaps are shared:
 
 - **Choosing the segment.** The proofs about packets hold within one segment, and those that carry on from it. That a packet goes to the right one, and when a silence or a goodbye ends one, are only tested. So it isn't proved that a packet which one segment received is never marked lost by another.
-- **A marker's times.** There are proofs of how far a report can move `offset`, but none that a marker's `at`, `media` or `duration` is right. The proofs about labels take the markers as they find them.
+- **A marker's times.** There are proofs of how far a report can move `offset`, before any mute holds that back, but none that a marker's `at`, `media` or `duration` is right. The proofs about labels take the markers as they find them.
 - **Reading and printing.** It's only tested that headers, options and marker files are read rightly, and that labels are worded, sorted, rounded and printed rightly.
 
 REVIEWS.md has known bugs in these gaps.
@@ -144,7 +144,7 @@ Below, a packet is *on schedule* if its timestamp is within 5 s of where the ser
 | 1. A wrap isn't a gap | A counter is read as the sender's true count, if that's within half a cycle of the latest. So the next packet, if it's on schedule, gets its true place and opens no gap | Wraps while a packet is in doubt, while one from a whole cycle back is still awaited, or after the timestamp has gone back to before a dropout's end |
 | 2. A packet within its window isn't lost | A packet is never given up on before its window has passed, after it was accepted, while it's in doubt, or twice. An awaited packet is recognized if its timestamp is between its neighbors', and both counters are within half a cycle. With nothing in doubt, its window opens no sooner than a later packet comes. In a segment's first window, up to 100 packets that the first overtook are recognized, if they're on schedule and last 1 ms or more | That the sockets are emptied in time, when a window opens if a packet is in doubt, and that a packet in doubt is counted in the end |
 | 3. Each missing packet is marked once | Every packet between the first and the last has come, is awaited or was given up on, even across a change in delay. Each gap that's given up on gets one marker, with its count and first sequence number, or waits for an undecided change. Only a shutdown ends a segment while one of its packets is awaited. Until a segment ends, a packet is recognized if it's on schedule after an outage of under 32,767 packets of 1 ms or more. So is one whose counters carry on, however late, if under 64 changes are undecided. Both have rule 1's exceptions | That such a packet is then accepted, a segment's totals, how long its packets are, and whether a change was a stall |
-| 4. A restart begins afresh | A packet extends a segment only if its counters carry on, or if it's on schedule and skips at most 100 packets plus one for each millisecond. While a change is undecided, that may be judged from before the change. A restart's segment is placed by its own packets, and inherits no report that an earlier one used. A report that it turns down doesn't move it, and the first that it's offered leaves it within 100 ms of where its packets put it | That the other packets make a new segment, counters that go back, where a segment goes after a change in delay, which reports are turned down, and how far a second report from before the restart can move it |
+| 4. A restart begins afresh | A packet extends a segment only if its counters carry on, or if it's on schedule and skips at most 100 packets plus one for each millisecond. While a change is undecided, that may be judged from before the change. A restart's segment is placed by its own packets, and inherits no report that an earlier one used. A report that it turns down doesn't move it, and the first that it's offered leaves it within 100 ms of where its packets put it | That the other packets make a new segment and that it has them all, counters that go back, where a segment goes after a change in delay, which reports are turned down, and how far a second report from before the restart can move it |
 | 5. A wrong wall clock does no harm | A constant error changes neither `offset` nor `drift`. Whatever a report's wall time is, it lowers `offset` by at most 0.1% of the time since the last report, unless it really came sooner. Nor does it put `offset` more than that above what the last 11 reports give, unless it tells of a stall and comes about that much later. (A segment's first report may be from a mute, so it may count as late as it came.) A report that the newest packet is seen to have overtaken can't move that packet to after it came | That the right offsets are kept from one report to the next, that stalls are followed, seeing that a report was overtaken, and the values of `drift` and `jump` |
 | 6. Strays do no harm | No datagram crashes the RTP or RTCP parser. With nothing else in doubt, a packet that skips others and is over half a window early is only put in doubt | All other strays, what becomes of one in doubt, and that no other code crashes |
 | 7. No marker is dropped untold | A marker that's queued for saving is kept or, if the queue is full, counted in an `overflow` marker. Lines that leave the queue are added to the file, or kept to be tried again before any others | That every marker is queued, that saves are retried, that failed and hung ones are logged, and the exit code |
@@ -152,7 +152,10 @@ Below, a packet is *on schedule* if its timestamp is within 5 s of where the ser
 | 9. Clips and slips cover the audio | They follow on from a segment's first anchor to its last, in order of `media`, with a slip just where the rule puts one. That a clip puts each anchor within 20 ms is checked on every call | Which markers are anchors, that a clip is cut only when it must be and at the worst anchor, and which ones `--from` drops or cuts |
 | 10. Labels tell of missing markers | Any overflows or unreadable lines that were counted get their label, whatever the options. So does each segment that lacks its start or end, if its guest is labeled | The counting, that each chosen guest is labeled, and an end that counts packets which no dropout has |
 | 11. No time is below zero with `--from` | No label starts or ends below zero, even once it's rounded | Nothing but the shared gaps |
-| 12. `--from` moves the audio exactly | Taking `--from` off a place moves it by exactly that much, or to 0 if it was earlier. Something counts as over just if one of its ends is before `--from` and neither is after. Before rounding, the audio at a cut is what an even stretch puts there | That each label goes through those steps with the right places, and which end of its audio is cut |
+| 12. `--from` moves the audio exactly | Taking `--from` off a place moves it by exactly that much, or to 0 if it was earlier. Something counts as over just if one of its ends is before `--from` and neither is after. Before rounding, the audio at a cut is what an even stretch puts there | That each label goes through those steps with the right places, and which end of its audio is cut. So is whether a slip puts a loss in the recording |
+| 13. A mute doesn't move earlier audio | A report that's taken to be from a mute moves none of the audio up to the mute's last packet, and the mute's first marker gives that audio's offset | Which reports are from a mute, that the audio stays put afterward, and that losses, ends and labels are placed by that offset |
+| 14. Servers don't share a file | Markers are written in just one way, and only after the step that locks the file has succeeded | That step, that its lock keeps others out, and that the lock lasts just as long as the server |
+| 15. Duplicates change nothing | A packet from between a remembered segment's first and last is recognized just if it's within 5 s of its time, whichever counter has wrapped | What its time is, that segments are remembered, that it's then ignored, and copies of reports |
 
 The tests use generated networks and senders, a simulated machine, and real sockets. Labels are compared with a slow model, and `away` is only tested.
 

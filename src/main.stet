@@ -3,7 +3,6 @@
 //
 // Each track has a task, which gives its RTP and RTCP packets to a Track. Another saves markers.
 import cli
-import io
 import net
 import serving
 import sockets
@@ -24,7 +23,7 @@ import ./track { Ignored, Track }
 claim never uses reorder.Reorder.take_lost except [segment.Segment.mark_dropouts]
 
 // Markers are only ever written where their file is held.
-claim never uses io.append_lines except [marker_file.append]
+claim never uses files except [marker_file.append, label_command.print_labels]
 
 // The longest that a track goes without looking at the time.
 const tick = 20ms
