@@ -123,3 +123,31 @@ test "a restart keeps its first packet, and a report that leads it, for just 5 s
   expect markers.any(marker => marker is :segment_start(start) and start.sequence == sequence)
   expect outline(markers).has("2 has offset 11") == (overlap == 5s)
 }
+
+test "very late duplicates that a guest outlasts don't begin their segment after a goodbye" {
+  var show = Show {}
+  show.talk(ann, 0, 500)
+  show.add(11s, packets.goodbye(ann.ssrc))
+  show.talk(ann.after_freeze(6s), 500, 750)
+  expected = show.play()
+  show.send(ann, 100, each(101, 103), delay: 6s)
+  expect show.play() == expected
+}
+
+test "a new run keeps its first packets, even if it's silent as the old one says goodbye" {
+  var show = old_run(13.92s)
+  show.add(14s, packets.goodbye(ann.ssrc))
+  show.send(again, 0, 50)
+  show.send(Sender { ..again, sequence: again.sequence - 200 }, 250, 300)
+  expect outline(show.play()).last_items(3)
+    == ["1 ends at 11: goodbye", "2 starts at 11", "2 ends at 17: shutdown"]
+}
+
+test "a new run keeps its first packets if it has the old one's counters, too" {
+  same = Sender { start: 11s, clock: ann.clock + 10s }
+  var show = old_run(13.92s)
+  show.send(same, 0, 50)
+  show.send(same, 75, 750)
+  expect outline(show.play()).last_items(3)
+    == ["2 starts at 11", "2 lost 25 at 12", "2 ends at 26: shutdown"]
+}

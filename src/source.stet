@@ -364,6 +364,12 @@ pub fn Source.end_segment(edit self, reason: EndReason, edit journal: Journal) {
   segment = @segment.take() else return
   if reason == :restart { @bypassed.add_segment(segment) }
   @recent.add_segment(segment.stream)
+
+  // Very late duplicates that it outlasted mustn't begin the next, whose counters may carry on.
+  @candidates.retain(candidate => {
+    candidate.has_gone_on() or not segment.stream.covers(candidate.packets[0].header)
+  })
+
   segment.end(reason, edit journal)
 }
 

@@ -299,6 +299,13 @@ pub fn Stream.is_related(self, header: Header, arrival: Duration) -> Bool {
   @is_on_schedule(point.ticks, arrival) and @is_in_step(point)
 }
 
+// Whether both of a packet's counters are between the stream's first and its highest.
+pub fn Stream.covers(self, header: Header) -> Bool {
+  Point { position, ticks } = @nearest_point(header)
+  @reorder.first.position <= position <= @reorder.last.position
+    and @reorder.first.ticks <= ticks <= @reorder.last.ticks
+}
+
 fn Stream.nearest_point(self, header: Header) -> Point {
   Point {
     position: extend_sequence(header.sequence, @reorder.last.position),
