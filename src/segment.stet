@@ -251,6 +251,10 @@ pub fn Segment.mark_held(edit self, lost_by: Duration?, edit journal: Journal) {
   }
 
   claim if lost_by is none and @unmarked.first() is some(gap) { @stream.is_undecided(gap) }
+  claim every gap in held {
+    if @stream.is_undecided(gap) { @unmarked.has(gap) }
+  }
+
   claim identical(self, Segment { ..old self, unmarked: @unmarked, lost: @lost })
 
   count = @unmarked.find_where(gap => {
@@ -290,6 +294,12 @@ pub fn Segment.end(take self, reason: EndReason, edit journal: Journal) {
 fn Segment.mark_end(edit self, reason: EndReason, edit journal: Journal) {
   // A segment's last dropouts are marked before its end.
   claim if @stream.undecided_since() is none { @unmarked.is_empty() }
+
+  // Those that lie beyond a change in delay are left for the next segment.
+  claim identical(@stream, old @stream)
+  claim every gap in old @unmarked {
+    if (old @stream).is_undecided(gap) { @unmarked.has(gap) }
+  }
 
   @mark_reports(none, edit journal)
   @mark_held(none, edit journal)
