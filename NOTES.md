@@ -1,9 +1,5 @@
 # Notes
 
-## Open questions
-- Should a restart with the same identifier get a segment if it's over before the old run's last packet comes? The ticket says that two such packets are strays, but not how many make a run. None does, as before, so that no burst of strays can break up a track.
-- Should a mute's report move the audio before it, if it's the first to tell of a freeze from before the mute? Rule 13 says never, so it doesn't, and the audio between that freeze and the mute stays early.
-
 ## Rules that must always hold
 1. A counter that wraps around to zero never looks like a gap.
 2. A packet that arrives out of order within the waiting window is never marked lost, whatever happens to the guest's delay.
@@ -17,7 +13,7 @@
 10. Labels never look complete when markers are known to be missing.
 11. With `--from`, no label has a time below zero.
 12. The audio in my recording is placed exactly `--from` earlier than it is without that option.
-13. What happens during a mute never moves the audio before it.
+13. What happens during a mute never moves the audio before it, even if a report from the mute is the first to tell of a freeze.
 14. Two running servers never share a marker file.
 15. A duplicate that comes within 5 s of its time changes no marker.
 
@@ -32,7 +28,7 @@
 - Up to 1,024 reports wait for a change to be decided, or a segment to be announced. Once 64 changes are undecided, counters no longer carry on. Only a flood reaches either.
 - Counters that don't carry on are unrelated if the timestamp is over 5 s from where the server's clock puts it, or if the sequence number moves by more than 100 plus one for each millisecond of audio, or goes back while the timestamp goes on.
 - A source remembers its last 1,024 strays and ended segments for five minutes. If they turn out to have overtaken the guest's other packets, they count as received and aren't marked lost, even if an earlier segment counted them too.
-- A source that keeps its identifier, with unrelated counters, is only taken to have restarted once its old counters have been quiet for a window. The new run needs two packets from the last window of the old or later, and one of them after the old run's last.
+- A source that keeps its identifier, with unrelated counters, is only taken to have restarted once its old counters have been quiet for a window. The new run needs two packets from the last window of the old or later, and one of them after the old run's last. So a restart that's over before the old run's last packet is strays.
 - A packet's time in a segment that has ended goes by that segment's last packet. One that the segment marked lost is ignored like a duplicate, and so is an exact copy of a report. A source remembers 64 such segments, and 64 reports. A copy of a goodbye counts as another goodbye.
 - A duplicate passes for a packet of a later restart from the same counters, if it's just the one that's due there.
 - Duplicates that come over 5 s late, during a silence, are taken for a restart.
