@@ -1,6 +1,6 @@
 // A guest whose audio freezes for a few seconds, while their wall clock goes on.
 import ./marker { Seconds, seconds }
-import ./show { Sender, Show, alignments, brief, labeled, outline }
+import ./show { Sender, Show, alignments, brief, labeled, offsets, outline }
 
 const ann = Sender { start: 1s }
 
@@ -30,7 +30,7 @@ test "a corrected wall clock isn't a freeze because the delay grows a little" {
   show.talk(corrected, 2110, 2500, 160ms)
 
   markers = show.play()
-  expect alignments(markers).all(aligned => aligned.offset == 1.1)
+  expect offsets(markers).all(offset => offset == 1.1)
   expect outline(markers).has("1 lost 10 at 43.1")
 }
 
@@ -48,7 +48,7 @@ fn offsets_after(freeze: Duration, change: Duration) -> List<Seconds> {
   var show = Show {}
   show.talk(ann, 0, 490, 1s)
   show.talk(ann.after_freeze(freeze), 490, 3300, 1s + change)
-  alignments(show.play())[2..].map(aligned => aligned.offset)
+  copy offsets(show.play())[2..]
 }
 
 test "audio moves by its freeze, and never to after its report, if the delay is about the same" (
@@ -78,5 +78,5 @@ test "a slow report whose packets are on time is no freeze, whatever its wall cl
   show.send(ann, 500, 750)
   delay = error + leeway_at(error) * percent / 100
   show.report(Sender { ..ann, clock: ann.clock + error }, 500, delay)
-  expect alignments(show.play()).map(aligned => aligned.offset) == [1, 1, 1]
+  expect offsets(show.play()) == [1, 1, 1]
 }

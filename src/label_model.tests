@@ -1,9 +1,9 @@
 // Compares the labels with a slow model that's written from the tickets' words.
 import random
-import ./labels { Choices, labels_of }
-import ./lines { Part, session }
+import ./labels { Choices }
+import ./lines { Part }
 import ./marker { Seconds }
-import ./recording { SessionPicker }
+import ./readback { read_labels }
 
 // Times are counted in hundredths of a second, so that ties and limits come up often.
 type Short = Int where 0 <= it <= 30
@@ -239,13 +239,11 @@ test "the labels are the model's, in any order of the markers" (
     rows.append(segment_rows(drawn, index + 1, join, least, begins))
   }
 
-  var rng = random.new(seed), picker = SessionPicker.new(none)
+  var rng = random.new(seed)
   rng.shuffle(edit markers)
-  for line in [session] + markers { picker.add_line(line) }
-  recording = picker.recording else panic("there's a session")
 
   rows.sort_by(row => (row.start.value(), row.end.value(), row.text[..]))
   choices = Choices { join: 10ms * join, min: 10ms * least, from: begins.map(time => 10ms * time) }
-  expect labels_of(recording, choices).map(label => label.line())
+  expect read_labels(markers, choices).map(label => label.line())
     == rows.map(row => "{row.start.text()}\t{row.end.text()}\t{row.text}\n")
 }

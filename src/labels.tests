@@ -1,15 +1,12 @@
-import ./lines { Part, ann, overflow, session }
+import ./lines { Part, ann, overflow }
 import ./marker { Seconds }
-import ./recording { SessionPicker }
+import ./readback { read_labels }
 
 const bo = Part { track: "bo" }
 
 // Returns the lines that a session with these markers gives, with an arrow for each tab.
 fn printed(markers: [Text], choices: Choices = Choices {}) -> List<Text> {
-  var picker = SessionPicker.new(none)
-  for line in [session] + markers { picker.add_line(line) }
-  recording = picker.recording else panic("there's a session")
-  labels_of(recording, choices).map(label => label.line().trim_suffix("\n").replace("\t", "→"))
+  read_labels(markers, choices).map(label => label.line().trim_suffix("\n").replace("\t", "→"))
 }
 
 // Returns the text of each label that's at 0 and has no length.

@@ -1,7 +1,7 @@
 // A guest who stops sending audio for a while, but goes on sending reports.
 import ./marker { Marker, Seconds }
 import ./packets
-import ./show { Sender, Show, alignments, labeled, outline }
+import ./show { Sender, Show, alignments, labeled, offsets, outline }
 import ./stream { Settings }
 import ./track { Track }
 
@@ -227,7 +227,7 @@ test "a report isn't from a mute because its packets were lost, or it's the last
   }
 
   show.report(resumed, 750)
-  expect alignments(show.play()).last()?.offset == 4
+  expect offsets(show.play()).last() == 4
 }
 
 test "a loss across a change in delay doesn't let a mute's report move the end" {

@@ -1,23 +1,19 @@
 import ./lines { Part, ann, overflow, session }
-
-fn pick(file: [Text], wanted: Int? = none) -> Recording? {
-  var picker = SessionPicker.new(wanted)
-  for line in file { picker.add_line(line) }
-  picker.recording
-}
+import ./readback { read_session }
 
 // Returns the anchors of ann's segment 1 in whole seconds, which its markers' order can't change.
 fn anchors_of(markers: [Text]) -> List<(Int, Int)> {
-  recording = pick([session] + each(copy markers, markers.reversed())) else panic("no session")
+  recording =
+    read_session([session] + each(copy markers, markers.reversed())) else panic("no session")
   segment = recording.guests.get("ann")?.get(1) else panic("no segment")
   segment.anchors().map(anchor => (anchor.media / 1_000_000, anchor.at / 1_000_000))
 }
 
 test "a session has the lines from its marker to the next, and the last is the default" {
   file = [overflow(1), "?", session, overflow(2), overflow(4), "?", session, overflow(8)]
-  expect pick(file, 1) == Recording { dropped: 6, unreadable: 1 }
-  expect pick(file, each(2, none)) == Recording { dropped: 8 }
-  expect pick(file, 3) is none and pick(file[..2]) is none
+  expect read_session(file, 1) == Recording { dropped: 6, unreadable: 1 }
+  expect read_session(file, each(2, none)) == Recording { dropped: 8 }
+  expect read_session(file, 3) is none and read_session(file[..2]) is none
 }
 
 test "a line that isn't a whole marker is counted, and changes nothing else" {
@@ -35,17 +31,17 @@ test "a line that isn't a whole marker is counted, and changes nothing else" {
     ann.end(1, 1, lost: -1),
     overflow(-1),
   )
-  expect pick([session, line]) == Recording { unreadable: 1 }
+  expect read_session([session, line]) == Recording { unreadable: 1 }
 }
 
 test "so is a marker that was cut short anywhere" {
   line = ann.dropout(1, 1, 0.02, 1)
-  expect pick([session, line[..each(0..line.size)]]) == Recording { unreadable: 1 }
+  expect read_session([session, line[..each(0..line.size)]]) == Recording { unreadable: 1 }
 }
 
 test "each guest's segments are kept apart" {
   parts = [ann, Part { segment: 2 }, Part { track: "bo" }]
-  recording = pick([session] + parts.map(part => part.start(1))) else panic("no session")
+  recording = read_session([session] + parts.map(part => part.start(1))) else panic("no session")
   expect recording.guests.map((name, segments) => (name, segments.keys()))
     == [("ann", [1, 2]), ("bo", [1])]
 }

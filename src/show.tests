@@ -1,9 +1,7 @@
 // Plays a made-up show to a track, for the tests.
-import ./labels { Choices, labels_of }
-import ./lines
-import ./marker { Aligned, Dropout, Marker, SegmentStart }
+import ./marker { Aligned, Marker, Seconds }
 import ./packets
-import ./recording { SessionPicker }
+import ./readback { read_labels }
 import ./stream { Settings }
 import ./track { Track }
 
@@ -80,31 +78,44 @@ fn pass_time(edit track: Track, from: Duration, to: Duration, edit markers: List
   markers.append(track.advance(to))
 }
 
-// Returns a few words for each marker.
-pub fn outline(markers: [Marker]) -> List<Text> {
-  markers.map(marker => match marker {
-    :session(_) => "session"
-    :segment_start(start) => "{start.segment} starts at {brief(start.at)}"
-    :alignment(aligned) => "{aligned.segment} has offset {brief(aligned.offset)}"
-    :dropout(gap) => "{gap.segment} lost {gap.packets} at {brief(gap.at)}"
-    :segment_end(end) => "{end.segment} ends at {brief(end.at)}: {end.reason.name}"
-    :overflow(_) => "overflow"
+// Returns a few words for each marker. The details count packets as a plain `Sender {}` does.
+pub fn outline(markers: [Marker], with_details: Bool = false) -> List<Text> {
+  markers.map(marker => {
+    (gist, details) = match marker {
+      :segment_start(start) =>
+        ("{start.segment} starts at {brief(start.at)}", "packet {index_of(start.sequence)}")
+      :alignment(aligned) =>
+        ("{aligned.segment} has offset {brief(aligned.offset)}", "audio {brief(aligned.media)}")
+      :dropout(gap) => (
+        "{gap.segment} lost {gap.packets} at {brief(gap.at)}",
+        "{brief(gap.duration)} s from packet {index_of(gap.sequence)}",
+      )
+      :segment_end(end) => (
+        "{end.segment} ends at {brief(end.at)}: {end.reason.name}",
+        "{end.received} received, {end.lost} lost",
+      )
+      :session(_) | :overflow(_) => panic("a track doesn't write these")
+    }
+
+    if with_details { "{gist} ({details})" } else { gist }
   })
 }
 
-pub fn brief(time: marker.Seconds) -> Text { time.text().without_trailing_zeros() }
+fn index_of(sequence: u16) -> u16 { sequence -% Sender {}.sequence }
+
+pub fn brief(time: Seconds) -> Text { time.text().without_trailing_zeros() }
 
 pub fn alignments(markers: [Marker]) -> List<Aligned> {
   markers.filter_map(marker => if marker is :alignment(aligned) { aligned } else { none })
 }
 
+pub fn offsets(markers: [Marker]) -> List<Seconds> {
+  alignments(markers).map(aligned => aligned.offset)
+}
+
 // Returns the labels that an editor would get.
 pub fn labeled(markers: [Marker]) -> List<Text> {
-  var picker = SessionPicker.new(none)
-  picker.add_line(lines.session)
-  for marker in markers { picker.add_line(marker.line()) }
-  recording = picker.recording else panic("there's a session")
-  labels_of(recording, Choices {}).map(label => {
+  read_labels(markers.map(marker => marker.line())).map(label => {
     "{brief(label.start.rounded())} to {brief(label.end.rounded())} {label.text}"
   })
 }

@@ -1,7 +1,7 @@
 // A guest whose counters carry on across a change of over 5 s in their delay.
 import ./marker { Marker, Seconds }
 import ./packets
-import ./show { Sender, Show, brief }
+import ./show { Sender, Show, outline }
 
 const ann = Sender {}
 
@@ -10,29 +10,16 @@ fn Show.release(edit self, from: Int, to: Int, at: Duration, apart: Duration = 0
   for index in from..to { @add(at + apart * (index - from), ann.packet(index)) }
 }
 
-// Returns a line for each marker, with the index of any packet that it names.
-fn details(markers: [Marker]) -> List<Text> {
-  markers.map(marker => match marker {
-    :segment_start(start) =>
-      "{start.segment} starts at {brief(start.at)} with {start.sequence - 1000}"
-    :alignment(aligned) =>
-      "{aligned.segment} has offset {brief(aligned.offset)} for {brief(aligned.media)}"
-    :dropout(gap) => "{gap.segment} lost {gap.packets} from {gap.sequence - 1000} at {brief(gap.at)} for {brief(gap.duration)}"
-    :segment_end(end) => "{end.segment} ends at {brief(end.at)} with {end.received} and {end.lost} lost: {end.reason.name}"
-    :session(_) | :overflow(_) => panic("a track doesn't write these")
-  })
-}
-
 test "a loss after a stall's backlog is marked, and the segment keeps its place" {
   var show = Show {}
   show.send(ann, 0, 100)
   show.release(100, 150, 9s, apart: 10ms)
   show.release(450, 501, 9.5s, apart: 10ms)
   show.send(ann, 501, 800)
-  expect details(show.play()) == [
-    "1 starts at 0 with 0",
-    "1 lost 300 from 150 at 3 for 6",
-    "1 ends at 16 with 500 and 300 lost: shutdown",
+  expect outline(show.play(), with_details: true) == [
+    "1 starts at 0 (packet 0)",
+    "1 lost 300 at 3 (6 s from packet 150)",
+    "1 ends at 16: shutdown (500 received, 300 lost)",
   ]
 }
 
@@ -42,11 +29,11 @@ test "so is a loss before the backlog" {
   show.send(ann, 0, 100)
   show.release(if is_lost { 110 } else { 100 }, 450, 9s)
   show.send(ann, 450, 600)
-  expect details(show.play())[1..]
+  expect outline(show.play(), with_details: true)[1..]
     == if is_lost {
-      ["1 lost 10 from 100 at 2 for 0.2", "1 ends at 12 with 590 and 10 lost: shutdown"]
+      ["1 lost 10 at 2 (0.2 s from packet 100)", "1 ends at 12: shutdown (590 received, 10 lost)"]
     } else {
-      ["1 ends at 12 with 600 and 0 lost: shutdown"]
+      ["1 ends at 12: shutdown (600 received, 0 lost)"]
     }
 }
 
@@ -55,13 +42,13 @@ test "a delay that lasts begins a segment, and the loss before it belongs to the
   show.send(ann, 0, 100)
   show.send(ann, 150, 900, delay: 6s)
   show.report(ann, 250, delay: 6s)
-  expect details(show.play()) == [
-    "1 starts at 0 with 0",
-    "1 lost 50 from 100 at 2 for 1",
-    "1 ends at 3 with 100 and 50 lost: restart",
-    "2 starts at 9 with 150",
-    "2 has offset 9 for 2",
-    "2 ends at 24 with 750 and 0 lost: shutdown",
+  expect outline(show.play(), with_details: true) == [
+    "1 starts at 0 (packet 0)",
+    "1 lost 50 at 2 (1 s from packet 100)",
+    "1 ends at 3: restart (100 received, 50 lost)",
+    "2 starts at 9 (packet 150)",
+    "2 has offset 9 (audio 2)",
+    "2 ends at 24: shutdown (750 received, 0 lost)",
   ]
 }
 
@@ -71,12 +58,12 @@ test "a packet that missed its window stays lost across the change, and costs no
   show.send(ann, 98, 100)
   show.send(ann, 100, 900, delay: 6s)
   show.add(8.05s, ann.packet(97))
-  expect details(show.play()) == [
-    "1 starts at 0 with 0",
-    "1 lost 1 from 97 at 1.94 for 0.02",
-    "1 ends at 2 with 99 and 1 lost: restart",
-    "2 starts at 8 with 100",
-    "2 ends at 24 with 800 and 0 lost: shutdown",
+  expect outline(show.play(), with_details: true) == [
+    "1 starts at 0 (packet 0)",
+    "1 lost 1 at 1.94 (0.02 s from packet 97)",
+    "1 ends at 2: restart (99 received, 1 lost)",
+    "2 starts at 8 (packet 100)",
+    "2 ends at 24: shutdown (800 received, 0 lost)",
   ]
 }
 
@@ -85,11 +72,11 @@ test "a packet that's within its window counts once across the change" {
   show.send(ann, 0, 99)
   show.send(ann, 100, 900, delay: 6s)
   show.add(8.05s, ann.packet(99))
-  expect details(show.play()) == [
-    "1 starts at 0 with 0",
-    "1 ends at 1.98 with 99 and 0 lost: restart",
-    "2 starts at 7.98 with 99",
-    "2 ends at 24 with 801 and 0 lost: shutdown",
+  expect outline(show.play(), with_details: true) == [
+    "1 starts at 0 (packet 0)",
+    "1 ends at 1.98: restart (99 received, 0 lost)",
+    "2 starts at 7.98 (packet 99)",
+    "2 ends at 24: shutdown (801 received, 0 lost)",
   ]
 }
 
@@ -97,12 +84,12 @@ test "a delay that ends begins a segment too" {
   var show = Show {}
   show.send(ann, 0, 100, delay: 6s)
   show.send(ann, 400, 700)
-  expect details(show.play()) == [
-    "1 starts at 6 with 0",
-    "1 lost 300 from 100 at 8 for 6",
-    "1 ends at 14 with 100 and 300 lost: restart",
-    "2 starts at 8 with 400",
-    "2 ends at 14 with 300 and 0 lost: shutdown",
+  expect outline(show.play(), with_details: true) == [
+    "1 starts at 6 (packet 0)",
+    "1 lost 300 at 8 (6 s from packet 100)",
+    "1 ends at 14: restart (100 received, 300 lost)",
+    "2 starts at 8 (packet 400)",
+    "2 ends at 14: shutdown (300 received, 0 lost)",
   ]
 }
 
@@ -113,13 +100,13 @@ test "a goodbye or a shutdown doesn't wait to see whether late packets catch up"
   show.send(ann, 110, 150, delay: 6s)
   show.send(ann, 155, 200, delay: 6s)
   if says_goodbye { show.add(10s, packets.goodbye(ann.ssrc)) }
-  expect details(show.play(linger)) == [
-    "1 starts at 0 with 0",
-    "1 lost 10 from 100 at 2 for 0.2",
-    "1 ends at 2.2 with 100 and 10 lost: restart",
-    "2 starts at 8.2 with 110",
-    "2 lost 5 from 150 at 9 for 0.1",
-    "2 ends at 10 with 85 and 5 lost: {if says_goodbye { "goodbye" } else { "shutdown" }}",
+  expect outline(show.play(linger), with_details: true) == [
+    "1 starts at 0 (packet 0)",
+    "1 lost 10 at 2 (0.2 s from packet 100)",
+    "1 ends at 2.2: restart (100 received, 10 lost)",
+    "2 starts at 8.2 (packet 110)",
+    "2 lost 5 at 9 (0.1 s from packet 150)",
+    "2 ends at 10: {if says_goodbye { "goodbye" } else { "shutdown" }} (85 received, 5 lost)",
   ]
 }
 
@@ -127,10 +114,10 @@ test "a shutdown in the window across a change ends the earlier segment before t
   var show = Show {}
   show.send(ann, 0, 100)
   show.send(ann, 110, 115, delay: 6s)
-  expect details(show.play(linger: 0s))[1..] == [
-    "1 ends at 2 with 100 and 0 lost: restart",
-    "2 starts at 8.2 with 110",
-    "2 ends at 8.3 with 5 and 0 lost: shutdown",
+  expect outline(show.play(linger: 0s), with_details: true)[1..] == [
+    "1 ends at 2: restart (100 received, 0 lost)",
+    "2 starts at 8.2 (packet 110)",
+    "2 ends at 8.3: shutdown (5 received, 0 lost)",
   ]
 }
 
@@ -151,8 +138,10 @@ test "a second stall before the first is over is part of it" {
   show.send(ann, 100, 120, delay: 6s)
   show.release(130, 750, 15s)
   show.send(ann, 750, 800)
-  expect details(show.play())[1..]
-    == ["1 lost 10 from 120 at 2.4 for 0.2", "1 ends at 16 with 790 and 10 lost: shutdown"]
+  expect outline(show.play(), with_details: true)[1..] == [
+    "1 lost 10 at 2.4 (0.2 s from packet 120)",
+    "1 ends at 16: shutdown (790 received, 10 lost)",
+  ]
 }
 
 test "a stall is over even if the guest paused in it" {
@@ -161,8 +150,8 @@ test "a stall is over even if the guest paused in it" {
   show.send(ann, 0, 100)
   show.release(100, 150, 9s, apart: 10ms)
   show.send(resumed, 505, 600)
-  expect details(show.play())[1..]
-    == ["1 lost 5 from 150 at 3 for 7.1", "1 ends at 12 with 245 and 5 lost: shutdown"]
+  expect outline(show.play(), with_details: true)[1..]
+    == ["1 lost 5 at 3 (7.1 s from packet 150)", "1 ends at 12: shutdown (245 received, 5 lost)"]
 }
 
 test "an unrelated timestamp is a restart, even while a change in delay is undecided" {
@@ -176,13 +165,13 @@ test "an unrelated timestamp is a restart, even while a change in delay is undec
   show.send(ann, 0, 100)
   show.send(ann, 100, 200, delay: 6s)
   show.send(Sender { sequence: 1210, timestamp, start: 10.5s }, 0, 200)
-  expect details(show.play()) == [
-    "1 starts at 0 with 0",
-    "1 ends at 2 with 100 and 0 lost: restart",
-    "2 starts at 8 with 100",
-    "2 ends at 10 with 100 and 0 lost: restart",
-    "3 starts at 10.5 with 210",
-    "3 ends at 14.5 with 200 and 0 lost: shutdown",
+  expect outline(show.play(), with_details: true) == [
+    "1 starts at 0 (packet 0)",
+    "1 ends at 2: restart (100 received, 0 lost)",
+    "2 starts at 8 (packet 100)",
+    "2 ends at 10: restart (100 received, 0 lost)",
+    "3 starts at 10.5 (packet 210)",
+    "3 ends at 14.5: shutdown (200 received, 0 lost)",
   ]
 }
 
@@ -335,12 +324,12 @@ test "a report on a quicker way than a stall's packets is kept, and so is one fr
   stalled.send(ann, 0, 100)
   stalled.release(100, 800, 9s, apart: 10ms)
   stalled.report(ann, 500)
-  expect details(stalled.play())[1] == "1 has offset 0 for 10"
+  expect outline(stalled.play(), with_details: true)[1] == "1 has offset 0 (audio 10)"
 
   quickened.send(ann, 0, 100, delay: 6s)
   quickened.send(ann, 400, 700)
   quickened.report(ann, 99, delay: 6.1s)
-  expect details(quickened.play())[1] == "1 has offset 6 for 1.98"
+  expect outline(quickened.play(), with_details: true)[1] == "1 has offset 6 (audio 1.98)"
 }
 
 test "a report in a stall's backlog doesn't hide a mute" {
@@ -352,7 +341,8 @@ test "a report in a stall's backlog doesn't hide a mute" {
   show.release(100, 450, 10s)
   show.send(resumed, 450, 1200)
   show.report(resumed, 1000)
-  expect details(show.play())[2..4] == ["1 has offset 0 for 3", "1 has offset 1 for 20"]
+  expect outline(show.play(), with_details: true)[2..4]
+    == ["1 has offset 0 (audio 3)", "1 has offset 1 (audio 20)"]
 }
 
 test "held dropouts are placed by the reports that had come by then" {
@@ -365,11 +355,11 @@ test "held dropouts are placed by the reports that had come by then" {
   show.send(resumed, 200, 300, delay: 6s)
   show.report(resumed, 250, delay: 6s)
   show.send(resumed, 301, 800, delay: 6s)
-  expect details(show.play())[3..7] == [
-    "2 has offset 8 for 0.2",
-    "2 lost 1 from 150 at 9 for 0.02",
-    "2 has offset 9 for 3",
-    "2 lost 1 from 300 at 13 for 0.02",
+  expect outline(show.play(), with_details: true)[3..7] == [
+    "2 has offset 8 (audio 0.2)",
+    "2 lost 1 at 9 (0.02 s from packet 150)",
+    "2 has offset 9 (audio 3)",
+    "2 lost 1 at 13 (0.02 s from packet 300)",
   ]
 }
 
@@ -395,7 +385,8 @@ test "nor is a packet that overtook the first by over 5 s" {
   show.send(ann, 0, 300, delay: 6s)
   show.send(ann, 300, 301)
   show.send(ann, 301, 400, delay: 6s)
-  expect details(show.play())[1..] == ["1 ends at 14 with 400 and 0 lost: shutdown"]
+  expect outline(show.play(), with_details: true)[1..]
+    == ["1 ends at 14: shutdown (400 received, 0 lost)"]
 }
 
 type PauseMillis = Int where 0 <= it <= 2000

@@ -1,6 +1,6 @@
 import ./marker { Seconds }
 import ./packets
-import ./show { Sender, Show, outline, window }
+import ./show { Sender, Show, offsets, outline, window }
 
 const ann = Sender {}
 
@@ -340,10 +340,6 @@ test "strays that seem to overtake a report don't move the audio" {
 // Ann's wall clock is off by `error` from this report on.
 fn Show.report_with_error(edit self, index: Int, error: Duration, delay: Duration) {
   @report(Sender { clock: ann.clock + error }, index, delay)
-}
-
-fn offsets(markers: [Marker]) -> List<Seconds> {
-  markers.filter_map(marker => if marker is :alignment(aligned) { aligned.offset } else { none })
 }
 
 test "a correction isn't taken for a stall because its report is just that slow" {
