@@ -24,7 +24,7 @@ fn totals(markers: [Marker]) -> List<(Int, Int)> {
 test "a duplicate after a goodbye is ignored" {
   var show = first_run()
   for index in 240..each(241, 242) { show.add(6.5s, ann.packet(index)) }
-  show.talk(Sender { ..ann, sequence: ann.sequence - 500 }, 750, 1000)
+  show.talk(ann.after_mute(10s), 250, 500)
 
   markers = show.play()
   expect totals(markers) == [(250, 0), (250, 0)]
@@ -37,7 +37,7 @@ test "a duplicate after a goodbye is ignored" {
 
 test "a later restart from the same counters still begins afresh" {
   start = each(16s, 6.5s)
-  again = Sender { start, clock: ann.clock + (start - 1s) }
+  again = ann.restarted_at(start)
   var show = first_run()
   show.talk(again, 0, 100)
   show.talk(again, 110, 250)
@@ -67,7 +67,7 @@ fn two_runs(ending: Ending, pause: Duration, sequence: u16) -> Show {
   later = first.after_freeze(pause)
   next = match ending {
     :leaves => return show
-    :comes_back => Sender { ..later, timestamp: first.timestamp + u32(48 * pause.ms()) }
+    :comes_back => first.after_mute(pause)
     :restarts => Sender { ..later, timestamp: 1_000_000_000 }
     :changes_identifier => Sender { ..later, ssrc: 8 }
     :speeds_up => Sender {

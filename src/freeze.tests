@@ -23,7 +23,7 @@ test "a freeze is followed at once, although the delay changes with it" {
 }
 
 test "a corrected wall clock isn't a freeze because the delay grows a little" {
-  corrected = Sender { ..ann, clock: ann.clock + 3s }
+  corrected = ann.with_clock_error(3s)
   var show = Show {}
   show.talk(ann, 0, 740, 100ms)
   show.talk(corrected, 740, 2100, 160ms)
@@ -77,6 +77,6 @@ test "a slow report whose packets are on time is no freeze, whatever its wall cl
   show.talk(ann, 0, 500)
   show.send(ann, 500, 750)
   delay = error + leeway_at(error) * percent / 100
-  show.report(Sender { ..ann, clock: ann.clock + error }, 500, delay)
+  show.report(ann.with_clock_error(error), 500, delay)
   expect offsets(show.play()) == [1, 1, 1]
 }

@@ -101,6 +101,13 @@ fn short_talk(window: Duration) -> Show {
   show
 }
 
+// She goes on at 8 s with a media clock that kept running, and reports at 11 s and 16 s.
+fn Show.end_mute(edit self) {
+  resumed = ann.after_mute(4s)
+  for index in [300, 550] { @report(resumed, index, 150ms) }
+  @send(resumed, 150, 600, 150ms)
+}
+
 // It's sent from 4.4 s on, and by the time given.
 fn Muted.sent(self, by: Duration) -> Duration { 4.4s + (by - 4.4s) * @when / 100 }
 
@@ -160,11 +167,7 @@ test "whatever a mute's reports say, the audio before it stays put when the gues
   }
 
   // She goes on at 8 s.
-  if has_clock_stopped {
-    show.talk(ann.after_freeze(4s), 150, 800, 150ms)
-  } else {
-    show.talk(Sender { ..ann, sequence: ann.sequence - 200 }, 350, 800, 150ms)
-  }
+  if has_clock_stopped { show.talk(ann.after_freeze(4s), 150, 800, 150ms) } else { show.end_mute() }
 
   expect_in_place(show.play(linger: 11s))
 }
@@ -175,7 +178,7 @@ test "so it does if the mute's later markers follow a little drift" {
     show.report_muted(Muted { when, delay: 0, clock: :running(error), wall_error: 0 }, 7.5s)
   }
 
-  show.talk(Sender { ..ann, sequence: ann.sequence - 200 }, 350, 800, 150ms)
+  show.end_mute()
   expect_in_place(show.play())
 }
 
@@ -201,7 +204,7 @@ test "a mute's slow reports or drift leave no slip when the guest goes on" {
   var show = before_mute()
   show.run_on(last, delay, ppm)
 
-  // She goes on 3 s after her last report, and her next may be slow too.
+  // She goes on from packet 740, 3 s after her last report, and her next may be slow too.
   start = last + 3s
   media = start - 1s + (start - 15.8s) * ppm / 1_000_000
   timestamp = ann.timestamp + u32(media.micros() * 48 / 1000)

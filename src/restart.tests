@@ -138,13 +138,13 @@ test "a new run keeps its first packets, even if it's silent as the old one says
   var show = old_run(13.92s)
   show.add(14s, packets.goodbye(ann.ssrc))
   show.send(again, 0, 50)
-  show.send(Sender { ..again, sequence: again.sequence - 200 }, 250, 300)
+  show.send(again.after_mute(4s), 50, 100)
   expect outline(show.play()).last_items(3)
     == ["1 ends at 11: goodbye", "2 starts at 11", "2 ends at 17: shutdown"]
 }
 
 test "a new run keeps its first packets if it has the old one's counters, too" {
-  same = Sender { start: 11s, clock: ann.clock + 10s }
+  same = ann.restarted_at(11s)
   var show = old_run(13.92s)
   show.send(same, 0, 50)
   show.send(same, 75, 750)

@@ -35,6 +35,19 @@ pub fn Sender.after_freeze(self, time: Duration) -> Sender {
   Sender { ..self, start: @start + time, clock: @clock + time }
 }
 
+// Returns the sender as it goes on once it has sent no audio for a time. Its media clock kept
+// running, so its next packet has the next sequence number, but a timestamp that's this much later.
+pub fn Sender.after_mute(self, time: Duration) -> Sender {
+  Sender { ..@after_freeze(time), timestamp: u32.wrap(@timestamp + time.micros() * 48 / 1000) }
+}
+
+// Returns the sender as it begins again from packet 0, with the same counters and a true wall time.
+pub fn Sender.restarted_at(self, start: Duration) -> Sender { @after_freeze(start - @start) }
+
+pub fn Sender.with_clock_error(self, error: Duration) -> Sender {
+  Sender { ..self, clock: @clock + error }
+}
+
 pub data Show { arrivals: List<(Duration, List<u8>)> = [], window: Duration = window }
 
 pub fn Show.add(edit self, at: Duration, take datagram: List<u8>) { @arrivals.push((at, datagram)) }

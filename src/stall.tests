@@ -145,11 +145,10 @@ test "a second stall before the first is over is part of it" {
 }
 
 test "a stall is over even if the guest paused in it" {
-  resumed = Sender { sequence: ann.sequence - 350 }
   var show = Show {}
   show.send(ann, 0, 100)
   show.release(100, 150, 9s, apart: 10ms)
-  show.send(resumed, 505, 600)
+  show.send(ann.after_mute(7s), 155, 250)
   expect outline(show.play(), with_details: true)[1..]
     == ["1 lost 5 at 3 (7.1 s from packet 150)", "1 ends at 12: shutdown (245 received, 5 lost)"]
 }
@@ -179,7 +178,7 @@ test "a lone stray that carries on changes no marker, however far off its time i
   (index, at) = each((100, 9s), (105, 9s), (400, 1s), (20_000, 1s))
   var show = Show {}
   show.send(ann, 0, 100)
-  show.send(Sender { sequence: ann.sequence - 400 }, 500, 1000)
+  show.send(ann.after_mute(8s), 100, 600)
   expected = show.play()
   show.add(at, ann.packet(index))
   expect show.play() == expected
@@ -333,7 +332,7 @@ test "a report on a quicker way than a stall's packets is kept, and so is one fr
 }
 
 test "a report in a stall's backlog doesn't hide a mute" {
-  resumed = Sender { start: 1s, clock: ann.clock + 1s }
+  resumed = ann.after_freeze(1s)
   var show = Show {}
   show.send(ann, 0, 100)
   show.report(ann, 50)
@@ -346,7 +345,7 @@ test "a report in a stall's backlog doesn't hide a mute" {
 }
 
 test "held dropouts are placed by the reports that had come by then" {
-  resumed = Sender { start: 1s, clock: ann.clock + 1s }
+  resumed = ann.after_freeze(1s)
   var show = Show {}
   show.send(ann, 0, 100)
   show.send(ann, 100, 150, delay: 6s)
@@ -366,12 +365,8 @@ test "held dropouts are placed by the reports that had come by then" {
 // Ann pauses for this long before packet 200, while a quicker way overtakes her slow one.
 test "packets that a pause kept from carrying on aren't marked lost once the slow way is past it" {
   (pause, quick_pause) = (each(100ms, 1s), each(0s, 1s))
-  resumed = Sender { timestamp: ann.timestamp + u32(48 * pause.ms()), start: pause }
-  last = Sender {
-    timestamp: resumed.timestamp + u32(48 * quick_pause.ms()),
-    start: pause + quick_pause,
-  }
-
+  resumed = ann.after_mute(pause)
+  last = resumed.after_mute(quick_pause)
   var show = Show {}
   show.send(ann, 0, 200, delay: 6s)
   show.send(resumed, 200, 400, delay: 6s)
@@ -404,8 +399,7 @@ fn play_mixed(
   for index, edit time in times {
     paused = 1ms * pauses.sum(((at, length)) => if 3 * at < index { length } else { 0 })
     time = if index < skipped { none } else { time.map(at => at + paused) }
-    sender = Sender { timestamp: ann.timestamp + u32(48 * paused.ms()) }
-    if time is some(at) { show.add(at, sender.packet(index)) }
+    if time is some(at) { show.add(at, ann.after_mute(paused).packet(index)) }
   }
 
   (show.play(), are_in_time(times, show.window))

@@ -66,7 +66,7 @@ test "first packets that come too late don't pass for a restart when the guest p
   var show = Show {}
   show.send(ann, 0, 2, delay: 300ms)
   show.send(ann, 2, 13)
-  show.send(Sender { sequence: 1013, timestamp: ann.timestamp + 96_000, start: 2s }, 0, 50)
+  show.send(ann.after_mute(1.74s), 13, 63)
   expect outline(show.play()) == ["1 starts at 0.04", "1 ends at 3: shutdown"]
 }
 
@@ -256,7 +256,7 @@ test "strays that keep coming, a few a second, don't break up a segment" {
 test "a stray doesn't break up a segment that's just beginning, or is silent" {
   var show = Show {}
   show.send(ann, 0, 50)
-  show.send(Sender { sequence: 1050, timestamp: ann.timestamp + 48_000 * 4, start: 4s }, 0, 100)
+  show.send(ann.after_mute(3s), 50, 150)
   show.add(each(10ms, 50ms, 1s, 3s), stray(each(0, 49), 20, each(20ms, 900ms)))
   expect outline(show.play()) == ["1 starts at 0", "1 ends at 6: shutdown"]
 }
@@ -337,22 +337,17 @@ test "strays that seem to overtake a report don't move the audio" {
   expect offsets(show.play()) == [0]
 }
 
-// Ann's wall clock is off by `error` from this report on.
-fn Show.report_with_error(edit self, index: Int, error: Duration, delay: Duration) {
-  @report(Sender { clock: ann.clock + error }, index, delay)
-}
-
 test "a correction isn't taken for a stall because its report is just that slow" {
   error = each(20ms, 300ms, 3s)
   var show = Show {}
   show.send(ann, 0, 800)
   for index in [0, 250] { show.report(ann, index) }
-  show.report_with_error(500, error, delay: error)
+  show.report(ann.with_clock_error(error), 500, delay: error)
   expect offsets(show.play()) == [0, 0, 0]
 }
 
 test "audio that stalled is moved by the next report, even one that's slow or leads its packets" {
-  resumed = Sender { start: 300ms, clock: ann.clock + 300ms }
+  resumed = ann.after_freeze(300ms)
   var show = Show {}
   show.send(ann, 0, 250)
   show.report(ann, 0)
@@ -362,13 +357,13 @@ test "audio that stalled is moved by the next report, even one that's slow or le
 }
 
 test "a report during a mute doesn't keep the next one from moving the audio" {
-  resumed = Sender { start: 3s, clock: ann.clock + 3s }
+  resumed = ann.after_freeze(3s)
   var show = Show {}
   show.send(ann, 0, 100)
   show.send(resumed, 100, 550)
   show.send(resumed, 555, 700)
   show.report(ann, 50)
-  show.report_with_error(99, 2.02s, delay: 2.02s)  // It's sent at 4 s, with a true wall time.
+  show.report(ann.after_freeze(2.02s), 99)  // It's sent at 4 s, with a true wall time.
   for index in [200, 350] { show.report(resumed, index) }
   expect outline(show.play()) == [
     "1 starts at 0",
@@ -392,13 +387,13 @@ test "whatever reports a mute has, the first one after it puts the audio where i
   gives_end: Bool,
 ) {
   (mute, stopped_at) = (1ms * mute_ms, if gives_end { 100 } else { 99 })
-  resumed = Sender { start: mute, clock: ann.clock + mute }
+  resumed = ann.after_freeze(mute)
   var show = Show {}
   show.send(ann, 0, 100)
   show.send(resumed, 100, 400)
   show.report(ann, 50)
   for (tenths, delay) in during {
-    show.report_with_error(stopped_at, mute * tenths / 10, mute * tenths / 10 + 1ms * delay)
+    show.report(ann.after_freeze(mute * tenths / 10), stopped_at, 1ms * delay)
   }
 
   for index in [200, 350] { show.report(resumed, index) }
@@ -411,11 +406,12 @@ test "a segment's first report may be from a mute too" (
   delay: Delay,
 ) {
   mute = 1ms * mute_ms
-  resumed = Sender { start: mute, clock: ann.clock + mute }
+  resumed = ann.after_freeze(mute)
   var show = Show {}
   show.send(ann, 0, 100)
   show.send(resumed, 100, 400)
-  show.report_with_error(99, mute * tenths / 11, min(mute * tenths / 11 + 1ms * delay, mute))
+  into_mute = mute * tenths / 11
+  show.report(ann.after_freeze(into_mute), 99, min(1ms * delay, mute - into_mute))
   for index in [200, 350] { show.report(resumed, index) }
   expect offsets(show.play()) == [0, marker.seconds(mute), marker.seconds(mute)]
 }
@@ -424,10 +420,13 @@ test "a slow report from before a silence moves nothing, even if the wall clock 
   (is_first, error) = (each(false, true), each(0s, 2s))
   var show = Show {}
   show.send(ann, 0, 100)
-  show.send(Sender { sequence: ann.sequence - 150 }, 250, 600)
+  show.send(ann.after_mute(3s), 100, 450)
   if not is_first { show.report(ann, 50) }
-  show.report_with_error(99, error, delay: 2s)
-  for index in [300, 550] { show.report_with_error(index, error, delay: 0s) }
+  show.report(ann.with_clock_error(error), 99, delay: 2s)
+  for index in [150, 400] {
+    show.report(ann.after_mute(3s).with_clock_error(error), index)
+  }
+
   expect offsets(show.play()) == List.filled(if is_first { 3 } else { 4 }, Seconds(0))
 }
 
@@ -452,7 +451,7 @@ test "however a wall clock is corrected, and however slow its reports are, the t
   for at, (correction, delay) in reports {
     error += 1ms * correction
     if correction.abs() <= 5 { like_drift += 1ms * correction.abs() }  // It's within 0.1% of 5 s.
-    show.report_with_error(250 * (at + 1), error, 1ms * delay)
+    show.report(ann.with_clock_error(error), 250 * (at + 1), 1ms * delay)
   }
 
   found = offsets(show.play())
@@ -509,7 +508,7 @@ test "old reports never place a restarted source, even if they come after the re
 }
 
 test "an old report doesn't place a restarted source whose timestamps begin where they did before" {
-  again = Sender { sequence: 40_000, start: 3s, clock: ann.clock + 3s }
+  again = Sender { ..ann.restarted_at(3s), sequence: 40_000 }
   var show = Show {}
   show.send(ann, 0, 150)
   show.report(ann, 149, delay: 400ms)
@@ -532,8 +531,8 @@ test "a report from an earlier run never moves audio by over 100 ms, whatever it
   (sender, at) = (Sender { start: 6s }, 1ms * arrival_ms)
   var show = Show {}
   show.send(sender, 0, 100)
-  show.send(Sender { ..sender, sequence: sender.sequence - 200 }, 300, 1000)
-  for index in [450, 700, 950] { show.report(sender, index) }
+  show.send(sender.after_mute(4s), 100, 800)
+  for index in [250, 500, 750] { show.report(sender.after_mute(4s), index) }
 
   media_ms = arrival_ms - 6000 + ms_ahead
   timestamp = u32.wrap(sender.timestamp + 48 * media_ms)
