@@ -7,6 +7,9 @@ import ./track { Track }
 
 pub const window = 200ms
 
+// A delay that's under the window.
+pub type JitterMillis = Int where 0 <= it < 200
+
 // A sender of packets at 48 kHz. Its packet 0 has these counters, and is sent at `start`.
 pub data Sender {
   ssrc: u32 = 7,
