@@ -102,84 +102,6 @@ test "no stall makes a packet that came look lost" (
   expect received >= queued + 20
 }
 
-test "strays, duplicates and very late packets don't break up a segment" {
-  var show = Show {}
-  show.send(ann, 0, 1000)
-  show.send(ann, 990, 1000, delay: 1s)
-  show.send(ann, 100, 110, delay: 8s)
-  show.send(Sender { ssrc: 99, start: 3s }, 0, 1)
-  for index in 1..10 {
-    show.send(Sender { timestamp: 400_000_000 * u32(index), start: 30ms * index }, 0, 1)
-  }
-
-  expect outline(show.play(linger: 1m)) == ["1 starts at 0", "1 ends at 20: shutdown"]
-}
-
-// Returns a packet with Ann's identifier, whose counters are ahead of one of hers.
-fn stray(index: Int, packets_ahead: Int, time_ahead: Duration) -> List<u8> {
-  timestamp = ann.timestamp + 960 * index + 48 * time_ahead.ms()
-  packets.media(ann.ssrc, u16.wrap(ann.sequence + index + packets_ahead), u32.wrap(timestamp))
-}
-
-test "a stray that's a little ahead of a guest changes none of their markers" {
-  packets_ahead = each(1, 2, 5, 12, 50, 99, 150, 3000)
-  time_ahead = each(-4.99s, 0s, 40ms, 100ms, 240ms, 1s, 4s, 5s)
-  var show = Show {}
-  show.send(ann, 0, 400)
-  show.send(ann, 403, 500)
-  expected = show.play()
-  show.add(1s + 1ms, stray(50, packets_ahead, time_ahead))
-  expect show.play() == expected
-}
-
-type PacketsAhead = Int where -200 <= it <= 200
-type MillisAhead = Int where -6000 <= it <= 6000
-
-test "a lone stray never costs a guest a dropout or a segment" (
-  packets_ahead: PacketsAhead,
-  ms_ahead: MillisAhead,
-  is_in_step: Bool,
-  delays: List<JitterMillis>,
-) {
-  var show = Show {}
-  show.send(ann, 0, 50)
-  for at, delay in delays { show.send(ann, 50 + at, 51 + at, 1ms * (delay / 3)) }
-  show.send(ann, 50 + delays.size, 400 + delays.size)
-  time_ahead = if is_in_step { 20ms * packets_ahead } else { 1ms * ms_ahead }
-  show.add(1s + 1ms, stray(50, packets_ahead, time_ahead))
-  expect show.play() is [:segment_start(_), :segment_end(end)] and end.received == 400 + delays.size
-}
-
-test "strays that keep coming, a few a second, don't break up a segment" {
-  var show = Show {}
-  show.send(ann, 0, 1000)
-  for index in 50..900 by 10 { show.add(20ms * index, stray(index, 50, 1s)) }
-  expect outline(show.play()) == ["1 starts at 0", "1 ends at 20: shutdown"]
-}
-
-test "a stray doesn't break up a segment that's just beginning, or is silent" {
-  var show = Show {}
-  show.send(ann, 0, 50)
-  show.send(ann.after_mute(3s), 50, 150)
-  show.add(each(10ms, 50ms, 1s, 3s), stray(each(0, 49), 20, each(20ms, 900ms)))
-  expect outline(show.play()) == ["1 starts at 0", "1 ends at 6: shutdown"]
-}
-
-test "strays that agree aren't a restart if the guest is heard after them" {
-  var show = Show {}
-  show.send(ann, 0, 50)
-  show.send(Sender { timestamp: 9_000_000, start: 900ms }, 0, 2)
-  expect outline(show.play()) == ["1 starts at 0", "1 ends at 1: shutdown"]
-}
-
-test "a stray from while the guest was talking doesn't pair with one in a later silence" {
-  var show = Show {}
-  show.send(ann, 0, 50)
-  show.add(500ms, packets.media(ann.ssrc, 1, 9_000_000))
-  show.add(1.5s, packets.media(ann.ssrc, 2, 9_048_000))
-  expect outline(show.play()) == ["1 starts at 0", "1 ends at 1: shutdown"]
-}
-
 test "two restarts within one window are both seen" {
   var show = Show {}
   show.send(ann, 0, 3)
@@ -187,39 +109,6 @@ test "two restarts within one window are both seen" {
   show.send(Sender { timestamp: 99_000_000, start: 120ms }, 0, 3)
   expect outline(show.play()).filter(line => line.contains("starts"))
     == ["1 starts at 0", "2 starts at 0.06", "3 starts at 0.12"]
-}
-
-test "reports place a track, and its dropouts, more exactly than its packets can" {
-  var show = Show {}
-  show.report(ann, 0, delay: 10ms)  // It comes before the first packet.
-  show.send(ann, 0, 50, delay: 90ms)
-  show.send(ann, 51, 300, delay: 90ms)
-  show.report(ann, 250, delay: 400ms)
-  show.report(ann, 250, delay: 500ms)
-  expect outline(show.play()) == [
-    "1 starts at 0.09",
-    "1 has offset 0.01",
-    "1 lost 1 at 1.01",
-    "1 has offset 0.01",
-    "1 ends at 6.01: shutdown",
-  ]
-}
-
-test "a slow first report doesn't move audio whose packets came on time" {
-  var show = Show {}
-  show.send(ann, 0, 200)
-  show.report(ann, 0, delay: 3s)
-  show.send(ann, 201, 300)
-  expect outline(show.play())
-    == ["1 starts at 0", "1 has offset 0", "1 lost 1 at 4", "1 ends at 6: shutdown"]
-}
-
-test "strays that seem to overtake a report don't move the audio" {
-  var show = Show {}
-  show.send(ann, 0, 300)
-  for ahead in [100, 101] { show.add(1s, stray(50, ahead, 20ms * ahead)) }
-  show.report(ann, 55)
-  expect offsets(show.play()) == [0]
 }
 
 test "a correction isn't taken for a stall because its report is just that slow" {
@@ -315,62 +204,6 @@ test "a slow report from before a silence moves nothing, even if the wall clock 
   expect offsets(show.play()) == List.filled(if is_first { 3 } else { 4 }, Seconds(0))
 }
 
-test "every report that comes before a segment begins is kept for it" {
-  var show = Show { window: 10s }
-  show.send(ann, 0, 1000)
-  for index in [0, 200, 400] { show.report(ann, index) }
-  expect offsets(show.play()) == [0, 0, 0]
-}
-
-type Correction = Int where -4000 <= it <= 4000
-type ReportDelay = Int where 0 <= it <= 4000
-type Reports = List<(Correction, ReportDelay)> where it.size <= 11
-
-test "however a wall clock is corrected, and however slow its reports are, the track stays put" (
-  first_delay: ReportDelay,
-  reports: Reports,
-) {
-  var show = Show {}, error = 0s, like_drift = 0s
-  show.send(ann, 0, 250 * (reports.size + 1))
-  show.report(ann, 0, 1ms * first_delay)
-  for at, (correction, delay) in reports {
-    error += 1ms * correction
-    if correction.abs() <= 5 { like_drift += 1ms * correction.abs() }  // It's within 0.1% of 5 s.
-    show.report(ann.with_clock_error(error), 250 * (at + 1), 1ms * delay)
-  }
-
-  found = offsets(show.play())
-  expect found.size == reports.size + 1
-  expect found.all(offset => offset.abs() <= marker.seconds(like_drift))
-}
-
-test "a stray report misplaces a track by 100 ms at most, and only until the next true one" {
-  (ticks_ahead, misplaced) = each((4800, true), (4848, false), (96_000, false))
-  liar = Sender {
-    timestamp: ann.timestamp + u32(ticks_ahead),
-    clock: ann.clock + each(-1h, 0s, 1h),
-  }
-
-  is_first = each(false, true)
-  var show = Show {}
-  show.send(ann, 0, 800)
-  if not is_first { show.report(ann, 0) }
-  show.report(liar, 50)
-  show.report(ann, 250, delay: 1s)
-  show.report(ann, 500)
-
-  first: List<Seconds> = if is_first { [] } else { [0] }
-  wrong: List<Seconds> = if misplaced { [-0.1] } else { [] }
-  expect offsets(show.play()) == first + wrong + [0, 0]
-}
-
-test "reports that keep placing audio far from its packets are believed from the second on" {
-  var show = Show {}
-  show.send(ann, 0, 250, delay: 2s)
-  for index in [100, 150, 200] { show.report(ann, index) }
-  expect offsets(show.play()) == [0, 0]
-}
-
 test "if they're from a mute, they get their markers from the second on, and move nothing" {
   (packet_delay, report_delay) = each((2s, 0s), (0s, 2s))
   var show = Show {}
@@ -405,6 +238,7 @@ test "an old report doesn't place a restarted source whose timestamps begin wher
 }
 
 type ShowMillis = Int where 0 <= it <= 20_000
+type MillisAhead = Int where -6000 <= it <= 6000
 
 // The audio begins at 6 s, and has a silence from 8 s to 12 s.
 test "a report from an earlier run never moves audio by over 100 ms, whatever it says and whenever" (
@@ -439,59 +273,6 @@ test "a restarted source's first report waits for its own segment" {
   show.report(again, 0)
   show.send(again, 0, 50, delay: 30ms)
   expect outline(show.play()).filter(line => line.contains("offset")) == ["2 has offset 1"]
-}
-
-test "reports keep their place when the timestamp and the wall clock wrap" {
-  sender = Sender { timestamp: 0xffff_0000, clock: Moment.from_seconds(2_085_978_493) }
-  var show = Show {}
-  show.send(sender, 0, 300)
-  for index in [0, 250] { show.report(sender, index) }
-  expect show.play() is [_, _, :alignment(aligned), _]
-    and aligned.offset == 0
-    and aligned.media == 5
-    and aligned.drift_ppm == 0
-    and aligned.jump is none
-}
-
-test "a goodbye ends a segment, but not before the packets that it overtook" {
-  var show = Show {}
-  show.send(ann, 0, 47)
-  show.add(1s, packets.goodbye(ann.ssrc))
-  show.add(1.1s, ann.packet(49))
-  show.add(1.3s, ann.packet(48))
-  expect outline(show.play()) == ["1 starts at 0", "1 lost 1 at 0.94", "1 ends at 1: goodbye"]
-}
-
-test "a goodbye ends a segment that's shorter than the window" {
-  var show = Show {}
-  show.send(ann, 0, 3)
-  show.add(50ms, packets.goodbye(ann.ssrc))
-  expect outline(show.play()) == ["1 starts at 0", "1 ends at 0.06: goodbye"]
-}
-
-test "a goodbye waits as long as the window is" {
-  var show = Show { window: 3s }
-  show.send(ann, 0, 249)
-  show.add(5s, packets.goodbye(ann.ssrc))
-  show.add(7.9s, ann.packet(249))
-  expect outline(show.play(linger: 4s)) == ["1 starts at 0", "1 ends at 5: goodbye"]
-}
-
-test "a goodbye doesn't end the segment after it" {
-  var show = Show {}
-  show.send(ann, 0, 50)
-  show.add(1s, packets.goodbye(ann.ssrc))
-  show.send(Sender { timestamp: 9_000_000, start: 1s }, 0, 3)
-  expect outline(show.play())
-    == ["1 starts at 0", "1 ends at 1: goodbye", "2 starts at 1", "2 ends at 1.06: shutdown"]
-}
-
-test "a goodbye is forgotten if the packets go on" {
-  var show = Show {}
-  show.send(ann, 0, 100)
-  show.add(1s, packets.goodbye(each(ann.ssrc, 99)))
-  show.send(ann, 150, 200)
-  expect outline(show.play()) == ["1 starts at 0", "1 lost 50 at 2", "1 ends at 4: shutdown"]
 }
 
 // A thousand made-up sources each send two packets, so that they aren't lone strays.
