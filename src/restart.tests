@@ -1,153 +1,149 @@
-// A guest who restarts with the same identifier, while the old run's last packets are still coming.
-import ./marker { Marker }
+// A guest who restarts with a new identifier or unrelated counters. If the old run's packets go on
+// coming for a while, see overlap.tests.
 import ./packets
-import ./show { Sender, Show, labeled, outline }
+import ./show { Sender, Show, offsets, outline, times_marked, window }
 
-const ann = Sender { start: 1s }
-const again = Sender { sequence: 30_000, timestamp: 1_000_000_000, start: 11s }
+const ann = Sender {}
 
-// The old run's last 50 packets come evenly from 10 s to this time.
-fn old_run(last: Duration) -> Show {
+test "a new identifier begins a segment, even if the counters go on" {
   var show = Show {}
-  show.talk(ann, 0, 450)
-  for index in 450..500 {
-    show.add(10s + (last - 10s) * (index - 450) / 49, ann.packet(index))
-  }
-
-  show
+  show.send(ann, 0, 50)
+  show.send(Sender { ssrc: 8 }, 60, 100)
+  expect outline(show.play())
+    == ["1 starts at 0", "2 starts at 1.2", "1 ends at 1: shutdown", "2 ends at 2: shutdown"]
 }
 
-test "a restart keeps its first seconds, and their dropouts" {
-  var show = old_run(13.92s)
-  show.talk(again, 0, 50)
-  show.talk(again, 75, 750)
-
-  markers = show.play()
-  [
-    :segment_start(_),
-    :segment_end(first),
-    :segment_start(start),
-    :dropout(gap),
-    :segment_end(end),
-  ] = markers.filter(marker => marker is not :alignment(_)) else panic("expected two segments")
-  expect first.at == 11 and first.received == 500 and first.lost == 0
-  expect start.at == 11 and start.sequence == 30_000
-  expect gap.at == 12 and gap.duration == 0.5 and gap.sequence == 30_050
-  expect end.at == 26 and end.received == 725 and end.lost == 25
-  expect not labeled(markers).any(label => label.contains("away"))
+test "unrelated counters begin a segment, and both keep their own dropouts" {
+  again = each(
+    Sender { sequence: 40_000, timestamp: 9_000_000, start: 10s },
+    Sender { sequence: 1650, timestamp: 530_000, start: 10s },    // Only the sequence number jumps.
+    Sender { sequence: 1500, timestamp: 9_000_000, start: 10s },  // Only the timestamp does.
+    Sender { start: 10s },                                        // They begin as they did before.
+  )
+  var show = Show {}
+  show.send(ann, 0, 496)
+  show.send(ann, 497, 498, delay: 150ms)  // This comes after the restart, but within its window.
+  show.send(ann, 498, 500)
+  show.send(again, 0, 2)
+  show.send(again, 3, 50)
+  expect outline(show.play()) == [
+    "1 starts at 0",
+    "1 lost 1 at 9.92",
+    "1 ends at 10: restart",
+    "2 starts at 10",
+    "2 lost 1 at 10.04",
+    "2 ends at 11: shutdown",
+  ]
 }
 
-test "two packets that the old run outlasts are strays, however it ends" {
-  var show = old_run(13.92s)
-  show.talk(again, 0, 2)
-  reason = each("shutdown", "goodbye", "silence")
-  if reason == "goodbye" { show.add(14s, packets.goodbye(ann.ssrc)) }
-  expect outline(show.play(linger: if reason == "silence" { 6m } else { 1s }))
-    == ["1 starts at 1", "1 has offset 1", "1 has offset 1", "1 ends at 11: {reason}"]
-}
-
-// What happens to each half second of the new run, which begins with a report.
-type LateMillis = Int where 0 <= it <= 600
-type Trouble = fine | loses_one | delays_one(LateMillis) | freezes(LateMillis) | skips(LateMillis)
-type Troubles = List<Trouble> where it.size <= 12
-type OverlapMillis = Int where 0 <= it <= 5000
-
-fn Show.new_run(edit self, first: Sender, troubles: [Trouble]) {
-  var sender = first
-  for at, trouble in troubles {
-    (from, to) = (25 * at, 25 * at + 25)
-    @report(sender, from)
-    @send(sender, from, from + 10)
-    match trouble {
-      :freezes(ms) => sender = sender.after_freeze(1ms * ms)
-      :skips(ms) => sender.timestamp += u32(48 * ms)
-      else => {}
-    }
-
-    delay = if trouble is :delays_one(ms) { 1ms * ms } else { 0s }
-    if trouble is not :loses_one { @send(sender, from + 10, from + 11, delay) }
-    @send(sender, from + 11, to)
-  }
-
-  @talk(sender, 25 * troubles.size, 400)
-}
-
-// Returns a segment's markers but for its identifier, in no particular order.
-fn lines_of(markers: [Marker], segment: Int) -> List<Text> {
-  lines = markers.map(marker => marker.line().replace(`"ssrc":8`, `"ssrc":7`))
-  lines.filter(line => line.contains("\"segment\":{segment},")).sorted()
-}
-
-test "if the old run is over within 5 s, a restart gets just the markers of a new identifier" (
-  overlap: OverlapMillis,
-  troubles: Troubles,
+test "counters that restart anywhere far off begin a fresh segment" (
+  sequence: u16,
+  timestamp: u32,
 ) {
-  var same = old_run(11s + 1ms * overlap)
-  same.window = each(200ms, 2s)
-  var other = copy same
-  same.new_run(again, troubles)
-  other.new_run(Sender { ..again, ssrc: 8 }, troubles)
-
-  markers = same.play(linger: 3s)
-  expect lines_of(markers, 2) == lines_of(other.play(linger: 3s), 2)
-  expect outline(markers).has("1 ends at 11: restart") and lines_of(markers, 3).is_empty()
-}
-
-type StrayCount = Int where 1 <= it <= 100
-type EarlierMillis = Int where 250 <= it <= 6000
-
-test "strays that a guest outlasts change no marker, even with another in the next silence" (
-  count: StrayCount,
-  earlier: EarlierMillis,
-  says_goodbye: Bool,
-) {
+  is_far_off = Int(i32.wrap(timestamp -% ann.timestamp)).abs() > 48_000 * 20
+  if not is_far_off { return }
   var show = Show {}
-  show.talk(ann, 0, 500)
-  if says_goodbye { show.add(11s, packets.goodbye(ann.ssrc)) }
-  expected = show.play(linger: 3s)
-
-  stray = Sender { ..again, start: 11s - 1ms * earlier - 20ms * count }
-  show.send(stray, 0, count)
-  next = (12s - stray.start) / 20ms
-  if each(false, true) { show.send(stray, next, next + 1) }
-  expect show.play(linger: 3s) == expected
+  show.send(ann, 0, 50)
+  show.send(Sender { sequence, timestamp, start: 1s }, 0, 50)
+  expect outline(show.play())
+    == ["1 starts at 0", "1 ends at 1: restart", "2 starts at 1", "2 ends at 2: shutdown"]
 }
 
-test "a restart keeps its first packet, and a report that leads it, for just 5 s" {
-  (overlap, sequence) = each((5s, 30_000), (5.01s, 30_251))
-  var show = old_run(11s + overlap)
-  show.report(again, -200)
-  show.send(again, 0, 400)
-
-  markers = show.play()
-  expect markers.any(marker => marker is :segment_start(start) and start.sequence == sequence)
-  expect outline(markers).has("2 has offset 11") == (overlap == 5s)
-}
-
-test "very late duplicates that a guest outlasts don't begin their segment after a goodbye" {
+test "a restart waits for the windows that the old segment's last packets open" {
+  is_lost = each(false, true)
   var show = Show {}
-  show.talk(ann, 0, 500)
-  show.add(11s, packets.goodbye(ann.ssrc))
-  show.talk(ann.after_freeze(6s), 500, 750)
-  expected = show.play()
-  show.send(ann, 100, each(101, 103), delay: 6s)
-  expect show.play() == expected
+  show.send(ann, 0, 47)
+  show.send(ann, 48, 50, delay: 150ms)  // Packet 47's window opens at 1.11 s, after the restart.
+  if not is_lost { show.add(1.11s + window, ann.packet(47)) }
+  show.send(Sender { timestamp: 9_000_000, start: 1s }, 0, 50)
+
+  dropouts: List<Text> = if is_lost { ["1 lost 1 at 0.94"] } else { [] }
+  expect outline(show.play())
+    == ["1 starts at 0"]
+      + dropouts
+      + ["1 ends at 1: restart", "2 starts at 1", "2 ends at 2: shutdown"]
 }
 
-test "a new run keeps its first packets, even if it's silent as the old one says goodbye" {
-  var show = old_run(13.92s)
-  show.add(14s, packets.goodbye(ann.ssrc))
+test "two restarts within one window are both seen" {
+  var show = Show {}
+  show.send(ann, 0, 3)
+  show.send(Sender { timestamp: 9_000_000, start: 60ms }, 0, 3)
+  show.send(Sender { timestamp: 99_000_000, start: 120ms }, 0, 3)
+  expect outline(show.play()).filter(line => line.contains("starts"))
+    == ["1 starts at 0", "2 starts at 0.06", "3 starts at 0.12"]
+}
+
+test "a restart with the same counters keeps its dropouts, even where the old run had packets" {
+  (length, says_goodbye) = each((100, true), (500, false))
+  again = Sender { start: max(20ms * length + 1s, 5.02s) }
+  var show = Show {}
+  show.send(ann, 0, length)
+  if says_goodbye { show.add(20ms * length, packets.goodbye(ann.ssrc)) }
   show.send(again, 0, 50)
-  show.send(again.after_mute(4s), 50, 100)
-  expect outline(show.play()).last_items(3)
-    == ["1 ends at 11: goodbye", "2 starts at 11", "2 ends at 17: shutdown"]
+  show.send(again, 60, length - 5)
+  show.send(again, length + 5, length + 50)
+  expect times_marked(show.play(), ann, length + 50).sum() == 20
 }
 
-test "a new run keeps its first packets if it has the old one's counters, too" {
-  same = ann.restarted_at(11s)
-  var show = old_run(13.92s)
-  show.send(same, 0, 50)
-  show.send(same, 75, 750)
-  expect outline(show.play()).last_items(3)
-    == ["2 starts at 11", "2 lost 25 at 12", "2 ends at 26: shutdown"]
+test "a restarted source's first report waits for its own segment" {
+  again = Sender { timestamp: 9_000_000, start: 1s }
+  var show = Show {}
+  show.send(ann, 0, 50)
+  show.report(again, 0)
+  show.send(again, 0, 50, delay: 30ms)
+  expect outline(show.play()).filter(line => line.contains("offset")) == ["2 has offset 1"]
+}
+
+test "old reports never place a restarted source, even if they come after the restart" {
+  again = Sender { ssrc: each(7, 8), timestamp: 9_000_000, start: 3s, clock: Moment.epoch() }
+  var show = Show {}
+  show.report(ann, 0)
+  show.send(ann, 0, 50)
+  show.report(ann, 49, delay: 3s)
+  show.send(again, 0, 100)
+  show.send(again, 101, 200)
+  show.report(again, 150)
+  expect outline(show.play()).filter(line => line.starts_with("2"))
+    == ["2 starts at 3", "2 lost 1 at 5", "2 has offset 3", "2 ends at 7: shutdown"]
+}
+
+test "an old report doesn't place a restarted source whose timestamps begin where they did before" {
+  again = Sender { ..ann.restarted_at(3s), sequence: 40_000 }
+  var show = Show {}
+  show.send(ann, 0, 150)
+  show.report(ann, 149, delay: 400ms)
+  show.send(again, 0, 100)
+  show.send(again, 101, 300)
+  show.report(again, 250)
+  expect outline(show.play()).filter(line => line.starts_with("2"))
+    == ["2 starts at 3", "2 lost 1 at 5", "2 has offset 3", "2 ends at 9: shutdown"]
+}
+
+type ShowMillis = Int where 0 <= it <= 20_000
+type MillisAhead = Int where -6000 <= it <= 6000
+
+// The audio begins at 6 s, and has a silence from 8 s to 12 s.
+test "a report from an earlier run never moves audio by over 100 ms, whatever it says and whenever" (
+  arrival_ms: ShowMillis,
+  ms_ahead: MillisAhead,
+  age_ms: ShowMillis,
+  is_doubled: Bool,
+) {
+  (sender, at) = (Sender { start: 6s }, 1ms * arrival_ms)
+  var show = Show {}
+  show.send(sender, 0, 100)
+  show.send(sender.after_mute(4s), 100, 800)
+  for index in [250, 500, 750] { show.report(sender.after_mute(4s), index) }
+
+  media_ms = arrival_ms - 6000 + ms_ahead
+  timestamp = u32.wrap(sender.timestamp + 48 * media_ms)
+  old_report = packets.sender_report(sender.ssrc, sender.clock - 1ms * age_ms, timestamp)
+  show.add(at, old_report)
+  if is_doubled { show.add(at, old_report) }
+
+  found = offsets(show.play())
+  expect found.all(offset => (offset - 6).abs() <= 0.1)
+
+  // It's forgotten, unless its wall time is too near the guest's own to show a jump.
+  if (media_ms + age_ms).abs() > 70 { expect found.last() == 6 }
 }

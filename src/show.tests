@@ -135,3 +135,14 @@ pub fn labeled(markers: [Marker]) -> List<Text> {
     "{brief(label.start.rounded())} to {brief(label.end.rounded())} {label.text}"
   })
 }
+
+// Returns how many dropouts each packet is in.
+pub fn times_marked(markers: [Marker], sender: Sender, count: Int) -> List<Int> {
+  var marked = List.filled(count, 0)
+  for marker in markers {
+    :dropout(gap) = marker else continue
+    for step in 0..gap.packets { marked[Int(gap.sequence -% sender.sequence) + step] += 1 }
+  }
+
+  marked
+}

@@ -1,13 +1,65 @@
 // A guest whose counters carry on across a change of over 5 s in their delay.
 import ./marker { Marker, Seconds }
 import ./packets
-import ./show { Sender, Show, outline }
+import ./show { Sender, Show, outline, times_marked }
 
 const ann = Sender {}
 
 // Delivers the packets from `from` up to `to`, `apart` from each other, beginning at `at`.
 fn Show.release(edit self, from: Int, to: Int, at: Duration, apart: Duration = 0s) {
   for index in from..to { @add(at + apart * (index - from), ann.packet(index)) }
+}
+
+test "the backlog after a stall is never marked lost" {
+  stall = each(1s, 4.99s, 5s, 5.01s, 5.1s, 8s)
+  var show = Show {}
+  show.send(ann, 0, 50)
+  for index in 50..1000 { show.add(max(20ms * index, 1s + stall), ann.packet(index)) }
+  expect outline(show.play()) == ["1 starts at 0", "1 ends at 20: shutdown"]
+}
+
+test "after a stall that overflowed a queue, only the packets that never came are marked" {
+  var show = Show {}
+  show.send(ann, 0, 50)
+  for index in 50..80 { show.add(19.99s, ann.packet(index)) }
+  show.send(ann, 1000, 1050)
+  expect outline(show.play()) == ["1 starts at 0", "1 lost 920 at 1.6", "1 ends at 21: shutdown"]
+}
+
+test "a backlog isn't marked lost because it begins with a duplicate" {
+  var show = Show {}
+  show.send(ann, 0, 50)
+  for index in 49..80 { show.add(19.99s, ann.packet(index)) }
+  show.send(ann, 1000, 1050)
+  expect outline(show.play()) == ["1 starts at 0", "1 lost 920 at 1.6", "1 ends at 21: shutdown"]
+}
+
+// The network holds everything for a while, in a queue that drops what doesn't fit. It may begin
+// again with packets that it had already delivered.
+type Packets = Int where 0 <= it <= 1000
+
+test "no stall makes a packet that came look lost" (
+  before: Packets,
+  queued: Packets,
+  dropped: Packets,
+  repeated: Packets,
+) {
+  (stall, overflow, live) = (before + 1, before + 1 + queued, before + 1 + queued + dropped)
+  var show = Show {}
+  show.send(ann, 0, stall)
+  for index in max(stall - repeated, 0)..overflow { show.add(20ms * live, ann.packet(index)) }
+  show.send(ann, live, live + 20)
+
+  var received = 0
+  for marker in show.play() {
+    if marker is :dropout(gap) {
+      expect gap.sequence == 1000 + overflow and gap.packets == dropped
+    }
+
+    if marker is :segment_end(end) { received += end.received }
+  }
+
+  expect received >= queued + 20
 }
 
 test "a loss after a stall's backlog is marked, and the segment keeps its place" {
@@ -207,17 +259,6 @@ fn arrival_times(first_delay: Duration, ways: [Way]) -> List<Duration?> {
   delay = 1ms * (ways.last()?.delay else 0)
   for _ in 0..20 { times.push(20ms * times.size + delay) }
   times
-}
-
-// Returns how many dropouts each packet is in.
-fn times_marked(markers: [Marker], sender: Sender, count: Int) -> List<Int> {
-  var marked = List.filled(count, 0)
-  for marker in markers {
-    :dropout(gap) = marker else continue
-    for step in 0..gap.packets { marked[Int(gap.sequence -% sender.sequence) + step] += 1 }
-  }
-
-  marked
 }
 
 // Returns whether each packet came, and no more than a window after any later one.
@@ -460,16 +501,4 @@ test "nor in these shows, whose ways take turns at being the segment" {
   }
 
   expect not is_any_lost(markers, in_time)
-}
-
-test "a restart with the same counters keeps its dropouts, even where the old run had packets" {
-  (length, says_goodbye) = each((100, true), (500, false))
-  again = Sender { start: max(20ms * length + 1s, 5.02s) }
-  var show = Show {}
-  show.send(ann, 0, length)
-  if says_goodbye { show.add(20ms * length, packets.goodbye(ann.ssrc)) }
-  show.send(again, 0, 50)
-  show.send(again, 60, length - 5)
-  show.send(again, length + 5, length + 50)
-  expect times_marked(show.play(), ann, length + 50).sum() == 20
 }
