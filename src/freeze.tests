@@ -2,7 +2,9 @@
 import ./marker { Seconds, seconds }
 import ./show { Sender, Show, alignments, brief, labeled, offsets, outline }
 
+// Ann begins 1 s into the session, and Bo at once.
 const ann = Sender { start: 1s }
+const bo = Sender {}
 
 test "a freeze is followed at once, although the delay changes with it" {
   (delay, offset, slip) = each((40ms, 4.04s, "+2.940"), (700ms, 4.1s, "+3.000"))
@@ -79,4 +81,23 @@ test "a slow report whose packets are on time is no freeze, whatever its wall cl
   delay = error + leeway_at(error) * percent / 100
   show.report(ann.with_clock_error(error), 500, delay)
   expect offsets(show.play()) == [1, 1, 1]
+}
+
+test "a correction isn't taken for a stall because its report is just that slow" {
+  error = each(20ms, 300ms, 3s)
+  var show = Show {}
+  show.send(bo, 0, 800)
+  for index in [0, 250] { show.report(bo, index) }
+  show.report(bo.with_clock_error(error), 500, delay: error)
+  expect offsets(show.play()) == [0, 0, 0]
+}
+
+test "audio that stalled is moved by the next report, even one that's slow or leads its packets" {
+  resumed = bo.after_freeze(300ms)
+  var show = Show {}
+  show.send(bo, 0, 250)
+  show.report(bo, 0)
+  show.send(resumed, 250, 400, delay: 1ms)
+  show.report(resumed, 250, delay: each(0s, 2s))
+  expect offsets(show.play()) == [0, 0.3]
 }

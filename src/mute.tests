@@ -1,11 +1,13 @@
 // A guest who stops sending audio for a while, but goes on sending reports.
 import ./marker { Marker, Seconds }
 import ./packets
-import ./show { Sender, Show, alignments, labeled, offsets, outline }
+import ./show { JitterMillis, Sender, Show, alignments, labeled, offsets, outline }
 import ./stream { Settings }
 import ./track { Track }
 
+// Ann begins 1 s into the session, and Bo at once.
 const ann = Sender { start: 1s }
+const bo = Sender {}
 
 // Ann talks until 15.8 s, and loses ten packets at 15 s.
 fn before_mute() -> Show {
@@ -252,4 +254,86 @@ test "a mute's marker waits 1 s for audio, or less if a flood of others is behin
 
   expect track.advance(4s).size == 6
   expect track.advance(4.03s).size == 1024
+}
+
+test "a report during a mute doesn't keep the next one from moving the audio" {
+  resumed = bo.after_freeze(3s)
+  var show = Show {}
+  show.send(bo, 0, 100)
+  show.send(resumed, 100, 550)
+  show.send(resumed, 555, 700)
+  show.report(bo, 50)
+  show.report(bo.after_freeze(2.02s), 99)  // It's sent at 4 s, with a true wall time.
+  for index in [200, 350] { show.report(resumed, index) }
+  expect outline(show.play()) == [
+    "1 starts at 0",
+    "1 has offset 0",
+    "1 has offset 0",
+    "1 has offset 3",
+    "1 has offset 3",
+    "1 lost 5 at 14",
+    "1 ends at 17: shutdown",
+  ]
+}
+
+type MuteMillis = Int where 200 <= it <= 4900
+type Tenths = Int where 0 <= it <= 10
+type MuteReports = List<(Tenths, JitterMillis)> where it.size <= 3
+
+// The media clock stops after packet 99. Its reports meanwhile give that packet's start or its end.
+test "whatever reports a mute has, the first one after it puts the audio where it was spoken" (
+  mute_ms: MuteMillis,
+  during: MuteReports,
+  gives_end: Bool,
+) {
+  (mute, stopped_at) = (1ms * mute_ms, if gives_end { 100 } else { 99 })
+  resumed = bo.after_freeze(mute)
+  var show = Show {}
+  show.send(bo, 0, 100)
+  show.send(resumed, 100, 400)
+  show.report(bo, 50)
+  for (tenths, delay) in during {
+    show.report(bo.after_freeze(mute * tenths / 10), stopped_at, 1ms * delay)
+  }
+
+  for index in [200, 350] { show.report(resumed, index) }
+  expect offsets(show.play()).last_items(2) == [marker.seconds(mute), marker.seconds(mute)]
+}
+
+test "a segment's first report may be from a mute too" (
+  mute_ms: MuteMillis,
+  tenths: Tenths,
+  delay: JitterMillis,
+) {
+  mute = 1ms * mute_ms
+  resumed = bo.after_freeze(mute)
+  var show = Show {}
+  show.send(bo, 0, 100)
+  show.send(resumed, 100, 400)
+  into_mute = mute * tenths / 11
+  show.report(bo.after_freeze(into_mute), 99, min(1ms * delay, mute - into_mute))
+  for index in [200, 350] { show.report(resumed, index) }
+  expect offsets(show.play()) == [0, marker.seconds(mute), marker.seconds(mute)]
+}
+
+test "a slow report from before a silence moves nothing, even if the wall clock is that far out" {
+  (is_first, error) = (each(false, true), each(0s, 2s))
+  var show = Show {}
+  show.send(bo, 0, 100)
+  show.send(bo.after_mute(3s), 100, 450)
+  if not is_first { show.report(bo, 50) }
+  show.report(bo.with_clock_error(error), 99, delay: 2s)
+  for index in [150, 400] {
+    show.report(bo.after_mute(3s).with_clock_error(error), index)
+  }
+
+  expect offsets(show.play()) == List.filled(if is_first { 3 } else { 4 }, Seconds(0))
+}
+
+test "if they're from a mute, they get their markers from the second on, and move nothing" {
+  (packet_delay, report_delay) = each((2s, 0s), (0s, 2s))
+  var show = Show {}
+  show.send(bo, 0, 100, packet_delay)
+  for index in [100, 150, 200] { show.report(bo, index, report_delay) }
+  expect offsets(show.play()) == [marker.seconds(packet_delay), marker.seconds(packet_delay)]
 }
