@@ -134,7 +134,7 @@ test "however the disk fails and the server stops, every marker is saved or I'm 
   })
 }
 
-test "a disk that hangs as the server starts is reported too" {
+test "a disk that hangs as the server starts is reported" {
   with_no_server(() => {
     since = checkpoint()
     write_file("markers.jsonl", "")

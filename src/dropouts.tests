@@ -53,7 +53,7 @@ test "an outage is a dropout, however short the packets are" {
     and end.received == 100
 }
 
-test "an outage just after the first packet is a dropout too" {
+test "an outage just after the first packet is a dropout" {
   var show = Show {}
   show.send(ann, 0, 1)
   show.send(ann, 271, 273)

@@ -40,7 +40,7 @@ test "a corrected wall clock isn't a freeze because the delay grows a little" {
 type FreezeMillis = Int where 60 <= it <= 3900
 type Percent = Int where -100 <= it <= 100
 
-// How far the delay may change at a freeze, in the ticket's words.
+// How far the delay may change at a freeze, as README.md gives it.
 fn leeway_at(freeze: Duration) -> Duration {
   if freeze < 100ms { freeze / 2 } else if freeze < 200ms { 50ms } else { freeze / 4 }
 }
@@ -63,7 +63,9 @@ test "audio moves by its freeze, and never to after its report, if the delay is 
   expect offsets_after(freeze, change) == List.filled(11, moved) + [seconds(2s + freeze + change)]
 }
 
-test "a larger change in delay takes 12 reports" (freeze_ms: FreezeMillis) {
+test "a freeze takes 12 reports to follow if the delay changes by more than its margin" (
+  freeze_ms: FreezeMillis,
+) {
   freeze = 1ms * freeze_ms
   change = (leeway_at(freeze) + 1ms) * each(-1, 1)
   expect offsets_after(freeze, change)

@@ -1,4 +1,5 @@
-// Compares the labels with a slow model that's written from the tickets' words.
+// Compares the labels with a slow model of the rules in README.md and NOTES.md. It shares nothing
+// with the code that it checks.
 import random
 import ./labels { Choices }
 import ./lines { Part }

@@ -72,7 +72,7 @@ test "offsets that differ by over 50 ms and 0.1% are a slip" {
     == ["0.000000→{at}→ann: segment 1, audio 0.000 to 10.000, {detail}"]
 }
 
-test "so is a place that doesn't go forward, and the lesser time comes first" {
+test "a place that doesn't go forward is a slip, and the lesser time comes first" {
   expect printed(anchored([(0, 1), (0.01, 1), (2, -0.5)])) == [
     "-0.500000→1.000000→ann: segment 1, audio 0.010 to 2.000, slipped -3.490 s",
     "1.000000→1.000000→ann: segment 1, audio 0.000 to 0.010, slipped -0.010 s",
@@ -233,7 +233,7 @@ test "missing markers are told at 0, wherever the recording begins" {
   ]
 }
 
-test "the largest numbers are exact at a cut too" {
+test "the largest numbers are exact where --from cuts a slip" {
   most = Seconds.units(1 << 60)
   (forward, backward) = (anchored([(0, -most), (most, most)]), anchored([(0, most), (most, -most)]))
   choices = Choices { from: 1us * ((1 << 60) - 2_000_000) }

@@ -134,7 +134,7 @@ test "a packet that comes in time isn't lost because the server was held up" {
   })
 }
 
-test "nor is one that waits behind many others, at either port" {
+test "a packet isn't lost because it waits behind many others, at either port" {
   port = each("ann", "ann's control")
   with_options("--window 10s", () => {
     for index in [0, 1, 3, 4] { send("ann", Sender {}.packet(index)) }
@@ -187,7 +187,7 @@ HeldUp is Udp {
   }
 }
 
-test "nor is one that comes while it's held up just after emptying a socket"
+test "a packet isn't lost because the server was held up just after emptying its socket"
     with Hold = Countdown {} {
   arguments = "--track ann 8090 48000 --out markers.jsonl".words().list()
   scenarios.run(() => with Udp = HeldUp {} { main() }, settings: arguments, () => {
@@ -217,7 +217,7 @@ test "what was ignored since the last line of the log is told at a shutdown" {
   })
 }
 
-test "Ctrl-C saves the last markers too, and so does closing the terminal" {
+test "Ctrl-C and closing the terminal both save the last markers" {
   with_no_server(() => {
     server = start_command(command_line)
     wait(1s)

@@ -36,7 +36,7 @@ test "reports from a mute leave the end in place, if the media clock has stopped
   expect alignments(markers).map(aligned => aligned.media) == [0, 5, 10, 14.8]
 }
 
-test "so they do if the guest comes back in a fresh segment" {
+test "reports from a mute leave the end in place, if the guest comes back in a fresh segment" {
   var show = before_mute()
   for time in [20s, 25s, 30s] { show.report(going_on_at(time), 740) }
   show.talk(going_on_at(35.8s), 740, 1740)
@@ -174,7 +174,7 @@ test "whatever a mute's reports say, the audio before it stays put when the gues
   expect_in_place(show.play(linger: 11s))
 }
 
-test "so it does if the mute's later markers follow a little drift" {
+test "the audio before a mute stays put, although the mute's later markers follow a little drift" {
   var show = short_talk(200ms)
   for (when, error) in [(0, 0), (0, 1), (33, 0)] {
     show.report_muted(Muted { when, delay: 0, clock: :running(error), wall_error: 0 }, 7.5s)
@@ -300,7 +300,7 @@ test "whatever reports a mute has, the first one after it puts the audio where i
   expect offsets(show.play()).last_items(2) == [marker.seconds(mute), marker.seconds(mute)]
 }
 
-test "a segment's first report may be from a mute too" (
+test "a segment's first report may be from a mute, and the next still moves the later audio" (
   mute_ms: MuteMillis,
   tenths: Tenths,
   delay: JitterMillis,
@@ -330,7 +330,7 @@ test "a slow report from before a silence moves nothing, even if the wall clock 
   expect offsets(show.play()) == List.filled(if is_first { 3 } else { 4 }, Seconds(0))
 }
 
-test "if they're from a mute, they get their markers from the second on, and move nothing" {
+test "a mute's surprising reports get their markers from the second on, and move nothing" {
   (packet_delay, report_delay) = each((2s, 0s), (0s, 2s))
   var show = Show {}
   show.send(bo, 0, 100, packet_delay)

@@ -143,7 +143,7 @@ test "a new run keeps its first packets, even if it's silent as the old one says
     == ["1 ends at 11: goodbye", "2 starts at 11", "2 ends at 17: shutdown"]
 }
 
-test "a new run keeps its first packets if it has the old one's counters, too" {
+test "a new run keeps its first packets, even if it has the old one's counters" {
   same = ann.restarted_at(11s)
   var show = old_run(13.92s)
   show.send(same, 0, 50)

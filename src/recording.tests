@@ -34,7 +34,7 @@ test "a line that isn't a whole marker is counted, and changes nothing else" {
   expect read_session([session, line]) == Recording { unreadable: 1 }
 }
 
-test "so is a marker that was cut short anywhere" {
+test "a marker that was cut short anywhere is counted as unreadable" {
   line = ann.dropout(1, 1, 0.02, 1)
   expect read_session([session, line[..each(0..line.size)]]) == Recording { unreadable: 1 }
 }

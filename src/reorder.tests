@@ -32,7 +32,10 @@ type Step = arrive(Position) | pass(Tenths)
 
 // The model keeps every arrival. A packet is lost once an earlier one has come, and a later one
 // came more than a window ago.
-test "it loses the same packets as a plain model" (start: Position, steps: List<Step>) {
+test "the window gives up on the same packets as a plain model" (
+  start: Position,
+  steps: List<Step>,
+) {
   var reorder = Reorder.new(point(start), 0s), now = 0s
   var arrivals: List<(Int, Duration)> = [(start, 0s)], lost = List<Int>()
   for step in steps {

@@ -75,7 +75,7 @@ test "a loss after a stall's backlog is marked, and the segment keeps its place"
   ]
 }
 
-test "so is a loss before the backlog" {
+test "a loss before a stall's backlog is marked, and the segment keeps its place" {
   is_lost = each(true, false)
   var show = Show {}
   show.send(ann, 0, 100)
@@ -104,7 +104,7 @@ test "a delay that lasts begins a segment, and the loss before it belongs to the
   ]
 }
 
-test "a packet that missed its window stays lost across the change, and costs no others" {
+test "a packet that missed its window stays lost across a change in delay, and costs no others" {
   var show = Show {}
   show.send(ann, 0, 97)
   show.send(ann, 98, 100)
@@ -119,7 +119,7 @@ test "a packet that missed its window stays lost across the change, and costs no
   ]
 }
 
-test "a packet that's within its window counts once across the change" {
+test "a packet that's within its window counts once across a change in delay" {
   var show = Show {}
   show.send(ann, 0, 99)
   show.send(ann, 100, 900, delay: 6s)
@@ -132,7 +132,7 @@ test "a packet that's within its window counts once across the change" {
   ]
 }
 
-test "a delay that ends begins a segment too" {
+test "a fresh segment begins when a long delay ends" {
   var show = Show {}
   show.send(ann, 0, 100, delay: 6s)
   show.send(ann, 400, 700)
@@ -416,7 +416,7 @@ test "packets that a pause kept from carrying on aren't marked lost once the slo
   expect times_marked(show.play(), ann, 1000)[400..].sum() == 0
 }
 
-test "nor is a packet that overtook the first by over 5 s" {
+test "a packet that overtook the first by over 5 s isn't marked lost" {
   var show = Show {}
   show.send(ann, 0, 300, delay: 6s)
   show.send(ann, 300, 301)
@@ -456,7 +456,7 @@ fn is_any_lost(markers: [Marker], in_time: [Bool]) -> Bool {
 }
 
 // Returns the markers up to the first segment that begins among an earlier one's packets. That's
-// just what a restart with the same counters looks like, which the ticket leaves as a limit.
+// just what a restart with the same counters looks like, which README.md gives as a limit.
 fn until_counters_repeat(markers: [Marker]) -> [Marker] {
   var first = 0, covered = List<(Int, Int)>()
   for index, marker in markers {
@@ -488,7 +488,7 @@ fn way(
   Way { dropped, carried, delay, apart }
 }
 
-test "nor in these shows, whose ways take turns at being the segment" {
+test "no packet that's in time is lost when ways take turns at being the segment" {
   (markers, in_time) = match each(0..8) {
     0 => play_mixed(5001, [way(2, 0), way(0, 181)], [], 20)
     1 => play_mixed(5001, [way(1, 0), way(0, 1)], [(91, 25), (11, 1)], 0)

@@ -94,7 +94,7 @@ test "counters that carry on fit at any time" {
     == if carries_on { point } else { none }
 }
 
-test "so do the counters of a guest whose packets have become longer" {
+test "counters carry on although a guest's packets have become longer" {
   var stream = steady(10)
   stream.hear(10, 960 * 12, 240ms)
   expect stream.fit(header(210, 960 * 612), 300ms) is not none
@@ -127,7 +127,7 @@ test "a packet that skips ahead is believed at once only if it's on time" {
   expect stream.offer(20, 400ms - lead) == if is_believed { 20 } else { 9 }
 }
 
-test "so is the next packet, after a pause" {
+test "the next packet after a mute is believed at once only if it's on time" {
   (lead, is_believed) = each((100ms, true), (101ms, false), (-100ms, true), (-101ms, false))
   var stream = steady(10)
   expect stream.offer(10, 1.2s - lead, ticks_off: 48_000) == if is_believed { 10 } else { 9 }
