@@ -35,6 +35,20 @@ test "a duplicate after a goodbye is ignored" {
   ]
 }
 
+test "duplicates from before a change in delay don't begin a segment" {
+  var show = Show {}
+  show.send(ann, 0, 100, delay: 6s)
+  show.send(ann, 400, 450)
+  for index in [90, 91] { show.add(11s, ann.packet(index)) }
+  expect outline(show.play(), with_details: true) == [
+    "1 starts at 7 (packet 0)",
+    "1 lost 300 at 9 (6 s from packet 100)",
+    "1 ends at 15: restart (100 received, 300 lost)",
+    "2 starts at 9 (packet 400)",
+    "2 ends at 10: shutdown (50 received, 0 lost)",
+  ]
+}
+
 test "a later restart from the same counters still begins afresh" {
   start = each(16s, 6.5s)
   again = ann.restarted_at(start)

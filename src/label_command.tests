@@ -142,6 +142,17 @@ test "a session that crashed keeps its labels, and its damage stays out of the n
   })
 }
 
+test "a marker file may have CR LF, and a line that isn't UTF-8 is counted as unreadable" {
+  with_no_server(() => {
+    markers = ([lines.session] + lines.ann.runs(2, 12)).join("\r\n")
+    write_file("show.jsonl", concat([markers, "\r\n", [0xff, 0xfe], "\r\n"]))
+    expect_labels("", [
+      "0.000000→0.000000→unreadable lines: 1",
+      "2.000000→12.000000→ann: segment 1, audio 0.000 to 10.000, speed 1.000000",
+    ])
+  })
+}
+
 fn write_drifting_show() {
   write_markers([
     lines.session,
@@ -164,6 +175,15 @@ test "--from moves the labels, cuts a clip that's under way and drops a loss tha
     expect_labels("--from 5m2s", [
       "0.000000→300.000000→ann: segment 1, audio 300.030 to 600.060, speed 1.000100",
       "150.000000→150.199980→ann: lost 0.200 s, packets 10",
+    ])
+  })
+}
+
+test "--from cuts a clip even if it's under a millisecond after the start" {
+  with_no_server(() => {
+    write_markers([lines.session] + lines.ann.runs(2, 12))
+    expect_labels("--from 2.0009s", [
+      "0.000000→9.999100→ann: segment 1, audio 0.001 to 10.000, speed 1.000000",
     ])
   })
 }

@@ -61,6 +61,47 @@ test "a mute inside a segment moves only the audio after it" {
     ]
 }
 
+test "a mute of 200 ms gets a slip of its own, and leaves an earlier loss in place" {
+  var show = before_mute()
+  show.report(going_on_at(15.9s), 740)
+  show.talk(going_on_at(16s), 740, 1500)
+
+  markers = show.play()
+  [muted, next, ..] = alignments(markers)[3..] else panic("two reports follow the first three")
+  expect muted.media == 14.8 and muted.offset == 1 and next.media == 15 and next.offset == 1.2
+  expect labeled(markers)
+    == labels_before + [
+      "15.8 to 16.2 ann: segment 1, audio 14.800 to 15.000, slipped +0.200 s",
+      "16.2 to 31.2 ann: segment 1, audio 15.000 to 30.000, speed 1.000000",
+    ]
+}
+
+test "a freeze that only a mute's report tells of moves no audio" {
+  var show = Show {}
+  show.talk(ann, 0, 600)
+  for (from, to) in [(600, 700), (710, 740)] { show.talk(ann.after_freeze(3s), from, to) }
+  show.report(going_on_at(20s), 740)
+  show.add(21s, packets.goodbye(ann.ssrc))
+
+  markers = show.play()
+  expect alignments(markers).last() is some(muted) and muted.jump == -4.2 and muted.offset == 1
+  expect labeled(markers) == labels_before
+}
+
+test "a quick report in an outage passes for a mute's, and leaves the dropout in place" {
+  var show = Show {}
+  for (from, to) in [(0, 200), (350, 750)] { show.talk(ann, from, to, 50ms) }
+  show.report(ann, 250)
+  expect outline(show.play(), with_details: true) == [
+    "1 starts at 1.05 (packet 0)",
+    "1 has offset 1.05 (audio 0)",
+    "1 has offset 1.05 (audio 5)",
+    "1 lost 150 at 5.05 (3 s from packet 200)",
+    "1 has offset 1 (audio 10)",
+    "1 ends at 16: shutdown (600 received, 150 lost)",
+  ]
+}
+
 // Ann's media clock keeps running, this much too fast, and she reports every 5 s from 20 s.
 fn Show.run_on(edit self, last: Duration, delay: Duration, ppm: Int) {
   for step in 0..=(last - 20s) / 5s {

@@ -1,6 +1,6 @@
 // Where sender reports place a guest's audio, however slow they are and whatever their clock says.
 import ./marker { Seconds }
-import ./show { Sender, Show, offsets, outline }
+import ./show { Sender, Show, alignments, offsets, outline }
 
 const ann = Sender {}
 
@@ -34,6 +34,15 @@ test "every report that comes before a segment begins is kept for it" {
   show.send(ann, 0, 1000)
   for index in [0, 200, 400] { show.report(ann, index) }
   expect offsets(show.play()) == [0, 0, 0]
+}
+
+test "a report a second is kept through the 10 s before a segment is announced" {
+  sender = Sender { start: 1s }
+  var show = Show { window: 10s }
+  for index in 0..1000 by 50 { show.report(sender, index) }
+  show.send(sender, 0, 1000)
+  expect alignments(show.play()).map(aligned => (aligned.media, aligned.offset))
+    == List.filled_by(20, second => (Seconds(1) * second, Seconds(1)))
 }
 
 test "reports keep their place when the timestamp and the wall clock wrap" {

@@ -109,6 +109,23 @@ fn check_one_server(program: system.Setting, port: Int) {
   _ = exec.stop(start_server(program, port + 2), :kill, 20s)
 }
 
+// A stream isn't held, so two servers can write to one, and neither has anything to log.
+fn check_shared_stream(program: system.Setting, port: Int) {
+  servers = [port, port + 2].map(own => {
+    command = server_command(program, own, "/dev/null")
+    :started(server) = exec.start(command, exec.Start { output: :pipe, error: :pipe })
+      else panic("a server didn't start")
+    if Exec.stream(server, :output)?.next() != "ready\n".bytes { panic("a server wasn't ready") }
+    server
+  })
+
+  for server in take servers {
+    log = Exec.stream(server, :error) else panic("its log is a pipe")
+    if exec.stop(server, :term, 20s) is not :exited(0) { panic("a server didn't stop cleanly") }
+    if log.next() is not none { panic("a server logged something") }
+  }
+}
+
 fn main() {
   program = Env.get("PROGRAM") else panic("PROGRAM isn't set")
   port = (settings.port("PORT") else panic("PORT isn't set")).number()
@@ -126,4 +143,5 @@ fn main() {
   if file_details.metadata("markers.jsonl", true)?.mode != 0o600 { panic("the file isn't private") }
 
   check_one_server(program, port)
+  check_shared_stream(program, port)
 }
