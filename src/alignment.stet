@@ -17,7 +17,7 @@ const min_drift_span = 4s
 
 // One sender report: its media time in the segment, its wall time, and when it came, or would have
 // come if it had been as quick as a packet that overtook it. `leeway` is how much later it really
-// came, if no packet can say whether it was slow or the audio had stalled.
+// came, if no packet can say whether it was slow or the audio had frozen.
 pub data Reading { media: Duration, wall_time: Moment, arrival: Duration, leeway: Duration = 0s }
 
 // Returns how much more audio there is than wall time between two readings.
@@ -33,7 +33,7 @@ pub type Alignment {
   baseline: Reading,             // the first reading since the last jump
   earlier: List<Duration> = [],  // the offsets of the few before `latest`, kept up with the drift
   fallback: Duration? = none,    // the offset without `latest`, while no reading agrees with that
-  stall: Duration = 0s,          // how long the wall clock says the audio stalled, until it's seen
+  freeze: Duration = 0s,         // how long the wall clock says the audio froze, until it's seen
 }
   claim @earlier.size < max_recent
 
@@ -46,14 +46,14 @@ pub type Outcome = stale | steady | jumped(by: Duration)
 
 // The offsets of the 11 reports that the next is weighed with.
 spec fn Alignment.kept_offsets(self, next: Reading) -> [Duration] {
-  own = @latest.arrival - @latest.media + @unseen_stall(next)
+  own = @latest.arrival - @latest.media + @unseen_freeze(next)
   offsets = @earlier + [max(own, @fallback else own)]
   if offsets.size > 11 { offsets[1..] } else { offsets }
 }
 
 // Whether every time is under a thousand years, so that no sum of them is clamped.
 spec fn Alignment.is_in_range(self, reading: Reading) -> Bool {
-  is_modest(@stall)
+  is_modest(@freeze)
     and is_modest(reading.media)
     and is_modest(@latest.media)
     and is_modest(reading.arrival)
@@ -66,13 +66,13 @@ spec fn Alignment.is_in_range(self, reading: Reading) -> Bool {
 pub spec fn is_modest(time: Duration) -> Bool { -(1 << 55) <= time.micros() <= 1 << 55 }
 
 // Whether the wall clock is ahead of the audio, and the audio has become that late, to within a
-// quarter or 50 ms. A step that passes for drift isn't taken off the stall before it's quartered.
+// quarter or 50 ms. A step that passes for drift isn't taken off the freeze before it's quartered.
 spec fn Alignment.is_borne_out(self, reading: Reading) -> Bool {
-  stall = @stall - ((reading.media - @latest.media) - (reading.wall_time - @latest.wall_time))
+  freeze = @freeze - ((reading.media - @latest.media) - (reading.wall_time - @latest.wall_time))
   seen = reading.arrival - reading.media
-  own = @latest.arrival - @latest.media + @unseen_stall(reading)
-  max(stall, @stall) > 0s and any kept in @kept_offsets(reading) + [own] {
-    (seen - kept - stall).abs() <= max(50ms, max(stall, @stall) / 4)
+  own = @latest.arrival - @latest.media + @unseen_freeze(reading)
+  max(freeze, @freeze) > 0s and any kept in @kept_offsets(reading) + [own] {
+    (seen - kept - freeze).abs() <= max(50ms, max(freeze, @freeze) / 4)
   }
 }
 
@@ -87,7 +87,7 @@ pub fn Alignment.add(edit self, reading: Reading) -> Outcome {
   }
 
   // Nor does it move the audio later than a report that's still kept would put it, by more than
-  // that, unless it says that the audio stalled and the audio is seen to come that much later.
+  // that, unless it says that the audio froze and the audio is seen to come that much later.
   claim if result is not :stale and was.is_in_range(reading) and not was.is_borne_out(reading) {
     every kept in was.kept_offsets(reading) { @offset() <= kept + most_drift }
   }
@@ -104,12 +104,12 @@ pub fn Alignment.add(edit self, reading: Reading) -> Outcome {
 
   // A reading that agrees with neither of its neighbors may be a stray, so it can't be the
   // quickest.
-  own = @latest.offset() + @unseen_stall(reading)
+  own = @latest.offset() + @unseen_freeze(reading)
   @earlier.push(if is_jump { max(own, @fallback else own) } else { own })
   if @earlier.size >= max_recent { _ = @earlier.remove(0) }
 
-  if step.abs() <= max_drift { @shift(-step) } else { @stall -= step }
-  @settle_stall(reading)
+  if step.abs() <= max_drift { @shift(-step) } else { @freeze -= step }
+  @settle_freeze(reading)
 
   @latest = reading
   @fallback = if is_jump { offset_before } else { none }
@@ -120,7 +120,7 @@ pub fn Alignment.add(edit self, reading: Reading) -> Outcome {
 
 // A first report may be from a mute, with no earlier one to show how long that had lasted. Returns
 // as much of its leeway as the next report bears out.
-fn Alignment.unseen_stall(self, next: Reading) -> Duration {
+fn Alignment.unseen_freeze(self, next: Reading) -> Duration {
   // No other report is changed, and that one never counts as later than it really came.
   claim 0s <= result <= if @earlier.is_empty() { max(@latest.leeway, 0s) } else { 0s }
 
@@ -135,21 +135,21 @@ fn Alignment.shift(edit self, by: Duration) {
   for edit offset in @earlier { offset += by }
 }
 
-// Returns how far the delay may change at a stall, either way, and still bear the stall out.
-fn margin_for(stall: Duration) -> Duration { max(stall / 4, min(max_wobble, stall / 2)) }
+// Returns how far the delay may change at a freeze, either way, and still bear the freeze out.
+fn margin_for(freeze: Duration) -> Duration { max(freeze / 4, min(max_wobble, freeze / 2)) }
 
-// A wall clock that's set forward looks like audio that stalled, but only a stall makes the audio
+// A wall clock that's set forward looks like audio that froze, but only a freeze makes the audio
 // come about that much later. If it's later still, the network is slow, and the next reading
 // decides. It also decides if the audio may be that late, but hasn't resumed yet.
 // Audio that skips ahead needs no such test, since its own readings are then the quickest.
-fn Alignment.settle_stall(edit self, reading: Reading) {
+fn Alignment.settle_freeze(edit self, reading: Reading) {
   late = reading.offset() - (@earlier.min() else reading.offset())
-  margin = margin_for(@stall)
-  if @stall > 0s and @stall - margin <= late <= @stall + margin {
-    @shift(@stall)
-    @stall = 0s
-  } else if @stall < 0s or late + reading.leeway < @stall - margin {
-    @stall = 0s
+  margin = margin_for(@freeze)
+  if @freeze > 0s and @freeze - margin <= late <= @freeze + margin {
+    @shift(@freeze)
+    @freeze = 0s
+  } else if @freeze < 0s or late + reading.leeway < @freeze - margin {
+    @freeze = 0s
   }
 }
 
@@ -184,7 +184,7 @@ spec fn differ_only_in_wall_times(a: Alignment, b: Alignment, error: Int) -> Boo
     and differs_only_in_wall_time(a.baseline, b.baseline, error)
     and a.earlier == b.earlier
     and a.fallback == b.fallback
-    and a.stall == b.stall
+    and a.freeze == b.freeze
 }
 
 fn with_reading(alignment: Alignment, reading: Reading) -> Alignment {

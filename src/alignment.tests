@@ -72,14 +72,14 @@ test "a correction of any size moves nothing, even if the reports after it are s
   }
 }
 
-test "a stall is followed although its report is a little quicker or slower than the others" {
+test "a freeze is followed although its report is a little quicker or slower than the others" {
   delay = each(0ms, 70ms)
   var alignment = after_reports(3)
   _ = alignment.add(Reading { ..reading(3, delay), media: reading(3).media - 300ms })
   expect alignment.offset() == after_reports(4).offset() + 300ms + min(delay - 30ms, 0s)
 }
 
-test "a correction that's over doesn't hide a later stall" {
+test "a correction that's over doesn't hide a later freeze" {
   clock_error = each(-1h, 1h)
   var alignment = after_reports(3)
   _ = alignment.add(reading(3, clock_error: clock_error))
@@ -87,12 +87,12 @@ test "a correction that's over doesn't hide a later stall" {
   expect alignment.offset() == after_reports(5).offset() + 300ms
 }
 
-test "a stall whose report is slow is followed at the next quick one" {
-  stall = each(20ms, 300ms)
+test "a freeze whose report is slow is followed at the next quick one" {
+  freeze = each(20ms, 300ms)
   var alignment = after_reports(3)
-  _ = alignment.add(Reading { ..reading(3, delay: 2s), media: reading(3).media - stall })
-  _ = alignment.add(Reading { ..reading(4), media: reading(4).media - stall })
-  expect alignment.offset() == after_reports(5).offset() + stall
+  _ = alignment.add(Reading { ..reading(3, delay: 2s), media: reading(3).media - freeze })
+  _ = alignment.add(Reading { ..reading(4), media: reading(4).media - freeze })
+  expect alignment.offset() == after_reports(5).offset() + freeze
 }
 
 test "a network that has become slower is followed after twelve reports" {
@@ -104,7 +104,7 @@ test "a network that has become slower is followed after twelve reports" {
   }
 }
 
-test "audio that stalled is moved at once" {
+test "audio that froze is moved at once" {
   var alignment = after_reports(3)
   expect alignment.add(Reading { ..reading(3), media: reading(3).media - 300ms })
     == :jumped(-299.5ms)

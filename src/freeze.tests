@@ -41,7 +41,7 @@ type FreezeMillis = Int where 60 <= it <= 3900
 type Percent = Int where -100 <= it <= 100
 
 // How far the delay may change at a freeze, as README.md gives it.
-fn leeway_at(freeze: Duration) -> Duration {
+fn margin_at(freeze: Duration) -> Duration {
   if freeze < 100ms { freeze / 2 } else if freeze < 200ms { 50ms } else { freeze / 4 }
 }
 
@@ -58,7 +58,7 @@ test "audio moves by its freeze, and never to after its report, if the delay is 
   percent: Percent,
 ) {
   freeze = 1ms * freeze_ms
-  change = leeway_at(freeze) * percent / 100
+  change = margin_at(freeze) * percent / 100
   moved = seconds(2s + freeze + min(change, 0s))
   expect offsets_after(freeze, change) == List.filled(11, moved) + [seconds(2s + freeze + change)]
 }
@@ -67,7 +67,7 @@ test "a freeze takes 12 reports to follow if the delay changes by more than its 
   freeze_ms: FreezeMillis,
 ) {
   freeze = 1ms * freeze_ms
-  change = (leeway_at(freeze) + 1ms) * each(-1, 1)
+  change = (margin_at(freeze) + 1ms) * each(-1, 1)
   expect offsets_after(freeze, change)
     == List.filled(11, Seconds(2)) + [seconds(2s + freeze + change)]
 }
@@ -80,12 +80,12 @@ test "a slow report whose packets are on time is no freeze, whatever its wall cl
   var show = Show {}
   show.talk(ann, 0, 500)
   show.send(ann, 500, 750)
-  delay = error + leeway_at(error) * percent / 100
+  delay = error + margin_at(error) * percent / 100
   show.report(ann.with_clock_error(error), 500, delay)
   expect offsets(show.play()) == [1, 1, 1]
 }
 
-test "a correction isn't taken for a stall because its report is just that slow" {
+test "a correction isn't taken for a freeze because its report is just that slow" {
   error = each(20ms, 300ms, 3s)
   var show = Show {}
   show.send(bo, 0, 800)
@@ -94,7 +94,7 @@ test "a correction isn't taken for a stall because its report is just that slow"
   expect offsets(show.play()) == [0, 0, 0]
 }
 
-test "audio that stalled is moved by the next report, even one that's slow or leads its packets" {
+test "audio that froze is moved by the next report, even one that's slow or leads its packets" {
   resumed = bo.after_freeze(300ms)
   var show = Show {}
   show.send(bo, 0, 250)

@@ -31,7 +31,8 @@ fn is_out(stretch: Stretch, anchor: Anchor) -> Bool {
   stretch.error(anchor).abs() > i128(max_error) * stretch.audio()
 }
 
-// The claims spell out their limits and their arithmetic, so that they share no slip with the code.
+// The claims spell out their limits and their arithmetic, so that they share no mistake with the
+// code.
 spec fn has_slip(earlier: Anchor, later: Anchor) -> Bool {
   audio = later.media - earlier.media
   later.at <= earlier.at or 1000 * (later.at - earlier.at - audio).abs() > 50_000_000 + audio

@@ -184,8 +184,8 @@ fn Segment.offset_at(self, media: Duration) -> Duration {
 }
 
 fn Segment.reading(self, media: Duration, wall_time: Moment, arrival: Duration) -> Reading {
-  // However long the network held a report, the segment keeps its place. If an earlier report shows
-  // that the audio stalled as well, a later one can bear that out.
+  // However long a stall held a report, the segment keeps its place. If an earlier report shows
+  // that there was a freeze as well, a later one can bear that out.
   if @stream.was_stalled_at(arrival) {
     placed = min(arrival, media + @offset)
     leeway = if @alignment is none { 0s } else { arrival - placed }

@@ -143,8 +143,8 @@ spec fn is_written_as(point: Point, header: Header, last: Point) -> Bool {
     and -(1 << 31) <= point.ticks - last.ticks < 1 << 31
 }
 
-// The claims measure audio by this, and spell out their limits, so that they share no slip with the
-// code.
+// The claims measure audio by this, and spell out their limits, so that they share no mistake with
+// the code.
 spec fn Stream.micros_between(self, from: Point, to: Point) -> Int {
   if to.ticks >= from.ticks {
     (to.ticks - from.ticks) * 1_000_000 / @settings.clock_rate
