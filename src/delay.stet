@@ -33,7 +33,7 @@ fn Stream.is_sequel(self, arrival: Arrival) -> Bool {
     return false
   }
 
-  // A pause among the packets that a queue held or dropped can hide the link with the highest.
+  // A mute among the packets that a queue held or dropped can hide the link with the highest.
   @carries_on(@highest(), arrival)
     or @doubted.any(doubted => @carries_on(doubted, arrival))
     or (@is_in_step(arrival.point) and @changes.any(change => {

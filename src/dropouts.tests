@@ -78,7 +78,7 @@ test "the first packet to come may have overtaken a hundred" {
     and end.received == 400
 }
 
-test "first packets that come too late don't pass for a restart when the guest pauses" {
+test "first packets that come too late don't pass for a restart when the guest mutes" {
   var show = Show {}
   show.send(ann, 0, 2, delay: 300ms)
   show.send(ann, 2, 13)
@@ -112,7 +112,7 @@ test "packets that each come alone, after a loss and off their time, all count" 
   expect show.play().last() is some(:segment_end(end)) and end.received == 92 and end.lost == 1960
 }
 
-test "lost packets that turn up much later, in a silence, aren't a restart" {
+test "lost packets that turn up much later, in a mute, aren't a restart" {
   var show = Show {}
   show.send(ann, 0, 1)
   show.send(ann, 199, 202, delay: each(5.02s, 1m))
@@ -207,17 +207,17 @@ test "however packets are shuffled, they make one segment, and none that's in ti
 }
 
 // What a sender does next. A key press (RFC 4733) holds its timestamp while the time goes on.
-// No key is held for 5 s here, and no silence lasts five minutes, since those begin a segment.
-type Pause = Int where 1 <= it <= 400
-type Utterance = speech | long_packet | key_press | after_pause(Pause)
+// No key is held for 5 s here, and no mute lasts five minutes, since those begin a segment.
+type MuteSlots = Int where 1 <= it <= 400
+type Utterance = speech | long_packet | key_press | after_mute(MuteSlots)
 
-test "exactly the missing packets are marked when the sender pauses, or its packets vary" (
+test "exactly the missing packets are marked when the sender mutes, or its packets vary" (
   steps: List<(Utterance, Fate)>,
 ) {
   var show = Show {}, missing = List<Int>(), slot = 20, timestamp = 0
   show.send(Sender { sequence: u16.wrap(-20), timestamp: 0 }, 0, 20)
   for index, (utterance, fate) in steps {
-    if utterance is :after_pause(slots) and 20ms * slot < 3m { slot += slots }
+    if utterance is :after_mute(slots) and 20ms * slot < 3m { slot += slots }
     if utterance != :key_press or index % 200 == 0 { timestamp = 960 * slot }
     packet = packets.media(ann.ssrc, u16(index), u32(timestamp))
     match fate {

@@ -63,25 +63,26 @@ test "a later restart from the same counters still begins afresh" {
 
 // How a run ends, and what comes after it.
 type Ending = leaves | comes_back | restarts | changes_identifier | speeds_up | goes_on
-type PauseMillis = Int where 0 <= it <= 7000
+type ApartMillis = Int where 0 <= it <= 7000
 
 // A copy is of one of the last datagrams of the first run, or of the first of the next.
 type Index = Int where 0 <= it <= 300
 type LateMillis = Int where 0 <= it <= 5000
 type Copies = List<(Index, LateMillis)> where it.size <= 8
 
-// Returns a show whose first run has a loss, and whose second has a silence.
-fn two_runs(ending: Ending, pause: Duration, sequence: u16) -> Show {
+// Returns a show whose first run has a loss, and whose second has a freeze. The second
+// begins `apart` after the first has ended.
+fn two_runs(ending: Ending, apart: Duration, sequence: u16) -> Show {
   first = Sender { ..ann, sequence, start: 7s }
   var show = Show {}
   show.talk(first, 0, 200)
   show.talk(first, 205, 251)
   if ending is :leaves | :comes_back { show.add(12.02s, packets.goodbye(ann.ssrc)) }
 
-  later = first.after_freeze(pause)
+  later = first.after_freeze(apart)
   next = match ending {
     :leaves => return show
-    :comes_back => first.after_mute(pause)
+    :comes_back => first.after_mute(apart)
     :restarts => Sender { ..later, timestamp: 1_000_000_000 }
     :changes_identifier => Sender { ..later, ssrc: 8 }
     :speeds_up => Sender {
@@ -99,11 +100,11 @@ fn two_runs(ending: Ending, pause: Duration, sequence: u16) -> Show {
 
 test "a duplicate that comes within 5 s of its time changes no marker, however its segment ends" (
   ending: Ending,
-  pause_ms: PauseMillis,
+  apart_ms: ApartMillis,
   sequence: u16,
   copies: Copies,
 ) {
-  var show = two_runs(ending, 1ms * pause_ms, sequence)
+  var show = two_runs(ending, 1ms * apart_ms, sequence)
   expected = show.play(linger: 6s)
 
   // A goodbye has nothing in it to tell its copy from a new one.

@@ -357,7 +357,7 @@ test "a segment's first report may be from a mute, and the next still moves the 
   expect offsets(show.play()) == [0, marker.seconds(mute), marker.seconds(mute)]
 }
 
-test "a slow report from before a silence moves nothing, even if the wall clock is that far out" {
+test "a slow report from before a mute moves nothing, even if the wall clock is that far out" {
   (is_first, error) = (each(false, true), each(0s, 2s))
   var show = Show {}
   show.send(bo, 0, 100)

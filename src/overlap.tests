@@ -96,7 +96,7 @@ test "if the old run is over within 5 s, a restart gets just the markers of a ne
 type StrayCount = Int where 1 <= it <= 100
 type EarlierMillis = Int where 250 <= it <= 6000
 
-test "strays that a guest outlasts change no marker, even with another in the next silence" (
+test "strays that a guest outlasts change no marker, even with another once the guest is quiet" (
   count: StrayCount,
   earlier: EarlierMillis,
   says_goodbye: Bool,
@@ -134,7 +134,7 @@ test "very late duplicates that a guest outlasts don't begin their segment after
   expect show.play() == expected
 }
 
-test "a new run keeps its first packets, even if it's silent as the old one says goodbye" {
+test "a new run keeps its first packets, even if it's muted as the old one says goodbye" {
   var show = old_run(13.92s)
   show.add(14s, packets.goodbye(ann.ssrc))
   show.send(again, 0, 50)

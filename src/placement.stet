@@ -1,6 +1,6 @@
 // Where a segment's audio goes on the timeline. Its reports say where, but one that's sent in a
 // mute says nothing of the audio before it.
-import ./stream { Mute, Sighting }
+import ./stream { LastHeard, Sighting }
 
 // The audio up to `until` keeps this offset, whatever is reported later.
 data Pin { until: Duration, offset: Duration }
@@ -35,22 +35,22 @@ pub fn Placement.add_talking(edit self, report: Sighting) {
 
 // A mute's first marker gives the offset that the audio before it has, and so holds that audio's
 // labels in place. Its later ones follow only what could be drift.
-pub fn Placement.add_muted(edit self, report: Sighting, mute: Mute) {
+pub fn Placement.add_muted(edit self, report: Sighting, last: LastHeard) {
   // Whatever the report says, none of the audio before the mute moves.
   claim every media: Duration {
-    if media <= mute.last {
-      @offset_at(media, mute.offset) == (old self).offset_at(media, mute.offset)
+    if media <= last.media {
+      @offset_at(media, last.offset) == (old self).offset_at(media, last.offset)
     }
   }
 
-  claim if (old self).pin_at(mute.last) is none {
-    @marked == (old self).offset_at(mute.last, mute.offset)
+  claim if (old self).pin_at(last.media) is none {
+    @marked == (old self).offset_at(last.media, last.offset)
   }
 
   change = report.offset - @reported
-  if @pin_at(mute.last) is none {
-    @marked = @offset_at(mute.last, mute.offset)
-    @pins.push(Pin { until: max(report.media, mute.last + mute.length), offset: @marked })
+  if @pin_at(last.media) is none {
+    @marked = @offset_at(last.media, last.offset)
+    @pins.push(Pin { until: max(report.media, last.media + last.length), offset: @marked })
   } else if change.abs() <= (report.media - @media) / 1000 {
     @marked += change
   }

@@ -122,7 +122,7 @@ test "an old report doesn't place a restarted source whose timestamps begin wher
 type ShowMillis = Int where 0 <= it <= 20_000
 type MillisAhead = Int where -6000 <= it <= 6000
 
-// The audio begins at 6 s, and has a silence from 8 s to 12 s.
+// The audio begins at 6 s, and has a mute from 8 s to 12 s.
 test "a report from an earlier run never moves audio by over 100 ms, whatever it says and whenever" (
   arrival_ms: ShowMillis,
   ms_ahead: MillisAhead,

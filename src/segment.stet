@@ -163,7 +163,7 @@ pub fn Segment.mark_reports(edit self, now: Duration?, edit journal: Journal) {
 
     match @stream.doing_at(report) {
       :talking => @placement.add_talking(report)
-      :muted(mute) => @placement.add_muted(report, mute)
+      :muted(last) => @placement.add_muted(report, last)
     }
 
     Waiting { marker, .. } = @waiting.pop_front() else never

@@ -196,7 +196,7 @@ test "a second stall before the first is over is part of it" {
   ]
 }
 
-test "a stall is over even if the guest paused in it" {
+test "a stall is over even if the guest muted in it" {
   var show = Show {}
   show.send(ann, 0, 100)
   show.release(100, 150, 9s, apart: 10ms)
@@ -403,11 +403,11 @@ test "held dropouts are placed by the reports that had come by then" {
   ]
 }
 
-// Ann pauses for this long before packet 200, while a quicker way overtakes her slow one.
-test "packets that a pause kept from carrying on aren't marked lost once the slow way is past it" {
-  (pause, quick_pause) = (each(100ms, 1s), each(0s, 1s))
-  resumed = ann.after_mute(pause)
-  last = resumed.after_mute(quick_pause)
+// Ann mutes for this long before packet 200, while a quicker way overtakes her slow one.
+test "packets that a mute kept from carrying on aren't marked lost once the slow way is past it" {
+  (mute, quick_mute) = (each(100ms, 1s), each(0s, 1s))
+  resumed = ann.after_mute(mute)
+  last = resumed.after_mute(quick_mute)
   var show = Show {}
   show.send(ann, 0, 200, delay: 6s)
   show.send(resumed, 200, 400, delay: 6s)
@@ -425,22 +425,22 @@ test "a packet that overtook the first by over 5 s isn't marked lost" {
     == ["1 ends at 14: shutdown (400 received, 0 lost)"]
 }
 
-type PauseMillis = Int where 0 <= it <= 2000
-type Pauses = List<(PacketCount, PauseMillis)> where it.size <= 6
+type MuteMillis = Int where 0 <= it <= 2000
+type Mutes = List<(PacketCount, MuteMillis)> where it.size <= 6
 
-// Each pause comes after packet 3n, for the n that it gives. The first packets never come, so
+// Each mute comes after packet 3n, for the n that it gives. The first packets never come, so
 // a quicker way may be in use from the start. Returns the markers, and which packets were in time.
 fn play_mixed(
   first_delay: Int,
   ways: [Way],
-  pauses: [(PacketCount, PauseMillis)],
+  mutes: [(PacketCount, MuteMillis)],
   skipped: Int,
 ) -> (List<Marker>, List<Bool>) {
   var times = arrival_times(1ms * first_delay, ways), show = Show {}
   for index, edit time in times {
-    paused = 1ms * pauses.sum(((at, length)) => if 3 * at < index { length } else { 0 })
-    time = if index < skipped { none } else { time.map(at => at + paused) }
-    if time is some(at) { show.add(at, ann.after_mute(paused).packet(index)) }
+    muted = 1ms * mutes.sum(((at, length)) => if 3 * at < index { length } else { 0 })
+    time = if index < skipped { none } else { time.map(at => at + muted) }
+    if time is some(at) { show.add(at, ann.after_mute(muted).packet(index)) }
   }
 
   (show.play(), are_in_time(times, show.window))
@@ -472,10 +472,10 @@ fn until_counters_repeat(markers: [Marker]) -> [Marker] {
 test "whether or not the counters carry on, no packet that's in time is lost" (
   first_delay: DelayMillis,
   ways: Ways,
-  pauses: Pauses,
+  mutes: Mutes,
   skipped: PacketCount,
 ) {
-  (markers, in_time) = play_mixed(first_delay, ways, pauses, skipped)
+  (markers, in_time) = play_mixed(first_delay, ways, mutes, skipped)
   expect not is_any_lost(until_counters_repeat(markers), in_time)
 }
 

@@ -59,7 +59,7 @@ test "strays that keep coming, a few a second, don't break up a segment" {
   expect outline(show.play()) == ["1 starts at 0", "1 ends at 20: shutdown"]
 }
 
-test "a stray doesn't break up a segment that's just beginning, or is silent" {
+test "a stray doesn't break up a segment that's just beginning, or is muted" {
   var show = Show {}
   show.send(ann, 0, 50)
   show.send(ann.after_mute(3s), 50, 150)
@@ -74,7 +74,7 @@ test "strays that agree aren't a restart if the guest is heard after them" {
   expect outline(show.play()) == ["1 starts at 0", "1 ends at 1: shutdown"]
 }
 
-test "a stray from while the guest was talking doesn't pair with one in a later silence" {
+test "a stray from while the guest was talking doesn't pair with one in a later mute" {
   var show = Show {}
   show.send(ann, 0, 50)
   show.add(500ms, packets.media(ann.ssrc, 1, 9_000_000))

@@ -6,7 +6,7 @@
 //
 // A stray may fit too. If one that's ahead were believed, the packets up to it would be given up on
 // before they had been sent. So a surprising packet is kept in doubt until another bears it out.
-part delay, silence
+part delay, mutes
 
 import ./alignment { is_modest }
 import ./counters { extend_sequence, extend_sequence_up_to, extend_timestamp }
@@ -57,7 +57,7 @@ pub type Stream {
   verdict: Verdict? = none,  // what became of the last one
   has_recovered: Bool = false,  // whether a stall has just ended
   fresh_start: Point? = none,  // the first packet after the last change that was no stall
-  silences: List<Silence> = [],  // the latest, in order
+  mutes: List<Mute> = [],  // the latest, in order
 }
   // A packet that's in doubt lies beyond every gap, so it can't be marked lost meanwhile.
   claim every arrival in @doubted { arrival.point.position > @reorder.last.position }
@@ -486,7 +486,7 @@ fn Stream.add(edit self, point: Point, now: Duration) -> Bool {
   if packets > 0 {
     @advanced = now
     @follow_delay(previous)
-    @follow_silence(previous)
+    @follow_mute(previous)
   }
 
   @count(Arrival { point, at: now })

@@ -45,7 +45,7 @@ test "minutes of loss are a gap, whose first packet can still come" {
   expect gap.size() == 11_989 and stream.missing_audio(gap) == (220ms, 4m)
 }
 
-test "silence that wasn't sent is no gap, and a loss beside it begins where the audio stopped" {
+test "a mute is no gap, and a loss beside it begins where the audio stopped" {
   var stream = steady(10)
   stream.hear(10, 48_000 * 30, 30s)
   expect stream.take_lost(31s).is_empty()
@@ -84,7 +84,7 @@ test "counters that carry on fit at any time" {
     (1, 960, 70s, true),
     (50, 50 * 960, 70s, true),
     (50, 50 * 960 - 1, 70s, false),
-    (50, 48_000 * 30, 70s, true),  // There was a pause as well.
+    (50, 48_000 * 30, 70s, true),  // There was a mute as well.
     (32_767, 32_767 * 960, 10s, true),
     (32_767, 32_767 * 960 + 1, 10s, false),
     (32_768, 32_768 * 960, 10s, false),

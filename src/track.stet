@@ -6,7 +6,8 @@ import ./segment { Journal }
 import ./source { Source }
 import ./stream { Settings }
 
-// A shorter silence is a dropout if packets went missing in it. A longer one ends the segment.
+// A silence is this long with no packet, and ends a segment. Anything shorter is a mute, or a
+// dropout if packets went missing in it.
 const silence_limit = 5m
 const crowded_silence_limit = 5s
 

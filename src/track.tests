@@ -90,7 +90,7 @@ test "lone strays with other identifiers change none of a guest's markers" (burs
   expect show.play() == expected
 }
 
-test "a source is forgotten once it's silent" {
+test "a source is forgotten once it has nothing left to wait for" {
   var track = Track.new("ann", Settings { clock_rate: 48_000, window })
   for ssrc in 0..max_sources + 3 { track.receive(Sender { ssrc: u32(ssrc) }.report(0), 0s) }
   expect track.take_ignored() == Ignored { crowded_out: 3 }
@@ -104,8 +104,8 @@ type Move =
   | report(other_source: Bool, wall_seconds: u32)
   | goodbye(other_source: Bool)
   | noise(List<u8>)
-  | pause(ms: u8)
-  | long_pause(seconds: u8)
+  | wait(ms: u8)
+  | long_wait(seconds: u8)
 
 test "whatever a sender does, each segment's markers lie between its start and its end" (
   moves: List<Move>,
@@ -125,8 +125,8 @@ test "whatever a sender does, each segment's markers lie between its start and i
       }
       :goodbye(other_source) => show.add(now, packets.goodbye(ssrc_of(other_source)))
       :noise(bytes) => show.add(now, bytes)
-      :pause(ms) => now += 1ms * ms
-      :long_pause(seconds) => now += 1s * seconds
+      :wait(ms) => now += 1ms * ms
+      :long_wait(seconds) => now += 1s * seconds
     }
   }
 
