@@ -50,7 +50,7 @@ pub fn Stream.goes_on_with(self, header: Header, arrival: Duration) -> Bool {
 // time that has passed. No header gives a length, so the latest and the shortest are both tried.
 fn Stream.carries_on(self, from: Arrival, to: Arrival) -> Bool {
   latest = @latest_ticks else return false
-  shortest = @packet_ticks else latest
+  shortest = @shortest_ticks else latest
   packets = to.point.position - from.point.position
   step = to.point.ticks - from.point.ticks
   0 < packets < sequence_range / 2

@@ -20,28 +20,31 @@ const max_audio_wait = 1s
 // Reports are judged within half a minute, in which a guest has fewer mutes than this.
 const max_mutes = 256
 
+// A packet's length, as a time.
 type PacketTime = Duration where it >= 0s
 
-// `before` and `after` were the highest packet in turn, and `length` is how long packets were then.
-data Mute { before: Arrival, after: Arrival, length: PacketTime }
+// `before` and `after` were the highest packet in turn, and `packet_time` was the latest then.
+data Mute { before: Arrival, after: Arrival, packet_time: PacketTime }
 
 // The last packet before a mute: its media time, its length, and the offset that it gives.
-pub data LastHeard { media: Duration, length: PacketTime, offset: Duration }
+pub data LastHeard { media: Duration, packet_time: PacketTime, offset: Duration }
 
 // What the guest was doing as they sent a report.
 pub type Doing = talking | muted(LastHeard)
 
-fn Stream.packet_time(self) -> PacketTime { min(@time_of(@latest_ticks else 0), max_packet_time) }
+fn Stream.latest_packet_time(self) -> PacketTime {
+  min(@time_of(@latest_ticks else 0), max_packet_time)
+}
 
 // Notes a mute if a new highest packet is later, or further on, than lost packets account for.
 fn Stream.follow_mute(edit self, before: Arrival) {
   claim identical(self, Stream { ..old self, mutes: @mutes })
 
-  (after, length) = (@highest(), @packet_time())
+  (after, packet_time) = (@highest(), @latest_packet_time())
   apart = max(after.at - before.at, @time_of(after.point.ticks - before.point.ticks))
-  if apart - length * (after.point.position - before.point.position) <= min_mute { return }
+  if apart - packet_time * (after.point.position - before.point.position) <= min_mute { return }
   if @mutes.size >= max_mutes { _ = @mutes.remove(0) }
-  @mutes.push(Mute { before, after, length })
+  @mutes.push(Mute { before, after, packet_time })
 }
 
 // A report that came at `arrival`, and says that the audio at `media` has this offset.
@@ -51,11 +54,11 @@ pub data Sighting { media: Duration, arrival: Duration, offset: Duration }
 pub fn Stream.doing_at(self, report: Sighting) -> Doing {
   if @mute_at(report) is some(mute) {
     if @ends_mute(report, mute) { return :talking }
-    return @doing_after(mute.before, mute.length, report)
+    return @doing_after(mute.before, mute.packet_time, report)
   }
 
   if report.media < @media_time(@reorder.last.ticks) { return :talking }
-  @doing_after(@highest(), @packet_time(), report)
+  @doing_after(@highest(), @latest_packet_time(), report)
 }
 
 // Whether packets may yet show that a report which seems to be from a mute isn't.
@@ -68,7 +71,7 @@ pub fn Stream.may_bear_out(self, report: Sighting, now: Duration) -> Bool {
 // since a report's clock may run on while the packets' has stopped.
 fn Stream.mute_at(self, report: Sighting) -> Mute? {
   by_audio = @mutes.get(@mutes.partition_point(mute => {
-    @media_time(mute.after.point.ticks) + mute.length + max_slack < report.media
+    @media_time(mute.after.point.ticks) + mute.packet_time + max_slack < report.media
   }))
 
   if by_audio is some(mute) and @begins_by(mute, report) { return mute }
@@ -84,21 +87,21 @@ fn Stream.begins_by(self, mute: Mute, report: Sighting) -> Bool {
 }
 
 // A report that goes with the last packet before a mute, as a goodbye's may, isn't from the mute.
-fn Stream.doing_after(self, packet: Arrival, length: PacketTime, report: Sighting) -> Doing {
-  (media, reach) = (@media_time(packet.point.ticks), length + max_slack)
+fn Stream.doing_after(self, packet: Arrival, packet_time: PacketTime, report: Sighting) -> Doing {
+  (media, reach) = (@media_time(packet.point.ticks), packet_time + max_slack)
   if report.media <= media + reach and (report.arrival - packet.at).abs() <= reach {
     return :talking
   }
 
-  :muted(LastHeard { media, length, offset: @offset_by(packet) })
+  :muted(LastHeard { media, packet_time, offset: @offset_by(packet) })
 }
 
 // Whether a report goes with the first packets after a mute, which may have been lost. It does
 // if it comes on their schedule, or is slow but puts the audio there.
 fn Stream.ends_mute(self, report: Sighting, mute: Mute) -> Bool {
-  Mute { before, after, length } = mute
-  (offset, reach) = (@offset_by(after), length + max_slack)
-  missing = length * (after.point.position - before.point.position - 1)
+  Mute { before, after, packet_time } = mute
+  (offset, reach) = (@offset_by(after), packet_time + max_slack)
+  missing = packet_time * (after.point.position - before.point.position - 1)
   @lead(before, after).abs() <= max_skew
     and report.media >= @media_time(after.point.ticks) - missing - reach
     and ((report.arrival - report.media - offset).abs() <= reach or report.offset >= offset - reach)

@@ -50,7 +50,7 @@ pub fn Placement.add_muted(edit self, report: Sighting, last: LastHeard) {
   change = report.offset - @reported
   if @pin_at(last.media) is none {
     @marked = @offset_at(last.media, last.offset)
-    @pins.push(Pin { until: max(report.media, last.media + last.length), offset: @marked })
+    @pins.push(Pin { until: max(report.media, last.media + last.packet_time), offset: @marked })
   } else if change.abs() <= (report.media - @media) / 1000 {
     @marked += change
   }

@@ -5,13 +5,13 @@ import ./marker { Marker, Seconds }
 // A time in microseconds. The server writes Durations, which have this range, and it lets two
 // differences be multiplied exactly in an i128.
 pub type Micros = Int where -(1 << 60) <= it <= 1 << 60
-pub type Length = Micros where it >= 0
+pub type LostMicros = Micros where it >= 0
 pub type Count = Int where it >= 0
 
 // Puts an instant of a segment's audio at a place on the timeline.
 pub data Anchor { media: Micros, at: Micros }
 
-pub data Loss { media: Micros, at: Micros, duration: Length, packets: Count }
+pub data Loss { media: Micros, at: Micros, duration: LostMicros, packets: Count }
 
 pub fn Loss.end(self) -> Int { @media + @duration }
 
@@ -75,7 +75,7 @@ fn Recording.add(edit self, marker: Marker) -> Bool {
     }
     :dropout(gap) => {
       Anchor { media, at } = anchor_of(gap.media, gap.at) else return false
-      duration = Length.of(gap.duration.units) else return false
+      duration = LostMicros.of(gap.duration.units) else return false
       packets = Count.of(gap.packets) else return false
       @segment(gap.track, gap.segment).dropouts.push(Loss { media, at, duration, packets })
     }

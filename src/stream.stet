@@ -41,7 +41,7 @@ pub data Settings { clock_rate: ClockRate, window: Window }
 pub data Arrival { point: Point, at: Duration }
 
 // A packet's length, in ticks.
-type Length = Int where it > 0
+type PacketTicks = Int where it > 0
 
 pub type Stream {
   pub readonly settings: Settings,
@@ -49,8 +49,8 @@ pub type Stream {
   pub readonly received: Int = 1,  // how many packets have come, from `start` on
   pub readonly advanced: Duration,  // when the highest packet came
   quickest: Arrival,  // the packet that the network delayed least
-  packet_ticks: Length? = none,  // the shortest step from one packet to the next
-  latest_ticks: Length? = none,  // the latest step, for each packet that it spans
+  shortest_ticks: PacketTicks? = none,  // the shortest step from one packet to the next
+  latest_ticks: PacketTicks? = none,  // the latest step, for each packet that it spans
   given_up: List<Gap> = [],  // the lost gaps that a sequence number can still name
   pub readonly doubted: List<Arrival> = [],  // the surprising packets, in order
   changes: List<Change> = [],  // the changes in delay that are undecided, in order
@@ -162,14 +162,14 @@ spec fn Stream.keeps_time(self, point: Point, now: Duration) -> Bool {
   -5_000_000 <= @lead_micros(point, now) <= 5_000_000
 }
 
-// Whether the counters carry on, if packets have this length.
-spec fn Stream.follows_on(self, from: Arrival, point: Point, now: Duration, length: Int) -> Bool {
+// Whether the counters carry on, if each packet has this many ticks.
+spec fn Stream.follows_on(self, from: Arrival, point: Point, now: Duration, ticks: Int) -> Bool {
   packets = point.position - from.point.position
   step = point.ticks - from.point.ticks
   0 < packets < 32_768
     and step < 1 << 31
-    and (step == packets * length
-      or (step > packets * length
+    and (step == packets * ticks
+      or (step > packets * ticks
         and @micros_between(from.point, point) <= (now - from.at).micros()))
 }
 
@@ -177,7 +177,7 @@ spec fn Stream.follows_on(self, from: Arrival, point: Point, now: Duration, leng
 spec fn Stream.may_follow_on(self, from: Arrival, point: Point, now: Duration) -> Bool {
   @latest_ticks is some(latest)
     and (@follows_on(from, point, now, latest)
-      or @follows_on(from, point, now, @packet_ticks else latest))
+      or @follows_on(from, point, now, @shortest_ticks else latest))
 }
 
 // Whether a late stream is back on its old schedule in time. That's left open if the schedule is
@@ -427,12 +427,12 @@ fn Stream.is_expected(self, arrival: Arrival) -> Bool {
   highest = @highest()
   packets = arrival.point.position - highest.point.position
   step = arrival.point.ticks - highest.point.ticks
-  is_steady = @packet_ticks is some(ticks) and step == packets * ticks
+  is_steady = @shortest_ticks is some(ticks) and step == packets * ticks
   if packets == 1 and is_steady { return true }
 
   lead = @lead(highest, arrival)
   if packets == 1 {
-    return step >= (@packet_ticks else 1) and lead.abs() <= max_lead
+    return step >= (@shortest_ticks else 1) and lead.abs() <= max_lead
   }
 
   // If it's a stray after all, the packets that it skips still come well within their window.
@@ -493,7 +493,7 @@ fn Stream.add(edit self, point: Point, now: Duration) -> Bool {
 
   step = (point.ticks - previous.point.ticks) / packets
   if step > 0 and (packets > 0 or @latest_ticks is none) { @latest_ticks = step }
-  if step > 0 and packets == 1 { @packet_ticks = min(step, @packet_ticks else step) }
+  if step > 0 and packets == 1 { @shortest_ticks = min(step, @shortest_ticks else step) }
   true
 }
 
@@ -517,7 +517,7 @@ pub fn Stream.missing_audio(self, gap: Gap) -> (Duration, Duration) {
 
   span = max(gap.after.ticks - gap.before.ticks, 0)
   even_share = span / (gap.size() + 1)
-  heard = min(even_share, @packet_ticks else even_share)
+  heard = min(even_share, @shortest_ticks else even_share)
   (@media_time(gap.before.ticks + heard), @media_time(gap.before.ticks + span))
 }
 
@@ -536,7 +536,7 @@ pub fn Stream.settled_time(self) -> Duration {
     return @media_time(next.ticks)
   }
 
-  @media_time(last.ticks + (@packet_ticks else 0))
+  @media_time(last.ticks + (@shortest_ticks else 0))
 }
 
 // Returns how many packets have come, up to any such change.

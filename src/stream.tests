@@ -160,7 +160,7 @@ test "up to sixteen packets are kept in doubt, and each for only a few seconds" 
 
 // A Stream has no `==`, because of the history that's kept for proofs.
 fn Stream.state(self) -> (Point, Point, List<Gap>, Int, Duration, Arrival, Int?) {
-  (@reorder.first, @reorder.last, @reorder.gaps, @received, @advanced, @quickest, @packet_ticks)
+  (@reorder.first, @reorder.last, @reorder.gaps, @received, @advanced, @quickest, @shortest_ticks)
 }
 
 test "a duplicate fits, and changes nothing" {
