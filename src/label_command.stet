@@ -2,7 +2,7 @@
 // opened, so a server can go on writing.
 import io
 import ./labels { Choices, labels_of }
-import ./recording { SessionPicker }
+import ./session_record { SessionPicker }
 
 // Returns the exit code.
 pub fn print_labels(path: Path, session: Int?, choices: Choices) -> u8
@@ -14,13 +14,13 @@ pub fn print_labels(path: Path, session: Int?, choices: Choices) -> u8
 
   count = picker.session_count
   if count == 0 { return io.report(1, "drift-logger: the file has no session") }
-  recording = picker.recording
+  record = picker.record
     else return io.report(2, "drift-logger: there's no such session, since the last is {count}")
-  if choices.guest is some(name) and not recording.guests.has(name) {
+  if choices.guest is some(name) and not record.guests.has(name) {
     return io.report(2, "drift-logger: that session has no guest named {name}")
   }
 
-  io.with_stdout(add => for label in labels_of(recording, choices) { add(label.line()) }) catch e {
+  io.with_stdout(add => for label in labels_of(record, choices) { add(label.line()) }) catch e {
     return io.report(1, "drift-logger: can't print the labels: {e}")
   }
 

@@ -3,7 +3,7 @@ import ./losses { Burst, losses_of }
 import ./options { default_join, default_min }
 import ./place { Place, is_over }
 import ./placing { Kind, Piece, offset_change, pieces_of, place_of, turns_after }
-import ./recording { Anchor, Recording, SegmentRecord }
+import ./session_record { Anchor, SessionRecord, SegmentRecord }
 import ./stretch { Stretch }
 
 pub data Label { start: Place, end: Place, text: Text }
@@ -32,24 +32,22 @@ spec fn has_no_negative_time(labels: [Label]) -> Bool {
 }
 
 // Returns the labels in the order that they're printed.
-pub fn labels_of(recording: Recording, choices: Choices) -> List<Label> {
+pub fn labels_of(record: SessionRecord, choices: Choices) -> List<Label> {
   // A session's damage is always told, whatever is chosen.
-  claim if recording.dropped > 0 { result.has(warning("markers dropped: {recording.dropped}")) }
-  claim if recording.unreadable > 0 {
-    result.has(warning("unreadable lines: {recording.unreadable}"))
-  }
+  claim if record.dropped > 0 { result.has(warning("markers dropped: {record.dropped}")) }
+  claim if record.unreadable > 0 { result.has(warning("unreadable lines: {record.unreadable}")) }
 
   // Nothing is labeled before the recording begins.
   claim choices.from is none or has_no_negative_time(result)
 
   var labels = List<Label>()
-  if recording.dropped > 0 { labels.push(warning("markers dropped: {recording.dropped}")) }
-  if recording.unreadable > 0 {
-    labels.push(warning("unreadable lines: {recording.unreadable}"))
+  if record.dropped > 0 { labels.push(warning("markers dropped: {record.dropped}")) }
+  if record.unreadable > 0 {
+    labels.push(warning("unreadable lines: {record.unreadable}"))
   }
 
   is_damaged = not labels.is_empty()
-  for guest, segments in recording.guests {
+  for guest, segments in record.guests {
     if choices.guest is some(wanted) and wanted != guest { continue }
     add_guest(printable(guest), segments, choices, is_damaged, edit labels)
   }

@@ -1,5 +1,5 @@
 // Gathers a segment's dropouts into the bursts that get a label each.
-import ./recording { Loss }
+import ./session_record { Loss }
 
 // Dropouts that share a label. It begins with `first`, and ends with `furthest`.
 pub data Burst { first: Loss, furthest: Loss, duration: i128, packets: i128 }

@@ -76,9 +76,7 @@ fn Stream.mute_at(self, report: Sighting) -> Mute? {
 
   if by_audio is some(mute) and @begins_by(mute, report) { return mute }
 
-  mute =
-    try @mutes.get(@mutes.partition_point(mute => { mute.after.at - report.arrival <= min_mute }))
-
+  mute = try @mutes.get(@mutes.partition_point(mute => mute.after.at - report.arrival <= min_mute))
   if mute.before.at <= report.arrival and @begins_by(mute, report) { mute } else { none }
 }
 

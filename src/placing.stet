@@ -1,7 +1,7 @@
 // Divides a segment's audio into clips, which are stretched evenly, and the slips between them.
 import ./hulls { Hulls }
 import ./place { Place }
-import ./recording { Anchor, is_in_order }
+import ./session_record { Anchor, is_in_order }
 import ./stretch { Stretch }
 
 // In microseconds, neighbors' offsets may differ by this much, and by a thousandth of their audio.

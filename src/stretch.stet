@@ -1,5 +1,5 @@
 // Audio that's stretched evenly from one anchor to another.
-import ./recording { Anchor }
+import ./session_record { Anchor }
 
 pub data Stretch { first: Anchor, last: Anchor }
 

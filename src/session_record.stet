@@ -50,18 +50,18 @@ pub fn SegmentRecord.anchors(self) -> List<Anchor> {
 }
 
 // One session. Each guest has their segments by number.
-pub data Recording {
+pub data SessionRecord {
   guests: Map<Text, Map<Int, SegmentRecord>> = Map(),
   dropped: i128 = 0,
   unreadable: Int = 0,
 }
 
-fn Recording.segment(edit self, guest: Str, number: Int) -> edit SegmentRecord {
+fn SessionRecord.segment(edit self, guest: Str, number: Int) -> edit SegmentRecord {
   @guests.get_or_insert(guest, Map()).get_or_insert(number, SegmentRecord {})
 }
 
 // Returns false, and changes nothing, if the marker has a number that no server writes.
-fn Recording.add(edit self, marker: Marker) -> Bool {
+fn SessionRecord.add(edit self, marker: Marker) -> Bool {
   match marker {
     :session(_) => {}
     :segment_start(start) => {
@@ -106,7 +106,7 @@ fn read_marker(line: [u8]) -> Marker? { json.try_decode<Marker>(try line.utf8())
 pub type SessionPicker {
   wanted: Int?,
   pub readonly session_count: Int = 0,
-  pub readonly recording: Recording? = none,
+  pub readonly record: SessionRecord? = none,
 }
 
 pub fn SessionPicker.new(wanted: Int?) -> SessionPicker { SessionPicker { wanted } }
@@ -115,9 +115,9 @@ pub fn SessionPicker.add_line(edit self, line: [u8]) {
   marker = read_marker(line)
   if marker is some(:session(_)) { @session_count += 1 }
   if @wanted is some(number) and number != @session_count { return }
-  if marker is some(:session(_)) { @recording = Recording {} }
+  if marker is some(:session(_)) { @record = SessionRecord {} }
 
-  edit recording = @recording else return
-  is_whole = marker is some(whole) and recording.add(whole)
-  if not is_whole { recording.unreadable += 1 }
+  edit record = @record else return
+  is_whole = marker is some(whole) and record.add(whole)
+  if not is_whole { record.unreadable += 1 }
 }

@@ -3,16 +3,15 @@ import ./readback { read_session }
 
 // Returns the anchors of ann's segment 1 in whole seconds, which its markers' order can't change.
 fn anchors_of(markers: [Text]) -> List<(Int, Int)> {
-  recording =
-    read_session([session] + each(copy markers, markers.reversed())) else panic("no session")
-  segment = recording.guests.get("ann")?.get(1) else panic("no segment")
+  record = read_session([session] + each(copy markers, markers.reversed())) else panic("no session")
+  segment = record.guests.get("ann")?.get(1) else panic("no segment")
   segment.anchors().map(anchor => (anchor.media / 1_000_000, anchor.at / 1_000_000))
 }
 
 test "a session has the lines from its marker to the next, and the last is the default" {
   file = [overflow(1), "?", session, overflow(2), overflow(4), "?", session, overflow(8)]
-  expect read_session(file, 1) == Recording { dropped: 6, unreadable: 1 }
-  expect read_session(file, each(2, none)) == Recording { dropped: 8 }
+  expect read_session(file, 1) == SessionRecord { dropped: 6, unreadable: 1 }
+  expect read_session(file, each(2, none)) == SessionRecord { dropped: 8 }
   expect read_session(file, 3) is none and read_session(file[..2]) is none
 }
 
@@ -31,18 +30,18 @@ test "a line that isn't a whole marker is counted, and changes nothing else" {
     ann.end(1, 1, lost: -1),
     overflow(-1),
   )
-  expect read_session([session, line]) == Recording { unreadable: 1 }
+  expect read_session([session, line]) == SessionRecord { unreadable: 1 }
 }
 
 test "a marker that was cut short anywhere is counted as unreadable" {
   line = ann.dropout(1, 1, 0.02, 1)
-  expect read_session([session, line[..each(0..line.size)]]) == Recording { unreadable: 1 }
+  expect read_session([session, line[..each(0..line.size)]]) == SessionRecord { unreadable: 1 }
 }
 
 test "each guest's segments are kept apart" {
   parts = [ann, Part { segment: 2 }, Part { track: "bo" }]
-  recording = read_session([session] + parts.map(part => part.start(1))) else panic("no session")
-  expect recording.guests.map((name, segments) => (name, segments.keys()))
+  record = read_session([session] + parts.map(part => part.start(1))) else panic("no session")
+  expect record.guests.map((name, segments) => (name, segments.keys()))
     == [("ann", [1, 2]), ("bo", [1])]
 }
 
