@@ -4,21 +4,17 @@
 // candidate, which only takes over if another packet follows it and the old segment has gone quiet.
 import ./bypassed { Bypassed }
 import ./duplicates { Recent, Span }
+import ./early_reports { EarlyReport, EarlyReports }
 import ./marker { EndReason }
 import ./rtcp { SenderReport }
 import ./rtp { Header }
 import ./segment { Journal, Segment }
-import ./stream { Fit, Settings, Stream, max_skew }
+import ./stream { Fit, Settings, Stream }
 
 const max_candidates = 4
-const max_early_reports = 8
 
 // How long an old run's packets may go on coming after a restart's first, if the window is shorter.
 const max_overlap = 5s
-
-// Reports wait for a change in delay to be decided, or a candidate to take over. Only a flood sends
-// this many.
-const max_held_reports = 1024
 
 // `checked` is when the source last looked for markers that were due, before the packet came.
 data Packet { header: Header, arrival: Duration, checked: Duration }
@@ -47,9 +43,6 @@ fn Candidate.set_aside(self, edit bypassed: Bypassed) {
   for packet in @packets { bypassed.add_packet(packet.header, packet.arrival) }
 }
 
-// A report that no segment has taken. A sender's first often comes before its first packet.
-data EarlyReport { report: SenderReport, arrival: Duration }
-
 // The candidates are in the order that they began.
 pub type Source {
   ssrc: u32,
@@ -58,7 +51,7 @@ pub type Source {
   candidates: List<Candidate> = [],
   bypassed: Bypassed = Bypassed.new(),
   recent: Recent = Recent.new(),
-  early_reports: List<EarlyReport> = [],
+  early_reports: EarlyReports = EarlyReports.new(),
   goodbye: Duration? = none,  // when the sender said that it was leaving
   checked: Duration = 0s,     // when it last looked for markers that were due
 }
@@ -146,35 +139,34 @@ pub fn Source.receive_report(
   now: Duration,
   edit journal: Journal,
 ) {
-  if @recent.add_report(report, now) { @use_report(report, now, edit journal) }
+  if @recent.add_report(report, now) { @route_report(report, now, edit journal) }
 }
 
-fn Source.use_report(edit self, report: SenderReport, now: Duration, edit journal: Journal) {
+// A report goes to the segment, or else waits among the early ones.
+fn Source.route_report(edit self, report: SenderReport, arrival: Duration, edit journal: Journal) {
   if edit @segment is some(segment) {
-    catch_up(edit segment, edit @early_reports, edit journal)
-    if segment.align(report, now, edit journal) { return }
+    @early_reports.pass_after_stall(edit segment, edit journal)
+    if segment.align(report, arrival, edit journal) { return }
   }
 
-  @early_reports.push(EarlyReport { report, arrival: now })
-  is_held = @undecided_since() is not none or @has_confirmed_candidate()
-  limit = if is_held { max_held_reports } else { max_early_reports }
-  if @early_reports.size > limit { @early_reports.remove_range(0, @early_reports.size - limit) }
+  is_segment_pending = @undecided_since() is not none or @has_confirmed_candidate()
+  @early_reports.add(EarlyReport { report, arrival }, is_segment_pending)
+}
+
+// Returns the time that early reports are aged by. It stands still while their segment may be held
+// up, by a change in delay that's undecided or by an old run that's still going.
+fn Source.report_clock(self, now: Duration) -> Duration {
+  min(@undecided_since() else now, @held_up_since(now) else now)
+}
+
+// Returns when the first candidate that could be announced began to wait for the segment. No more
+// of that wait counts than an old run may overlap a new one.
+fn Source.held_up_since(self, now: Duration) -> Duration? {
+  waiting = try @candidates.first_where(candidate => is_established(candidate.stream, now))
+  max(waiting.stream.reorder.began + @settings.window, now - max(max_overlap, @settings.window))
 }
 
 fn Source.undecided_since(self) -> Duration? { @segment?.stream.undecided_since() }
-
-// If a stall has just ended, gives the segment the reports that waited for that.
-fn catch_up(edit segment: Segment, edit reports: List<EarlyReport>, edit journal: Journal) {
-  if segment.take_recovery() { offer(edit segment, edit reports, edit journal) }
-}
-
-// A report can move the audio, so each is taken in its turn among the dropouts that were held.
-fn offer(edit segment: Segment, edit reports: List<EarlyReport>, edit journal: Journal) {
-  reports.retain(early => {
-    segment.mark_held(early.arrival, edit journal)
-    not segment.align(early.report, early.arrival, edit journal)
-  })
-}
 
 pub fn Source.receive_goodbye(edit self, now: Duration) { @goodbye = now }
 
@@ -199,6 +191,7 @@ pub fn Source.advance(edit self, now: Duration, silence_limit: Duration, edit jo
 
   @act_on_goodbye(now, edit journal)
   @drop_strays(now, silence_limit)
+  @early_reports.expire(@report_clock(now), @settings.window)
   if @segment is some(segment) and now - segment.stream.advanced > silence_limit {
     @end_segment(:silence, edit journal)
   }
@@ -223,12 +216,6 @@ fn Source.drop_strays(edit self, now: Duration, silence_limit: Duration) {
 
   @bypassed.forget_before(now - silence_limit)
   @candidates.retain(candidate => now - candidate.stream.advanced <= silence_limit)
-
-  // Reports are kept for longer while a candidate that could be announced waits for the segment.
-  waiting = @candidates.find_where(candidate => is_established(candidate.stream, now))
-  ready = waiting.map(index => @candidates[index].stream.reorder.began + @settings.window) else now
-  since = min(@undecided_since() else now, max(ready, now - overlap))
-  @early_reports.retain(early => since - early.arrival <= max_skew + 2 * @settings.window)
 }
 
 // Goes through a candidate's packets and reports again, at the times that they came. So its segment
@@ -246,20 +233,26 @@ fn Source.take_over(edit self, packets: [Packet], edit journal: Journal) {
   (stream, count) = first_stream(@settings, packets)
   @segment = Segment.begin(stream, @ssrc, edit journal)
 
-  reports = replace(edit @early_reports, [])
-  var given = 0, checked = packets[0].checked
+  var reports = replace(edit @early_reports, EarlyReports.new()), checked = packets[0].checked
   for packet in packets[count..] {
-    while reports.get(given) is some(early) and early.arrival < packet.arrival {
-      @use_report(early.report, early.arrival, edit journal)
-      given += 1
-    }
-
+    @replay_reports(edit reports, packet.arrival, edit journal)
     if packet.checked != checked { @mark_dropouts(packet.checked, edit journal) }
     checked = packet.checked
     if edit @segment is some(segment) { give(edit segment, packet, edit @bypassed) }
   }
 
-  for early in reports[given..] { @use_report(early.report, early.arrival, edit journal) }
+  @replay_reports(edit reports, forever, edit journal)
+}
+
+fn Source.replay_reports(
+  edit self,
+  edit reports: EarlyReports,
+  before: Duration,
+  edit journal: Journal,
+) {
+  while reports.take_before(before) is some(early) {
+    @route_report(early.report, early.arrival, edit journal)
+  }
 }
 
 // Returns a candidate's stream as it was when it could first be announced, and how many packets
@@ -289,7 +282,7 @@ fn Source.split_segment(edit self, is_shutdown: ProofOnly<Bool>, edit journal: J
   @bypassed.add_segment(earlier)
   @recent.add_segment(earlier.stream)
   var segment = earlier.split(@ssrc, is_shutdown, edit journal)
-  offer(edit segment, edit @early_reports, edit journal)
+  @early_reports.pass_to(edit segment, edit journal)
   @segment = segment
 }
 
@@ -315,7 +308,7 @@ fn Source.mark_dropouts(edit self, now: Duration, edit journal: Journal) {
   edit segment = @segment else return
   @candidates.retain(candidate => not reclaim(edit segment, candidate.packets, edit @bypassed))
   @bypassed.fill_gaps(edit segment)
-  catch_up(edit segment, edit @early_reports, edit journal)
+  @early_reports.pass_after_stall(edit segment, edit journal)
   segment.mark_reports(now, edit journal)
   segment.mark_dropouts(now, edit journal)
 }
