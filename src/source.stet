@@ -1,54 +1,20 @@
-// One source identifier (SSRC): its current segment, and the streams that might become its next.
-//
-// A packet that's unrelated to the segment may be a restart, or may be a stray. So it begins a
-// candidate, which only takes over if another packet follows it and the old segment has gone quiet.
+// One source identifier (SSRC). It routes each packet and report, and says when one segment ends
+// and the next begins.
 import ./bypassed { Bypassed }
+import ./candidates { Candidates, Packet, first_stream }
 import ./duplicates { Recent, Span }
 import ./early_reports { EarlyReport, EarlyReports }
 import ./marker { EndReason }
 import ./rtcp { SenderReport }
 import ./rtp { Header }
 import ./segment { Journal, Segment }
-import ./stream { Fit, Settings, Stream }
+import ./stream { Settings }
 
-const max_candidates = 4
-
-// How long an old run's packets may go on coming after a restart's first, if the window is shorter.
-const max_overlap = 5s
-
-// `checked` is when the source last looked for markers that were due, before the packet came.
-data Packet { header: Header, arrival: Duration, checked: Duration }
-
-// It keeps its packets, in case they turn out to be the segment's after all. `outlasted` is when a
-// segment was last heard, if that was over a window after the candidate began.
-data Candidate { stream: Stream, packets: List<Packet>, outlasted: Duration? = none }
-
-fn Candidate.add(edit self, packet: Packet, fit: Fit) {
-  if @stream.receive(fit.point, packet.arrival) { @packets.push(packet) }
-}
-
-// Whether it was still going as the segment went quiet. Packets from before then may be strays.
-fn Candidate.has_gone_on(self) -> Bool {
-  heard = @outlasted else return true
-  @stream.advanced >= heard
-    and @packets.last_items(2).all(packet => heard - packet.arrival <= @stream.settings.window)
-}
-
-// A stream waits one window before it's announced, so that its first packet is known.
-fn is_established(stream: Stream, now: Duration) -> Bool {
-  stream.received >= 2 and now - stream.reorder.began > stream.settings.window
-}
-
-fn Candidate.set_aside(self, edit bypassed: Bypassed) {
-  for packet in @packets { bypassed.add_packet(packet.header, packet.arrival) }
-}
-
-// The candidates are in the order that they began.
 pub type Source {
   ssrc: u32,
   pub readonly settings: Settings,
   segment: Segment? = none,
-  candidates: List<Candidate> = [],
+  candidates: Candidates,
   bypassed: Bypassed = Bypassed.new(),
   recent: Recent = Recent.new(),
   early_reports: EarlyReports = EarlyReports.new(),
@@ -56,7 +22,7 @@ pub type Source {
   checked: Duration = 0s,     // when it last looked for markers that were due
 }
   claim if @segment is some(segment) { segment.stream.settings == @settings }
-  claim every candidate in @candidates { candidate.stream.settings == @settings }
+  claim @candidates.settings == @settings
   claim every method { @settings == old @settings }
 
 // Whether the segment, if there is one, is awaiting no packet.
@@ -69,40 +35,33 @@ spec fn Source.is_up_to_date(self, now: Duration) -> Bool {
   @is_settled() or (@segment is some(segment) and now - segment.stream.advanced <= @settings.window)
 }
 
-pub fn Source.new(ssrc: u32, settings: Settings) -> Source { Source { ssrc, settings } }
+pub fn Source.new(ssrc: u32, settings: Settings) -> Source {
+  Source { ssrc, settings, candidates: Candidates.new(settings) }
+}
 
 pub fn Source.is_idle(self) -> Bool {
   @segment is none and @candidates.is_empty() and @early_reports.is_empty() and @recent.is_empty()
 }
 
 // Whether it has sent two packets that go together, which a lone stray hasn't.
-pub fn Source.is_confirmed(self) -> Bool { @segment is not none or @has_confirmed_candidate() }
-
-fn Source.has_confirmed_candidate(self) -> Bool {
-  @candidates.any(candidate => candidate.stream.received >= 2)
-}
+pub fn Source.is_confirmed(self) -> Bool { @segment is not none or @candidates.has_confirmed() }
 
 // A packet goes to the stream that it's closest to. A stall's backlog that begins with duplicates
 // begins a candidate, so the later packets fit both.
 pub fn Source.receive(edit self, header: Header, now: Duration) {
   if @is_duplicate(header, now) { return }
 
-  closest = @closest_candidate(header, now)
+  closest = @candidates.closest(header, now)
   if edit @segment is some(segment) and segment.stream.fit(header, now) is some(fit) {
-    is_outdone = closest is some((_, other)) and other.distance < fit.distance
+    is_outdone = closest is some(other) and other.fit.distance < fit.distance
     if not is_outdone { return segment.add(fit.point, now) }
   }
 
   packet = Packet { header, arrival: now, checked: @checked }
-  if closest is some((index, fit)) { return @candidates[index].add(packet, fit) }
-  if @candidates.size >= max_candidates
-      and @candidates.find_min_by(candidate => candidate.stream.received) is some(weakest) {
-    // A packet that's only late doesn't push out one that overtook it.
-    if @candidates[weakest].stream.is_related(header, now) { return }
-    @candidates.remove(weakest).set_aside(edit @bypassed)
+  match closest {
+    some(found) => @candidates.add_to(found, packet)
+    none => @candidates.begin(packet, edit @bypassed)
   }
-
-  @candidates.push(Candidate { stream: Stream.new(@settings, header, now), packets: [packet] })
 }
 
 // Whether it's from a segment that has ended, or from before a change in delay that may end one. A
@@ -117,20 +76,7 @@ fn Source.is_duplicate(self, header: Header, now: Duration) -> Bool {
     if was_had and segment.stream.is_due(header, now) { return false }
   }
 
-  was_had and not @candidates.any(candidate => {
-    candidate.stream.received >= 2 and candidate.stream.is_due(header, now)
-  })
-}
-
-fn Source.closest_candidate(self, header: Header, now: Duration) -> (Int, Fit)? {
-  var closest: (Int, Fit)? = none
-  for index, candidate in @candidates {
-    fit = candidate.stream.fit(header, now) else continue
-    if closest is some((_, other)) and other.distance <= fit.distance { continue }
-    closest = (index, fit)
-  }
-
-  closest
+  was_had and not @candidates.is_due(header, now)
 }
 
 pub fn Source.receive_report(
@@ -149,22 +95,17 @@ fn Source.route_report(edit self, report: SenderReport, arrival: Duration, edit 
     if segment.align(report, arrival, edit journal) { return }
   }
 
-  is_segment_pending = @undecided_since() is not none or @has_confirmed_candidate()
+  is_segment_pending = @undecided_since() is not none or @candidates.has_confirmed()
   @early_reports.add(EarlyReport { report, arrival }, is_segment_pending)
 }
 
 // Returns the time that early reports are aged by. It stands still while their segment may be held
 // up, by a change in delay that's undecided or by an old run that's still going.
 fn Source.report_clock(self, now: Duration) -> Duration {
-  min(@undecided_since() else now, @held_up_since(now) else now)
+  min(@undecided_since() else now, @candidates.held_up_since(now) else now)
 }
 
-// Returns when the first candidate that could be announced began to wait for the segment. No more
-// of that wait counts than an old run may overlap a new one.
-fn Source.held_up_since(self, now: Duration) -> Duration? {
-  waiting = try @candidates.first_where(candidate => is_established(candidate.stream, now))
-  max(waiting.stream.reorder.began + @settings.window, now - max(max_overlap, @settings.window))
-}
+fn Source.last_heard(self) -> Duration? { @segment?.stream.advanced }
 
 fn Source.undecided_since(self) -> Duration? { @segment?.stream.undecided_since() }
 
@@ -177,10 +118,10 @@ pub fn Source.advance(edit self, now: Duration, silence_limit: Duration, edit jo
   @checked = now
   @recent.advance(now)
   @mark_dropouts(now, edit journal)
-  while @candidates.find_where(candidate => @may_take_over(candidate, now)) is some(index) {
+  while @candidates.take_successor(@last_heard(), now) is some(packets) {
     invariant @is_up_to_date(now) and @settings == old @settings
 
-    @take_over(@candidates.remove(index).packets, edit journal)
+    @take_over(packets, edit journal)
     @mark_dropouts(now, edit journal)
   }
 
@@ -190,32 +131,17 @@ pub fn Source.advance(edit self, now: Duration, silence_limit: Duration, edit jo
   }
 
   @act_on_goodbye(now, edit journal)
-  @drop_strays(now, silence_limit)
+  if @last_heard() is some(heard) {
+    @candidates.note_outlasted(heard)
+    @candidates.drop_strays(heard, edit @bypassed)
+  }
+
+  @candidates.drop_silent(now, silence_limit)
+  @bypassed.forget_before(now - silence_limit)
   @early_reports.expire(@report_clock(now), @settings.window)
-  if @segment is some(segment) and now - segment.stream.advanced > silence_limit {
+  if @last_heard() is some(heard) and now - heard > silence_limit {
     @end_segment(:silence, edit journal)
   }
-}
-
-// A candidate was a stray if the old segment went on for too long after it began.
-fn Source.drop_strays(edit self, now: Duration, silence_limit: Duration) {
-  overlap = max(max_overlap, @settings.window)
-  if @segment?.stream.advanced is some(advanced) {
-    for edit candidate in @candidates {
-      if advanced - candidate.stream.reorder.began > @settings.window {
-        candidate.outlasted = advanced
-      }
-    }
-
-    @candidates.retain(candidate => {
-      is_stray = advanced - candidate.stream.reorder.began > overlap
-      if is_stray { candidate.set_aside(edit @bypassed) }
-      not is_stray
-    })
-  }
-
-  @bypassed.forget_before(now - silence_limit)
-  @candidates.retain(candidate => now - candidate.stream.advanced <= silence_limit)
 }
 
 // Goes through a candidate's packets and reports again, at the times that they came. So its segment
@@ -238,7 +164,7 @@ fn Source.take_over(edit self, packets: [Packet], edit journal: Journal) {
     @replay_reports(edit reports, packet.arrival, edit journal)
     if packet.checked != checked { @mark_dropouts(packet.checked, edit journal) }
     checked = packet.checked
-    if edit @segment is some(segment) { give(edit segment, packet, edit @bypassed) }
+    if edit @segment is some(segment) { packet.add_or_bypass(edit segment, edit @bypassed) }
   }
 
   @replay_reports(edit reports, forever, edit journal)
@@ -253,21 +179,6 @@ fn Source.replay_reports(
   while reports.take_before(before) is some(early) {
     @route_report(early.report, early.arrival, edit journal)
   }
-}
-
-// Returns a candidate's stream as it was when it could first be announced, and how many packets
-// that took.
-fn first_stream(settings: Settings, packets: [Packet]) -> (Stream, Int) {
-  claim result.0.settings == settings
-
-  var stream = Stream.new(settings, packets[0].header, packets[0].arrival), count = 1
-  while packets.get(count) is some(packet) and not is_established(stream, packet.checked) {
-    fit = stream.fit(packet.header, packet.arrival) else panic("it fitted the first time")
-    _ = stream.receive(fit.point, packet.arrival)
-    count += 1
-  }
-
-  (stream, count)
 }
 
 // Begins a fresh segment at the oldest change in delay.
@@ -293,7 +204,7 @@ fn Source.act_on_goodbye(edit self, now: Duration, edit journal: Journal) {
   claim @is_up_to_date(now)
 
   said = @goodbye else return
-  advanced = @segment?.stream.advanced else said
+  advanced = @last_heard() else said
   if advanced - said > @settings.window {
     @goodbye = none
   } else if now - max(said, advanced) > @settings.window {
@@ -306,41 +217,11 @@ fn Source.mark_dropouts(edit self, now: Duration, edit journal: Journal) {
   claim @is_up_to_date(now)
 
   edit segment = @segment else return
-  @candidates.retain(candidate => not reclaim(edit segment, candidate.packets, edit @bypassed))
+  @candidates.merge_into(edit segment, edit @bypassed)
   @bypassed.fill_gaps(edit segment)
   @early_reports.pass_after_stall(edit segment, edit journal)
   segment.mark_reports(now, edit journal)
   segment.mark_dropouts(now, edit journal)
-}
-
-// Gives the segment a candidate's packets if they're its own, and returns whether they were.
-fn reclaim(edit segment: Segment, packets: [Packet], edit bypassed: Bypassed) -> Bool {
-  if not belong_to(segment.stream, packets) { return false }
-  for packet in packets { give(edit segment, packet, edit bypassed) }
-  true
-}
-
-fn give(edit segment: Segment, packet: Packet, edit bypassed: Bypassed) {
-  // The segment's start has been announced, so it can't move.
-  if segment.stream.fit(packet.header, packet.arrival) is some(fit)
-      and fit.point.position > segment.stream.reorder.first.position {
-    segment.add(fit.point, packet.arrival)
-  } else {
-    bypassed.add_packet(packet.header, packet.arrival)
-  }
-}
-
-fn belong_to(stream: Stream, packets: [Packet]) -> Bool {
-  // Packets that come out of order as a source begins can be too far apart to make one stream.
-  if stream.is_related(packets[0].header, packets[0].arrival) { return true }
-
-  // Packets can also overtake a stream before it has shown how long its own are.
-  if stream.goes_on_with(packets[0].header, packets[0].arrival) { return true }
-
-  // A stall's backlog can be too late to fit the segment, and be followed by live packets that do.
-  // What's new in it then lies in the segment's gap, and mustn't be marked lost.
-  not stream.reorder.gaps.is_empty()
-    and packets.any(packet => stream.fit(packet.header, packet.arrival)?.distance == 0)
 }
 
 pub fn Source.end_segment(edit self, reason: EndReason, edit journal: Journal) {
@@ -357,18 +238,6 @@ pub fn Source.end_segment(edit self, reason: EndReason, edit journal: Journal) {
   segment = @segment.take() else return
   if reason == :restart { @bypassed.add_segment(segment) }
   @recent.add_segment(segment.stream)
-
-  // Very late duplicates that it outlasted mustn't begin the next, whose counters may carry on.
-  @candidates.retain(candidate => {
-    candidate.has_gone_on() or not segment.stream.covers(candidate.packets[0].header)
-  })
-
+  @candidates.drop_duplicates_of(segment.stream)
   segment.end(reason, edit journal)
-}
-
-// The old segment has to be quiet for a window, so that it's awaiting nothing.
-fn Source.may_take_over(self, candidate: Candidate, now: Duration) -> Bool {
-  if not is_established(candidate.stream, now) or not candidate.has_gone_on() { return false }
-  heard = @segment?.stream.advanced else return true
-  now - heard > @settings.window and candidate.stream.advanced >= heard
 }
