@@ -4,6 +4,7 @@ import ./bypassed { Bypassed }
 import ./candidates { Candidates, Packet, first_stream }
 import ./duplicates { Recent, Span }
 import ./early_reports { EarlyReport, EarlyReports }
+import ./goodbye { Goodbye }
 import ./marker { EndReason }
 import ./rtcp { SenderReport }
 import ./rtp { Header }
@@ -18,8 +19,8 @@ pub type Source {
   bypassed: Bypassed = Bypassed.new(),
   recent: Recent = Recent.new(),
   early_reports: EarlyReports = EarlyReports.new(),
-  goodbye: Duration? = none,  // when the sender said that it was leaving
-  checked: Duration = 0s,     // when it last looked for markers that were due
+  goodbye: Goodbye = Goodbye.new(),
+  checked: Duration = 0s,  // when it last looked for markers that were due
 }
   claim if @segment is some(segment) { segment.stream.settings == @settings }
   claim @candidates.settings == @settings
@@ -109,7 +110,7 @@ fn Source.last_heard(self) -> Duration? { @segment?.stream.advanced }
 
 fn Source.undecided_since(self) -> Duration? { @segment?.stream.undecided_since() }
 
-pub fn Source.receive_goodbye(edit self, now: Duration) { @goodbye = now }
+pub fn Source.receive_goodbye(edit self, now: Duration) { @goodbye.receive(now) }
 
 // Writes the markers that are due. The segment ends once it has been silent for `silence_limit`.
 pub fn Source.advance(edit self, now: Duration, silence_limit: Duration, edit journal: Journal) {
@@ -130,7 +131,10 @@ pub fn Source.advance(edit self, now: Duration, silence_limit: Duration, edit jo
     @mark_dropouts(now, edit journal)
   }
 
-  @act_on_goodbye(now, edit journal)
+  if @goodbye.take_if_due(@last_heard(), now, @settings.window) {
+    @end_segment(:goodbye, edit journal)
+  }
+
   if @last_heard() is some(heard) {
     @candidates.note_outlasted(heard)
     @candidates.drop_strays(heard, edit @bypassed)
@@ -149,12 +153,8 @@ pub fn Source.advance(edit self, now: Duration, silence_limit: Duration, edit jo
 fn Source.take_over(edit self, packets: [Packet], edit journal: Journal) {
   proved require @is_settled()
 
-  if @goodbye is some(said) and said <= packets[0].arrival {
-    @goodbye = none
-    @end_segment(:goodbye, edit journal)
-  } else {
-    @end_segment(:restart, edit journal)
-  }
+  said_goodbye = @goodbye.take_if_said_by(packets[0].arrival)
+  @end_segment(if said_goodbye { :goodbye } else { :restart }, edit journal)
 
   (stream, count) = first_stream(@settings, packets)
   @segment = Segment.begin(stream, @ssrc, edit journal)
@@ -195,22 +195,6 @@ fn Source.split_segment(edit self, is_shutdown: ProofOnly<Bool>, edit journal: J
   var segment = earlier.split(@ssrc, is_shutdown, edit journal)
   @early_reports.pass_to(edit segment, edit journal)
   @segment = segment
-}
-
-// A goodbye can overtake the last packets, so the segment ends only after a quiet window. If
-// packets are still coming a window later, the sender hasn't left.
-fn Source.act_on_goodbye(edit self, now: Duration, edit journal: Journal) {
-  proved require @is_up_to_date(now)
-  claim @is_up_to_date(now)
-
-  said = @goodbye else return
-  advanced = @last_heard() else said
-  if advanced - said > @settings.window {
-    @goodbye = none
-  } else if now - max(said, advanced) > @settings.window {
-    @goodbye = none
-    @end_segment(:goodbye, edit journal)
-  }
 }
 
 fn Source.mark_dropouts(edit self, now: Duration, edit journal: Journal) {
