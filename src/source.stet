@@ -2,14 +2,14 @@
 // and the next begins.
 import ./bypassed { Bypassed }
 import ./candidates { Candidates, Packet, first_stream }
-import ./duplicates { Recent, Span }
+import ./duplicates { Recent, TimedSpan }
 import ./early_reports { EarlyReport, EarlyReports }
 import ./goodbye { Goodbye }
 import ./marker { EndReason }
 import ./rtcp { SenderReport }
 import ./rtp { Header }
 import ./segment { Journal, Segment }
-import ./stream { Settings }
+import ./stream { Settings, Stream }
 
 pub type Source {
   ssrc: u32,
@@ -70,7 +70,7 @@ pub fn Source.receive(edit self, header: Header, now: Duration) {
 fn Source.is_duplicate(self, header: Header, now: Duration) -> Bool {
   var was_had = @recent.has_packet(header, now)
   if @segment is some(segment) {
-    if @undecided_since() is not none and Span.of(segment.stream).has(header, now) {
+    if @undecided_since() is not none and TimedSpan.of(segment.stream).has(header, now) {
       was_had = true
     }
 
@@ -190,8 +190,7 @@ fn Source.split_segment(edit self, is_shutdown: ProofOnly<Bool>, edit journal: J
   claim if (old self).is_settled() { @is_settled() }
 
   earlier = @segment.take() else return
-  @bypassed.add_segment(earlier)
-  @recent.add_segment(earlier.stream)
+  @remember(earlier.stream, :restart)
   var segment = earlier.split(@ssrc, is_shutdown, edit journal)
   @early_reports.pass_to(edit segment, edit journal)
   @segment = segment
@@ -220,8 +219,17 @@ pub fn Source.end_segment(edit self, reason: EndReason, edit journal: Journal) {
   }
 
   segment = @segment.take() else return
-  if reason == :restart { @bypassed.add_segment(segment) }
-  @recent.add_segment(segment.stream)
+  @remember(segment.stream, reason)
   @candidates.drop_duplicates_of(segment.stream)
   segment.end(reason, edit journal)
+}
+
+// Remembers the packets of a segment that's ending, which is done for two reasons.
+fn Source.remember(edit self, stream: Stream, reason: EndReason) {
+  // However it ends, copies of them may come for 5 s more, and mustn't begin another.
+  @recent.add_segment(stream)
+
+  // A restart is only inferred, so they may just have overtaken the next segment's. That one can
+  // take minutes to reach them, and mustn't mark them lost. After any other end, the run is over.
+  if reason == :restart { @bypassed.add_segment(stream) }
 }

@@ -40,6 +40,9 @@ pub data Settings { clock_rate: ClockRate, window: Window }
 
 pub data Arrival { point: Point, at: Duration }
 
+// The packets from `first` to `last`.
+pub data Span { first: Point, last: Point }
+
 // A packet's length, in ticks.
 type PacketTicks = Int where it > 0
 
@@ -96,6 +99,8 @@ pub fn Stream.start(self) -> Point { @fresh_start else @reorder.first }
 
 // Returns the highest packet, or the highest before a change in delay that's undecided.
 pub fn Stream.end(self) -> Point { @changes.first()?.last_before else @reorder.last }
+
+pub fn Stream.span(self) -> Span { Span { first: @start(), last: @end() } }
 
 fn Stream.highest(self) -> Arrival { Arrival { point: @reorder.last, at: @advanced } }
 
@@ -330,12 +335,20 @@ fn Stream.awaits(self, point: Point) -> Bool {
     and @time_of(point.ticks - gap.after.ticks) <= max_skew
 }
 
-// Returns another stream's point as this one would count it.
-pub fn Stream.locate(self, other: Point) -> Point {
-  Point {
-    position: extend_sequence(u16.wrap(other.position), @reorder.last.position),
-    ticks: extend_timestamp(u32.wrap(other.ticks), @reorder.last.ticks),
+// Returns another stream's packets as this one would count them. They may be many cycles long, so
+// only the last is looked up.
+pub fn Stream.locate(self, other: Span) -> Span {
+  last = Point {
+    position: extend_sequence(u16.wrap(other.last.position), @reorder.last.position),
+    ticks: extend_timestamp(u32.wrap(other.last.ticks), @reorder.last.ticks),
   }
+
+  first = Point {
+    position: last.position - (other.last.position - other.first.position),
+    ticks: last.ticks - (other.last.ticks - other.first.ticks),
+  }
+
+  Span { first, last }
 }
 
 // Whether a packet is awaited, and its timestamp is between its neighbors'.
