@@ -106,6 +106,7 @@ fn Source.report_clock(self, now: Duration) -> Duration {
   min(@undecided_since() else now, @candidates.held_up_since(now) else now)
 }
 
+// Returns when the segment's highest packet came.
 fn Source.last_heard(self) -> Duration? { @segment?.stream.advanced }
 
 fn Source.undecided_since(self) -> Duration? { @segment?.stream.undecided_since() }
@@ -118,23 +119,31 @@ pub fn Source.advance(edit self, now: Duration, silence_limit: Duration, edit jo
 
   @checked = now
   @recent.advance(now)
-  @mark_dropouts(now, edit journal)
+  @update_segment(now, edit journal)
   while @candidates.take_successor(@last_heard(), now) is some(packets) {
     invariant @is_up_to_date(now) and @settings == old @settings
 
     @take_over(packets, edit journal)
-    @mark_dropouts(now, edit journal)
+    @update_segment(now, edit journal)
   }
 
   while @segment is some(segment) and segment.stream.needs_fresh_place(now) {
     @split_segment(proof_only(false), edit journal)
-    @mark_dropouts(now, edit journal)
+    @update_segment(now, edit journal)
   }
 
   if @goodbye.take_if_due(@last_heard(), now, @settings.window) {
     @end_segment(:goodbye, edit journal)
   }
 
+  @drop_leftovers(now, silence_limit)
+  if @last_heard() is some(heard) and now - heard > silence_limit {
+    @end_segment(:silence, edit journal)
+  }
+}
+
+// Has the candidates, the bypassed packets and the early reports each drop what's past using.
+fn Source.drop_leftovers(edit self, now: Duration, silence_limit: Duration) {
   if @last_heard() is some(heard) {
     @candidates.note_outlasted(heard)
     @candidates.drop_strays(heard, edit @bypassed)
@@ -143,26 +152,41 @@ pub fn Source.advance(edit self, now: Duration, silence_limit: Duration, edit jo
   @candidates.drop_silent(now, silence_limit)
   @bypassed.forget_before(now - silence_limit)
   @early_reports.expire(@report_clock(now), @settings.window)
-  if @last_heard() is some(heard) and now - heard > silence_limit {
-    @end_segment(:silence, edit journal)
-  }
 }
 
-// Goes through a candidate's packets and reports again, at the times that they came. So its segment
-// gets the markers that it would have had with no old one to wait for.
+// Gives the segment whatever has turned out to be its own, and then writes its markers that are
+// due.
+fn Source.update_segment(edit self, now: Duration, edit journal: Journal) {
+  claim @is_up_to_date(now)
+
+  edit segment = @segment else return
+  @candidates.merge_into(edit segment, edit @bypassed)
+  @bypassed.fill_gaps(edit segment)
+  @early_reports.pass_after_stall(edit segment, edit journal)
+  segment.mark_reports(now, edit journal)
+  segment.mark_dropouts(now, edit journal)
+}
+
+// Ends the segment, if there is one, and begins the next with a candidate's packets.
 fn Source.take_over(edit self, packets: [Packet], edit journal: Journal) {
   proved require @is_settled()
 
   said_goodbye = @goodbye.take_if_said_by(packets[0].arrival)
   @end_segment(if said_goodbye { :goodbye } else { :restart }, edit journal)
+  @replay(packets, edit journal)
+}
 
+// Goes through a candidate's packets and the early reports again, at the times that they came. So
+// its segment gets the markers that it would have had with no old one to wait for.
+fn Source.replay(edit self, packets: [Packet], edit journal: Journal) {
   (stream, count) = first_stream(@settings, packets)
   @segment = Segment.begin(stream, @ssrc, edit journal)
 
-  var reports = replace(edit @early_reports, EarlyReports.new()), checked = packets[0].checked
+  var reports = replace(edit @early_reports, EarlyReports.new())
+  var checked = packets[0].checked
   for packet in packets[count..] {
     @replay_reports(edit reports, packet.arrival, edit journal)
-    if packet.checked != checked { @mark_dropouts(packet.checked, edit journal) }
+    if packet.checked != checked { @update_segment(packet.checked, edit journal) }
     checked = packet.checked
     if edit @segment is some(segment) { packet.add_or_bypass(edit segment, edit @bypassed) }
   }
@@ -194,17 +218,6 @@ fn Source.split_segment(edit self, is_shutdown: ProofOnly<Bool>, edit journal: J
   var segment = earlier.split(@ssrc, is_shutdown, edit journal)
   @early_reports.pass_to(edit segment, edit journal)
   @segment = segment
-}
-
-fn Source.mark_dropouts(edit self, now: Duration, edit journal: Journal) {
-  claim @is_up_to_date(now)
-
-  edit segment = @segment else return
-  @candidates.merge_into(edit segment, edit @bypassed)
-  @bypassed.fill_gaps(edit segment)
-  @early_reports.pass_after_stall(edit segment, edit journal)
-  segment.mark_reports(now, edit journal)
-  segment.mark_dropouts(now, edit journal)
 }
 
 pub fn Source.end_segment(edit self, reason: EndReason, edit journal: Journal) {
