@@ -44,7 +44,7 @@ pub fn EarlyReports.take_before(edit self, time: Duration) -> EarlyReport? {
 // audio, so each is taken in its turn among the dropouts that the segment has held.
 pub fn EarlyReports.pass_to(edit self, edit segment: Segment, edit journal: Journal) {
   @reports.retain(early => {
-    segment.mark_held(early.arrival, edit journal)
+    segment.mark_held(:due_by(early.arrival), edit journal)
     not segment.align(early.report, early.arrival, edit journal)
   })
 }

@@ -23,6 +23,9 @@ pub fn Journal.take_markers(edit self) -> List<Marker> { replace(edit @markers, 
 // A report whose marker waits until it's known whether the guest was muted.
 data Waiting { report: Sighting, marker: Aligned }
 
+// Which of the markers that are waiting to write.
+pub type Which = all | due_by(Duration)
+
 pub type Segment {
   pub readonly stream: Stream,
   number: Int,
@@ -148,16 +151,18 @@ pub fn Segment.align(
 
   @alignment = alignment
   @waiting.push_back(Waiting { report: Sighting { media, arrival, offset: @offset }, marker })
-  @mark_reports(arrival, edit journal)
+  @mark_reports(:due_by(arrival), edit journal)
   true
 }
 
-// Writes the alignment markers that need wait no longer, or all of them if no time is given.
-pub fn Segment.mark_reports(edit self, now: Duration?, edit journal: Journal) {
+// Writes the markers of reports that wait. One is due once no packet could show where it was sent.
+pub fn Segment.mark_reports(edit self, which: Which, edit journal: Journal) {
   claim identical(self, Segment { ..old self, placement: @placement, waiting: @waiting })
 
   while @waiting.first()?.report is some(report) {
-    if now is some(time) and @waiting.size <= max_waiting and @stream.may_bear_out(report, time) {
+    if which is :due_by(time)
+        and @waiting.size <= max_waiting
+        and @stream.may_bear_out(report, time) {
       break
     }
 
@@ -236,11 +241,11 @@ pub fn Segment.mark_dropouts(edit self, now: Duration, edit journal: Journal) {
   claim if now - @stream.advanced > @stream.settings.window { @stream.reorder.gaps.is_empty() }
 
   @unmarked.append(@stream.take_lost(now))
-  @mark_held(none, edit journal)
+  @mark_held(:all, edit journal)
 }
 
-// Marks the lost gaps that are known to be this segment's, or just those that were lost by a time.
-pub fn Segment.mark_held(edit self, lost_by: Duration?, edit journal: Journal) {
+// Marks the lost gaps that are known to be this segment's. One is due once its window has passed.
+pub fn Segment.mark_held(edit self, which: Which, edit journal: Journal) {
   spec held = old @unmarked
   spec written = (old journal).markers.size
   claim (old journal.markers).is_prefix_of(journal.markers)
@@ -250,7 +255,7 @@ pub fn Segment.mark_held(edit self, lost_by: Duration?, edit journal: Journal) {
     marks(journal.markers[i], held[i - written], @number)
   }
 
-  claim if lost_by is none and @unmarked.first() is some(gap) { @stream.is_undecided(gap) }
+  claim if which is :all and @unmarked.first() is some(gap) { @stream.is_undecided(gap) }
   claim every gap in held {
     if @stream.is_undecided(gap) { @unmarked.has(gap) }
   }
@@ -259,7 +264,7 @@ pub fn Segment.mark_held(edit self, lost_by: Duration?, edit journal: Journal) {
 
   count = @unmarked.find_where(gap => {
     @stream.is_undecided(gap)
-      or (lost_by is some(time) and time - gap.opened <= @stream.settings.window)
+      or (which is :due_by(time) and time - gap.opened <= @stream.settings.window)
   }) else @unmarked.size
 
   for gap in @unmarked[..count] {
@@ -301,8 +306,8 @@ fn Segment.mark_end(edit self, reason: EndReason, edit journal: Journal) {
     if (old @stream).is_undecided(gap) { @unmarked.has(gap) }
   }
 
-  @mark_reports(none, edit journal)
-  @mark_held(none, edit journal)
+  @mark_reports(:all, edit journal)
+  @mark_held(:all, edit journal)
   media = @stream.settled_time()
 
   // Packets that were lost across a change in delay end the segment, but go with its last.

@@ -163,7 +163,7 @@ fn Source.update_segment(edit self, now: Duration, edit journal: Journal) {
   @candidates.merge_into(edit segment, edit @bypassed)
   @bypassed.fill_gaps(edit segment)
   @early_reports.pass_after_stall(edit segment, edit journal)
-  segment.mark_reports(now, edit journal)
+  segment.mark_reports(:due_by(now), edit journal)
   segment.mark_dropouts(now, edit journal)
 }
 
