@@ -47,7 +47,7 @@ fn Stream.follow_mute(edit self, before: Arrival) {
   @mutes.push(Mute { before, after, packet_time })
 }
 
-// A report that came at `arrival`, and says that the audio at `media` has this offset.
+// A report about the audio at `media`, and the offset that the reports gave once it had come.
 pub data Sighting { media: Duration, arrival: Duration, offset: Duration }
 
 // If the report's audio hasn't come yet, this takes it that no more will.

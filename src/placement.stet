@@ -1,36 +1,37 @@
 // Where a segment's audio goes on the timeline. Its reports say where, but one that's sent in a
 // mute says nothing of the audio before it.
+//
+// So a segment has two offsets. The reported one is Alignment's answer, which a Sighting records
+// for each report. The marked one is what an alignment marker gives. A report's two are the same,
+// unless it's from a mute.
 import ./stream { LastHeard, Sighting }
 
 // The audio up to `until` keeps this offset, whatever is reported later.
 data Pin { until: Duration, offset: Duration }
 
-// The last report was about `media`, and said `reported`. Its marker gave `marked`, which differs
-// only in a mute.
 pub type Placement {
-  media: Duration = 0s,
-  reported: Duration,
-  pub readonly marked: Duration,
-  pins: List<Pin> = [],  // one for each mute, in order
+  pub readonly latest: Sighting,  // the last report to get a marker, or else the segment's start
+  pub readonly marked: Duration,  // the offset in that marker
+  pins: List<Pin> = [],           // one for each mute, in order
 }
 
 pub fn Placement.new(offset: Duration) -> Placement {
-  Placement { reported: offset, marked: offset }
+  Placement { latest: Sighting { media: 0s, arrival: offset, offset }, marked: offset }
 }
 
 // Returns what to add to a media time to get its place. Audio after a mute goes later by what the
 // mute's reports said, but no later than `by_packet`, which is the offset that its packets give.
 pub fn Placement.offset_at(self, media: Duration, by_packet: Duration) -> Duration {
-  @pin_at(media)?.offset else min(@reported, max(by_packet, @marked))
+  @pin_at(media)?.offset else min(@latest.offset, max(by_packet, @marked))
 }
 
 fn Placement.pin_at(self, media: Duration) -> Pin? { @pins.first_where(pin => media <= pin.until) }
 
 pub fn Placement.add_talking(edit self, report: Sighting) {
   // Its marker gives just what it said, and so does all the audio since the last mute.
-  claim @marked == report.offset and @reported == report.offset and @pins == old @pins
+  claim @marked == report.offset and @latest == report and @pins == old @pins
 
-  (@media, @reported, @marked) = (report.media, report.offset, report.offset)
+  (@latest, @marked) = (report, report.offset)
 }
 
 // A mute's first marker gives the offset that the audio before it has, and so holds that audio's
@@ -47,15 +48,15 @@ pub fn Placement.add_muted(edit self, report: Sighting, last: LastHeard) {
     @marked == (old self).offset_at(last.media, last.offset)
   }
 
-  change = report.offset - @reported
+  change = report.offset - @latest.offset
   if @pin_at(last.media) is none {
     @marked = @offset_at(last.media, last.offset)
     @pins.push(Pin { until: max(report.media, last.media + last.packet_time), offset: @marked })
-  } else if change.abs() <= (report.media - @media) / 1000 {
+  } else if change.abs() <= (report.media - @latest.media) / 1000 {
     @marked += change
   }
 
-  (@media, @reported) = (report.media, report.offset)
+  @latest = report
 }
 
 // Forgets the mutes that come before all the audio that's still to be placed.

@@ -29,7 +29,6 @@ pub type Which = all | due_by(Duration)
 pub type Segment {
   pub readonly stream: Stream,
   number: Int,
-  offset: Duration,  // Adding this to the last report's media time gives its place, as it tells it.
   placement: Placement,
   alignment: Alignment? = none,
   surprise: Duration? = none,  // the last report's media time, if that report was surprising
@@ -41,8 +40,8 @@ pub type Segment {
 pub fn Segment.begin(take stream: Stream, ssrc: u32, edit journal: Journal) -> Segment {
   // It's placed by its own packets alone.
   claim result.alignment is none and result.surprise is none
-  claim result.offset == (old stream).arrival_offset()
-    and result.placement == Placement.new(result.offset)
+  claim result.reported_offset() == (old stream).arrival_offset()
+    and result.placement == Placement.new(result.reported_offset())
 
   offset = stream.arrival_offset()
   announce(stream, offset, ssrc, edit journal)
@@ -88,8 +87,11 @@ fn announce(take stream: Stream, offset: Duration, ssrc: u32, edit journal: Jour
     timestamp: u32.wrap(stream.start().ticks),
   }))
 
-  Segment { stream, number: journal.segment_count, offset, placement: Placement.new(offset) }
+  Segment { stream, number: journal.segment_count, placement: Placement.new(offset) }
 }
+
+// Returns where the reports so far put the audio, or else where the first packets did.
+fn Segment.reported_offset(self) -> Duration { @alignment?.offset() else @placement.latest.offset }
 
 pub fn Segment.add(edit self, point: Point, now: Duration) { _ = @stream.receive(point, now) }
 
@@ -103,7 +105,8 @@ pub fn Segment.align(
   arrival: Duration,
   edit journal: Journal,
 ) -> Bool {
-  claim result or (@offset == old @offset and @alignment == old @alignment)
+  claim result
+    or (@reported_offset() == (old self).reported_offset() and @alignment == old @alignment)
 
   // However slow a report is, it never moves a packet that overtook it to after that packet came.
   claim if @alignment != old @alignment
@@ -111,13 +114,17 @@ pub fn Segment.align(
       and @stream.offset_since(reported) is some(by_packet)
       and is_modest(reported)
       and is_modest(by_packet) {
-    @offset <= max(by_packet, old @offset)
+    @reported_offset() <= max(by_packet, (old self).reported_offset())
   }
 
   // Whatever run a lone report is from, it can't give a new segment a place that's over 100 ms from
   // where the segment's own packets put it.
-  claim if old @alignment is none and old @surprise is none and is_modest(old @offset) {
-    min(old @offset, @stream.arrival_offset()) - 100ms <= @offset <= old @offset + 100ms
+  claim if old @alignment is none
+      and old @surprise is none
+      and is_modest((old self).reported_offset()) {
+    min((old self).reported_offset(), @stream.arrival_offset()) - 100ms
+      <= @reported_offset()
+      <= (old self).reported_offset() + 100ms
   }
 
   media = @stream.report_time(report.timestamp, arrival) else return false
@@ -127,7 +134,7 @@ pub fn Segment.align(
   earlier = replace(edit @surprise, if @is_surprised_by(reading) { media } else { none })
   if @surprise is not none and (earlier is none or earlier == media) { return false }
 
-  var alignment = @alignment else Alignment.new(reading, @offset), jump: Seconds? = none
+  var alignment = @alignment else Alignment.new(reading, @reported_offset()), jump: Seconds? = none
   if @alignment is not none {
     match alignment.add(reading) {
       :stale => return true
@@ -136,13 +143,13 @@ pub fn Segment.align(
     }
   }
 
-  @offset = alignment.offset()
+  offset = alignment.offset()
   marker = Aligned {
     track: journal.track,
     segment: @number,
-    at: seconds(@offset + media),
+    at: seconds(offset + media),
     media: seconds(media),
-    offset: seconds(@offset),
+    offset: seconds(offset),
     drift: seconds(alignment.drift()),
     drift_ppm: alignment.drift_ppm(),
     jump,
@@ -150,7 +157,7 @@ pub fn Segment.align(
   }
 
   @alignment = alignment
-  @waiting.push_back(Waiting { report: Sighting { media, arrival, offset: @offset }, marker })
+  @waiting.push_back(Waiting { report: Sighting { media, arrival, offset }, marker })
   @mark_reports(:due_by(arrival), edit journal)
   true
 }
@@ -192,7 +199,7 @@ fn Segment.reading(self, media: Duration, wall_time: Moment, arrival: Duration) 
   // However long a stall held a report, the segment keeps its place. If an earlier report shows
   // that there was a freeze as well, a later one can bear that out.
   if @stream.was_stalled_at(arrival) {
-    placed = min(arrival, media + @offset)
+    placed = min(arrival, media + @reported_offset())
     leeway = if @alignment is none { 0s } else { arrival - placed }
     return Reading { media, wall_time, arrival: placed, leeway }
   }
@@ -208,14 +215,14 @@ fn Segment.reading(self, media: Duration, wall_time: Moment, arrival: Duration) 
 // A mute's slow reports haven't moved the audio, so they don't count for where it is.
 fn Segment.soonest(self, media: Duration, arrival: Duration) -> Duration {
   by_packet = @stream.offset_since(media) else return arrival
-  min(arrival, media + max(by_packet, min(@offset, @placement.marked)))
+  min(arrival, media + max(by_packet, min(@reported_offset(), @placement.marked)))
 }
 
 // Whether it puts the audio much earlier than anything has, or is the first and puts it much later.
 // After the first, Alignment weighs a late one against the others.
 fn Segment.is_surprised_by(self, reading: Reading) -> Bool {
-  reading.offset() < min(@offset, @stream.arrival_offset()) - max_surprise
-    or (@alignment is none and reading.offset() > @offset + max_surprise)
+  reading.offset() < min(@reported_offset(), @stream.arrival_offset()) - max_surprise
+    or (@alignment is none and reading.offset() > @reported_offset() + max_surprise)
 }
 
 spec fn marks(marker: Marker, gap: Gap, segment: Int) -> Bool {
