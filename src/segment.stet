@@ -1,17 +1,13 @@
 // A stream that has been accepted as part of a track, and the markers that describe it. All of a
 // segment's timing is kept here, so none of it can outlive the segment.
+part segment_reports
+
 import ./alignment { Alignment, Reading, is_modest }
-import ./marker { Aligned, Dropout, EndReason, Marker, Seconds, SegmentEnd, SegmentStart, seconds }
+import ./marker { Aligned, Dropout, EndReason, Marker, Ppm, SegmentEnd, SegmentStart, seconds }
 import ./placement { Placement }
 import ./reorder { Gap, Point }
 import ./rtcp { SenderReport }
 import ./stream { Sighting, Stream }
-
-// How far from its own packets a report can place a segment, and still cause no surprise.
-const max_surprise = 100ms
-
-// Only a flood has this many reports waiting for their audio.
-const max_waiting = 1024
 
 // Collects one track's markers, and numbers its segments.
 pub type Journal { pub readonly track: Text, segment_count: Int = 0, markers: List<Marker> = [] }
@@ -19,9 +15,6 @@ pub type Journal { pub readonly track: Text, segment_count: Int = 0, markers: Li
 pub fn Journal.new(track: Str) -> Journal { Journal { track } }
 
 pub fn Journal.take_markers(edit self) -> List<Marker> { replace(edit @markers, []) }
-
-// A report whose marker waits until it's known whether the guest was muted.
-data Waiting { report: Sighting, marker: Aligned }
 
 // Which of the markers that are waiting to write.
 pub type Which = all | due_by(Duration)
@@ -32,10 +25,16 @@ pub type Segment {
   placement: Placement,
   alignment: Alignment? = none,
   surprise: Duration? = none,  // the last report's media time, if that report was surprising
-  waiting: Deque<Waiting> = Deque(),
+  waiting: Deque<Weighed> = Deque(),
   lost: Int = 0,
   unmarked: List<Gap> = [],  // the lost gaps that wait for a change in delay to be decided
 }
+  // The newest report has the reported offset, whether it still waits or has been marked.
+  claim if @alignment is some(alignment) {
+    alignment.offset() == (@waiting.last()?.sighting else @placement.latest).offset
+  } else {
+    @waiting.is_empty()
+  }
 
 pub fn Segment.begin(take stream: Stream, ssrc: u32, edit journal: Journal) -> Segment {
   // It's placed by its own packets alone.
@@ -90,139 +89,12 @@ fn announce(take stream: Stream, offset: Duration, ssrc: u32, edit journal: Jour
   Segment { stream, number: journal.segment_count, placement: Placement.new(offset) }
 }
 
-// Returns where the reports so far put the audio, or else where the first packets did.
-fn Segment.reported_offset(self) -> Duration { @alignment?.offset() else @placement.latest.offset }
-
 pub fn Segment.add(edit self, point: Point, now: Duration) { _ = @stream.receive(point, now) }
 
 pub fn Segment.take_recovery(edit self) -> Bool { @stream.take_recovery() }
 
-// Gives a report an alignment marker, now or soon, unless it's stale. Returns false if it isn't
-// this segment's, or may not be.
-pub fn Segment.align(
-  edit self,
-  report: SenderReport,
-  arrival: Duration,
-  edit journal: Journal,
-) -> Bool {
-  claim result
-    or (@reported_offset() == (old self).reported_offset() and @alignment == old @alignment)
-
-  // However slow a report is, it never moves a packet that overtook it to after that packet came.
-  claim if @alignment != old @alignment
-      and @stream.report_time(report.timestamp, arrival) is some(reported)
-      and @stream.offset_since(reported) is some(by_packet)
-      and is_modest(reported)
-      and is_modest(by_packet) {
-    @reported_offset() <= max(by_packet, (old self).reported_offset())
-  }
-
-  // Whatever run a lone report is from, it can't give a new segment a place that's over 100 ms from
-  // where the segment's own packets put it.
-  claim if old @alignment is none
-      and old @surprise is none
-      and is_modest((old self).reported_offset()) {
-    min((old self).reported_offset(), @stream.arrival_offset()) - 100ms
-      <= @reported_offset()
-      <= (old self).reported_offset() + 100ms
-  }
-
-  media = @stream.report_time(report.timestamp, arrival) else return false
-  reading = @reading(media, report.wall_time, arrival)
-
-  // A report from before a restart can fit by chance, so a surprising one needs another after it.
-  earlier = replace(edit @surprise, if @is_surprised_by(reading) { media } else { none })
-  if @surprise is not none and (earlier is none or earlier == media) { return false }
-
-  var alignment = @alignment else Alignment.new(reading, @reported_offset()), jump: Seconds? = none
-  if @alignment is not none {
-    match alignment.add(reading) {
-      :stale => return true
-      :steady => {}
-      :jumped(by) => jump = seconds(by)
-    }
-  }
-
-  offset = alignment.offset()
-  marker = Aligned {
-    track: journal.track,
-    segment: @number,
-    at: seconds(offset + media),
-    media: seconds(media),
-    offset: seconds(offset),
-    drift: seconds(alignment.drift()),
-    drift_ppm: alignment.drift_ppm(),
-    jump,
-    sender_time: report.wall_time,
-  }
-
-  @alignment = alignment
-  @waiting.push_back(Waiting { report: Sighting { media, arrival, offset }, marker })
-  @mark_reports(:due_by(arrival), edit journal)
-  true
-}
-
-// Writes the markers of reports that wait. One is due once no packet could show where it was sent.
-pub fn Segment.mark_reports(edit self, which: Which, edit journal: Journal) {
-  claim identical(self, Segment { ..old self, placement: @placement, waiting: @waiting })
-
-  while @waiting.first()?.report is some(report) {
-    if which is :due_by(time)
-        and @waiting.size <= max_waiting
-        and @stream.may_bear_out(report, time) {
-      break
-    }
-
-    match @stream.doing_at(report) {
-      :talking => @placement.add_talking(report)
-      :muted(last) => @placement.add_muted(report, last)
-    }
-
-    Waiting { marker, .. } = @waiting.pop_front() else never
-    offset = @placement.marked
-    journal.markers.push(:alignment(Aligned {
-      ..marker,
-      at: seconds(offset + report.media),
-      offset: seconds(offset),
-    }))
-  }
-
-  oldest = @unmarked.first()?.before else @stream.reorder.settled()
-  @placement.forget_before(@stream.media_time(min(oldest.ticks, @stream.end().ticks)))
-}
-
 fn Segment.offset_at(self, media: Duration) -> Duration {
   @placement.offset_at(media, @stream.end_offset())
-}
-
-fn Segment.reading(self, media: Duration, wall_time: Moment, arrival: Duration) -> Reading {
-  // However long a stall held a report, the segment keeps its place. If an earlier report shows
-  // that there was a freeze as well, a later one can bear that out.
-  if @stream.was_stalled_at(arrival) {
-    placed = min(arrival, media + @reported_offset())
-    leeway = if @alignment is none { 0s } else { arrival - placed }
-    return Reading { media, wall_time, arrival: placed, leeway }
-  }
-
-  // A report from a mute may have the last packet's timestamp, and still have been sent long after.
-  soonest = @soonest(media, arrival)
-  leeway = if @stream.is_newest(media) { arrival - soonest } else { 0s }
-  Reading { media, wall_time, arrival: soonest, leeway }
-}
-
-// Returns when a report would have come, had it been as quick as a packet that overtook it. That
-// packet may be a stray, so it can hold the audio where it is, but can't move it earlier.
-// A mute's slow reports haven't moved the audio, so they don't count for where it is.
-fn Segment.soonest(self, media: Duration, arrival: Duration) -> Duration {
-  by_packet = @stream.offset_since(media) else return arrival
-  min(arrival, media + max(by_packet, min(@reported_offset(), @placement.marked)))
-}
-
-// Whether it puts the audio much earlier than anything has, or is the first and puts it much later.
-// After the first, Alignment weighs a late one against the others.
-fn Segment.is_surprised_by(self, reading: Reading) -> Bool {
-  reading.offset() < min(@reported_offset(), @stream.arrival_offset()) - max_surprise
-    or (@alignment is none and reading.offset() > @reported_offset() + max_surprise)
 }
 
 spec fn marks(marker: Marker, gap: Gap, segment: Int) -> Bool {
