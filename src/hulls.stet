@@ -1,8 +1,8 @@
 // Finds the anchor that a clip puts furthest out, without looking at each one.
 //
 // Anchors that zigzag are cut one at a time, so a scan for each cut would take quadratic time. But
-// the furthest of any points from a line is a corner of their convex hull. So a run is halved again
-// and again, and each part keeps its hull, in which a binary search finds that corner.
+// the furthest of any points from a line is a corner of their convex hull. So a list is halved
+// again and again, and each part keeps its hull, in which a binary search finds that corner.
 import ./session_record { Anchor }
 import ./stretch { Stretch }
 

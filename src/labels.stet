@@ -2,7 +2,7 @@
 import ./losses { Burst, losses_of }
 import ./options { default_join, default_min }
 import ./place { Place, is_over }
-import ./placing { Kind, Piece, offset_change, pieces_of, place_of, turns_after }
+import ./layout { Kind, Layout, offset_change }
 import ./session_record { Anchor, SessionRecord, SegmentRecord }
 import ./stretch { Stretch }
 
@@ -78,26 +78,25 @@ fn add_guest(
     title = "{name}: segment {number}"
     if is_incomplete(segment, is_damaged) { labels.push(incomplete_label(name, number)) }
 
-    anchors = segment.anchors()
-    if extent(anchors) is some(span) { covered.push(span) }
+    layout = Layout.of(segment)
+    if layout.extent() is some(span) { covered.push(span) }
 
-    pieces = pieces_of(anchors)
-    for piece in pieces {
-      stretch = Stretch { first: anchors[piece.from], last: anchors[piece.to] }
+    for piece in layout.pieces {
+      stretch = layout.stretch_of(piece)
       if is_over(Place(stretch.first.at), Place(stretch.last.at), choices.from) { continue }
       labels.push(piece_label(title, piece.kind, stretch, choices.from))
     }
 
     losses = losses_of(segment.dropouts, choices.join, choices.min, burst => {
-      is_loss_over(burst, anchors, pieces, choices.from)
+      is_loss_over(burst, layout, choices.from)
     })
 
     for burst in losses.long {
-      labels.push(loss_label("{name}: lost", burst, anchors, pieces, choices.from))
+      labels.push(loss_label("{name}: lost", burst, layout, choices.from))
     }
 
     if losses.brief is some(burst) {
-      label = loss_label("{title}, brief losses", burst, anchors, pieces, choices.from)
+      label = loss_label("{title}, brief losses", burst, layout, choices.from)
       labels.push(Label { ..label, end: label.start })
     }
   }
@@ -111,12 +110,6 @@ fn add_guest(
 
 fn incomplete_label(name: Str, number: Int) -> Label {
   warning("{name}: segment {number} is incomplete")
-}
-
-// Returns the part of the timeline that a segment covers, or none if it has no anchor.
-fn extent(anchors: [Anchor]) -> (Int, Int)? {
-  places = anchors.map(anchor => anchor.at)
-  (try places.min(), try places.max())
 }
 
 // Returns what lies between some spans, which may overlap, and is in none of them.
@@ -137,31 +130,16 @@ fn spanning(one: Place, other: Place, from: Duration?, take text: Text) -> Label
   Label { start: start.since(from), end: end.since(from), text }
 }
 
-// Returns where a burst's first and last audio go. A slip may put the last before the first.
-fn ends_of(burst: Burst, anchors: [Anchor], pieces: [Piece]) -> (Place, Place) {
-  Burst { first, furthest, .. } = burst
-  (
-    place_of(anchors, pieces, first.media) else Place(first.at),
-    place_of(anchors, pieces, furthest.end()) else Place(furthest.at + furthest.duration),
-  )
-}
-
 // A slip that goes backward can put both ends before the recording, and some of the rest in it.
-fn is_loss_over(burst: Burst, anchors: [Anchor], pieces: [Piece], from: Duration?) -> Bool {
+fn is_loss_over(burst: Burst, layout: Layout, from: Duration?) -> Bool {
   time = from else return false
-  (one, other) = ends_of(burst, anchors, pieces)
+  (one, other) = burst.ends_in(layout)
   is_over(one, other, time)
-    and not turns_after(anchors, pieces, burst.first.media, burst.furthest.end(), time)
+    and not layout.turns_after(burst.first.media, burst.furthest.end(), time)
 }
 
-fn loss_label(
-  title: Str,
-  burst: Burst,
-  anchors: [Anchor],
-  pieces: [Piece],
-  from: Duration?,
-) -> Label {
-  (one, other) = ends_of(burst, anchors, pieces)
+fn loss_label(title: Str, burst: Burst, layout: Layout, from: Duration?) -> Label {
+  (one, other) = burst.ends_in(layout)
   spanning(one, other, from, "{title} {in_seconds(burst.duration)} s, packets {burst.packets}")
 }
 

@@ -1,8 +1,18 @@
 // Gathers a segment's dropouts into the bursts that get a label each.
+import ./layout { Layout }
+import ./place { Place }
 import ./session_record { Loss }
 
 // Dropouts that share a label. It begins with `first`, and ends with `furthest`.
 pub data Burst { first: Loss, furthest: Loss, duration: i128, packets: i128 }
+
+// Returns where its first and last audio go. A slip may put the last before the first.
+pub fn Burst.ends_in(self, layout: Layout) -> (Place, Place) {
+  (
+    layout.place_of(@first.media) else Place(@first.at),
+    layout.place_of(@furthest.end()) else Place(@furthest.at + @furthest.duration),
+  )
+}
 
 // `brief` is the first burst that's too short for a label, with the totals of all such bursts.
 pub data Losses { long: List<Burst> = [], brief: Burst? = none }

@@ -1,7 +1,7 @@
 // Divides a segment's audio into clips, which are stretched evenly, and the slips between them.
 import ./hulls { Hulls }
 import ./place { Place }
-import ./session_record { Anchor, is_in_order }
+import ./session_record { Anchor, SegmentRecord, is_in_order }
 import ./stretch { Stretch }
 
 // In microseconds, neighbors' offsets may differ by this much, and by a thousandth of their audio.
@@ -14,6 +14,15 @@ pub type Kind = clip | slip
 
 // The audio from one anchor to a later one, by their indexes.
 pub data Piece { kind: Kind, from: Int, to: Int }
+
+// A segment's anchors, and the clips and slips between them, in order.
+pub type Layout { anchors: List<Anchor>, pub readonly pieces: List<Piece> }
+
+pub fn Layout.of(segment: SegmentRecord) -> Layout {
+  anchors = segment.anchors()
+  pieces = pieces_of(anchors)
+  Layout { anchors, pieces }
+}
 
 // Returns the later anchor's offset minus the earlier's.
 pub fn offset_change(earlier: Anchor, later: Anchor) -> Int {
@@ -61,28 +70,28 @@ spec fn reach(pieces: [Piece], end: Int) -> Bool {
 }
 
 // Returns the clips and slips in order.
-pub fn pieces_of(anchors: [Anchor]) -> List<Piece> {
+fn pieces_of(anchors: [Anchor]) -> List<Piece> {
   proved require is_in_order(anchors)
 
   // They cover the audio once, no clip has a slip in it, and every anchor is within 20 ms.
   claim reach(result, max(anchors.size - 1, 0))
   claim every piece in result { is_sound(anchors, piece) }
 
-  var pieces = List<Piece>(), run_start = 0
+  var pieces = List<Piece>(), clips_start = 0
   for index in 1..anchors.size {
-    invariant 0 <= run_start < index and reach(pieces, run_start)
+    invariant 0 <= clips_start < index and reach(pieces, clips_start)
 
     if not is_slip(anchors[index - 1], anchors[index]) { continue }
-    add_clips(anchors, run_start, index - 1, edit pieces)
+    add_clips(anchors, clips_start, index - 1, edit pieces)
     pieces.push(Piece { kind: :slip, from: index - 1, to: index })
-    run_start = index
+    clips_start = index
   }
 
-  add_clips(anchors, run_start, anchors.size - 1, edit pieces)
+  add_clips(anchors, clips_start, anchors.size - 1, edit pieces)
   pieces
 }
 
-// Cuts a run that has no slip into clips. `ends` has the cuts that are still ahead, nearest last.
+// Cuts anchors with no slip into clips. `ends` has the cuts that are still ahead, nearest last.
 fn add_clips(anchors: [Anchor], first: Int, last: Int, edit pieces: List<Piece>) {
   proved require is_in_order(anchors) and 0 <= first and last < anchors.size
   proved require every i in first..last { not has_slip(anchors[i], anchors[i + 1]) }
@@ -115,10 +124,20 @@ fn add_clips(anchors: [Anchor], first: Int, last: Int, edit pieces: List<Piece>)
   }
 }
 
+pub fn Layout.stretch_of(self, piece: Piece) -> Stretch {
+  Stretch { first: @anchors[piece.from], last: @anchors[piece.to] }
+}
+
+// Returns the part of the timeline that the segment covers, or none if it has no anchor.
+pub fn Layout.extent(self) -> (Int, Int)? {
+  places = @anchors.map(anchor => anchor.at)
+  (try places.min(), try places.max())
+}
+
 // Returns where the first piece that has this audio puts it, or none if it's outside them all.
-pub fn place_of(anchors: [Anchor], pieces: [Piece], media: Int) -> Place? {
-  piece = try pieces.get(pieces.partition_point(piece => anchors[piece.to].media < media))
-  stretch = Stretch { first: anchors[piece.from], last: anchors[piece.to] }
+pub fn Layout.place_of(self, media: Int) -> Place? {
+  piece = try @pieces.get(@pieces.partition_point(piece => @anchors[piece.to].media < media))
+  stretch = @stretch_of(piece)
   into = media - stretch.first.media
   if into < 0 { return none }
   if into == 0 { return Place(stretch.first.at) }
@@ -127,9 +146,9 @@ pub fn place_of(anchors: [Anchor], pieces: [Piece], media: Int) -> Place? {
 
 // Whether a piece begins or ends after `time`, within the audio between two media times. Pieces are
 // stretched evenly, so the latest of that audio is at such a turn, or at one of its own ends.
-pub fn turns_after(anchors: [Anchor], pieces: [Piece], from: Int, to: Int, time: Duration) -> Bool {
-  for piece in pieces[pieces.partition_point(piece => anchors[piece.to].media <= from)..] {
-    (first, last) = (anchors[piece.from], anchors[piece.to])
+pub fn Layout.turns_after(self, from: Int, to: Int, time: Duration) -> Bool {
+  for piece in @pieces[@pieces.partition_point(piece => @anchors[piece.to].media <= from)..] {
+    Stretch { first, last } = @stretch_of(piece)
     if first.media >= to { break }
     if first.media >= from and first.at > time.micros() { return true }
     if last.media <= to and last.at > time.micros() { return true }
