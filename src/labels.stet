@@ -1,12 +1,17 @@
 // Turns a session's markers into the lines of an Audacity label track.
-import ./losses { Burst, losses_of }
+import ./layout { Layout }
+import ./losses { losses_of }
 import ./options { default_join, default_min }
-import ./place { Place, is_over }
-import ./layout { Kind, Layout, offset_change }
-import ./session_record { Anchor, SessionRecord, SegmentRecord }
-import ./stretch { Stretch }
+import ./place { Place }
+import ./recorded { Times }
+import ./session_record { SegmentRecord, SessionRecord }
+import ./wording
 
 pub data Label { start: Place, end: Place, text: Text }
+
+fn Label.at(times: Times, take text: Text) -> Label {
+  Label { start: times.start, end: times.end, text }
+}
 
 pub fn Label.line(self) -> Text { "{@start.rounded()}\t{@end.rounded()}\t{@text}\n" }
 
@@ -49,7 +54,7 @@ pub fn labels_of(record: SessionRecord, choices: Choices) -> List<Label> {
   is_damaged = not labels.is_empty()
   for guest, segments in record.guests {
     if choices.guest is some(wanted) and wanted != guest { continue }
-    add_guest(printable(guest), segments, choices, is_damaged, edit labels)
+    add_guest(wording.printable(guest), segments, choices, is_damaged, edit labels)
   }
 
   labels.sort_with((one, other) => one.is_before(other))
@@ -83,28 +88,33 @@ fn add_guest(
 
     for piece in layout.pieces {
       stretch = layout.stretch_of(piece)
-      if is_over(Place(stretch.first.at), Place(stretch.last.at), choices.from) { continue }
-      labels.push(piece_label(title, piece.kind, stretch, choices.from))
+      left = recorded.remainder_of(stretch, choices.from) else continue
+      labels.push(Label.at(left.times, "{title}, {wording.piece(piece.kind, stretch, left)}"))
     }
 
     losses = losses_of(segment.dropouts, choices.join, choices.min, burst => {
-      is_loss_over(burst, layout, choices.from)
+      recorded.is_loss_over(burst, layout, choices.from)
     })
 
     for burst in losses.long {
-      labels.push(loss_label("{name}: lost", burst, layout, choices.from))
+      times = recorded.times_of_loss(burst, layout, choices.from)
+      labels.push(Label.at(times, "{name}: lost {wording.totals(burst)}"))
     }
 
     if losses.brief is some(burst) {
-      label = loss_label("{title}, brief losses", burst, layout, choices.from)
-      labels.push(Label { ..label, end: label.start })
+      start = recorded.times_of_loss(burst, layout, choices.from).start
+      labels.push(Label {
+        start,
+        end: start,
+        text: "{title}, brief losses {wording.totals(burst)}",
+      })
     }
   }
 
   for (left, back) in holes(covered) {
     if back - left < choices.min.micros() { continue }
-    if is_over(Place(left), Place(back), choices.from) { continue }
-    labels.push(spanning(Place(left), Place(back), choices.from, "{name}: away"))
+    times = recorded.between(left, back, choices.from) else continue
+    labels.push(Label.at(times, "{name}: away"))
   }
 }
 
@@ -125,66 +135,6 @@ fn holes(spans: [(Int, Int)]) -> List<(Int, Int)> {
   found
 }
 
-fn spanning(one: Place, other: Place, from: Duration?, take text: Text) -> Label {
-  (start, end) = if one.compare(other) <= 0 { (one, other) } else { (other, one) }
-  Label { start: start.since(from), end: end.since(from), text }
-}
-
-// A slip that goes backward can put both ends before the recording, and some of the rest in it.
-fn is_loss_over(burst: Burst, layout: Layout, from: Duration?) -> Bool {
-  time = from else return false
-  (one, other) = burst.ends_in(layout)
-  is_over(one, other, time)
-    and not layout.turns_after(burst.first.media, burst.furthest.end(), time)
-}
-
-fn loss_label(title: Str, burst: Burst, layout: Layout, from: Duration?) -> Label {
-  (one, other) = burst.ends_in(layout)
-  spanning(one, other, from, "{title} {in_seconds(burst.duration)} s, packets {burst.packets}")
-}
-
-fn piece_label(title: Str, kind: Kind, stretch: Stretch, from: Duration?) -> Label {
-  Stretch { first, last } = stretch
-  detail = match kind {
-    :clip => "speed {decimal(stretch.audio(), stretch.length(), 6)}"
-    :slip => {
-      change = in_seconds(offset_change(first, last))
-      "slipped {if change.starts_with("-") { "" } else { "+" }}{change} s"
-    }
-  }
-
-  audio = "audio {audio_edge(stretch, first, from)} to {audio_edge(stretch, last, from)}"
-  spanning(Place(first.at), Place(last.at), from, "{title}, {audio}, {detail}")
-}
-
-// Returns the audio at one end of a stretch that isn't over, or at the cut if that end is before
-// the recording. In a slip that goes backward, it's the last of the audio that's cut off.
-fn audio_edge(stretch: Stretch, end: Anchor, from: Duration?) -> Text {
-  if from is some(time) and end.at < time.micros() {
-    return with_point(nearest(stretch.media_at(time.micros()), i128(stretch.length()) * 1000), 3)
-  }
-
-  in_seconds(end.media)
-}
-
-fn in_seconds(micros: i128) -> Text { decimal(micros, 1_000_000, 3) }
-
-// Returns a ratio to this many places.
-fn decimal(numerator: i128, denominator: Int, places: Int) -> Text {
-  with_point(nearest(numerator * 10.pow(places), denominator), places)
-}
-
-fn nearest(numerator: i128, denominator: i128) -> i128 {
-  numerator.div_round(denominator, :half_even) else panic("a clip or a cut slip has a length")
-}
-
-// Returns a count of thousandths, say, as a number with three places.
-fn with_point(units: i128, places: Int) -> Text {
-  scale = 10.pow(places)
-  sign = if units < 0 { "-" } else { "" }
-  "{sign}{units.abs() / scale}.{Int(units.abs() % scale).zero_pad(places)}"
-}
-
 fn warning(take text: Text) -> Label { Label { start: Place(0), end: Place(0), text } }
 
 // An end also shows when dropouts are missing, which is told here if no other label explains it.
@@ -192,14 +142,4 @@ fn is_incomplete(segment: SegmentRecord, is_damaged: Bool) -> Bool {
   segment.start is none
     or segment.end is none
     or (not is_damaged and segment.dropouts.sum(loss => i128(loss.packets)) < segment.lost)
-}
-
-// A tab or a line break in a name would break up its label.
-fn printable(name: Str) -> Text {
-  var text = ""
-  for char in name.chars {
-    text.push_char(if Int(char) is 0..=0x1f | 0x7f..=0x9f { ' ' } else { char })
-  }
-
-  text
 }

@@ -86,9 +86,7 @@ test "a segment with no audio divides nothing by zero" {
     == ["1.000000→1.030000→ann: segment 1, audio 0.000 to 0.000, speed 0.000000"]
 }
 
-test "a tie is rounded to the even digit" {
-  expect [500, 501, 1500, 2500, -500, -1500, 999_500].map(micros => in_seconds(micros))
-    == ["0.000", "0.001", "0.002", "0.002", "0.000", "-0.002", "1.000"]
+test "a tie in a speed is rounded to the even digit" {
   expect printed(anchored([(0, 0), (2.000001, 2)]))[0].ends_with("speed 1.000000")
   expect printed(anchored([(0, 0), (2.000003, 2)]))[0].ends_with("speed 1.000002")
 }

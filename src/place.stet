@@ -26,8 +26,8 @@ pub fn Place.compare(self, other: Place) -> i128 {
 // Returns its microseconds multiplied by `parts`, which is a whole number.
 spec fn Place.scaled(self) -> Int { @micros * @parts + @part }
 
-spec fn Place.is_before(self, time: Duration) -> Bool { @scaled() < time.micros() * @parts }
-spec fn Place.is_after(self, time: Duration) -> Bool { @scaled() > time.micros() * @parts }
+pub spec fn Place.is_before(self, time: Duration) -> Bool { @scaled() < time.micros() * @parts }
+pub spec fn Place.is_after(self, time: Duration) -> Bool { @scaled() > time.micros() * @parts }
 pub spec fn Place.is_negative(self) -> Bool { @scaled() < 0 }
 
 // Returns it as it's counted from a time, if there is one. Any place before that time is at zero.
@@ -43,19 +43,6 @@ pub fn Place.since(self, from: Duration?) -> Place {
 
   time = from else return self
   if @micros < time.micros() { Place(0) } else { Place { ..self, micros: @micros - time.micros() } }
-}
-
-// Whether what lies between two places, in either order, began before a time and was over by then.
-pub fn is_over(one: Place, other: Place, from: Duration?) -> Bool {
-  claim result
-    == (from is some(time)
-      and (one.is_before(time) or other.is_before(time))
-      and not one.is_after(time)
-      and not other.is_after(time))
-
-  time = Place((from else return false).micros())
-  (by_one, by_other) = (one.compare(time), other.compare(time))
-  min(by_one, by_other) < 0 and max(by_one, by_other) <= 0
 }
 
 pub fn Place.rounded(self) -> Seconds {
