@@ -4,7 +4,7 @@ import ./losses { losses_of }
 import ./options { default_join, default_min }
 import ./place { Place }
 import ./recorded { Times }
-import ./session_record { SegmentRecord, SessionRecord }
+import ./session_record { Loss, SegmentRecord, SessionRecord }
 import ./wording
 
 pub data Label { start: Place, end: Place, text: Text }
@@ -78,40 +78,53 @@ fn add_guest(
     has_no_negative_time(labels)
   }
 
-  var covered = List<(Int, Int)>()
+  var extents = List<(Int, Int)>()
   for number, segment in segments {
-    title = "{name}: segment {number}"
     if is_incomplete(segment, is_damaged) { labels.push(incomplete_label(name, number)) }
 
     layout = Layout.of(segment)
-    if layout.extent() is some(span) { covered.push(span) }
-
-    for piece in layout.pieces {
-      stretch = layout.stretch_of(piece)
-      left = recorded.remainder_of(stretch, choices.from) else continue
-      labels.push(Label.at(left.times, "{title}, {wording.piece(piece.kind, stretch, left)}"))
-    }
-
-    losses = losses_of(segment.dropouts, choices.join, choices.min, burst => {
-      recorded.is_loss_over(burst, layout, choices.from)
-    })
-
-    for burst in losses.long {
-      times = recorded.times_of_loss(burst, layout, choices.from)
-      labels.push(Label.at(times, "{name}: lost {wording.totals(burst)}"))
-    }
-
-    if losses.brief is some(burst) {
-      start = recorded.times_of_loss(burst, layout, choices.from).start
-      labels.push(Label {
-        start,
-        end: start,
-        text: "{title}, brief losses {wording.totals(burst)}",
-      })
-    }
+    add_pieces(name, number, layout, choices.from, edit labels)
+    add_losses(name, number, segment.dropouts, layout, choices, edit labels)
+    if layout.extent() is some(extent) { extents.push(extent) }
   }
 
-  for (left, back) in holes(covered) {
+  add_absences(name, extents, choices, edit labels)
+}
+
+fn add_pieces(name: Str, number: Int, layout: Layout, from: Duration?, edit labels: List<Label>) {
+  for piece in layout.pieces {
+    whole = layout.stretch_of(piece)
+    left = recorded.remainder_of(whole, from) else continue
+    labels.push(Label.at(left.times, wording.piece(name, number, piece.kind, whole, left)))
+  }
+}
+
+fn add_losses(
+  name: Str,
+  number: Int,
+  dropouts: [Loss],
+  layout: Layout,
+  choices: Choices,
+  edit labels: List<Label>,
+) {
+  losses = losses_of(dropouts, choices.join, choices.min, burst => {
+    recorded.is_loss_over(burst, layout, choices.from)
+  })
+
+  for burst in losses.long {
+    times = recorded.times_of_loss(burst, layout, choices.from)
+    labels.push(Label.at(times, wording.loss(name, burst)))
+  }
+
+  if losses.brief is some(burst) {
+    start = recorded.times_of_loss(burst, layout, choices.from).start
+    labels.push(Label { start, end: start, text: wording.brief_losses(name, number, burst) })
+  }
+}
+
+// `extents` are the parts of the timeline that the guest's segments cover.
+fn add_absences(name: Str, extents: [(Int, Int)], choices: Choices, edit labels: List<Label>) {
+  for (left, back) in holes(extents) {
     if back - left < choices.min.micros() { continue }
     times = recorded.between(left, back, choices.from) else continue
     labels.push(Label.at(times, "{name}: away"))
@@ -122,9 +135,9 @@ fn incomplete_label(name: Str, number: Int) -> Label {
   warning("{name}: segment {number} is incomplete")
 }
 
-// Returns what lies between some spans, which may overlap, and is in none of them.
-fn holes(spans: [(Int, Int)]) -> List<(Int, Int)> {
-  in_order = spans.sorted()
+// Returns what lies between some extents, which may overlap, and is in none of them.
+fn holes(extents: [(Int, Int)]) -> List<(Int, Int)> {
+  in_order = extents.sorted()
   (first, _) = in_order.first() else return []
   var found = List<(Int, Int)>(), reached = first
   for (from, to) in in_order {

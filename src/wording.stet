@@ -1,11 +1,11 @@
-// Words the clips, slips and losses, which is the only time that their numbers are rounded.
+// The texts of clips, slips and losses. The numbers in them are exact until they're rounded here.
 import ./layout { Kind, offset_change }
 import ./losses { Burst }
 import ./recorded { Audio, Remainder }
 import ./stretch { Stretch }
 
 // The audio is what's left in the recording, but the speed or the slip is that of the whole.
-pub fn piece(kind: Kind, whole: Stretch, left: Remainder) -> Text {
+pub fn piece(name: Str, number: Int, kind: Kind, whole: Stretch, left: Remainder) -> Text {
   detail = match kind {
     :clip => "speed {decimal(whole.audio(), whole.length(), 6)}"
     :slip => {
@@ -14,10 +14,19 @@ pub fn piece(kind: Kind, whole: Stretch, left: Remainder) -> Text {
     }
   }
 
-  "audio {audio_in_seconds(left.first)} to {audio_in_seconds(left.last)}, {detail}"
+  (first, last) = (audio_in_seconds(left.first), audio_in_seconds(left.last))
+  "{name}: segment {number}, audio {first} to {last}, {detail}"
 }
 
-pub fn totals(burst: Burst) -> Text { "{in_seconds(burst.duration)} s, packets {burst.packets}" }
+pub fn loss(name: Str, burst: Burst) -> Text { with_totals("{name}: lost", burst) }
+
+pub fn brief_losses(name: Str, number: Int, sum: Burst) -> Text {
+  with_totals("{name}: segment {number}, brief losses", sum)
+}
+
+fn with_totals(title: Str, burst: Burst) -> Text {
+  "{title} {in_seconds(burst.duration)} s, packets {burst.packets}"
+}
 
 // A tab or a line break in a name would break up its label.
 pub fn printable(name: Str) -> Text {
