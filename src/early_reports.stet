@@ -32,7 +32,8 @@ pub fn EarlyReports.add(edit self, early: EarlyReport, is_segment_pending: Bool)
 // Drops the reports that were too old for any segment at `time`. A report may lead its first packet
 // by 5 s. That packet then waits a window to be announced, and the old segment one to go quiet.
 pub fn EarlyReports.expire(edit self, time: Duration, window: Window) {
-  @reports.retain(early => time - early.arrival <= max_skew + 2 * window)
+  oldest = time - (max_skew + 2 * window)
+  while @take_before(oldest) is not none {}
 }
 
 // Takes out the oldest report, if it came before this time.

@@ -83,9 +83,9 @@ fn add_guest(
     if is_incomplete(segment, is_damaged) { labels.push(incomplete_label(name, number)) }
 
     layout = Layout.of(segment)
+    if layout.extent() is some(extent) { extents.push(extent) }
     add_pieces(name, number, layout, choices.from, edit labels)
     add_losses(name, number, segment.dropouts, layout, choices, edit labels)
-    if layout.extent() is some(extent) { extents.push(extent) }
   }
 
   add_absences(name, extents, choices, edit labels)

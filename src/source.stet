@@ -151,7 +151,7 @@ fn Source.drop_leftovers(edit self, now: Duration, silence_limit: Duration) {
 
   @candidates.drop_silent(now, silence_limit)
   @bypassed.forget_before(now - silence_limit)
-  @early_reports.expire(@report_clock(now), @settings.window)
+  if not @early_reports.is_empty() { @early_reports.expire(@report_clock(now), @settings.window) }
 }
 
 // Gives the segment whatever has turned out to be its own, and then writes its markers that are
