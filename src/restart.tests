@@ -1,5 +1,6 @@
 // A guest who restarts with a new identifier or unrelated counters. If the old run's packets go on
 // coming for a while, see overlap.tests.
+import ./marker { Seconds }
 import ./packets
 import ./show { Sender, Show, offsets, outline, times_marked, window }
 
@@ -83,6 +84,18 @@ test "a restart with the same counters keeps its dropouts, even where the old ru
   show.send(again, 60, length - 5)
   show.send(again, length + 5, length + 50)
   expect times_marked(show.play(), ann, length + 50).sum() == 20
+}
+
+// The new run's first 2 s pass for duplicates, so the audio after them is 3 s early.
+test "a restart from the same counters within 5 s takes 12 reports if the first is about old audio" {
+  (first, early_reports) = each((150, 0), (50, 12))
+  again = ann.restarted_at(3s)
+  var show = Show {}
+  show.talk(ann, 0, 100)
+  show.send(again, 0, 4000)
+  for index in first..4000 by 250 { show.report(again, index) }
+  expect offsets(show.play())[1..]
+    == List.filled(early_reports, Seconds(0)) + List.filled(16 - early_reports, Seconds(3))
 }
 
 test "a restarted source's first report waits for its own segment" {
