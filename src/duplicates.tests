@@ -85,10 +85,11 @@ fn two_runs(ending: Ending, apart: Duration, sequence: u16) -> Show {
     :comes_back => first.after_mute(apart)
     :restarts => Sender { ..later, timestamp: 1_000_000_000 }
     :changes_identifier => Sender { ..later, ssrc: 8 }
+    // It loses 700 packets as its delay falls by their 14 s.
     :speeds_up => Sender {
       ..later,
       sequence: sequence +% 700,
-      timestamp: first.timestamp + 672_000,
+      timestamp: first.timestamp + 700 * 960,
     }
     :goes_on => later
   }
