@@ -144,7 +144,7 @@ pub fn Candidates.note_outlasted(edit self, heard: Duration) {
   }
 }
 
-// A candidate was strays if the segment went on for too long after it began.
+// A candidate's packets were strays if the segment went on for too long after it began.
 pub fn Candidates.drop_strays(edit self, heard: Duration, edit bypassed: Bypassed) {
   overlap = @overlap()
   @list.retain(candidate => {

@@ -16,7 +16,7 @@ pub fn Journal.new(track: Str) -> Journal { Journal { track } }
 
 pub fn Journal.take_markers(edit self) -> List<Marker> { replace(edit @markers, []) }
 
-// Which of the markers that are waiting to write.
+// Says which of the waiting markers to write.
 pub type Which = all | due_by(Duration)
 
 pub type Segment {

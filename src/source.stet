@@ -121,6 +121,7 @@ pub fn Source.advance(edit self, now: Duration, silence_limit: Duration, edit jo
   @recent.advance(now)
   @update_segment(now, edit journal)
   while @candidates.take_successor(@last_heard(), now) is some(packets) {
+    // A successor only comes after a quiet window, so an up-to-date segment is awaiting nothing.
     invariant @is_up_to_date(now) and @settings == old @settings
 
     @take_over(packets, edit journal)
@@ -142,7 +143,7 @@ pub fn Source.advance(edit self, now: Duration, silence_limit: Duration, edit jo
   }
 }
 
-// Has the candidates, the bypassed packets and the early reports each drop what's past using.
+// Has the candidates, the bypassed packets and the early reports each drop what's no longer needed.
 fn Source.drop_leftovers(edit self, now: Duration, silence_limit: Duration) {
   if @last_heard() is some(heard) {
     @candidates.note_outlasted(heard)
